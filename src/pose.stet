@@ -1,0 +1,82 @@
+// A wrist pose as the user types it, and its geometry.
+import vectors { vec3 }
+import extra/space
+
+pub type Vector = vectors.Vec3<F64>
+pub type Matrix = space.Mat3<F64>
+
+// Typed numbers are kept as decimals, so that the record compares and reads back exactly.
+pub type Number = Decimal(4)
+
+// A kilometre is beyond any robot's reach, and leaves the fit's floats ample precision.
+pub type Coordinate = Number where -1_000_000 <= it <= 1_000_000
+pub type Degrees = Number where -360 <= it <= 360
+
+// The wrist's position in millimetres, and its rotation: first by `roll` about the base's X axis,
+// then by `pitch` about the base's Y axis, and last by `yaw` about the base's Z axis.
+pub data Pose {
+  x: Coordinate,
+  y: Coordinate,
+  z: Coordinate,
+  roll: Degrees,
+  pitch: Degrees,
+  yaw: Degrees,
+}
+
+pub type Mistake = wrong_count(Size) | not_a_number(Text) | too_far(Text) | angle_too_large(Text)
+
+pub fn Mistake.message(self) -> Text {
+  match self {
+    :wrong_count(count) => "Type six numbers: X Y Z roll pitch yaw. This line has {count}."
+    :not_a_number(word) => "\"{word}\" isn't a number."
+    :too_far(word) => "{word} mm is more than a kilometre from the base."
+    :angle_too_large(word) => "{word}° is outside -360° to 360°."
+  }
+}
+
+// Reads six numbers that are separated by spaces or commas.
+pub fn parse(line: Str) -> Pose {
+  spaced = line.replace(",", " ")
+  words = spaced.words().list()
+  [x, y, z, roll, pitch, yaw] = words else fail Mistake.wrong_count(words.size)
+  Pose {
+    x: parse_coordinate(x),
+    y: parse_coordinate(y),
+    z: parse_coordinate(z),
+    roll: parse_degrees(roll),
+    pitch: parse_degrees(pitch),
+    yaw: parse_degrees(yaw),
+  }
+}
+
+fn parse_coordinate(word: Str) -> Coordinate {
+  if parse_number(word) is some(number) and Coordinate.of(number) is some(mm) { return mm }
+  fail Mistake.too_far(word)
+}
+
+fn parse_degrees(word: Str) -> Degrees {
+  if parse_number(word) is some(number) and Degrees.of(number) is some(angle) { return angle }
+  fail Mistake.angle_too_large(word)
+}
+
+// Returns none if the number is too large. Going by way of a float accepts what other programs
+// print, such as 1.2e-16.
+fn parse_number(word: Str) -> Number? {
+  Number.from_float(word.to_float() else fail Mistake.not_a_number(word), :half_even)
+}
+
+pub fn to_float(number: Number) -> F64 { F64(number.units) / 10_000.0 }
+
+pub fn Pose.position(self) -> Vector { vec3(to_float(@x), to_float(@y), to_float(@z)) }
+
+// Turns a vector in the wrist's frame into one in the base's.
+pub fn Pose.rotation(self) -> Matrix {
+  // extra/space turns about the moving axes, which is the same in the opposite order.
+  turn = space.Quat.from_euler(:zyx, radians(@yaw), radians(@pitch), radians(@roll))
+  space.Mat3.from_quat(turn)
+}
+
+fn radians(angle: Degrees) -> F64 { to_float(angle).to_radians() }
+
+// Returns where the tool's tip is in the base's frame, given its offset in the wrist's.
+pub fn Pose.locate(self, tip: Vector) -> Vector { @position() + @rotation().apply(tip) }

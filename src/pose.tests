@@ -1,0 +1,40 @@
+test "a pose is six numbers, with spaces or commas between them" {
+  expected = Pose { x: 500, y: -20.5, z: 300.25, roll: 180, pitch: 0, yaw: -45 }
+  expect parse("500 -20.5 300.25 180 0 -45") == expected
+  expect parse("  500, -20.5,+300.25\t180  1.2e-16, -45.00001 ") == expected
+}
+
+test "a line that isn't a pose is refused, with the reason" {
+  expect parse("") fails :wrong_count(0)
+  expect parse("1 2 3 4 5") fails :wrong_count(5)
+  expect parse("1,5 2 3 4 5 6") fails :wrong_count(7)
+  expect parse("1 2 3o 4 5 6") fails :not_a_number("3o")
+  expect parse("1 2 3 NaN 5 6") fails :not_a_number("NaN")
+  expect parse("inf 2 3 4 5 6") fails :not_a_number("inf")
+  expect parse("1 1000000.1 3 4 5 6") fails :too_far("1000000.1")
+  expect parse("1e300 2 3 4 5 6") fails :too_far("1e300")
+  expect parse("1 2 3 4 5 -1800") fails :angle_too_large("-1800")
+}
+
+test "every pose can be typed exactly" (pose: Pose) {
+  expect parse("{pose.x} {pose.y} {pose.z} {pose.roll} {pose.pitch} {pose.yaw}") == pose
+}
+
+// Turns a point in a plane counterclockwise.
+fn turned(a: F64, b: F64, angle: Degrees) -> (F64, F64) {
+  (sin, cos) = (radians(angle).sin(), radians(angle).cos())
+  (a * cos - b * sin, a * sin + b * cos)
+}
+
+test "the wrist turns about the base's X axis, then its Y, then its Z" (pose: Pose) {
+  var x = 10.0, y = 20.0, z = 30.0
+  (y, z) = turned(y, z, pose.roll)
+  (z, x) = turned(z, x, pose.pitch)
+  (x, y) = turned(x, y, pose.yaw)
+  expect (pose.locate(vec3(10.0, 20.0, 30.0)) - pose.position() - vec3(x, y, z)).length() < 1e-8
+}
+
+test "a quarter turn of roll points the wrist's Z axis along the base's -Y" {
+  tip = parse("1 2 3 90 0 0").locate(vec3(0.0, 0.0, 100.0))
+  expect (tip - vec3(1.0, -98.0, 3.0)).length() < 1e-9
+}
