@@ -1,0 +1,87 @@
+import vectors { vec3 }
+import ./pose { Degrees }
+import ./robot { Angles, rounded, touch, true_point, true_tip, varied_touches }
+
+fn solved(poses: [Pose]) -> Fit { solve(poses) else panic("the poses determine the tip") }
+
+test "a case that was worked out by hand" {
+  // A tool 100 mm along Z touches the origin from above, and from two sides.
+  fit = solved(
+    ["0 0 100 180 0 0", "0 100 0 90 0 0", "-100 0 0 0 90 0"].map(line => pose.parse(line))
+  )
+  expect (fit.tip - vec3(0.0, 0.0, 100.0)).length() < 1e-9
+  expect fit.point.length() < 1e-9 and fit.rms_error < 1e-9
+}
+
+test "exact touches give the true tip and point" (more: List<Angles>) {
+  fit = solved(varied_touches() + more.map(each => touch(each.roll, each.pitch, each.yaw)))
+  expect (fit.tip - true_tip).length() < 0.001 and (fit.point - true_point).length() < 0.001
+}
+
+// The sum of squares is convex, so it's least where its slope in all six unknowns is zero.
+test "no other tip or point has a smaller sum of squared errors" (poses: List<Pose>) {
+  fit = solve(poses) else return
+  var by_tip = vec3(0.0, 0.0, 0.0), by_point = vec3(0.0, 0.0, 0.0), squares = 0.0
+  for pose in poses {
+    miss = pose.rotation().apply(fit.tip) + pose.position() - fit.point
+    expect (fit.error_at(pose) - miss.length()).abs() < 1e-6
+    by_tip += pose.rotation().transpose().apply(miss)
+    by_point += miss
+    squares += miss.length_squared()
+  }
+
+  expect by_tip.length() < 1e-5 and by_point.length() < 1e-5
+  expect (fit.rms_error - (squares / F64(poses.size)).sqrt()).abs() < 1e-6
+}
+
+test "fewer than three rotations never determine the tip" (a: Pose, b: Pose, picks: List<Bool>) {
+  expect solve(picks.map(pick => if pick { a } else { b })) is none
+}
+
+test "turns about a single axis never determine the tip" (
+  start: Pose,
+  axis: [i8; 3],
+  turns: List<(Degrees, Pose)>,
+) {
+  first = space.Quat.from_mat3(start.rotation()) else panic("it's a rotation")
+  direction = vec3(F64(axis[0]), F64(axis[1]), F64(axis[2]))
+  var poses = [start].map(pose => pose)
+  for (degrees, place) in turns {
+    turn = space.Quat.from_axis_angle(direction, pose.to_float(degrees).to_radians()) else continue
+    (yaw, pitch, roll) = turn.times(first).to_euler(:zyx)
+    poses.push(Pose {
+      ..place,
+      roll: rounded(roll.to_degrees()),
+      pitch: rounded(pitch.to_degrees()),
+      yaw: rounded(yaw.to_degrees()),
+    })
+  }
+
+  expect solve(poses) is none
+}
+
+test "at a pitch of 90°, roll and yaw turn about the same axis" {
+  expect solve([touch(0, 90, 0), touch(40, 90, 0), touch(0, 90, 70), touch(-50, 90, 30)]) is none
+}
+
+test "slips never move the tip further than the error gain says" (slips: List<(Angles, [i8; 3])>) {
+  var poses = List<Pose>(), squares = 0.0
+  for (angles, steps) in slips {
+    slip = vec3(F64(steps[0]), F64(steps[1]), F64(steps[2])) / 10.0
+    poses.push(touch(angles.roll, angles.pitch, angles.yaw, slip))
+    squares += slip.length_squared()
+  }
+
+  fit = solve(poses) else return
+  rounding = 0.0001 * F64(poses.size).sqrt()
+  expect (fit.tip - true_tip).length() <= fit.error_gain * (squares.sqrt() + rounding)
+}
+
+test "an error gain that was worked out by hand" {
+  fit = solved([touch(30, 0, 0), touch(-30, 0, 0), touch(0, 30, 0), touch(0, -30, 0)])
+
+  // Along X, the two pitches move the tip by ±sin 30°, and each touch is (1 - cos 30°) / 2 from the
+  // mean.
+  information = 2.0 * 0.25 + (1.0 - 0.75.sqrt()).powi(2)
+  expect (fit.error_gain - 1.0 / information.sqrt()).abs() < 1e-9
+}

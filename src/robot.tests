@@ -1,0 +1,29 @@
+// A simulated robot, whose tool and fixed point are known.
+import vectors { vec3 }
+import ./pose { Degrees, Number, Pose, Vector }
+
+pub const true_tip: Vector = vec3(12.0, -34.0, 156.0)
+pub const true_point: Vector = vec3(600.0, 100.0, 50.0)
+
+pub data Angles { roll: Degrees, pitch: Degrees, yaw: Degrees }
+
+// Returns the pose with this rotation that puts the tip on the point, or `slip` away from it.
+pub fn touch(
+  roll: Degrees,
+  pitch: Degrees,
+  yaw: Degrees,
+  slip: Vector = vec3(0.0, 0.0, 0.0),
+) -> Pose {
+  turned = Pose { x: 0, y: 0, z: 0, roll, pitch, yaw }
+  wrist = true_point + slip - turned.locate(true_tip)
+  Pose { ..turned, x: rounded(wrist.x), y: rounded(wrist.y), z: rounded(wrist.z) }
+}
+
+pub fn rounded(value: F64) -> Number {
+  Number.from_float(value, :half_even) else panic("a test's numbers are small")
+}
+
+// Five exact touches from well-spread directions.
+pub fn varied_touches() -> List<Pose> {
+  [touch(180, 0, 0), touch(140, 0, 0), touch(180, 40, 60), touch(-140, 0, -60), touch(180, -40, 0)]
+}
