@@ -1,6 +1,7 @@
 // A simulated robot, whose tool and fixed point are known.
 import vectors { vec3 }
 import ./pose { Degrees, Number, Pose, Vector }
+import ./record { Record }
 
 pub const true_tip: Vector = vec3(12.0, -34.0, 156.0)
 pub const true_point: Vector = vec3(600.0, 100.0, 50.0)
@@ -26,4 +27,10 @@ pub fn rounded(value: F64) -> Number {
 // Five exact touches from well-spread directions.
 pub fn varied_touches() -> List<Pose> {
   [touch(180, 0, 0), touch(140, 0, 0), touch(180, 40, 60), touch(-140, 0, -60), touch(180, -40, 0)]
+}
+
+pub fn record_of(poses: [Pose]) -> Record {
+  var record = Record.new()
+  for pose in poses { record.add_touch(pose) }
+  record
 }
