@@ -1,10 +1,11 @@
 // The state of the wizard, and what the user can do to it.
-import ./pose { Pose }
+import ./pose
+import ./record { Record }
 
 pub type Mode = browsing | typing_touch
 
 pub data App {
-  touches: List<Pose> = [],
+  record: Record = Record.new(),
   mode: Mode = :browsing,
   selected: Size = 0,
   typed: Text = "",
@@ -24,7 +25,17 @@ pub fn App.enter_touch(edit self) {
     return
   }
 
-  @selected = @touches.size
-  @touches.push(touch)
+  @record.add_touch(touch) catch refusal {
+    @warning = refusal.message()
+    return
+  }
+
+  @selected = @record.touches.size - 1
   @switch_to(:browsing)
+}
+
+// Excludes the selected touch, or puts it back in the fit.
+pub fn App.toggle_exclusion(edit self) {
+  touch = @record.touches.get(@selected) else return
+  @record.set_excluded(@selected, not touch.is_excluded)
 }

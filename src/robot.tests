@@ -34,3 +34,11 @@ pub fn record_of(poses: [Pose]) -> Record {
   for pose in poses { record.add_touch(pose) }
   record
 }
+
+// Returns the pose as the user would type it.
+pub fn typed(pose: Pose) -> Text {
+  "{pose.x} {pose.y} {pose.z} {pose.roll} {pose.pitch} {pose.yaw}"
+}
+
+// Returns the keys that add these touches.
+pub fn keys_to_add(poses: [Pose]) -> Text { poses.map(pose => "a{typed(pose)}\r").join("") }

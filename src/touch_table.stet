@@ -1,38 +1,67 @@
-// The table of touches.
+// The table of touches, with each one's error.
 import extra/term_ui as ui
+import extra/tui { Style }
+import ./fit { Fit }
 import ./pose { Pose }
+import ./record { Record }
+import ./styles
+import ./wording { decimal, hundredths }
 
-table Column | title: Str | width: Size {
-  number     | "#"        | 3
-  x          | "X"        | 8
-  y          | "Y"        | 8
-  z          | "Z"        | 8
-  roll       | "Roll"     | 7
-  pitch      | "Pitch"    | 7
-  yaw        | "Yaw"      | 7
+table Column | title: Str | align: ui.Align {
+  name       | "#"        | :right
+  x          | "X"        | :right
+  y          | "Y"        | :right
+  z          | "Z"        | :right
+  roll       | "Roll"     | :right
+  pitch      | "Pitch"    | :right
+  yaw        | "Yaw"      | :right
+  error      | "Error"    | :right
+  remark     | ""         | :left
 }
+
+table Remark | text: Str  | style: Style {
+  ordinary   | ""         | styles.plain
+  excluded   | "excluded" | styles.muted
+}
+
+data Row { name: Text, pose: Pose, remark: Remark }
 
 // Returns the row that's selected now.
-pub fn show(touches: [Pose], selected: Size) -> Size {
+pub fn show(record: Record, selected: Size) -> Size {
+  fit = record.fit()
+  rows = rows_of(record)
   headings = Column.all.map(column => {
-    ui.TableColumn { title: column.title, width: :fixed(column.width), align: :right }
+    width: ui.Length = if column is :remark { :fill } else { :fit }
+    ui.TableColumn { title: column.title, width, align: column.align }
   })
 
-  ui.table_list("touches", headings, touches.size, selected, takes_focus: false, (row, column) => {
-    ui.label(cell(row, touches[row], Column.all[column]), align: :right)
+  ui.table_list("touches", headings, rows.size, selected, takes_focus: false, (index, place) => {
+    (row, column) = (rows[index], Column.all[place])
+    ui.label(cell(row, column, fit), style: row.remark.style, align: column.align)
   })
 }
 
-fn cell(row: Size, touch: Pose, column: Column) -> Text {
+fn rows_of(record: Record) -> List<Row> {
+  var rows = List<Row>()
+  for index, touch in record.touches {
+    remark: Remark = if touch.is_excluded { :excluded } else { :ordinary }
+    rows.push(Row { name: "{index + 1}", pose: touch.pose, remark })
+  }
+
+  rows
+}
+
+// Cells are padded so that the columns don't move for ordinary numbers, but can grow for others.
+fn cell(row: Row, column: Column, fit: Fit?) -> Text {
   match column {
-    :number => "{row + 1}"
-    :x => typed_number(touch.x)
-    :y => typed_number(touch.y)
-    :z => typed_number(touch.z)
-    :roll => typed_number(touch.roll)
-    :pitch => typed_number(touch.pitch)
-    :yaw => typed_number(touch.yaw)
+    :name => row.name.pad_start(3)
+    :x => decimal(row.pose.x).pad_start(8)
+    :y => decimal(row.pose.y).pad_start(8)
+    :z => decimal(row.pose.z).pad_start(8)
+    :roll => decimal(row.pose.roll).pad_start(7)
+    :pitch => decimal(row.pose.pitch).pad_start(7)
+    :yaw => decimal(row.pose.yaw).pad_start(7)
+    :error => (fit.map(found => hundredths(found.error_at(row.pose))) else "-").pad_start(6)
+    :remark => row.remark.text
   }
 }
-
-fn typed_number(number: pose.Number) -> Text { pose.to_float(number).round_to(2).to_fixed(2) }

@@ -1,33 +1,36 @@
 // What the screen shows, and what each key does.
 import extra/term_ui as ui
-import extra/tui { Style }
 import ./app { App }
+import ./guidance
+import ./styles
 import ./touch_table
 
 // This runs again after every key, so it changes the state only inside a handler.
 pub fn show(edit app: App) {
-  ui.label("Tool Tip Wizard", style: Style { bold: true })
+  ui.label("Tool Tip Wizard", style: styles.strong)
   ui.panel("Touches (mm and degrees)", height: :fill, () => {
-    app.selected = touch_table.show(app.touches, app.selected)
+    app.selected = touch_table.show(app.record, app.selected)
   })
 
+  guidance.show(app.record)
   match app.mode {
     :browsing => commands(edit app)
     :typing_touch => pose_input(edit app)
   }
 
-  ui.label(app.warning, style: Style { color: :red, bold: true })
+  ui.label(app.warning, style: styles.bad)
   ui.key_help()
 }
 
 fn commands(edit app: App) {
   if ui.is_pressed(:char('a'), help: "add touch") { app.switch_to(:typing_touch) }
+  if ui.is_pressed(:char('x'), help: "exclude/include") { app.toggle_exclusion() }
   if ui.is_pressed(:char('q'), help: "quit") { ui.quit() }
 }
 
 fn pose_input(edit app: App) {
   ui.row(gap: 1, () => {
-    ui.label("Touch {app.touches.size + 1}:", style: Style { color: :cyan, bold: true })
+    ui.label("Touch {app.record.touches.size + 1}:", style: styles.prompt)
     if ui.text_input("pose", edit app.typed, placeholder: "X Y Z roll pitch yaw, then Enter") {
       app.enter_touch()
     }

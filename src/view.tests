@@ -1,5 +1,8 @@
 // A Session runs the view with no terminal.
+import vectors { vec3 }
+import ./robot { keys_to_add, touch, varied_touches }
 
+const up = "\x1b[A"
 const escape = "\x1b"
 
 type Wizard { app: App = App {}, session: ui.Session = ui.Session.new((80, 24)) }
@@ -27,4 +30,45 @@ test "letters aren't commands while a pose is typed, and Escape drops the line" 
   var wizard = Wizard {}
   expect wizard.press("a1 q").contains("Touch 1: 1 q") and not wizard.session.has_quit()
   expect not wizard.press(escape).contains("Touch 1:")
+}
+
+// Returns the words of the table's row that has this name.
+fn row_named(screen: Str, name: Str) -> List<Text> {
+  rows = screen.replace("│", " ").lines().map(line => line.words().map(word => "{word}"))
+  rows.first_where(words => words.size >= 8 and words[0] == name) else panic("no row {name}")
+}
+
+test "varied touches show the tip, and each touch's error" {
+  var wizard = Wizard {}
+  expect wizard.press(keys_to_add(varied_touches()[..2])).contains("Not determined yet.")
+  expect wizard.press(keys_to_add(varied_touches()[2..3])).contains("not to be trusted")
+
+  screen = wizard.press(keys_to_add(varied_touches()[3..]))
+  expect screen.contains("X 12.00  Y -34.00  Z 156.00 mm") and screen.contains("varied enough")
+  expect row_named(screen, "3")[7..] == ["0.00"]
+}
+
+test "the screen says when the poses are too alike" {
+  var wizard = Wizard {}
+  twists = [touch(180, 0, 0), touch(180, 0, 50), touch(180, 0, 100), touch(180, 0, 150)]
+  screen = wizard.press(keys_to_add(twists))
+  expect screen.contains("the tip is undetermined") and row_named(screen, "1")[7..] == ["-"]
+  expect wizard.press(keys_to_add([touch(175, 0, 0)])).contains("Too alike to trust")
+}
+
+test "x excludes the selected touch, which still shows its error, and puts it back" {
+  var wizard = Wizard {}
+  slipped = touch(150, 20, 100, vec3(8.0, 0.0, 0.0))
+  before = wizard.press(keys_to_add(varied_touches()[..4] + [slipped, varied_touches()[4]]) + up)
+  expect not before.contains("Z 156.00")
+
+  after = wizard.press("x")
+  expect after.contains("X 12.00  Y -34.00  Z 156.00 mm")
+  expect row_named(after, "5")[7..] == ["8.00", "excluded"]
+  expect wizard.press("x") == before
+}
+
+test "a touch that's typed twice is refused" {
+  var wizard = Wizard {}
+  expect wizard.press("a1 2 3 4 5 6\ra1 2 3 4 5 6.0\r").contains("the numbers of touch 1")
 }

@@ -1,0 +1,45 @@
+// The panels that say what the touches have found, and what to do next.
+import extra/term_ui as ui
+import ./fit { Fit }
+import ./record { Record }
+import ./styles
+import ./verdict { Verdict, max_error_gain, min_touches }
+import ./wording { hundredths, xyz }
+
+pub fn show(record: Record) {
+  state = verdict.judge(record)
+  ui.panel("Tip offset from the wrist", padding: (1, 0), () => tip_summary(record.fit(), state))
+  ui.panel("Next", padding: (1, 0), () => next_step(record, state))
+}
+
+fn tip_summary(found: Fit?, state: Verdict) {
+  fit = found else return ui.label("Not determined yet.", style: styles.muted)
+  if state is :too_few | :too_alike {
+    ui.label("{xyz(fit.tip)} mm  (not to be trusted yet)", style: styles.muted)
+  } else {
+    ui.label("{xyz(fit.tip)} mm", style: styles.strong)
+  }
+
+  ui.text(
+    "RMS error {hundredths(fit.rms_error)} mm. "
+      + "An error of 1 mm can move the tip {hundredths(fit.error_gain)} mm (limit {max_error_gain})."
+  )
+}
+
+fn next_step(record: Record, state: Verdict) {
+  match state {
+    :too_few => ui.text(
+      "Touch the tip to one fixed point, and press a to type the wrist's pose. "
+        + "You have {record.fitted_poses().size} of at least {min_touches} touches."
+    )
+    :undetermined => ui.text(
+      "Too alike: with turns about one axis at most, the tip is undetermined.",
+      style: styles.caution,
+    )
+    :too_alike => ui.text(
+      "Too alike to trust, however small the errors look. Add a different touch.",
+      style: styles.caution,
+    )
+    :needs_check => ui.text("The poses are varied enough.", style: styles.good)
+  }
+}
