@@ -1,10 +1,11 @@
 // The state of the wizard, and what the user can do to it.
 import ./pose
-import ./record { Record }
+import ./record { Record, Tolerance, default_tolerance }
 
 pub type Mode = browsing | typing_touch
 
 pub data App {
+  tolerance: Tolerance = default_tolerance,
   record: Record = Record.new(),
   mode: Mode = :browsing,
   selected: Size = 0,

@@ -1,15 +1,28 @@
 // The panels that say what the touches have found, and what to do next.
 import extra/term_ui as ui
 import ./fit { Fit }
-import ./record { Record }
+import ./record { Record, Tolerance }
 import ./styles
 import ./verdict { Verdict, max_error_gain, min_touches }
 import ./wording { hundredths, xyz }
 
-pub fn show(record: Record) {
+pub fn show(record: Record, tolerance: Tolerance) {
   state = verdict.judge(record)
   ui.panel("Tip offset from the wrist", padding: (1, 0), () => tip_summary(record.fit(), state))
-  ui.panel("Next", padding: (1, 0), () => next_step(record, state))
+  ui.panel("Next", padding: (1, 0), () => {
+    suspicion(record, tolerance)
+    next_step(record, state)
+  })
+}
+
+fn suspicion(record: Record, tolerance: Tolerance) {
+  numbers = record.suspicious_numbers(tolerance)
+  if numbers.is_empty() { return }
+  which = numbers.map(number => "{number}").join(" or ")
+  ui.text(
+    "Touch {which} looks wrong. It stays in the fit unless you exclude it.",
+    style: styles.caution,
+  )
 }
 
 fn tip_summary(found: Fit?, state: Verdict) {

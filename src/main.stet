@@ -7,10 +7,13 @@ import screen_io { ScreenIo }
 import terminal
 import extra/term_ui as ui
 import ./app { App }
+import ./record { Tolerance, default_tolerance }
 import ./view
 
 // Finds a robot tool's tip from typed wrist poses.
-data Options is cli.Cli {}
+data Options is cli.Cli {
+  tolerance: Tolerance = default_tolerance,  // how far a touch may miss, in mm
+}
 
 // How long the program has to finish after a signal such as SIGTERM.
 const time_to_stop = 5s
@@ -29,8 +32,8 @@ fn run_on_screen(edit app: App) -> ui.Ending {
 }
 
 fn main() -> u8 {
-  _ = cli.read<Options>("tipwizard") catch e { return cli.report(e) }
-  var app = App {}
+  options = cli.read<Options>("tipwizard") catch e { return cli.report(e) }
+  var app = App { tolerance: options.tolerance }
   ending = run_on_screen(edit app) catch e {
     return io.report(1, "tipwizard: can't use the terminal: {e}")
   }

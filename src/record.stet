@@ -1,6 +1,12 @@
 // The record of one attempt at a calibration: every touch that the user has entered.
 import ./fit { Fit }
-import ./pose { Pose }
+import ./pose { Number, Pose }
+import ./suspects
+
+// How far from the fixed point a touch may land, in millimetres.
+pub type Tolerance = Number where it > 0, "must be more than 0"
+
+pub const default_tolerance: Tolerance = 1
 
 pub data Touch { pose: Pose, is_excluded: Bool }
 
@@ -63,3 +69,24 @@ pub fn Record.fitted_poses(self) -> List<Pose> {
 }
 
 pub fn Record.fit(self) -> Fit? { fit.solve(@fitted_poses()) }
+
+// Returns the numbers of the touches in the fit, counting from 1 as the user does.
+pub fn Record.fitted_numbers(self) -> List<Int> {
+  var numbers = List<Int>()
+  for index, touch in @touches {
+    if not touch.is_excluded { numbers.push(index + 1) }
+  }
+
+  numbers
+}
+
+// Returns the numbers of the touches in the fit that look wrong.
+pub fn Record.suspicious_numbers(self, tolerance: Tolerance) -> List<Int> {
+  is_suspicious = suspects.find(@fitted_poses(), pose.to_float(tolerance))
+  var numbers = List<Int>()
+  for index, number in @fitted_numbers() {
+    if is_suspicious[index] { numbers.push(number) }
+  }
+
+  numbers
+}

@@ -3,7 +3,7 @@ import extra/term_ui as ui
 import extra/tui { Style }
 import ./fit { Fit }
 import ./pose { Pose }
-import ./record { Record }
+import ./record { Record, Tolerance }
 import ./styles
 import ./wording { decimal, hundredths }
 
@@ -19,17 +19,18 @@ table Column | title: Str | align: ui.Align {
   remark     | ""         | :left
 }
 
-table Remark | text: Str  | style: Style {
-  ordinary   | ""         | styles.plain
-  excluded   | "excluded" | styles.muted
+table Remark | text: Str    | style: Style {
+  ordinary   | ""           | styles.plain
+  suspicious | "suspicious" | styles.caution
+  excluded   | "excluded"   | styles.muted
 }
 
 data Row { name: Text, pose: Pose, remark: Remark }
 
 // Returns the row that's selected now.
-pub fn show(record: Record, selected: Size) -> Size {
+pub fn show(record: Record, tolerance: Tolerance, selected: Size) -> Size {
   fit = record.fit()
-  rows = rows_of(record)
+  rows = rows_of(record, tolerance)
   headings = Column.all.map(column => {
     width: ui.Length = if column is :remark { :fill } else { :fit }
     ui.TableColumn { title: column.title, width, align: column.align }
@@ -41,10 +42,18 @@ pub fn show(record: Record, selected: Size) -> Size {
   })
 }
 
-fn rows_of(record: Record) -> List<Row> {
+fn rows_of(record: Record, tolerance: Tolerance) -> List<Row> {
+  suspicious = record.suspicious_numbers(tolerance)
   var rows = List<Row>()
   for index, touch in record.touches {
-    remark: Remark = if touch.is_excluded { :excluded } else { :ordinary }
+    remark: Remark = if touch.is_excluded {
+      :excluded
+    } else if suspicious.has(index + 1) {
+      :suspicious
+    } else {
+      :ordinary
+    }
+
     rows.push(Row { name: "{index + 1}", pose: touch.pose, remark })
   }
 

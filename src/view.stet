@@ -9,10 +9,10 @@ import ./touch_table
 pub fn show(edit app: App) {
   ui.label("Tool Tip Wizard", style: styles.strong)
   ui.panel("Touches (mm and degrees)", height: :fill, () => {
-    app.selected = touch_table.show(app.record, app.selected)
+    app.selected = touch_table.show(app.record, app.tolerance, app.selected)
   })
 
-  guidance.show(app.record)
+  guidance.show(app.record, app.tolerance)
   match app.mode {
     :browsing => commands(edit app)
     :typing_touch => pose_input(edit app)

@@ -3,6 +3,7 @@ import vectors { vec3 }
 import ./robot { keys_to_add, touch, varied_touches }
 
 const up = "\x1b[A"
+const down = "\x1b[B"
 const escape = "\x1b"
 
 type Wizard { app: App = App {}, session: ui.Session = ui.Session.new((80, 24)) }
@@ -71,4 +72,16 @@ test "x excludes the selected touch, which still shows its error, and puts it ba
 test "a touch that's typed twice is refused" {
   var wizard = Wizard {}
   expect wizard.press("a1 2 3 4 5 6\ra1 2 3 4 5 6.0\r").contains("the numbers of touch 1")
+}
+
+test "a suspicious touch is pointed out, and stays in the fit until the user excludes it" {
+  var wizard = Wizard {}
+  slipped = touch(150, 20, 100, vec3(8.0, 0.0, 0.0))
+  _ = wizard.press(keys_to_add(varied_touches() + [slipped]) + up.repeat(5) + "x")
+
+  // Excluding touch 1 doesn't renumber the others.
+  screen = wizard.press(down.repeat(5))
+  expect screen.contains("Touch 6 looks wrong") and row_named(screen, "6")[8..] == ["suspicious"]
+  expect wizard.app.record.fitted_poses().has(slipped)
+  expect not wizard.press("x").contains("looks wrong")
 }

@@ -1,0 +1,72 @@
+import ./pose { Vector }
+import ./robot { Angles, touch, varied_touches }
+
+fn slipped(pose: Pose, slip: Vector) -> Pose { touch(pose.roll, pose.pitch, pose.yaw, slip) }
+
+fn squared_errors(poses: [Pose]) -> F64? {
+  found = try fit.solve(poses)
+  poses.sum(pose => found.error_at(pose).powi(2))
+}
+
+test "the shortcut agrees with fitting again without each touch" (slips: List<(Angles, [i8; 3])>) {
+  poses = slips.map(((angles, steps)) => {
+    slip = vec3(F64(steps[0]), F64(steps[1]), F64(steps[2])) / 10.0
+    touch(angles.roll, angles.pitch, angles.yaw, slip)
+  })
+
+  drops = drops_without_each(poses) else return
+  with_all = squared_errors(poses) else panic("there's a fit")
+  for index, drop in drops {
+    others = poses[..index] + poses[index + 1..]
+    expect (with_all - (squared_errors(others) else continue) - drop).abs() < 0.001
+  }
+}
+
+test "touches within the tolerance aren't suspicious" {
+  var poses = varied_touches()
+  expect not find(poses, 1.0).has(true)
+  poses[2] = slipped(poses[2], vec3(0.5, -0.5, 0.5))
+  expect not find(poses, 1.0).has(true)
+  expect find(poses, 0.1)[2]
+}
+
+test "one slip is pinned on the touch that slipped, and on no other" {
+  culprit = each(0..5)
+  var poses = varied_touches()
+  slip = each(vec3(10.0, 0.0, 0.0), vec3(0.0, -10.0, 0.0), vec3(0.0, 0.0, 10.0))
+  poses[culprit] = slipped(poses[culprit], slip)
+  expect find(poses, 1.0) == List.filled_by(5, index => index == culprit)
+}
+
+test "a slip is found even where another touch has the larger error" {
+  // The last touch is far from the others, so the fit follows it closely.
+  poses = [
+    touch(0, 0, 0),
+    touch(20, 0, 0),
+    touch(0, 20, 0),
+    touch(-20, 0, 0),
+    touch(0, -80, 0, vec3(20.0, 0.0, 0.0)),
+  ]
+
+  found = fit.solve(poses) else panic("there's a fit")
+  expect poses.find_max_by(pose => found.error_at(pose)) != 4
+  expect find(poses, 1.0) == [false, false, false, false, true]
+}
+
+test "when either of two touches could be wrong, both are suspicious" {
+  // Only the last two say where the tip is along Z, and they disagree about just that.
+  tilted = touch(90, 0, 0)
+  poses = [
+    touch(0, 0, 0),
+    touch(0, 0, 90),
+    touch(0, 0, 180),
+    tilted,
+    slipped(tilted, vec3(0.0, 5.0, 5.0)),
+  ]
+  expect find(poses, 1.0) == [false, false, false, true, true]
+}
+
+test "nothing is suspicious until there's a fit" {
+  expect find([], 1.0).is_empty()
+  expect find([touch(0, 0, 0), touch(0, 0, 0, vec3(50.0, 0.0, 0.0))], 1.0) == [false, false]
+}
