@@ -3,6 +3,7 @@ import extra/term_ui as ui
 import ./fit { Fit }
 import ./record { Record, Tolerance }
 import ./styles
+import ./suggestion
 import ./verdict { Verdict, max_error_gain, min_touches }
 import ./wording { hundredths, xyz }
 
@@ -12,6 +13,7 @@ pub fn show(record: Record, tolerance: Tolerance) {
   ui.panel("Next", padding: (1, 0), () => {
     suspicion(record, tolerance)
     next_step(record, state)
+    direction(record)
   })
 }
 
@@ -55,4 +57,15 @@ fn next_step(record: Record, state: Verdict) {
     )
     :needs_check => ui.text("The poses are varied enough.", style: styles.good)
   }
+}
+
+fn direction(record: Record) {
+  next = suggestion.suggest(record.fitted_poses()) else return
+  turns = next.turns.map(turn => "{turn.degrees}° about base {turn.axis.title}").join(", then ")
+  angles = [next.roll, next.pitch, next.yaw].map(angle => angle.text().without_trailing_zeros())
+  ui.text(
+    "Try roll {angles[0]}, pitch {angles[1]}, yaw {angles[2]}.\n"
+      + "From touch {record.fitted_numbers()[next.from]}, that's a turn of {turns}.",
+    style: styles.hint,
+  )
 }

@@ -4,6 +4,7 @@ import extra/space
 
 pub type Vector = vectors.Vec3<F64>
 pub type Matrix = space.Mat3<F64>
+pub type Orientation = space.Quat<F64>
 
 // Typed numbers are kept as decimals, so that the record compares and reads back exactly.
 pub type Number = Decimal(4)
@@ -69,11 +70,17 @@ pub fn to_float(number: Number) -> F64 { F64(number.units) / 10_000.0 }
 
 pub fn Pose.position(self) -> Vector { vec3(to_float(@x), to_float(@y), to_float(@z)) }
 
-// Turns a vector in the wrist's frame into one in the base's.
-pub fn Pose.rotation(self) -> Matrix {
+pub fn Pose.orientation(self) -> Orientation {
   // extra/space turns about the moving axes, which is the same in the opposite order.
-  turn = space.Quat.from_euler(:zyx, radians(@yaw), radians(@pitch), radians(@roll))
-  space.Mat3.from_quat(turn)
+  space.Quat.from_euler(:zyx, radians(@yaw), radians(@pitch), radians(@roll))
+}
+
+// Turns a vector in the wrist's frame into one in the base's.
+pub fn Pose.rotation(self) -> Matrix { space.Mat3.from_quat(@orientation()) }
+
+// Returns the size of the smallest turn from one orientation to the other.
+pub fn degrees_between(a: Orientation, b: Orientation) -> F64 {
+  a.inverse().times(b).to_rotation_vector().length().to_degrees()
 }
 
 fn radians(angle: Degrees) -> F64 { to_float(angle).to_radians() }

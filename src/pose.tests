@@ -38,3 +38,15 @@ test "a quarter turn of roll points the wrist's Z axis along the base's -Y" {
   tip = parse("1 2 3 90 0 0").locate(vec3(0.0, 0.0, 100.0))
   expect (tip - vec3(1.0, -98.0, 3.0)).length() < 1e-9
 }
+
+fn degrees_apart(a: Str, b: Str) -> F64 {
+  degrees_between(parse("0 0 0 {a}").orientation(), parse("0 0 0 {b}").orientation()).round_to(6)
+}
+
+test "orientations are compared by the smallest turn, however they're spelled" {
+  expect degrees_apart("10 0 0", "-20 0 0") == 30.0
+  expect degrees_apart("179 0 0", "-179 0 0") == 2.0
+  expect degrees_apart("0 0 0", "0 0 360") == 0.0
+  expect degrees_apart("180 0 0", "0 180 180") == 0.0
+  expect degrees_apart("0 0 0", "0 180 0") == 180.0
+}

@@ -85,3 +85,10 @@ test "a suspicious touch is pointed out, and stays in the fit until the user exc
   expect wizard.app.record.fitted_poses().has(slipped)
   expect not wizard.press("x").contains("looks wrong")
 }
+
+test "the suggestion starts from a touch that's in the fit" {
+  var wizard = Wizard {}
+  screen = wizard.press(keys_to_add([touch(0, 90, 0)]) + "x" + keys_to_add([touch(180, 0, 0)]))
+  expect screen.contains("Try roll -140, pitch 0, yaw 60.")
+  expect screen.contains("From touch 2, that's a turn of 40° about base X, then 60° about base Z.")
+}

@@ -1,0 +1,44 @@
+import ./robot { record_of, touch }
+import ./verdict
+
+fn suggested(poses: [Pose]) -> Pose {
+  next = suggest(poses) else panic("there's a direction left")
+  touch(next.roll, next.pitch, next.yaw)
+}
+
+test "from any first touch, three suggestions are enough to trust the fit" (first: Pose) {
+  var poses: List<Pose> = [first]
+  for _ in 0..3 { poses.push(suggested(poses)) }
+  expect verdict.judge(record_of(poses)) == :needs_check
+}
+
+test "touches that only twist are told to tilt, which determines the tip" {
+  poses: List<Pose> = [touch(180, 0, 0), touch(180, 0, 90), touch(180, 0, 180), touch(180, 0, -90)]
+  expect suggest(poses) is some(next) and next.turns[0].axis != :z
+  expect verdict.judge(record_of(poses + [suggested(poses)])) == :needs_check
+}
+
+test "a suggestion makes the tip more certain" (poses: List<Pose>) {
+  next = suggest(poses) else return
+  before = fit.solve(poses) else return
+  after = fit.solve(poses + [next.pose()]) else panic("a touch can't undo a fit")
+  expect after.error_gain <= before.error_gain + 1e-9
+  expect uncertainty(poses + [next.pose()]) < uncertainty(poses)
+}
+
+test "the turns are about the base's axes, in order" {
+  turns = [Turn { axis: :x, degrees: 40 }, Turn { axis: :z, degrees: -60 }]
+  next = suggestion_of(0, touch(180, 0, 0).orientation(), turns)
+  expect (next.roll, next.pitch, next.yaw) == (-140, 0, -60)
+}
+
+test "suggestions stay near the first touch, and run out rather than repeat" {
+  var poses: List<Pose> = [touch(180, 0, 0)]
+  while suggest(poses) is some(next) {
+    expect poses.size < 40
+    expect pose.degrees_between(poses[0].orientation(), next.pose().orientation()) < 90.0
+    poses.push(next.pose())
+  }
+
+  expect suggest([]) is none
+}
