@@ -5,15 +5,15 @@ import ./record { Record, Tolerance }
 import ./styles
 import ./suggestion
 import ./verdict { Verdict, max_error_gain, min_touches }
-import ./wording { hundredths, xyz }
+import ./wording { exact, hundredths, xyz }
 
 pub fn show(record: Record, tolerance: Tolerance) {
-  state = verdict.judge(record)
+  state = verdict.judge(record, tolerance)
   ui.panel("Tip offset from the wrist", padding: (1, 0), () => tip_summary(record.fit(), state))
   ui.panel("Next", padding: (1, 0), () => {
     suspicion(record, tolerance)
-    next_step(record, state)
-    direction(record)
+    next_step(record, tolerance, state)
+    if state is not :check_passed(_) { direction(record) }
   })
 }
 
@@ -29,7 +29,7 @@ fn suspicion(record: Record, tolerance: Tolerance) {
 
 fn tip_summary(found: Fit?, state: Verdict) {
   fit = found else return ui.label("Not determined yet.", style: styles.muted)
-  if state is :too_few | :too_alike {
+  if not state.is_varied_enough() {
     ui.label("{xyz(fit.tip)} mm  (not to be trusted yet)", style: styles.muted)
   } else {
     ui.label("{xyz(fit.tip)} mm", style: styles.strong)
@@ -41,7 +41,7 @@ fn tip_summary(found: Fit?, state: Verdict) {
   )
 }
 
-fn next_step(record: Record, state: Verdict) {
+fn next_step(record: Record, tolerance: Tolerance, state: Verdict) {
   match state {
     :too_few => ui.text(
       "Touch the tip to one fixed point, and press a to type the wrist's pose. "
@@ -55,16 +55,28 @@ fn next_step(record: Record, state: Verdict) {
       "Too alike to trust, however small the errors look. Add a different touch.",
       style: styles.caution,
     )
-    :needs_check => ui.text("The poses are varied enough.", style: styles.good)
+    :needs_check if record.checks.is_empty() => ui.text(
+      "The poses are varied enough. Press c to check with one more touch.",
+      style: styles.good,
+    )
+    :needs_check => ui.text("The fit has changed since the last check. Press c to check it again.")
+    :check_failed(error) => ui.text(
+      "The check missed by {hundredths(error)} mm, which is over the limit of {exact(tolerance)} mm.\n"
+        + "Improve the touches, or press c to check again.",
+      style: styles.bad,
+    )
+    :check_passed(error) => ui.text(
+      "The check passed: it landed {hundredths(error)} mm from the point (limit {exact(tolerance)} mm).",
+      style: styles.good,
+    )
   }
 }
 
 fn direction(record: Record) {
   next = suggestion.suggest(record.fitted_poses()) else return
   turns = next.turns.map(turn => "{turn.degrees}° about base {turn.axis.title}").join(", then ")
-  angles = [next.roll, next.pitch, next.yaw].map(angle => angle.text().without_trailing_zeros())
   ui.text(
-    "Try roll {angles[0]}, pitch {angles[1]}, yaw {angles[2]}.\n"
+    "Try roll {exact(next.roll)}, pitch {exact(next.pitch)}, yaw {exact(next.yaw)}.\n"
       + "From touch {record.fitted_numbers()[next.from]}, that's a turn of {turns}.",
     style: styles.hint,
   )

@@ -10,9 +10,24 @@ pub const default_tolerance: Tolerance = 1
 
 pub data Touch { pose: Pose, is_excluded: Bool }
 
-pub type Record { pub readonly touches: List<Touch> }
-  // Every touch stays in the record, in its place and as it was entered.
+// A checking touch, and the numbers of the touches whose fit it was made to check.
+pub data Check { pose: Pose, of_touches: List<Int> }
+
+// A checking touch that's fewer degrees than this from a fitted one would agree with it even if the
+// tip were wrong.
+pub const min_check_angle = 10.0
+
+pub type Record { pub readonly touches: List<Touch>, pub readonly checks: List<Check> }
+  // No checking touch is among those that can be fitted.
+  claim every check in @checks {
+    every touch in @touches { touch.pose != check.pose }
+  }
+
+  // Every touch and every check stays in the record, in its place and as it was entered.
   claim every method { keeps_touches(old @touches, @touches) }
+  claim every method {
+    old @checks.size <= @checks.size and @checks[..old @checks.size] == old @checks
+  }
 
   // Only `set_excluded` changes which touches are excluded, and a new touch never is.
   claim every method except [set_excluded] {
@@ -25,30 +40,72 @@ spec fn keeps_touches(before: [Touch], after: [Touch]) -> Bool {
   before.size <= after.size and every index, touch in before { after[index].pose == touch.pose }
 }
 
-pub type Refusal = repeats_touch(index: Size)
+pub type Refusal = repeats_touch(index: Size) | repeats_check(index: Size) | too_near(index: Size)
 
 pub fn Refusal.message(self) -> Text {
   match self {
     :repeats_touch(index) => "Those are the numbers of touch {index + 1}. Make a new touch."
+    :repeats_check(index) => "Those are the numbers of check C{index + 1}. Make a new touch."
+    :too_near(index) => "Too like touch {index + 1} to check anything. Turn {min_check_angle}° or more from every touch."
   }
 }
 
-pub fn Record.new() -> Record { Record { touches: [] } }
+pub fn Record.new() -> Record { Record { touches: [], checks: [] } }
+
+spec fn Record.holds(self, pose: Pose) -> Bool {
+  @touches.any(touch => touch.pose == pose) or @checks.any(check => check.pose == pose)
+}
 
 // The same numbers twice are one measurement, which would look like the evidence of two.
+fn Record.refuse_repeat(self, pose: Pose) {
+  if @touches.find_where(touch => touch.pose == pose) is some(index) {
+    fail Refusal.repeats_touch(index)
+  }
+
+  if @checks.find_where(check => check.pose == pose) is some(index) {
+    fail Refusal.repeats_check(index)
+  }
+}
+
 pub fn Record.add_touch(edit self, pose: Pose) {
-  claim fails == (old @touches).any(touch => touch.pose == pose)
+  claim fails == (old self).holds(pose)
   claim if succeeds {
     @touches == old @touches + [Touch { pose, is_excluded: false }]
   }
 
   claim if fails { self == old self }
 
-  if @touches.find_where(touch => touch.pose == pose) is some(index) {
-    fail Refusal.repeats_touch(index)
+  @refuse_repeat(pose)
+  @touches.push(Touch { pose, is_excluded: false })
+}
+
+pub fn Record.add_check(edit self, pose: Pose) {
+  claim @touches == old @touches
+  claim if succeeds {
+    @checks == old @checks + [Check { pose, of_touches: (old self).fitted_numbers() }]
   }
 
-  @touches.push(Touch { pose, is_excluded: false })
+  claim if fails { self == old self }
+
+  @refuse_repeat(pose)
+  if @touches.find_where(touch => not touch.is_excluded and are_near(touch.pose, pose))
+      is some(index) {
+    fail Refusal.too_near(index)
+  }
+
+  @checks.push(Check { pose, of_touches: @fitted_numbers() })
+}
+
+// Rounding keeps a turn of exactly the limit from falling just short of it.
+fn are_near(a: Pose, b: Pose) -> Bool {
+  pose.degrees_between(a.orientation(), b.orientation()).round_to(6) < min_check_angle
+}
+
+// Returns the latest checking touch, unless the fit has changed since. Otherwise the user could
+// exclude touches until the check passed, and it would have shaped the fit after all.
+pub fn Record.final_check(self) -> Pose? {
+  latest = try @checks.last()
+  if latest.of_touches == @fitted_numbers() { latest.pose } else { none }
 }
 
 pub fn Record.set_excluded(edit self, index: Size, is_excluded: Bool) {
@@ -63,6 +120,7 @@ pub fn Record.set_excluded(edit self, index: Size, is_excluded: Bool) {
 // Returns the poses that go into the fit.
 pub fn Record.fitted_poses(self) -> List<Pose> {
   claim every pose in result { @touches.has(Touch { pose, is_excluded: false }) }
+  claim every check in @checks { not result.has(check.pose) }
   claim every touch in @touches { touch.is_excluded or result.has(touch.pose) }
 
   @touches.filter(touch => not touch.is_excluded).map(touch => touch.pose)

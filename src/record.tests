@@ -21,3 +21,28 @@ test "a touch can't be entered twice, even after it's excluded" {
   record.set_excluded(1, true)
   expect record.add_touch(varied_touches()[1]) fails :repeats_touch(1)
 }
+
+test "a check, however far off, leaves the fit exactly as it was" (check: Pose) {
+  var record = record_of(varied_touches())
+  record.add_check(check) catch _ { return }
+  expect record.final_check() == check and record.fit() == fit.solve(varied_touches())
+}
+
+test "a check can't be entered again, as a touch or as a check" {
+  var record = record_of(varied_touches())
+  record.add_check(touch(150, 20, 100))
+  expect record.add_touch(touch(150, 20, 100)) fails :repeats_check(0)
+  expect record.add_check(touch(150, 20, 100)) fails :repeats_check(0)
+}
+
+test "a check has to come from a new direction" {
+  var record = record_of(varied_touches())
+  expect record.add_check(touch(131, 0, 0)) fails :too_near(1)
+  expect record.add_check(touch(-180, 0, 360, vec3(0.1, 0.0, 0.0))) fails :too_near(0)
+  record.add_check(touch(130, 0, 0))
+
+  // An excluded touch's direction is free again, but not its numbers.
+  record.set_excluded(1, true)
+  expect record.add_check(varied_touches()[1]) fails :repeats_touch(1)
+  record.add_check(touch(141, 0, 0))
+}

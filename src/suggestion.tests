@@ -9,13 +9,13 @@ fn suggested(poses: [Pose]) -> Pose {
 test "from any first touch, three suggestions are enough to trust the fit" (first: Pose) {
   var poses: List<Pose> = [first]
   for _ in 0..3 { poses.push(suggested(poses)) }
-  expect verdict.judge(record_of(poses)) == :needs_check
+  expect verdict.judge(record_of(poses), 1) == :needs_check
 }
 
 test "touches that only twist are told to tilt, which determines the tip" {
   poses: List<Pose> = [touch(180, 0, 0), touch(180, 0, 90), touch(180, 0, 180), touch(180, 0, -90)]
   expect suggest(poses) is some(next) and next.turns[0].axis != :z
-  expect verdict.judge(record_of(poses + [suggested(poses)])) == :needs_check
+  expect verdict.judge(record_of(poses + [suggested(poses)]), 1) == :needs_check
 }
 
 test "a suggestion makes the tip more certain" (poses: List<Pose>) {

@@ -22,6 +22,7 @@ table Column | title: Str | align: ui.Align {
 table Remark | text: Str    | style: Style {
   ordinary   | ""           | styles.plain
   suspicious | "suspicious" | styles.caution
+  checking   | "check only" | styles.hint
   excluded   | "excluded"   | styles.muted
 }
 
@@ -55,6 +56,10 @@ fn rows_of(record: Record, tolerance: Tolerance) -> List<Row> {
     }
 
     rows.push(Row { name: "{index + 1}", pose: touch.pose, remark })
+  }
+
+  for index, check in record.checks {
+    rows.push(Row { name: "C{index + 1}", pose: check.pose, remark: :checking })
   }
 
   rows

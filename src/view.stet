@@ -15,7 +15,8 @@ pub fn show(edit app: App) {
   guidance.show(app.record, app.tolerance)
   match app.mode {
     :browsing => commands(edit app)
-    :typing_touch => pose_input(edit app)
+    :typing_touch => pose_input(edit app, "Touch {app.record.touches.size + 1}:")
+    :typing_check => pose_input(edit app, "Checking touch:")
   }
 
   ui.label(app.warning, style: styles.bad)
@@ -25,14 +26,15 @@ pub fn show(edit app: App) {
 fn commands(edit app: App) {
   if ui.is_pressed(:char('a'), help: "add touch") { app.switch_to(:typing_touch) }
   if ui.is_pressed(:char('x'), help: "exclude/include") { app.toggle_exclusion() }
+  if ui.is_pressed(:char('c'), help: "check") { app.begin_check() }
   if ui.is_pressed(:char('q'), help: "quit") { ui.quit() }
 }
 
-fn pose_input(edit app: App) {
+fn pose_input(edit app: App, prompt: Str) {
   ui.row(gap: 1, () => {
-    ui.label("Touch {app.record.touches.size + 1}:", style: styles.prompt)
+    ui.label(prompt, style: styles.prompt)
     if ui.text_input("pose", edit app.typed, placeholder: "X Y Z roll pitch yaw, then Enter") {
-      app.enter_touch()
+      app.enter_pose()
     }
   })
 

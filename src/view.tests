@@ -1,6 +1,6 @@
 // A Session runs the view with no terminal.
 import vectors { vec3 }
-import ./robot { keys_to_add, touch, varied_touches }
+import ./robot { keys_to_add, touch, typed, varied_touches }
 
 const up = "\x1b[A"
 const down = "\x1b[B"
@@ -91,4 +91,23 @@ test "the suggestion starts from a touch that's in the fit" {
   screen = wizard.press(keys_to_add([touch(0, 90, 0)]) + "x" + keys_to_add([touch(180, 0, 0)]))
   expect screen.contains("Try roll -140, pitch 0, yaw 60.")
   expect screen.contains("From touch 2, that's a turn of 40° about base X, then 60° about base Z.")
+}
+
+test "a check isn't offered until the poses are varied enough" {
+  var wizard = Wizard {}
+  expect wizard.press(keys_to_add(varied_touches()[..3]) + "c").contains("nothing to check yet")
+  expect wizard.press(keys_to_add(varied_touches()[3..]) + "c").contains("Checking touch:")
+}
+
+test "a failed check stays in the table, and x can't put it in the fit" {
+  var wizard = Wizard {}
+  missed = typed(touch(150, 20, 100, vec3(0.0, 3.0, 4.0)))
+  failed = wizard.press(keys_to_add(varied_touches()) + "c{missed}\rx")
+  expect failed.contains("missed by 5.00 mm") and failed.contains("never in the fit")
+  expect failed.contains("X 12.00  Y -34.00  Z 156.00 mm")
+
+  passed = wizard.press("c{typed(touch(150, 20, 100))}\r")
+  expect passed.contains("The check passed")
+  expect row_named(passed, "C1")[7..] == ["5.00", "check", "only"]
+  expect wizard.press(keys_to_add([touch(170, 0, 170)])).contains("The fit has changed")
 }
