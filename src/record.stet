@@ -24,10 +24,7 @@ pub type Record { pub readonly touches: List<Touch>, pub readonly checks: List<C
   }
 
   // Every touch and every check stays in the record, in its place and as it was entered.
-  claim every method { keeps_touches(old @touches, @touches) }
-  claim every method {
-    old @checks.size <= @checks.size and @checks[..old @checks.size] == old @checks
-  }
+  claim every method { @extends(old self) }
 
   // Only `set_excluded` changes which touches are excluded, and a new touch never is.
   claim every method except [set_excluded] {
@@ -36,8 +33,10 @@ pub type Record { pub readonly touches: List<Touch>, pub readonly checks: List<C
     }
   }
 
-spec fn keeps_touches(before: [Touch], after: [Touch]) -> Bool {
-  before.size <= after.size and every index, touch in before { after[index].pose == touch.pose }
+pub spec fn Record.extends(self, before: Record) -> Bool {
+  before.touches.size <= @touches.size
+    and (every index, touch in before.touches { @touches[index].pose == touch.pose })
+    and @checks.starts_with(before.checks)
 }
 
 pub type Refusal = repeats_touch(index: Size) | repeats_check(index: Size) | too_near(index: Size)

@@ -42,3 +42,12 @@ pub fn typed(pose: Pose) -> Text {
 
 // Returns the keys that add these touches.
 pub fn keys_to_add(poses: [Pose]) -> Text { poses.map(pose => "a{typed(pose)}\r").join("") }
+
+// A touch from another direction than those, which misses by 0.5 mm.
+pub fn good_check() -> Pose { touch(150, 20, 100, vec3(0.3, 0.4, 0.0)) }
+
+pub fn checked_record() -> Record {
+  var record = record_of(varied_touches())
+  record.add_check(good_check())
+  record
+}

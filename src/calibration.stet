@@ -1,0 +1,80 @@
+// A finished calibration: the result, the touches behind it and how it differs from the last one.
+import vectors { vec3 }
+import ./fit
+import ./pose { Number, Vector, to_float }
+import ./record { Record, Tolerance }
+import ./verdict { Verdict }
+
+// No trusted fit comes near this limit. It keeps an edited file from overflowing a comparison.
+type Length = Number where -1_000_000_000_000 <= it <= 1_000_000_000_000
+
+// The tip's offset in the wrist's frame. All lengths here are in millimetres.
+pub data Offset { x: Length, y: Length, z: Length }
+
+// The new offset minus the previous one, and the distance between them.
+pub data Change { x: Number, y: Number, z: Number, distance: Number }
+
+pub type Calibration {
+  pub readonly made_at: Moment,
+  pub readonly tip: Offset,
+  pub readonly rms_error: Number,
+  pub readonly check_error: Number,
+  pub readonly tolerance: Tolerance,
+  pub readonly change_from_previous: Change?,
+  pub readonly record: Record,
+}
+
+pub data NotReady { verdict: Verdict }
+
+// What has to be true of a calibration, whatever `verdict.judge` says.
+pub spec fn Calibration.is_sound(self) -> Bool {
+  poses = @record.fitted_poses()
+  found = fit.solve(poses) else return false
+  check = @record.checks.last() else return false
+  poses.size >= 4
+    and found.error_gain <= 2.0
+    and check.of_touches == @record.fitted_numbers()
+    and found.error_at(check.pose) <= to_float(@tolerance)
+    and Number.from_float(found.tip.x, :half_even) == some(@tip.x)
+    and Number.from_float(found.tip.y, :half_even) == some(@tip.y)
+    and Number.from_float(found.tip.z, :half_even) == some(@tip.z)
+}
+
+pub fn conclude(
+  record: Record,
+  tolerance: Tolerance,
+  previous: Offset?,
+  now: Moment,
+) -> Calibration {
+  claim succeeds == (verdict.judge(record, tolerance) is :check_passed(_))
+  claim if succeeds {
+    result.is_sound() and result.record == record and result.tolerance == tolerance
+  }
+
+  state = verdict.judge(record, tolerance)
+  :check_passed(check_error) = state else fail NotReady { verdict: state }
+  found = record.fit() else panic("a check can't pass without a fit")
+  tip = offset_of(found.tip)
+  Calibration {
+    made_at: now,
+    tip,
+    rms_error: rounded(found.rms_error),
+    check_error: rounded(check_error),
+    tolerance,
+    change_from_previous: previous.map(before => change_between(before, tip)),
+    record,
+  }
+}
+
+fn change_between(before: Offset, after: Offset) -> Change {
+  (x, y, z) = (after.x - before.x, after.y - before.y, after.z - before.z)
+  Change { x, y, z, distance: rounded(vec3(to_float(x), to_float(y), to_float(z)).length()) }
+}
+
+fn offset_of(tip: Vector) -> Offset {
+  Offset { x: rounded(tip.x), y: rounded(tip.y), z: rounded(tip.z) }
+}
+
+fn rounded(length: F64) -> Number {
+  Number.from_float(length, :half_even) else panic("a trusted fit's lengths are moderate")
+}
