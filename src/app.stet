@@ -1,18 +1,27 @@
 // The state of the wizard, and what the user can do to it.
+import io
+import json
+import ./calibration
+import ./logbook { Action, Logbook }
 import ./pose
-import ./record { Record, Tolerance, default_tolerance }
+import ./record { Record, Tolerance }
+import ./storage
 import ./verdict
 
 pub type Mode = browsing | typing_touch | typing_check
 
 pub data App {
-  tolerance: Tolerance = default_tolerance,
-  record: Record = Record.new(),
+  file: Path,
+  tolerance: Tolerance,
+  // A change shows here only once the file holds it, so there's never any unsaved work.
+  logbook: Logbook,
   mode: Mode = :browsing,
   selected: Size = 0,
   typed: Text = "",
   warning: Text = "",
 }
+
+pub fn App.record(self) -> read Record { @logbook.in_progress }
 
 pub fn App.switch_to(edit self, mode: Mode) {
   @mode = mode
@@ -20,45 +29,54 @@ pub fn App.switch_to(edit self, mode: Mode) {
   @warning.clear()
 }
 
+// Returns whether the action was done and saved. If it wasn't, the warning says why.
+fn App.perform(edit self, action: Action) -> Bool {
+  @warning.clear()
+  @logbook = storage.commit(@file, @logbook, action) catch problem {
+    @warning = match problem {
+      record.Refusal(refusal) => refusal.message()
+      calibration.NotReady(_) => "Nothing can be saved until a checking touch has passed."
+      io.Error(error) => "That wasn't saved: {error}"
+      json.Error(error) => "That wasn't saved, as the file is damaged: {error}"
+      storage.Outdated(outdated) => {
+        @logbook = outdated.latest
+        "The file had changed, so that wasn't done. This is what it holds now."
+      }
+    }
+
+    return false
+  }
+
+  true
+}
+
 // A check is only of use once the fit can be trusted.
 pub fn App.begin_check(edit self) {
-  if verdict.judge(@record, @tolerance).is_varied_enough() { return @switch_to(:typing_check) }
+  if verdict.judge(@record(), @tolerance).is_varied_enough() { return @switch_to(:typing_check) }
   @warning = "There's nothing to check yet. Add more varied touches first."
 }
 
 // Records the typed line. If that's refused, it stays on the screen to be corrected.
 pub fn App.enter_pose(edit self) {
-  @add_typed_pose() catch problem {
-    @warning = match problem {
-      pose.Mistake(mistake) => mistake.message()
-      record.Refusal(refusal) => refusal.message()
-    }
-
+  typed = pose.parse(@typed) catch mistake {
+    @warning = mistake.message()
     return
   }
 
-  @switch_to(:browsing)
-}
+  is_check = @mode is :typing_check
+  if not @perform(if is_check { :add_check(typed) } else { :add_touch(typed) }) { return }
 
-// The table lists the checks below the touches.
-fn App.add_typed_pose(edit self) {
-  typed = pose.parse(@typed)
-  if @mode is :typing_check {
-    @record.add_check(typed)
-    @selected = @record.touches.size + @record.checks.size - 1
-  } else {
-    @record.add_touch(typed)
-    @selected = @record.touches.size - 1
-  }
+  // The table lists the checks below the touches.
+  @selected = @record().touches.size + (if is_check { @record().checks.size } else { 0 }) - 1
+  @switch_to(:browsing)
 }
 
 // Excludes the selected touch, or puts it back in the fit.
 pub fn App.toggle_exclusion(edit self) {
-  @warning.clear()
-  touch = @record.touches.get(@selected) else {
-    if not @record.checks.is_empty() { @warning = "A checking touch is never in the fit." }
+  touch = @record().touches.get(@selected) else {
+    if not @record().checks.is_empty() { @warning = "A checking touch is never in the fit." }
     return
   }
 
-  @record.set_excluded(@selected, not touch.is_excluded)
+  _ = @perform(:set_excluded(@selected, not touch.is_excluded))
 }

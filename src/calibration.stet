@@ -1,4 +1,5 @@
 // A finished calibration: the result, the touches behind it and how it differs from the last one.
+import json { Json }
 import vectors { vec3 }
 import ./fit
 import ./pose { Number, Vector, to_float }
@@ -23,6 +24,8 @@ pub type Calibration {
   pub readonly change_from_previous: Change?,
   pub readonly record: Record,
 }
+
+pub Calibration is Json
 
 pub data NotReady { verdict: Verdict }
 

@@ -44,7 +44,7 @@ fn tip_summary(found: Fit?, state: Verdict) {
 fn next_step(record: Record, tolerance: Tolerance, state: Verdict) {
   match state {
     :too_few => ui.text(
-      "Touch the tip to one fixed point, and press a to type the wrist's pose. "
+      "Touch the tip to one fixed point, and press a to type the wrist's pose.\n"
         + "You have {record.fitted_poses().size} of at least {min_touches} touches."
     )
     :undetermined => ui.text(

@@ -1,4 +1,5 @@
 // All that's known about one tool: its calibrations, and the touches that led to none.
+import json { Json }
 import ./calibration { Calibration, Offset }
 import ./pose { Pose }
 import ./record { Record, Tolerance }
@@ -32,6 +33,8 @@ pub type Logbook {
       or @abandoned.last() == some(old @in_progress)
       or (@calibrations.last() is some(latest) and latest.record == old @in_progress)
   }
+
+pub Logbook is Json { is_saved = true }
 
 pub fn Logbook.new() -> Logbook {
   Logbook { calibrations: [], abandoned: [], in_progress: Record.new() }

@@ -1,19 +1,24 @@
-// tipwizard
+// tipwizard FILE
 //
-// Finds a robot tool's tip from typed wrist poses.
+// Finds a robot tool's tip from typed wrist poses, and keeps them and the results in FILE.
 import cli
 import io
+import json
 import screen_io { ScreenIo }
 import terminal
 import extra/term_ui as ui
 import ./app { App }
 import ./record { Tolerance, default_tolerance }
+import ./storage
 import ./view
 
 // Finds a robot tool's tip from typed wrist poses.
-data Options is cli.Cli {
+data Options {
+  file: cli.File,                            // the tool's logbook, which is created if it's missing
   tolerance: Tolerance = default_tolerance,  // how far a touch may miss, in mm
 }
+
+Options is cli.Cli { file as "FILE", tolerance as "--tolerance MM" }
 
 // How long the program has to finish after a signal such as SIGTERM.
 const time_to_stop = 5s
@@ -33,7 +38,15 @@ fn run_on_screen(edit app: App) -> ui.Ending {
 
 fn main() -> u8 {
   options = cli.read<Options>("tipwizard") catch e { return cli.report(e) }
-  var app = App { tolerance: options.tolerance }
+  file = options.file.path()
+  logbook = storage.load(file) catch problem {
+    return match problem {
+      io.Error(e) => io.report(1, "tipwizard: {e}")
+      json.Error(e) => io.report(1, "tipwizard: that file doesn't hold a logbook: {e}")
+    }
+  }
+
+  var app = App { file, tolerance: options.tolerance, logbook }
   ending = run_on_screen(edit app) catch e {
     return io.report(1, "tipwizard: can't use the terminal: {e}")
   }

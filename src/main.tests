@@ -1,37 +1,117 @@
-// These tests run the real main on a fake terminal. Time is simulated, so waiting takes no time.
+// These tests run the real main on a simulated machine, where waiting takes no time.
+import json
 import sockets { FakeSignals }
-import system { FakeEnv, FakeLog, FakeStdin, FakeStdout }
+import system { FakeDisk, FakeEnv, FakeLog, FakeStdin, FakeStdout }
 import unix { FakeTerminal }
+import extra/tui
+import server/scenarios {
+  HostProcess, becomes_true, read_file, run_command, start_command, write_file,
+}
+import ./logbook { Logbook }
+import ./robot { keys_to_add, varied_touches }
 
-with Env = FakeEnv.new(),
-  Log = FakeLog.new(),
-  Signals = FakeSignals.new(),
-  Stdin = FakeStdin { input: [], stays_open: true },
-  Stdout, Console = FakeStdout.new(),
-  Terminal = FakeTerminal.new()
+fn with_wizard(scene: fn()) { scenarios.run(main, autostart: false, scene) }
 
-test "q quits, and the terminal is put back" {
-  // If the q were lost, the program would rightly keep running.
-  run_as_written()
-  Stdin.after(2s, "q")
-  expect main() == 0 and Terminal.mode is :normal
-  expect Stdout.out.contains("Tool Tip Wizard")
+fn screen(wizard: HostProcess) -> Text {
+  var pane = tui.Pane.new(80, 24, 0)
+  _ = pane.push(wizard.terminal_output().bytes)
+  pane.frame(0).text()
 }
 
-test "Ctrl-C isn't a success" {
-  run_as_written()
-  Stdin.after(1s, "\x03")
-  expect main() == 130
+// Types the keys, and waits for the screen to show the text.
+fn press(wizard: HostProcess, keys: Str, expected: Str) {
+  wizard.type_text(keys)
+  expect becomes_true(10s, () => screen(wizard).contains(expected))
 }
 
-test "the terminal is put back after SIGTERM" {
-  run_as_written()  // If the signal were lost, the program would rightly keep running.
-  Signals.after(1s, :term)
-  _ = main()
-  expect Terminal.mode is :normal and Signals.exit_signal == :term
+fn start(arguments: Str = "tool.json") -> HostProcess {
+  wizard = start_command(arguments, has_terminal: true)
+  press(wizard, "", "Tool Tip Wizard")
+  wizard
 }
 
-test "it says so if there's no terminal" {
-  Terminal.attached = false
-  expect main() == 1 and Log.lines.any(line => line.contains("can't use the terminal"))
+fn saved() -> Logbook {
+  json.decode<Logbook>(read_file("tool.json") else panic("there's no file"))
+}
+
+test "however the wizard ends, the next run carries on from its touches" with scenarios {
+  with_wizard(() => {
+    wizard = start()
+    press(wizard, keys_to_add(varied_touches()), "5  ")
+    press(wizard, "x", "excluded")
+    match each(0..4) {
+      0 => {
+        wizard.type_text("q")
+        expect wizard.wait_for_exit(1s) == 0
+      }
+      1 => {
+        wizard.type_text("\x03")
+        expect wizard.wait_for_exit(1s) == 130
+      }
+      2 => wizard.signal(:term)
+      else => wizard.signal(:kill)
+    }
+
+    next = start()
+    press(next, "", "X 12.00  Y -34.00  Z 156.00 mm")
+    expect screen(next).contains("excluded")
+  })
+}
+
+test "two wizards that add a touch at once don't lose either" with scenarios {
+  with_wizard(() => {
+    (first, second) = (start(), start())
+    first.type_text("a111 0 0 0 0 0\r")
+    second.type_text("a222 0 0 0 0 0\r")
+    expect becomes_true(10s, () => "{screen(first)}{screen(second)}".contains("file had changed"))
+    expect saved().in_progress.touches.size == 1
+
+    // The one that lost still has its line, and only needs Enter.
+    press(
+      if screen(first).contains("file had changed") { first } else { second },
+      "\r",
+      "You have 2",
+    )
+    expect saved().in_progress.touches.map(touch => touch.pose.x).sorted() == [111, 222]
+  })
+}
+
+test "a damaged file stops the wizard from starting, and is left alone" with scenarios {
+  with_wizard(() => {
+    write_file("tool.json", "[oops")
+    result = run_command("tool.json")
+    expect result.exit_code == 1 and result.stderr.contains("doesn't hold a logbook")
+    expect read_file("tool.json") == "[oops"
+  })
+}
+
+test "it needs a file, a tolerance above zero and a terminal" with scenarios {
+  with_wizard(() => {
+    expect run_command("").exit_code == 2
+    expect run_command("tool.json --tolerance 0").exit_code == 2
+
+    result = run_command("tool.json")
+    expect result.exit_code == 1 and result.stderr.contains("can't use the terminal")
+  })
+}
+
+test "the terminal is put back after q or SIGTERM"
+    with Env = FakeEnv { vars: Map(), arguments: ["tool.json"] },
+      Fs, Disk, FileInfo, FileControl = FakeDisk.new(),
+      Log = FakeLog.new(),
+      Signals = FakeSignals.new(),
+      Stdin = FakeStdin { input: [], stays_open: true },
+      Stdout, Console = FakeStdout.new(),
+      Terminal = FakeTerminal.new() {
+  run_as_written()  // If the key or the signal were lost, the program would rightly keep running.
+  if each(true, false) {
+    Stdin.after(1s, "q")
+    expect main() == 0
+  } else {
+    Signals.after(1s, :term)
+    _ = main()
+    expect Signals.exit_signal == :term
+  }
+
+  expect Terminal.mode is :normal
 }

@@ -1,4 +1,5 @@
 // A wrist pose as the user types it, and its geometry.
+import json { Json }
 import vectors { vec3 }
 import extra/space
 
@@ -23,6 +24,8 @@ pub data Pose {
   pitch: Degrees,
   yaw: Degrees,
 }
+
+pub Pose is Json
 
 pub type Mistake = wrong_count(Size) | not_a_number(Text) | too_far(Text) | angle_too_large(Text)
 

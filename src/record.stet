@@ -1,4 +1,5 @@
 // The record of one attempt at a calibration: every touch that the user has entered.
+import json { Json }
 import ./fit { Fit }
 import ./pose { Number, Pose }
 import ./suspects
@@ -19,6 +20,7 @@ pub const min_check_angle = 10.0
 
 pub type Record { pub readonly touches: List<Touch>, pub readonly checks: List<Check> }
   // No checking touch is among those that can be fitted.
+  // allow(slow-guard): each touch and check is typed by hand, so there are few.
   claim every check in @checks {
     every touch in @touches { touch.pose != check.pose }
   }
@@ -32,6 +34,8 @@ pub type Record { pub readonly touches: List<Touch>, pub readonly checks: List<C
       touch.is_excluded == (index < old @touches.size and (old @touches)[index].is_excluded)
     }
   }
+
+pub Record is Json
 
 pub spec fn Record.extends(self, before: Record) -> Bool {
   before.touches.size <= @touches.size

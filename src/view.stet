@@ -7,19 +7,19 @@ import ./touch_table
 
 // This runs again after every key, so it changes the state only inside a handler.
 pub fn show(edit app: App) {
-  ui.label("Tool Tip Wizard", style: styles.strong)
+  ui.label("Tool Tip Wizard: {app.file.display()}", style: styles.strong)
   ui.panel("Touches (mm and degrees)", height: :fill, () => {
-    app.selected = touch_table.show(app.record, app.tolerance, app.selected)
+    app.selected = touch_table.show(app.record(), app.tolerance, app.selected)
   })
 
-  guidance.show(app.record, app.tolerance)
+  guidance.show(app.record(), app.tolerance)
   match app.mode {
     :browsing => commands(edit app)
-    :typing_touch => pose_input(edit app, "Touch {app.record.touches.size + 1}:")
+    :typing_touch => pose_input(edit app, "Touch {app.record().touches.size + 1}:")
     :typing_check => pose_input(edit app, "Checking touch:")
   }
 
-  ui.label(app.warning, style: styles.bad)
+  ui.text(app.warning, style: styles.bad)
   ui.key_help()
 }
 

@@ -1,12 +1,19 @@
 // A Session runs the view with no terminal.
+import system { FakeDisk }
 import vectors { vec3 }
+import ./logbook { Logbook }
 import ./robot { keys_to_add, touch, typed, varied_touches }
+
+with Fs, Disk, FileInfo, FileControl = FakeDisk.new()
 
 const up = "\x1b[A"
 const down = "\x1b[B"
 const escape = "\x1b"
 
-type Wizard { app: App = App {}, session: ui.Session = ui.Session.new((80, 24)) }
+type Wizard {
+  app: App = App { file: "tool.json", tolerance: 1, logbook: Logbook.new() },
+  session: ui.Session = ui.Session.new((80, 24)),
+}
 
 // Types the keys, and returns the text on the screen.
 fn Wizard.press(edit self, keys: Str) -> Text {
@@ -82,7 +89,7 @@ test "a suspicious touch is pointed out, and stays in the fit until the user exc
   // Excluding touch 1 doesn't renumber the others.
   screen = wizard.press(down.repeat(5))
   expect screen.contains("Touch 6 looks wrong") and row_named(screen, "6")[8..] == ["suspicious"]
-  expect wizard.app.record.fitted_poses().has(slipped)
+  expect wizard.app.record().fitted_poses().has(slipped)
   expect not wizard.press("x").contains("looks wrong")
 }
 
@@ -110,4 +117,14 @@ test "a failed check stays in the table, and x can't put it in the fit" {
   expect passed.contains("The check passed")
   expect row_named(passed, "C1")[7..] == ["5.00", "check", "only"]
   expect wizard.press(keys_to_add([touch(170, 0, 170)])).contains("The fit has changed")
+}
+
+test "a touch that can't be saved isn't shown as entered, and can be tried again" {
+  var wizard = Wizard {}
+  room = replace(edit Fs.free_bytes, 0)
+  screen = wizard.press("a1 2 3 4 5 6\r")
+  expect screen.contains("That wasn't saved") and screen.contains("You have 0")
+
+  Fs.free_bytes = room
+  expect wizard.press("\r").contains("You have 1")
 }

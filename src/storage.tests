@@ -1,0 +1,55 @@
+import system { FakeDisk }
+import ./robot { good_check, varied_touches }
+
+with Fs, Disk, FileInfo, FileControl = FakeDisk.new()
+
+const file: Path = "tool.json"
+
+fn calibrated() -> Logbook {
+  var book = load(file)
+  for pose in varied_touches() { book = commit(file, book, :add_touch(pose)) }
+  book = commit(file, book, :set_excluded(1, true))
+  book = commit(file, book, :add_check(good_check()))
+  commit(file, book, :calibrate(1, Moment.from_ms(0)))
+}
+
+test "the file holds each change, with the excluded touch and the comparison" {
+  _ = calibrated()
+  book = calibrated()
+  expect load(file) == book
+
+  latest = json.parse(io.read(file))
+  expect latest.at("calibrations").item(1).at("tip").at("z").float() == 156.0
+  expect latest.at("calibrations").item(1).at("change_from_previous").at("distance").float() == 0.0
+  expect latest.at("calibrations")
+    .item(1)
+    .at("record")
+    .at("touches")
+    .item(1)
+    .at("is_excluded")
+    .bool()
+}
+
+test "an action that was chosen from an old view of the file is refused" {
+  first = commit(file, Logbook.new(), :add_touch(varied_touches()[0]))
+  expect commit(file, Logbook.new(), :add_touch(varied_touches()[1])) fails Outdated { latest: _ }
+  expect load(file) == first
+}
+
+test "a file that's damaged, or from a newer version, is never overwritten" {
+  book = calibrated()
+  saved = io.read_text(file)
+  damaged =
+    each("", saved.first_bytes(200), saved.replace(`"abandoned"`, `"notes": 1, "abandoned"`))
+  io.save(file, damaged)
+  expect load(file) fails json.Error { .. }
+  expect commit(file, book, :start_over) fails json.Error { .. }
+  expect io.read_text(file) == damaged
+}
+
+test "a file whose checking touch has been copied into the fit is refused" {
+  book = commit(file, load(file), :add_check(good_check()))
+  copied = `"touches":[{"is_excluded":false,"pose":` + json.encode(good_check()) + `}]`
+  io.save(file, json.encode(book).replace(`"touches":[]`, copied))
+  expect load(file) fails json.Error { .. }
+}
