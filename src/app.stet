@@ -1,14 +1,23 @@
 // The state of the wizard, and what the user can do to it.
 import io
 import json
-import ./calibration
+import ./calibration { Calibration }
 import ./logbook { Action, Logbook }
 import ./pose
 import ./record { Record, Tolerance }
 import ./storage
 import ./verdict
 
-pub type Mode = browsing | typing_touch | typing_check
+pub type Mode =
+  | browsing
+  | typing_touch
+  | typing_check
+  // This is exactly what saving would add to the logbook.
+  | reviewing(Calibration)
+  // The saved calibration at this index is on show.
+  | history(index: Size)
+
+const not_ready = "Nothing can be saved until a checking touch has passed."
 
 pub data App {
   file: Path,
@@ -35,11 +44,14 @@ fn App.perform(edit self, action: Action) -> Bool {
   @logbook = storage.commit(@file, @logbook, action) catch problem {
     @warning = match problem {
       record.Refusal(refusal) => refusal.message()
-      calibration.NotReady(_) => "Nothing can be saved until a checking touch has passed."
+      calibration.NotReady(_) => not_ready
       io.Error(error) => "That wasn't saved: {error}"
       json.Error(error) => "That wasn't saved, as the file is damaged: {error}"
       storage.Outdated(outdated) => {
         @logbook = outdated.latest
+
+        // What the user was about to confirm is gone, but a typed pose is still good.
+        if @mode is not :typing_touch | :typing_check { @mode = :browsing }
         "The file had changed, so that wasn't done. This is what it holds now."
       }
     }
@@ -79,4 +91,25 @@ pub fn App.toggle_exclusion(edit self) {
   }
 
   _ = @perform(:set_excluded(@selected, not touch.is_excluded))
+}
+
+pub fn App.begin_review(edit self, now: Moment) {
+  proposed = @logbook.propose(@tolerance, now) catch _ {
+    @warning = not_ready
+    return
+  }
+
+  @switch_to(:reviewing(proposed))
+}
+
+pub fn App.save_calibration(edit self, made_at: Moment) {
+  if @perform(:calibrate(@tolerance, made_at)) { @show_latest() }
+}
+
+pub fn App.show_latest(edit self) {
+  if @logbook.calibrations.is_empty() {
+    @warning = "No calibration has been saved yet."
+  } else {
+    @switch_to(:history(@logbook.calibrations.size - 1))
+  }
 }

@@ -20,9 +20,8 @@ pub fn show(record: Record, tolerance: Tolerance) {
 fn suspicion(record: Record, tolerance: Tolerance) {
   numbers = record.suspicious_numbers(tolerance)
   if numbers.is_empty() { return }
-  which = numbers.map(number => "{number}").join(" or ")
   ui.text(
-    "Touch {which} looks wrong. It stays in the fit unless you exclude it.",
+    "Touch {wording.either(numbers)} looks wrong. It stays in the fit unless you exclude it.",
     style: styles.caution,
   )
 }
@@ -66,7 +65,8 @@ fn next_step(record: Record, tolerance: Tolerance, state: Verdict) {
       style: styles.bad,
     )
     :check_passed(error) => ui.text(
-      "The check passed: it landed {hundredths(error)} mm from the point (limit {exact(tolerance)} mm).",
+      "The check passed: it landed {hundredths(error)} mm from the point (limit {exact(tolerance)} mm).\n"
+        + "Press s to review the calibration and save it.",
       style: styles.good,
     )
   }

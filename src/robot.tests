@@ -46,6 +46,10 @@ pub fn keys_to_add(poses: [Pose]) -> Text { poses.map(pose => "a{typed(pose)}\r"
 // A touch from another direction than those, which misses by 0.5 mm.
 pub fn good_check() -> Pose { touch(150, 20, 100, vec3(0.3, 0.4, 0.0)) }
 
+pub fn keys_to_touch_and_check() -> Text {
+  "{keys_to_add(varied_touches())}c{typed(good_check())}\r"
+}
+
 pub fn checked_record() -> Record {
   var record = record_of(varied_touches())
   record.add_check(good_check())

@@ -1,32 +1,50 @@
 // What the screen shows, and what each key does.
 import extra/term_ui as ui
 import ./app { App }
+import ./calibration { Calibration }
 import ./guidance
+import ./report
 import ./styles
 import ./touch_table
 
 // This runs again after every key, so it changes the state only inside a handler.
 pub fn show(edit app: App) {
   ui.label("Tool Tip Wizard: {app.file.display()}", style: styles.strong)
-  ui.panel("Touches (mm and degrees)", height: :fill, () => {
-    app.selected = touch_table.show(app.record(), app.tolerance, app.selected)
-  })
-
-  guidance.show(app.record(), app.tolerance)
   match app.mode {
-    :browsing => commands(edit app)
-    :typing_touch => pose_input(edit app, "Touch {app.record().touches.size + 1}:")
-    :typing_check => pose_input(edit app, "Checking touch:")
+    :browsing => {
+      touches(edit app)
+      commands(edit app)
+    }
+    :typing_touch => {
+      touches(edit app)
+      pose_input(edit app, "Touch {app.record().touches.size + 1}:")
+    }
+    :typing_check => {
+      touches(edit app)
+      pose_input(edit app, "Checking touch:")
+    }
+    :reviewing(proposed) => review(edit app, proposed)
+    :history(index) => history(edit app, index)
   }
 
   ui.text(app.warning, style: styles.bad)
   ui.key_help()
 }
 
+fn touches(edit app: App) {
+  ui.panel("Touches (mm and degrees)", height: :fill, () => {
+    app.selected = touch_table.show(app.record(), app.tolerance, app.selected)
+  })
+
+  guidance.show(app.record(), app.tolerance)
+}
+
 fn commands(edit app: App) {
   if ui.is_pressed(:char('a'), help: "add touch") { app.switch_to(:typing_touch) }
   if ui.is_pressed(:char('x'), help: "exclude/include") { app.toggle_exclusion() }
   if ui.is_pressed(:char('c'), help: "check") { app.begin_check() }
+  if ui.is_pressed(:char('s'), help: "save") { app.begin_review(Clock.now()) }
+  if ui.is_pressed(:char('h'), help: "history") { app.show_latest() }
   if ui.is_pressed(:char('q'), help: "quit") { ui.quit() }
 }
 
@@ -39,4 +57,25 @@ fn pose_input(edit app: App, prompt: Str) {
   })
 
   if ui.is_pressed(:escape, help: "cancel") { app.switch_to(:browsing) }
+}
+
+fn review(edit app: App, proposed: Calibration) {
+  previous = app.logbook.calibrations.last()
+  app.selected = report.show("Save this calibration?", proposed, previous, app.selected)
+  if ui.is_pressed(:char('y'), help: "save") { app.save_calibration(proposed.made_at) }
+  if ui.is_pressed(:escape, help: "back") { app.switch_to(:browsing) }
+}
+
+fn history(edit app: App, index: Size) {
+  saved = app.logbook.calibrations
+  count = saved.size
+  title = "Saved calibration {index + 1} of {count}"
+  app.selected = report.show(title, saved[index], saved.get(index - 1), app.selected)
+  if index > 0 and ui.is_pressed(:left, help: "older") { app.switch_to(:history(index - 1)) }
+  if index + 1 < count and ui.is_pressed(:right, help: "newer") {
+    app.switch_to(:history(index + 1))
+  }
+
+  if ui.is_pressed(:escape, help: "back") { app.switch_to(:browsing) }
+  if ui.is_pressed(:char('q'), help: "quit") { ui.quit() }
 }

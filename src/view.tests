@@ -2,12 +2,16 @@
 import system { FakeDisk }
 import vectors { vec3 }
 import ./logbook { Logbook }
-import ./robot { keys_to_add, touch, typed, varied_touches }
+import ./pose { Pose }
+import ./storage
+import ./robot { good_check, keys_to_add, keys_to_touch_and_check, touch, typed, varied_touches }
 
 with Fs, Disk, FileInfo, FileControl = FakeDisk.new()
 
 const up = "\x1b[A"
 const down = "\x1b[B"
+const left = "\x1b[D"
+const right = "\x1b[C"
 const escape = "\x1b"
 
 type Wizard {
@@ -127,4 +131,58 @@ test "a touch that can't be saved isn't shown as entered, and can be tried again
 
   Fs.free_bytes = room
   expect wizard.press("\r").contains("You have 1")
+}
+
+test "s is refused until a check has passed, and nothing is saved until y" {
+  var wizard = Wizard {}
+  expect wizard.press("h").contains("No calibration has been saved yet")
+  expect wizard.press(keys_to_add(varied_touches()) + "sy").contains("Nothing can be saved")
+
+  review = wizard.press("c{typed(good_check())}\rs")
+  expect review.contains("Save this calibration?") and review.contains("no previous calibration")
+  expect wizard.press(escape).contains("The check passed")
+  expect storage.load("tool.json").calibrations.is_empty()
+
+  _ = wizard.press("s")
+  :reviewing(shown) = copy wizard.app.mode else panic("s opens the review")
+  expect wizard.press("y").contains("Saved calibration 1 of 1")
+  expect storage.load("tool.json").calibrations == [shown]
+}
+
+// The same touch, made with a tool that's bent by (3, 0, -4).
+fn with_bent_tool(pose: Pose) -> Pose {
+  touch(pose.roll, pose.pitch, pose.yaw, pose.rotation().apply(vec3(-3.0, 0.0, 4.0)))
+}
+
+test "the review compares the new tip with the previous one, and the history keeps both" {
+  var wizard = Wizard {}
+  _ = wizard.press(keys_to_touch_and_check() + "sy" + escape)
+  _ = wizard.press(keys_to_add(varied_touches().map(with_bent_tool)))
+  review = wizard.press("c{typed(with_bent_tool(good_check()))}\rs")
+  expect row_named(review, "This")[1..6] == ["15.00", "-34.00", "152.00", "0.00", "0.00"]
+  expect row_named(review, "Previous")[1..6] == ["12.00", "-34.00", "156.00", "0.00", "0.50"]
+  expect review.contains("+3.00     0.00    -4.00") and review.contains("5.00 mm from the previous")
+
+  expect wizard.press("y" + right).contains("Saved calibration 2 of 2")
+  expect row_named(wizard.press(left + left), "This")[3] == "156.00"
+  expect row_named(wizard.press(right), "This")[3] == "152.00"
+}
+
+test "the review warns of a suspicious touch in the fit, and of earlier checks" {
+  var wizard = Wizard {}
+  _ = wizard.press(
+    keys_to_add([touch(170, 10, -20, vec3(0.0, 0.0, 2.5))]) + keys_to_touch_and_check()
+  )
+  review = wizard.press("c{typed(touch(150, 20, 100))}\rs")
+  expect review.contains("Touch 1 looks wrong, and is in the fit.")
+  expect review.contains("It came after 1 other check.")
+}
+
+test "a review that another run has made stale isn't saved" {
+  var wizard = Wizard {}
+  _ = wizard.press(keys_to_touch_and_check() + "s")
+  _ = storage.commit("tool.json", wizard.app.logbook, :set_excluded(0, true))
+  screen = wizard.press("yy")
+  expect screen.contains("The file had changed") and screen.contains("The fit has changed")
+  expect storage.load("tool.json").calibrations.is_empty()
 }

@@ -11,3 +11,5 @@ pub fn exact(number: Number) -> Text { number.text().without_trailing_zeros() }
 pub fn xyz(vector: Vector) -> Text {
   "X {hundredths(vector.x)}  Y {hundredths(vector.y)}  Z {hundredths(vector.z)}"
 }
+
+pub fn either(numbers: [Int]) -> Text { numbers.map(number => "{number}").join(" or ") }
