@@ -12,6 +12,7 @@ pub type Mode =
   | browsing
   | typing_touch
   | typing_check
+  | confirming_restart
   // This is exactly what saving would add to the logbook.
   | reviewing(Calibration)
   // The saved calibration at this index is on show.
@@ -112,4 +113,12 @@ pub fn App.show_latest(edit self) {
   } else {
     @switch_to(:history(@logbook.calibrations.size - 1))
   }
+}
+
+pub fn App.begin_restart(edit self) {
+  if not @record().touches.is_empty() { @switch_to(:confirming_restart) }
+}
+
+pub fn App.restart(edit self) {
+  if @perform(:start_over) { @switch_to(:browsing) }
 }

@@ -23,6 +23,10 @@ pub fn show(edit app: App) {
       touches(edit app)
       pose_input(edit app, "Checking touch:")
     }
+    :confirming_restart => {
+      touches(edit app)
+      restart_question(edit app)
+    }
     :reviewing(proposed) => review(edit app, proposed)
     :history(index) => history(edit app, index)
   }
@@ -45,6 +49,7 @@ fn commands(edit app: App) {
   if ui.is_pressed(:char('c'), help: "check") { app.begin_check() }
   if ui.is_pressed(:char('s'), help: "save") { app.begin_review(Clock.now()) }
   if ui.is_pressed(:char('h'), help: "history") { app.show_latest() }
+  if ui.is_pressed(:char('n'), help: "new") { app.begin_restart() }
   if ui.is_pressed(:char('q'), help: "quit") { ui.quit() }
 }
 
@@ -57,6 +62,12 @@ fn pose_input(edit app: App, prompt: Str) {
   })
 
   if ui.is_pressed(:escape, help: "cancel") { app.switch_to(:browsing) }
+}
+
+fn restart_question(edit app: App) {
+  ui.text("Start again with no touches? These stay in the file as abandoned.", style: styles.prompt)
+  if ui.is_pressed(:char('y'), help: "start again") { app.restart() }
+  if ui.is_pressed(:escape, help: "keep going") { app.switch_to(:browsing) }
 }
 
 fn review(edit app: App, proposed: Calibration) {

@@ -186,3 +186,36 @@ test "a review that another run has made stale isn't saved" {
   expect screen.contains("The file had changed") and screen.contains("The fit has changed")
   expect storage.load("tool.json").calibrations.is_empty()
 }
+
+test "n starts again after a y, and the old touches stay in the file" {
+  var wizard = Wizard {}
+  expect wizard.press(keys_to_touch_and_check() + "n").contains("Start again")
+  expect wizard.press(escape).contains("The check passed")
+  expect wizard.press("ny").contains("You have 0")
+  expect storage.load("tool.json").abandoned == [robot.checked_record()]
+}
+
+// Random keys seldom spell a pose, so some steps type a whole one.
+type Step = key(choice: u8) | touch(Pose) | check(Pose) | whole_attempt
+
+test "whatever is pressed, on a screen of any size, the file holds what's shown" (
+  steps: List<Step>,
+  size: (u8, u8),
+) {
+  var wizard = Wizard { session: ui.Session.new((Int(size.0), Int(size.1))) }
+  _ = wizard.press("")
+  for step in steps {
+    _ = match step {
+      :key(choice) => {
+        events = wizard.session.active_events()
+        wizard.session.send_event(events[choice % events.size])
+        wizard.press("")
+      }
+      :touch(pose) => wizard.press(keys_to_add([pose]))
+      :check(pose) => wizard.press("c{typed(pose)}\r")
+      :whole_attempt => wizard.press("ny" + keys_to_touch_and_check())
+    }
+
+    expect storage.load("tool.json") == wizard.app.logbook
+  }
+}
