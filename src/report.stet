@@ -8,7 +8,7 @@ import ./touch_table
 import ./wording { decimal, exact }
 
 // Returns the row of the touches that's selected now.
-pub fn show(title: Str, shown: Calibration, previous: Calibration?, selected: Size) -> Size {
+pub fn show(title: Str, shown: Calibration, previous: read Calibration?, selected: Size) -> Size {
   var now_selected = selected
   ui.panel("Its touches (mm and degrees)", height: :fill, () => {
     now_selected = touch_table.show(shown.record, shown.tolerance, selected)
@@ -22,7 +22,7 @@ pub fn show(title: Str, shown: Calibration, previous: Calibration?, selected: Si
   now_selected
 }
 
-fn comparison(shown: Calibration, previous: Calibration?) {
+fn comparison(shown: Calibration, previous: read Calibration?) {
   change = shown.change_from_previous
   ui.label(line("mm", ["X", "Y", "Z", "RMS", "Check"]) + "  Made (UTC)", style: styles.muted)
   ui.label(summary("This", shown), style: styles.strong)

@@ -71,7 +71,7 @@ fn restart_question(edit app: App) {
 }
 
 fn review(edit app: App, proposed: Calibration) {
-  previous = app.logbook.calibrations.last()
+  previous: read Calibration? = app.logbook.calibrations.last()
   app.selected = report.show("Save this calibration?", proposed, previous, app.selected)
   if ui.is_pressed(:char('y'), help: "save") { app.save_calibration(proposed.made_at) }
   if ui.is_pressed(:escape, help: "back") { app.switch_to(:browsing) }
