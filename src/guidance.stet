@@ -1,11 +1,28 @@
 // The panels that say what the touches have found, and what to do next.
 import extra/term_ui as ui
 import ./fit { Fit }
+import ./logbook { Logbook }
 import ./record { Record, Tolerance }
 import ./styles
 import ./suggestion
 import ./verdict { Verdict, max_error_gain, min_touches }
-import ./wording { exact, hundredths, xyz }
+import ./wording { decimal, exact, hundredths, xyz }
+
+// Takes the place of the table until there's a touch.
+pub fn introduction(logbook: Logbook) {
+  ui.column(gap: 1, padding: (1, 1), () => {
+    ui.text(
+      "A pose is six numbers: the wrist's X, Y and Z in millimetres, then its roll, pitch and yaw "
+        + "in degrees about the base's fixed X, Y and Z axes, in that order."
+    )
+
+    ui.text("For example: 588.1 66.1 206 180 0 0", style: styles.muted)
+    if logbook.calibrations.last() is some(latest) {
+      tip = latest.tip
+      ui.text("The saved tip is X {decimal(tip.x)}  Y {decimal(tip.y)}  Z {decimal(tip.z)} mm.")
+    }
+  })
+}
 
 pub fn show(record: Record, tolerance: Tolerance) {
   state = verdict.judge(record, tolerance)

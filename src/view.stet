@@ -37,6 +37,7 @@ pub fn show(edit app: App) {
 
 fn touches(edit app: App) {
   ui.panel("Touches (mm and degrees)", height: :fill, () => {
+    if app.record().touches.is_empty() { return guidance.introduction(app.logbook) }
     app.selected = touch_table.show(app.record(), app.tolerance, app.selected)
   })
 

@@ -219,3 +219,10 @@ test "whatever is pressed, on a screen of any size, the file holds what's shown"
     expect storage.load("tool.json") == wizard.app.logbook
   }
 }
+
+test "with no touches, the screen explains a pose and shows the saved tip" {
+  var wizard = Wizard {}
+  expect wizard.press("").contains("A pose is six numbers")
+  screen = wizard.press(keys_to_touch_and_check() + "sy" + escape)
+  expect screen.contains("The saved tip is X 12.00  Y -34.00  Z 156.00 mm.")
+}
