@@ -5,7 +5,8 @@
   and yaw in degrees about the base's fixed X, Y and Z axes. Quaternions and rotation vectors have
   to be converted first.
 - **How alike is too alike?** The spec gives no number. The wizard wants four touches, varied enough
-  that 1 mm of error in the touches can move the tip by at most 2 mm.
+  that 1 mm of error in the touches can move the tip by at most 2 mm, and by at most 5 mm with
+  any one touch left out.
 - **Is the comparison only shown, or saved too?** The spec can be read both ways, so it's both.
 - **May a calibration be saved with a suspicious touch still in the fit?** Yes, after a warning, if
   the check passes. Refusing would take the choice away from the user.

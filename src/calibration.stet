@@ -36,6 +36,7 @@ pub spec fn Calibration.is_sound(self) -> Bool {
   check = @record.checks.last() else return false
   poses.size >= 4
     and found.error_gain <= 2.0
+    and fit.find_indispensable(poses, 5.0) is none
     and check.of_touches == @record.fitted_numbers()
     and found.error_at(check.pose) <= to_float(@tolerance)
     and Number.from_float(found.tip.x, :half_even) == some(@tip.x)

@@ -65,6 +65,20 @@ pub fn solve(poses: [Pose]) -> Fit? {
 // Returns how far from the fixed point this pose puts the tip.
 pub fn Fit.error_at(self, pose: Pose) -> F64 { (pose.locate(@tip) - @point).length() }
 
+// Returns the index of a pose without which the error gain would be above the limit.
+pub fn find_indispensable(poses: [Pose], max_gain: F64) -> Size? {
+  require poses.size >= 2
+
+  spread = spread_of(poses)
+
+  // Taking a pose away also moves the mean, which this factor accounts for.
+  weight = F64(poses.size) / F64(poses.size - 1)
+  poses.find_where(pose => {
+    rest = spread.information - squared(pose.rotation() - spread.mean) * weight
+    symmetric.eigenpairs(rest)[0].value * max_gain * max_gain < 1.0
+  })
+}
+
 fn squared(matrix: Matrix) -> Matrix { matrix.transpose().times(matrix) }
 
 fn matrix_sum(matrices: [Matrix]) -> Matrix {

@@ -85,3 +85,12 @@ test "an error gain that was worked out by hand" {
   information = 2.0 * 0.25 + (1.0 - 0.75.sqrt()).powi(2)
   expect (fit.error_gain - 1.0 / information.sqrt()).abs() < 1e-9
 }
+
+test "an indispensable pose is one that the fit is poor without" (poses: List<Pose>) {
+  if poses.size < 2 { return }
+  is_needed = List.filled_by(poses.size, index => {
+    not (solve(poses[..index] + poses[index + 1..]) is some(rest) and rest.error_gain <= 5.0)
+  })
+
+  expect find_indispensable(poses, 5.0) == is_needed.find(true)
+}

@@ -71,6 +71,10 @@ fn next_step(record: Record, tolerance: Tolerance, state: Verdict) {
       "Too alike to trust, however small the errors look. Add a different touch.",
       style: styles.caution,
     )
+    :rests_on(number) => ui.text(
+      "Too alike: only touch {number} fixes one direction, so a slip in it could hide.",
+      style: styles.caution,
+    )
     :needs_check if record.checks.is_empty() => ui.text(
       "The poses are varied enough. Press c to check with one more touch.",
       style: styles.good,

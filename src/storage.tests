@@ -8,7 +8,7 @@ const file: Path = "tool.json"
 fn calibrated() -> Logbook {
   var book = load(file)
   for pose in varied_touches() { book = commit(file, book, :add_touch(pose)) }
-  book = commit(file, book, :set_excluded(1, true))
+  book = commit(file, book, :set_excluded(0, true))
   book = commit(file, book, :add_check(good_check()))
   commit(file, book, :calibrate(1, Moment.from_ms(0)))
 }
@@ -25,7 +25,7 @@ test "the file holds each change, with the excluded touch and the comparison" {
     .item(1)
     .at("record")
     .at("touches")
-    .item(1)
+    .item(0)
     .at("is_excluded")
     .bool()
 }

@@ -15,7 +15,9 @@ test "from any first touch, three suggestions are enough to trust the fit" (firs
 test "touches that only twist are told to tilt, which determines the tip" {
   poses: List<Pose> = [touch(180, 0, 0), touch(180, 0, 90), touch(180, 0, 180), touch(180, 0, -90)]
   expect suggest(poses) is some(next) and next.turns[0].axis != :z
-  expect verdict.judge(record_of(poses + [suggested(poses)]), 1) == :needs_check
+  once = poses + [suggested(poses)]
+  expect verdict.judge(record_of(once), 1) == :rests_on(5)
+  expect verdict.judge(record_of(once + [suggested(once)]), 1) == :needs_check
 }
 
 test "a suggestion makes the tip more certain" (poses: List<Pose>) {

@@ -1,31 +1,42 @@
 // Decides whether a record's result can be trusted.
+import ./fit
 import ./pose
 import ./record { Record, Tolerance }
 
 // Three touches can determine the tip, but leave too little over to show which one is wrong.
 pub const min_touches = 4
 
-// Four touches meet this if they're tilted some 35° in different directions.
+// Four touches meet this if they're tilted 25° in different directions.
 pub const max_error_gain = 2.0
+
+// If one touch is the only evidence along some direction, the fit follows a slip in it, every error
+// stays small and even a check may pass. So the others have to give a rough tip without it.
+const max_gain_without_one = 5.0
 
 // A check's `error` is how far from the fixed point it landed, in millimetres.
 pub type Verdict =
   | too_few
   | undetermined
   | too_alike
+  | rests_on(touch_number: Int)
   | needs_check
   | check_failed(error: F64)
   | check_passed(error: F64)
 
 pub table Verdict.is_varied_enough(self) -> Bool {
-  :too_few or :undetermined or :too_alike              => false
-  :needs_check or :check_failed(_) or :check_passed(_) => true
+  :too_few or :undetermined or :too_alike or :rests_on(_) => false
+  :needs_check or :check_failed(_) or :check_passed(_)    => true
 }
 
 pub fn judge(record: Record, tolerance: Tolerance) -> Verdict {
-  if record.fitted_poses().size < min_touches { return :too_few }
-  fit = record.fit() else return :undetermined
-  if not fit.error_gain <= max_error_gain { return :too_alike }
-  error = fit.error_at(record.final_check() else return :needs_check)
+  poses = record.fitted_poses()
+  if poses.size < min_touches { return :too_few }
+  found = fit.solve(poses) else return :undetermined
+  if not found.error_gain <= max_error_gain { return :too_alike }
+  if fit.find_indispensable(poses, max_gain_without_one) is some(index) {
+    return :rests_on(record.fitted_numbers()[index])
+  }
+
+  error = found.error_at(record.final_check() else return :needs_check)
   if error <= pose.to_float(tolerance) { :check_passed(error) } else { :check_failed(error) }
 }

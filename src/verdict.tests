@@ -11,7 +11,7 @@ test "it takes four touches in the fit, however varied they are" {
   expect judge(Record.new(), 1) == :too_few
   expect judge(record_of(varied_touches()[..3]), 1) == :too_few
 
-  var record = record_of(varied_touches()[..4])
+  var record = record_of(varied_touches()[1..])
   expect judge(record, 1) == :needs_check
   record.set_excluded(0, true)
   expect judge(record, 1) == :too_few
@@ -24,7 +24,12 @@ test "exact touches that only twist about the tool leave the tip undetermined" {
 
 test "exact touches with small tilts are too alike" {
   expect judge(record_of(tilted_by(each(2, 10, 30))), 1) == :too_alike
-  expect judge(record_of(tilted_by(35)), 1) == :needs_check
+  expect judge(record_of(tilted_by(35)), 1) == :rests_on(4)
+}
+
+test "four tilts of 25° in different directions are enough" {
+  tilts = [touch(25, 0, 0), touch(-25, 0, 0), touch(0, 25, 0), touch(0, -25, 0)]
+  expect judge(record_of(tilts), 1) == :needs_check
 }
 
 test "the check passes if it lands within the tolerance" {
@@ -58,4 +63,13 @@ test "a check only counts for the fit that it was made for" {
   expect judge(record, 1) is :check_passed(_)
   record.add_touch(touch(170, 0, 170))
   expect judge(record, 1) == :needs_check
+}
+
+test "poses aren't trusted while a slip in one touch could go unseen" {
+  // The tilted touch alone says where the tip is along Z. This slip moves the tip by 10 mm, and yet
+  // every error is zero, even the check's.
+  twists: List<Pose> = [touch(0, 0, 0), touch(0, 0, 90), touch(0, 0, 180)]
+  var record = record_of(twists + [touch(90, 0, 0, vec3(0.0, 10.0, 10.0))])
+  record.add_check(touch(0, 0, -90))
+  expect judge(record, 1) == :rests_on(4)
 }

@@ -66,6 +66,7 @@ test "the screen says when the poses are too alike" {
   screen = wizard.press(keys_to_add(twists))
   expect screen.contains("the tip is undetermined") and row_named(screen, "1")[7..] == ["-"]
   expect wizard.press(keys_to_add([touch(175, 0, 0)])).contains("Too alike to trust")
+  expect wizard.press(keys_to_add([touch(180, 50, 0)])).contains("only touch 6 fixes one direction")
 }
 
 test "x excludes the selected touch, which still shows its error, and puts it back" {
