@@ -1,3 +1,4 @@
+import sim
 import system { FakeDisk }
 import ./robot { good_check, varied_touches }
 
@@ -52,4 +53,21 @@ test "a file whose checking touch has been copied into the fit is refused" {
   copied = `"touches":[{"is_excluded":false,"pose":` + json.encode(good_check()) + `}]`
   io.save(file, json.encode(book).replace(`"touches":[]`, copied))
   expect load(file) fails json.Error { .. }
+}
+
+test "after a crash, a disk fault or a power cut, the file is the old logbook or the new one" {
+  var before = calibrated()
+  for pose in varied_touches() { before = commit(file, before, :add_touch(pose)) }
+  before = commit(file, before, :add_check(good_check()))
+  save: Action = :calibrate(1, Moment.from_ms(0))
+  var after = copy before
+  after.apply(save)
+
+  was_reported_saved = simulate(() => sim.with_crashes(() => {
+    _ = commit(file, before, save) catch _ { return false }
+    true
+  }))
+
+  Disk.restart(Sim.below(9))
+  expect load(file) == after or (load(file) == before and not was_reported_saved)
 }

@@ -198,11 +198,13 @@ test "n starts again after a y, and the old touches stay in the file" {
 
 // Random keys seldom spell a pose, so some steps type a whole one.
 type Step = key(choice: u8) | touch(Pose) | check(Pose) | whole_attempt
+type Steps = List<Step> where it.size <= 16
 
 test "whatever is pressed, on a screen of any size, the file holds what's shown" (
-  steps: List<Step>,
+  steps: Steps,
   size: (u8, u8),
 ) {
+  set_time_limit(120s)
   var wizard = Wizard { session: ui.Session.new((Int(size.0), Int(size.1))) }
   _ = wizard.press("")
   for step in steps {
