@@ -1,4 +1,3 @@
-import arrays
 import vectors { vec3 }
 import ./pose { Number }
 import ./robot { checked_record, good_check, touch, true_tip, varied_touches }
@@ -46,8 +45,8 @@ type Step =
 fn action_of(step: Step, record: Record) -> Action? {
   match step {
     :add(roll, pitch, yaw, slip) => {
-      [x, y, z] = arrays.map(slip, is_up => if is_up { 0.1 } else { -0.1 })
-      :add_touch(touch(roll.degrees, pitch.degrees, yaw.degrees, vec3(x, y, z)))
+      mm = slip.map(is_up => if is_up { 0.1 } else { -0.1 })
+      :add_touch(touch(roll.degrees, pitch.degrees, yaw.degrees, vec3(mm[0], mm[1], mm[2])))
     }
     :toggle(choice) => {
       index = Int(choice) % (record.touches.size + 1)

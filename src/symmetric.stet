@@ -1,5 +1,4 @@
 // The eigenvectors of a symmetric 3 by 3 matrix, and solving equations with them.
-import arrays
 import vectors { vec3 }
 import ./pose { Matrix, Vector }
 
@@ -10,7 +9,7 @@ pub data Eigenpair { direction: Vector, value: F64 }
 const sweeps = 8
 
 // Returns three perpendicular eigenvectors, the one with the smallest value first.
-pub fn eigenpairs(matrix: Matrix) -> [Eigenpair; 3] {
+pub fn eigenpairs(matrix: Matrix) -> List<Eigenpair> {
   var basis: [Vector; 3] = [vec3(1.0, 0.0, 0.0), vec3(0.0, 1.0, 0.0), vec3(0.0, 0.0, 1.0)]
   for _ in 0..sweeps {
     for (i, j) in [(0, 1), (0, 2), (1, 2)] {
@@ -18,7 +17,7 @@ pub fn eigenpairs(matrix: Matrix) -> [Eigenpair; 3] {
     }
   }
 
-  var pairs = arrays.map(basis, direction => {
+  var pairs = basis.map(direction => {
     Eigenpair { direction, value: direction.dot(matrix.apply(direction)) }
   })
 
