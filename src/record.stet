@@ -133,6 +133,10 @@ pub fn Record.fit(self) -> Fit? { fit.solve(@fitted_poses()) }
 
 // Returns the numbers of the touches in the fit, counting from 1 as the user does.
 pub fn Record.fitted_numbers(self) -> List<Int> {
+  claim every number: Int {
+    result.has(number) == (1 <= number <= @touches.size and not @touches[number - 1].is_excluded)
+  }
+
   var numbers = List<Int>()
   for index, touch in @touches {
     if not touch.is_excluded { numbers.push(index + 1) }
