@@ -19,3 +19,22 @@
 4. A touch is excluded only when I say so, and every touch stays in the record as I entered it.
 5. The tip that I'm shown, and that's saved, is the least-squares answer for the touches in the fit.
 6. Saving never loses or changes an earlier calibration.
+
+## Other rules
+- A position is within a kilometre of the base, and an angle within ±360°. Both are rounded to four
+  decimal places.
+- A touch can't be edited or deleted. After a typo, exclude it and enter it again.
+- The same six numbers can't be entered twice in one attempt, as a touch or as a check.
+- No tip or errors are shown while 1 mm of error could move the tip by over 100 mm.
+- A touch is suspicious if leaving it out would lower the sum of squared errors by more than the
+  tolerance squared, and no other touch would do clearly better. So bad touches show one at a time.
+- A checking touch has to be turned at least 10° from every touch in the fit.
+- Only the latest check counts, and only while the fit has the touches that it was made for. Failed
+  checks stay in the record, and the review says how many checks came before the last.
+- Every row's error is measured against the current fit, even for an excluded touch or an old check.
+- Suggestions are turns of 40° and 60° from the most central touch, and ignore the robot's reach.
+  They stop once all 14 have been used.
+- An action that can't be written to the file isn't done. If another program has changed the file,
+  the wizard shows what it holds now, and the action has to be repeated.
+- The exit code is 0 after q, 130 after Ctrl-C, 1 if the file or the terminal can't be used, and 2
+  for a wrong command line.
