@@ -55,6 +55,8 @@ pub fn conclude(
     result.is_sound() and result.record == record and result.tolerance == tolerance
   }
 
+  claim if succeeds { result.made_at == now }
+
   state = verdict.judge(record, tolerance)
   :check_passed(check_error) = state else fail NotReady { verdict: state }
   found = record.fit() else panic("a check can't pass without a fit")

@@ -2,7 +2,8 @@
 import json { Json }
 import ./calibration { Calibration, Offset }
 import ./pose { Pose }
-import ./record { Record, Tolerance }
+import ./record { Check, Record, Tolerance, Touch }
+import ./verdict
 
 // All that the user can do to a logbook.
 pub type Action =
@@ -30,8 +31,8 @@ pub type Logbook {
   claim every method { @abandoned.starts_with(old @abandoned) }
   claim every method {
     @in_progress.extends(old @in_progress)
-      or @abandoned.last() == some(old @in_progress)
-      or (@calibrations.last() is some(latest) and latest.record == old @in_progress)
+      or @abandoned == old @abandoned + [old @in_progress]
+      or @calibrations.get(old @calibrations.size)?.record == some(old @in_progress)
   }
 
 pub Logbook is Json { is_saved = true }
@@ -46,6 +47,45 @@ pub fn Logbook.propose(self, tolerance: Tolerance, now: Moment) -> Calibration {
   calibration.conclude(@in_progress, tolerance, previous, now)
 }
 
+pub spec fn Logbook.allows(self, action: Action) -> Bool {
+  match action {
+    :add_touch(pose) => not @in_progress.holds(pose)
+    :add_check(pose) => not @in_progress.holds(pose) and @in_progress.is_new_direction(pose)
+    :calibrate(tolerance, _) => verdict.judge(@in_progress, tolerance) is :check_passed(_)
+    :set_excluded(..) | :start_over => true
+  }
+}
+
+// Whether this is the logbook `before` with the action done, and nothing else changed.
+pub spec fn Logbook.follows_from(self, before: Logbook, action: Action) -> Bool {
+  (was, now) = (before.in_progress, @in_progress)
+  is_history_same = @calibrations == before.calibrations and @abandoned == before.abandoned
+  match action {
+    :add_touch(pose) => is_history_same
+      and now.touches == was.touches + [Touch { pose, is_excluded: false }]
+      and now.checks == was.checks
+    :add_check(pose) => is_history_same
+      and now.touches == was.touches
+      and now.checks == was.checks + [Check { pose, of_touches: was.fitted_numbers() }]
+    :set_excluded(chosen, is_excluded) => is_history_same
+      and now.checks == was.checks
+      and now.touches.size == was.touches.size
+      and every index, touch in was.touches {
+        now.touches[index] == if index == chosen { Touch { ..touch, is_excluded } } else { touch }
+      }
+    :calibrate(tolerance, made_at) => now.is_blank()
+      and @abandoned == before.abandoned
+      and @calibrations.last() is some(added)
+      and @calibrations == before.calibrations + [added]
+      and added.record == was
+      and added.tolerance == tolerance
+      and added.made_at == made_at
+    :start_over => now.is_blank()
+      and @calibrations == before.calibrations
+      and @abandoned == before.abandoned + [was]
+  }
+}
+
 pub fn Logbook.apply(edit self, action: Action) {
   claim if fails { self == old self }
 
@@ -55,6 +95,16 @@ pub fn Logbook.apply(edit self, action: Action) {
       action == :set_excluded(index, true) or (old @in_progress).touches.get(index) == some(touch)
     }
   }
+
+  // A pose only joins the touches, which are all that can be fitted, if it's entered as a touch.
+  claim every index, touch in @in_progress.touches {
+    action == :add_touch(touch.pose)
+      or (old @in_progress).touches.get(index)?.pose == some(touch.pose)
+  }
+
+  // Each action is done whenever the rules allow it, and then does just what it says.
+  claim succeeds == (old self).allows(action)
+  claim if succeeds { @follows_from(old self, action) }
 
   match action {
     :add_touch(pose) => @in_progress.add_touch(pose)

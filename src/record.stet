@@ -55,8 +55,15 @@ pub fn Refusal.message(self) -> Text {
 
 pub fn Record.new() -> Record { Record { touches: [], checks: [] } }
 
-spec fn Record.holds(self, pose: Pose) -> Bool {
+pub spec fn Record.is_blank(self) -> Bool { @touches.is_empty() and @checks.is_empty() }
+
+pub spec fn Record.holds(self, pose: Pose) -> Bool {
   @touches.any(touch => touch.pose == pose) or @checks.any(check => check.pose == pose)
+}
+
+// Whether the pose is turned far enough from every touch in the fit to check it.
+pub spec fn Record.is_new_direction(self, pose: Pose) -> Bool {
+  every touch in @touches { touch.is_excluded or not are_near(touch.pose, pose) }
 }
 
 // The same numbers twice are one measurement, which would look like the evidence of two.
@@ -83,6 +90,7 @@ pub fn Record.add_touch(edit self, pose: Pose) {
 }
 
 pub fn Record.add_check(edit self, pose: Pose) {
+  claim succeeds == (not (old self).holds(pose) and (old self).is_new_direction(pose))
   claim @touches == old @touches
   claim if succeeds {
     @checks == old @checks + [Check { pose, of_touches: (old self).fitted_numbers() }]

@@ -38,6 +38,7 @@ test "a check can't be entered again, as a touch or as a check" {
 test "a check has to come from a new direction" {
   var record = record_of(varied_touches())
   expect record.add_check(touch(131, 0, 0)) fails :too_near(1)
+  expect record.add_check(touch(130.0001, 0, 0)) fails :too_near(1)
   expect record.add_check(touch(-180, 0, 360, vec3(0.1, 0.0, 0.0))) fails :too_near(0)
   record.add_check(touch(130, 0, 0))
 
