@@ -39,9 +39,26 @@ pub spec fn Calibration.is_sound(self) -> Bool {
     and fit.find_indispensable(poses, 5.0) is none
     and check.of_touches == @record.fitted_numbers()
     and found.error_at(check.pose) <= to_float(@tolerance)
-    and Number.from_float(found.tip.x, :half_even) == some(@tip.x)
-    and Number.from_float(found.tip.y, :half_even) == some(@tip.y)
-    and Number.from_float(found.tip.z, :half_even) == some(@tip.z)
+    and rounds_to(found.tip.x, @tip.x)
+    and rounds_to(found.tip.y, @tip.y)
+    and rounds_to(found.tip.z, @tip.z)
+    and rounds_to(found.rms_error, @rms_error)
+    and rounds_to(found.error_at(check.pose), @check_error)
+}
+
+// Whether the saved comparison is with this tip. If there's none, nothing is compared.
+pub spec fn Calibration.is_compared_with(self, previous: Offset?) -> Bool {
+  before = previous else return @change_from_previous is none
+  change = @change_from_previous else return false
+  distance = vec3(to_float(change.x), to_float(change.y), to_float(change.z)).length()
+  before.x + change.x == @tip.x
+    and before.y + change.y == @tip.y
+    and before.z + change.z == @tip.z
+    and rounds_to(distance, change.distance)
+}
+
+spec fn rounds_to(value: F64, saved: Number) -> Bool {
+  Number.from_float(value, :half_even) == some(saved)
 }
 
 pub fn conclude(
@@ -55,7 +72,7 @@ pub fn conclude(
     result.is_sound() and result.record == record and result.tolerance == tolerance
   }
 
-  claim if succeeds { result.made_at == now }
+  claim if succeeds { result.made_at == now and result.is_compared_with(previous) }
 
   state = verdict.judge(record, tolerance)
   :check_passed(check_error) = state else fail NotReady { verdict: state }

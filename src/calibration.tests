@@ -1,4 +1,4 @@
-import ./robot { checked_record, record_of, touch, varied_touches }
+import ./robot { checked_record, good_check, record_of, shaky_touches, touch, varied_touches }
 
 const noon = Moment.from_ms(1_799_323_200_000)
 
@@ -9,6 +9,15 @@ test "a checked record gives its tip, and the change from the previous one" {
 
   second = conclude(checked_record(), 1, Offset { x: 10, y: -31, z: 150 }, noon)
   expect second.change_from_previous == Change { x: 2, y: -3, z: 6, distance: 7 }
+}
+
+test "the RMS error is that of the fitted touches, without the excluded one or the check" {
+  var record = record_of(shaky_touches() + [touch(170, 0, 170, vec3(8.0, 0.0, 0.0))])
+  record.set_excluded(10, true)
+  record.add_check(good_check())
+  saved = conclude(record, 1, none, noon)
+  expect saved.tip == Offset { x: 12, y: -34, z: 156 }
+  expect saved.rms_error == 0.3 and saved.check_error == 0.5
 }
 
 test "any previous tip can be compared with" (previous: Offset) {

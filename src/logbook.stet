@@ -27,6 +27,13 @@ pub type Logbook {
     every index in old @calibrations.size..@calibrations.size { @calibrations[index].is_sound() }
   }
 
+  // Each one that's added is compared with the one just before it.
+  claim every method {
+    every index in old @calibrations.size..@calibrations.size {
+      @calibrations[index].is_compared_with(@calibrations.get(index - 1)?.tip)
+    }
+  }
+
   // No touch is lost: the record in progress only grows, until it's put away whole.
   claim every method { @abandoned.starts_with(old @abandoned) }
   claim every method {

@@ -1,6 +1,6 @@
 import vectors { vec3 }
 import ./pose { Number }
-import ./robot { checked_record, good_check, touch, true_tip, varied_touches }
+import ./robot { checked_record, good_check, touch, true_tip, varied_touches, with_bent_tool }
 
 const now = Moment.from_ms(0)
 
@@ -20,6 +20,25 @@ test "each calibration keeps its record, and is compared with the one before" {
   expect book.calibrations.map(each => each.change_from_previous?.distance) == [none, some(0)]
   expect book.in_progress == Record.new()
   expect book.apply(:calibrate(1, now)) fails calibration.NotReady { verdict: :too_few }
+}
+
+test "each comparison is with the latest calibration, whatever came before or was abandoned" {
+  var book = Logbook.new()
+  for bend in [0.0, 10.0, 7.0, 8.0] {
+    book.touch_and_check()
+    book.apply(:start_over)
+    for pose in varied_touches() {
+      book.apply(:add_touch(with_bent_tool(pose, vec3(0.0, 0.0, bend))))
+    }
+
+    book.apply(:add_check(with_bent_tool(good_check(), vec3(0.0, 0.0, bend))))
+    book.apply(:calibrate(1, now))
+  }
+
+  expect book.calibrations.map(each => each.tip.z) == [156, 166, 163, 164]
+  changes = book.calibrations.map(each => each.change_from_previous)
+  expect changes.map(change => change?.z) == [none, some(10), some(-3), some(1)]
+  expect changes.map(change => change?.distance) == [none, some(10), some(3), some(1)]
 }
 
 test "starting over keeps the touches that were given up on" {

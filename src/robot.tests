@@ -55,3 +55,16 @@ pub fn checked_record() -> Record {
   record.add_check(good_check())
   record
 }
+
+// An exact touch from the same direction, made with a tool whose tip is `bend` from the true one.
+pub fn with_bent_tool(pose: Pose, bend: Vector) -> Pose {
+  touch(pose.roll, pose.pitch, pose.yaw, pose.rotation().apply(bend * -1.0))
+}
+
+// Each direction is touched twice, 0.3 mm to either side of the point. So the fit is still exact,
+// and every touch's error is 0.3 mm.
+pub fn shaky_touches() -> List<Pose> {
+  varied_touches().flat_map(pose => {
+    [0.3, -0.3].map(slip => touch(pose.roll, pose.pitch, pose.yaw, vec3(slip, 0.0, 0.0)))
+  })
+}

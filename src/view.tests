@@ -2,9 +2,11 @@
 import system { FakeDisk }
 import vectors { vec3 }
 import ./logbook { Logbook }
-import ./pose { Pose }
+import ./pose { Pose, Vector }
 import ./storage
-import ./robot { good_check, keys_to_add, keys_to_touch_and_check, touch, typed, varied_touches }
+import ./robot {
+  good_check, keys_to_add, keys_to_touch_and_check, touch, typed, varied_touches, with_bent_tool,
+}
 
 with Fs, Disk, FileInfo, FileControl = FakeDisk.new()
 
@@ -150,16 +152,15 @@ test "s is refused until a check has passed, and nothing is saved until y" {
   expect storage.load("tool.json").calibrations == [shown]
 }
 
-// The same touch, made with a tool that's bent by (3, 0, -4).
-fn with_bent_tool(pose: Pose) -> Pose {
-  touch(pose.roll, pose.pitch, pose.yaw, pose.rotation().apply(vec3(-3.0, 0.0, 4.0)))
+fn keys_for_bent_tool(bend: Vector) -> Text {
+  touches = varied_touches().map(pose => with_bent_tool(pose, bend))
+  "{keys_to_add(touches)}c{typed(with_bent_tool(good_check(), bend))}\r"
 }
 
 test "the review compares the new tip with the previous one, and the history keeps both" {
   var wizard = Wizard {}
   _ = wizard.press(keys_to_touch_and_check() + "sy" + escape)
-  _ = wizard.press(keys_to_add(varied_touches().map(with_bent_tool)))
-  review = wizard.press("c{typed(with_bent_tool(good_check()))}\rs")
+  review = wizard.press(keys_for_bent_tool(vec3(3.0, 0.0, -4.0)) + "s")
   expect row_named(review, "This")[1..6] == ["15.00", "-34.00", "152.00", "0.00", "0.00"]
   expect row_named(review, "Previous")[1..6] == ["12.00", "-34.00", "156.00", "0.00", "0.50"]
   expect review.contains("+3.00     0.00    -4.00") and review.contains("5.00 mm from the previous")
