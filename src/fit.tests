@@ -77,13 +77,52 @@ test "slips never move the tip further than the error gain says" (slips: List<(A
   expect (fit.tip - true_tip).length() <= fit.error_gain * (squares.sqrt() + rounding)
 }
 
+fn tilted_each_way(tilt: Degrees) -> List<Pose> {
+  [touch(tilt, 0, 0), touch(-tilt, 0, 0), touch(0, tilt, 0), touch(0, -tilt, 0)]
+}
+
+// Measures the gain without any eigenvalues: the tip is linear in the positions, so moving each of
+// them in turn gives the whole map, and power iteration finds the most that it stretches.
+test "some slips do move the tip as far as the error gain says" (angles: List<Angles>) {
+  poses = angles.first_items(8).map(each => touch(each.roll, each.pitch, each.yaw))
+  fit = solve(poses) else return
+  var moves = List<Vector>()
+  for index, pose in poses {
+    for moved in [
+      Pose { ..pose, x: pose.x + 1 },
+      Pose { ..pose, y: pose.y + 1 },
+      Pose { ..pose, z: pose.z + 1 },
+    ] {
+      moves.push(solved(poses[..index] + [moved] + poses[index + 1..]).tip - fit.tip)
+    }
+  }
+
+  var furthest = 0.0
+  for start in [vec3(1.0, 0.0, 0.0), vec3(0.0, 1.0, 0.0), vec3(0.0, 0.0, 1.0)] {
+    var direction = start
+    for _ in 0..200 {
+      stretched = vector_sum(moves.map(move => move * move.dot(direction)))
+      furthest = max(furthest, stretched.length().sqrt())
+      direction = stretched / stretched.length()
+    }
+  }
+
+  expect (furthest / fit.error_gain - 1.0).abs() < 0.01
+}
+
 test "an error gain that was worked out by hand" {
-  fit = solved([touch(30, 0, 0), touch(-30, 0, 0), touch(0, 30, 0), touch(0, -30, 0)])
+  fit = solved(tilted_each_way(30))
 
   // Along X, the two pitches move the tip by ±sin 30°, and each touch is (1 - cos 30°) / 2 from the
   // mean.
   information = 2.0 * 0.25 + (1.0 - 0.75.sqrt()).powi(2)
   expect (fit.error_gain - 1.0 / information.sqrt()).abs() < 1e-9
+}
+
+// For a small tilt of t radians, the gain of these four poses is 1 / (t √2).
+test "there's a fit only while 1 mm of error could move the tip by at most 100 mm" {
+  expect solved(tilted_each_way(0.41)).error_gain.round() == 99.0
+  expect solve(tilted_each_way(0.4)) is none
 }
 
 test "an indispensable pose is one that the fit is poor without" (poses: List<Pose>) {

@@ -134,6 +134,9 @@ pub fn Record.fitted_poses(self) -> List<Pose> {
   claim every check in @checks { not result.has(check.pose) }
   claim every touch in @touches { touch.is_excluded or result.has(touch.pose) }
 
+  // No touch counts twice, toward the four that are needed or in the fit.
+  claim result.size == @touches.count(touch => not touch.is_excluded)
+
   @touches.filter(touch => not touch.is_excluded).map(touch => touch.pose)
 }
 

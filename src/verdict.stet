@@ -1,6 +1,6 @@
 // Decides whether a record's result can be trusted.
 import ./fit
-import ./pose
+import ./pose { Pose }
 import ./record { Record, Tolerance }
 
 // Three touches can determine the tip, but leave too little over to show which one is wrong.
@@ -28,7 +28,27 @@ pub table Verdict.is_varied_enough(self) -> Bool {
   :needs_check or :check_failed(_) or :check_passed(_)    => true
 }
 
+// The limits are written out, so that a change to one of the constants is noticed.
+spec fn are_varied_enough(poses: [Pose]) -> Bool {
+  poses.size >= 4
+    and fit.solve(poses) is some(found)
+    and found.error_gain <= 2.0
+    and fit.find_indispensable(poses, 5.0) is none
+}
+
+spec fn passes_check(record: Record, tolerance: Tolerance) -> Bool {
+  fit.solve(record.fitted_poses()) is some(found)
+    and record.checks.last() is some(check)
+    and check.of_touches == record.fitted_numbers()
+    and found.error_at(check.pose) <= pose.to_float(tolerance)
+}
+
 pub fn judge(record: Record, tolerance: Tolerance) -> Verdict {
+  // Good touches are never refused, and poor ones never accepted.
+  claim result.is_varied_enough() == are_varied_enough(record.fitted_poses())
+  claim (result is :check_passed(_))
+    == (are_varied_enough(record.fitted_poses()) and passes_check(record, tolerance))
+
   poses = record.fitted_poses()
   if poses.size < min_touches { return :too_few }
   found = fit.solve(poses) else return :undetermined

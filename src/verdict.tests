@@ -1,5 +1,5 @@
 import vectors { vec3 }
-import ./pose { Degrees, Pose }
+import ./pose { Degrees }
 import ./robot { record_of, touch, varied_touches }
 
 // One upright touch, and three that are tilted away from it.
@@ -30,6 +30,12 @@ test "exact touches with small tilts are too alike" {
 test "four tilts of 25° in different directions are enough" {
   tilts = [touch(25, 0, 0), touch(-25, 0, 0), touch(0, 25, 0), touch(0, -25, 0)]
   expect judge(record_of(tilts), 1) == :needs_check
+}
+
+test "the touch that a fit rests on is named by its row, even after an excluded one" {
+  var record = record_of([touch(170, 0, 170)] + tilted_by(35))
+  record.set_excluded(0, true)
+  expect judge(record, 1) == :rests_on(5)
 }
 
 test "the check passes if it lands within the tolerance" {
