@@ -20,15 +20,20 @@ pub type Mode =
 
 const not_ready = "Nothing can be saved until a checking touch has passed."
 
-pub data App {
-  file: Path,
-  tolerance: Tolerance,
+pub type App {
+  pub readonly file: Path,
+  pub readonly tolerance: Tolerance,
   // A change shows here only once the file holds it, so there's never any unsaved work.
-  logbook: Logbook,
-  mode: Mode = :browsing,
-  selected: Size = 0,
-  typed: Text = "",
-  warning: Text = "",
+  pub readonly logbook: Logbook,
+  pub readonly mode: Mode = :browsing,
+  pub selected: Size = 0,
+  pub typed: Text = "",
+  pub readonly warning: Text = "",
+}
+  claim every method { @tolerance == old @tolerance }
+
+pub fn App.new(file: Path, tolerance: Tolerance, logbook: Logbook) -> App {
+  App { file, tolerance, logbook }
 }
 
 pub fn App.record(self) -> read Record { @logbook.in_progress }

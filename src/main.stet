@@ -20,6 +20,14 @@ data Options {
 
 Options is cli.Cli { file as "FILE", tolerance as "--tolerance MM" }
 
+// The wizard's tolerance is the one on the command line.
+claim before App.new(_, tolerance, _) {
+  any cli.read<Options>(_, _, _, _, _) returned options { tolerance == options.tolerance }
+}
+
+// Nothing is saved except by the view, whose claims say what each key may save.
+claim never uses storage.commit except [view.show]
+
 // How long the program has to finish after a signal such as SIGTERM.
 const time_to_stop = 5s
 
@@ -46,7 +54,7 @@ fn main() -> u8 {
     }
   }
 
-  var app = App { file, tolerance: options.tolerance, logbook }
+  var app = App(file, options.tolerance, logbook)
   ending = run_on_screen(edit app) catch e {
     return io.report(1, "tipwizard: can't use the terminal: {e}")
   }

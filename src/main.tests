@@ -8,7 +8,7 @@ import server/scenarios {
   HostProcess, becomes_true, read_file, run_command, start_command, write_file,
 }
 import ./logbook { Logbook }
-import ./robot { keys_to_add, varied_touches }
+import ./robot { keys_to_add, keys_to_touch_and_check, varied_touches }
 
 fn with_wizard(scene: fn()) { scenarios.run(main, autostart: false, scene) }
 
@@ -55,6 +55,20 @@ test "however the wizard ends, the next run carries on from its touches" with sc
     next = start()
     press(next, "", "X 12.00  Y -34.00  Z 156.00 mm")
     expect screen(next).contains("excluded")
+  })
+}
+
+test "--tolerance decides whether a check passes, and is saved with the calibration"
+    with scenarios {
+  with_wizard(() => {
+    strict = start("tool.json --tolerance 0.4")
+    press(strict, keys_to_touch_and_check(), "missed by 0.50 mm, which is over the limit of 0.4 mm")
+    press(strict, "sy", "Nothing can be saved")
+    expect saved().calibrations.is_empty()
+
+    (option, tolerance): (Str, Tolerance) = each(("", 1), (" --tolerance 0.6", 0.6))
+    press(start("tool.json{option}"), "sy", "Saved calibration 1 of 1")
+    expect saved().calibrations.map(calibration => calibration.tolerance) == [tolerance]
   })
 }
 

@@ -3,12 +3,21 @@ import extra/term_ui as ui
 import ./app { App }
 import ./calibration { Calibration }
 import ./guidance
+import ./logbook { Logbook }
 import ./report
+import ./storage
 import ./styles
 import ./touch_table
 
 // This runs again after every key, so it changes the state only inside a handler.
 pub fn show(edit app: App) {
+  // A calibration is reviewed and saved with the user's tolerance.
+  claim app.tolerance == old app.tolerance
+  claim before Logbook.propose(_, tolerance, _) { tolerance == old app.tolerance }
+  claim before storage.commit(_, _, action) {
+    if action is :calibrate(tolerance, _) { tolerance == old app.tolerance }
+  }
+
   ui.label("Tool Tip Wizard: {app.file.display()}", style: styles.strong)
   match app.mode {
     :browsing => {

@@ -1,9 +1,8 @@
 // A Session runs the view with no terminal.
 import system { FakeDisk }
 import vectors { vec3 }
-import ./logbook { Logbook }
 import ./pose { Pose, Vector }
-import ./storage
+import ./record { Tolerance }
 import ./robot {
   good_check, keys_to_add, keys_to_touch_and_check, touch, typed, varied_touches, with_bent_tool,
 }
@@ -17,8 +16,13 @@ const right = "\x1b[C"
 const escape = "\x1b"
 
 type Wizard {
-  app: App = App { file: "tool.json", tolerance: 1, logbook: Logbook.new() },
+  app: App = App("tool.json", 1, Logbook.new()),
   session: ui.Session = ui.Session.new((80, 24)),
+}
+
+// Starts another run on the same file.
+fn wizard_with(tolerance: Tolerance) -> Wizard {
+  Wizard { app: App("tool.json", tolerance, storage.load("tool.json")) }
 }
 
 // Types the keys, and returns the text on the screen.
@@ -178,6 +182,25 @@ test "the review warns of a suspicious touch in the fit, and of earlier checks" 
   review = wizard.press("c{typed(touch(150, 20, 100))}\rs")
   expect review.contains("Touch 1 looks wrong, and is in the fit.")
   expect review.contains("It came after 1 other check.")
+}
+
+test "a loose tolerance accepts a touch and a check that the default wouldn't" {
+  var wizard = wizard_with(5)
+  slipped = touch(170, 10, -20, vec3(0.0, 0.0, 2.5))
+  check = touch(150, 20, 100, vec3(0.0, 3.0, 0.0))
+  checked = wizard.press(keys_to_add(varied_touches() + [slipped]) + "c{typed(check)}\r")
+  expect checked.contains("The check passed") and checked.contains("(limit 5 mm)")
+  review = wizard.press("s")
+  expect wizard.press("y").contains("Saved calibration 1 of 1")
+  expect storage.load("tool.json").calibrations[0].tolerance == 5
+
+  // The history judges a calibration by its own tolerance, and not by this run's.
+  var later = wizard_with(1)
+  past = later.press("h")
+  expect review.contains("within the limit of 5 mm") and past.contains("within the limit of 5 mm")
+  for screen in [checked, review, past] {
+    expect not screen.contains("looks wrong") and not screen.contains("suspicious")
+  }
 }
 
 test "a review that another run has made stale isn't saved" {
