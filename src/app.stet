@@ -18,6 +18,15 @@ pub type Mode =
   // The saved calibration at this index is on show.
   | history(index: Size)
 
+// Whether what the mode shows is true of this logbook.
+pub spec fn Mode.suits(self, logbook: Logbook, tolerance: Tolerance) -> Bool {
+  match self {
+    :reviewing(proposed) => logbook.leads_to(proposed) and proposed.tolerance == tolerance
+    :history(index) => index < logbook.calibrations.size
+    :browsing | :typing_touch | :typing_check | :confirming_restart => true
+  }
+}
+
 const not_ready = "Nothing can be saved until a checking touch has passed."
 
 pub type App {
@@ -31,6 +40,7 @@ pub type App {
   pub readonly warning: Text = "",
 }
   claim every method { @tolerance == old @tolerance }
+  claim @mode.suits(@logbook, @tolerance)
 
 pub fn App.new(file: Path, tolerance: Tolerance, logbook: Logbook) -> App {
   App { file, tolerance, logbook }
@@ -39,12 +49,15 @@ pub fn App.new(file: Path, tolerance: Tolerance, logbook: Logbook) -> App {
 pub fn App.record(self) -> read Record { @logbook.in_progress }
 
 pub fn App.switch_to(edit self, mode: Mode) {
+  proved require mode.suits(@logbook, @tolerance)
+
   @mode = mode
   @typed.clear()
   @warning.clear()
 }
 
-// Returns whether the action was done and saved. If it wasn't, the warning says why.
+// Returns whether the action was done and saved, which ends whatever led up to it. If it wasn't,
+// the warning says why.
 fn App.perform(edit self, action: Action) -> Bool {
   @warning.clear()
   @logbook = storage.commit(@file, @logbook, action) catch problem {
@@ -65,6 +78,8 @@ fn App.perform(edit self, action: Action) -> Bool {
     return false
   }
 
+  @mode = :browsing
+  @typed.clear()
   true
 }
 
@@ -86,7 +101,6 @@ pub fn App.enter_pose(edit self) {
 
   // The table lists the checks below the touches.
   @selected = @record().touches.size + (if is_check { @record().checks.size } else { 0 }) - 1
-  @switch_to(:browsing)
 }
 
 // Excludes the selected touch, or puts it back in the fit.
@@ -124,6 +138,4 @@ pub fn App.begin_restart(edit self) {
   if not @record().touches.is_empty() { @switch_to(:confirming_restart) }
 }
 
-pub fn App.restart(edit self) {
-  if @perform(:start_over) { @switch_to(:browsing) }
-}
+pub fn App.restart(edit self) { _ = @perform(:start_over) }

@@ -48,8 +48,20 @@ pub fn Logbook.new() -> Logbook {
   Logbook { calibrations: [], abandoned: [], in_progress: Record.new() }
 }
 
+// Whether this is the calibration for the record in progress. Only its time and tolerance are left
+// open.
+pub spec fn Logbook.leads_to(self, next: Calibration) -> Bool {
+  next.record == @in_progress
+    and next.is_sound()
+    and next.is_compared_with(@calibrations.last()?.tip)
+}
+
 // Returns the calibration that the record in progress would be saved as.
 pub fn Logbook.propose(self, tolerance: Tolerance, now: Moment) -> Calibration {
+  claim if succeeds {
+    @leads_to(result) and result.tolerance == tolerance and result.made_at == now
+  }
+
   previous: Offset? = @calibrations.last()?.tip
   calibration.conclude(@in_progress, tolerance, previous, now)
 }
@@ -84,7 +96,7 @@ pub spec fn Logbook.follows_from(self, before: Logbook, action: Action) -> Bool 
       and @abandoned == before.abandoned
       and @calibrations.last() is some(added)
       and @calibrations == before.calibrations + [added]
-      and added.record == was
+      and before.leads_to(added)
       and added.tolerance == tolerance
       and added.made_at == made_at
     :start_over => now.is_blank()

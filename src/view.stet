@@ -18,6 +18,23 @@ pub fn show(edit app: App) {
     if action is :calibrate(tolerance, _) { tolerance == old app.tolerance }
   }
 
+  // A calibration is only saved from its review, while the logbook is the one that was reviewed.
+  claim before storage.commit(_, seen, action) {
+    if action is :calibrate(_, made_at) {
+      old app.mode is :reviewing(shown) and seen.leads_to(shown) and made_at == shown.made_at
+    }
+  }
+
+  // A report is of the calibration that's being reviewed or browsed, beside the one just before it.
+  claim before report.show(_, shown, previous, _) {
+    saved = old app.logbook.calibrations
+    match old app.mode {
+      :reviewing(proposed) => shown == proposed and previous == saved.last()
+      :history(index) => saved.get(index) == some(shown) and previous == saved.get(index - 1)
+      else => false
+    }
+  }
+
   ui.label("Tool Tip Wizard: {app.file.display()}", style: styles.strong)
   match app.mode {
     :browsing => {

@@ -1,5 +1,6 @@
 // A Session runs the view with no terminal.
 import system { FakeDisk }
+import tasks
 import vectors { vec3 }
 import ./pose { Pose, Vector }
 import ./record { Tolerance }
@@ -172,6 +173,32 @@ test "the review compares the new tip with the previous one, and the history kee
   expect wizard.press("y" + right).contains("Saved calibration 2 of 2")
   expect row_named(wizard.press(left + left), "This")[3] == "156.00"
   expect row_named(wizard.press(right), "This")[3] == "152.00"
+}
+
+test "with three calibrations, each is shown beside the one just before it, and its own time" {
+  var wizard = Wizard {}
+  for bend in [0.0, 10.0] {
+    _ = wizard.press(keys_for_bent_tool(vec3(0.0, 0.0, bend)) + "sy" + escape)
+    _ = tasks.sleep(24h)
+  }
+
+  expect wizard.press("").contains("The saved tip is X 12.00  Y -34.00  Z 166.00 mm.")
+  review = wizard.press(keys_for_bent_tool(vec3(0.0, 0.0, 7.0)) + "s")
+  _ = tasks.sleep(1h)
+  latest = wizard.press("y")
+  expect latest.contains("Saved calibration 3 of 3")
+  for screen in [review, latest] {
+    expect row_named(screen, "This")[3..].join(" ") == "163.00 0.00 0.00 2027-03-03 09:00"
+    expect row_named(screen, "Previous")[3..].join(" ") == "166.00 0.00 0.00 2027-03-02 09:00"
+    expect screen.contains("0.00    -3.00") and screen.contains("3.00 mm from the previous")
+    expect not screen.contains("It came after")
+  }
+
+  second = wizard.press(left)
+  expect row_named(second, "This")[3] == "166.00" and row_named(second, "Previous")[3] == "156.00"
+  expect wizard.press(left).contains("no previous calibration")
+  _ = wizard.press("q")
+  expect wizard.session.has_quit()
 }
 
 test "the review warns of a suspicious touch in the fit, and of earlier checks" {
