@@ -4,13 +4,37 @@ import ./app { App }
 import ./calibration { Calibration }
 import ./guidance
 import ./logbook { Logbook }
+import ./pose { Pose }
 import ./report
 import ./storage
 import ./styles
 import ./touch_table
 
+spec fn was_pressed(letter: Char) -> Bool {
+  last ui.is_pressed(key, _, _) returned true and key == :char(letter)
+}
+
+spec fn was_entered(typed: Pose) -> Bool {
+  last ui.text_input returned true and last pose.parse returned parsed and parsed == typed
+}
+
 // This runs again after every key, so it changes the state only inside a handler.
 pub fn show(edit app: App) {
+  // Nothing is done to the logbook unless the user asked for it. So a pose that's typed as a check
+  // is never saved as a touch, and only x excludes a touch, which is the selected one.
+  claim before storage.commit(_, _, action) {
+    match action {
+      :add_touch(typed) => old app.mode is :typing_touch and was_entered(typed)
+      :add_check(typed) => old app.mode is :typing_check and was_entered(typed)
+      :set_excluded(index, _) => old app.mode is :browsing
+        and was_pressed('x')
+        and last touch_table.show returned selected
+        and index == selected
+      :calibrate(..) => was_pressed('y')
+      :start_over => old app.mode is :confirming_restart and was_pressed('y')
+    }
+  }
+
   // A calibration is reviewed and saved with the user's tolerance.
   claim app.tolerance == old app.tolerance
   claim before Logbook.propose(_, tolerance, _) { tolerance == old app.tolerance }

@@ -2,7 +2,8 @@
 import system { FakeDisk }
 import tasks
 import vectors { vec3 }
-import ./pose { Pose, Vector }
+import extra/tui
+import ./pose { Vector }
 import ./record { Tolerance }
 import ./robot {
   good_check, keys_to_add, keys_to_touch_and_check, touch, typed, varied_touches, with_bent_tool,
@@ -29,7 +30,17 @@ fn wizard_with(tolerance: Tolerance) -> Wizard {
 // Types the keys, and returns the text on the screen.
 fn Wizard.press(edit self, keys: Str) -> Text {
   @session.send_keys(keys)
-  @session.render((edit provider) => with ui.View = edit provider { show(edit @app) }).text()
+  @render().text()
+}
+
+fn Wizard.render(edit self) -> tui.Frame {
+  @session.render((edit provider) => with ui.View = edit provider { show(edit @app) })
+}
+
+// Returns the name of the table's selected row.
+fn Wizard.highlighted_row(edit self) -> Text {
+  highlighted = ui.highlighted_text(@render())
+  highlighted.words().first() else panic("a row is selected")
 }
 
 test "a typed pose joins the table" {
@@ -88,6 +99,19 @@ test "x excludes the selected touch, which still shows its error, and puts it ba
   expect wizard.press("x") == before
 }
 
+test "x acts on the highlighted row, even after a longer table in the history" {
+  var wizard = Wizard {}
+  _ = wizard.press(keys_to_touch_and_check() + "sy" + escape)
+  _ = wizard.press(keys_to_add(varied_touches()[..3]) + "h" + down.repeat(5) + escape)
+  moves = each(0..3)
+  _ = wizard.press(up.repeat(moves))
+  expect wizard.highlighted_row() == "{3 - moves}"
+
+  _ = wizard.press("x")
+  excluded = wizard.app.record().touches.map(touch => touch.is_excluded)
+  expect excluded == List.filled_by(3, index => index == 2 - moves)
+}
+
 test "a touch that's typed twice is refused" {
   var wizard = Wizard {}
   expect wizard.press("a1 2 3 4 5 6\ra1 2 3 4 5 6.0\r").contains("the numbers of touch 1")
@@ -118,6 +142,18 @@ test "a check isn't offered until the poses are varied enough" {
   expect wizard.press(keys_to_add(varied_touches()[3..]) + "c").contains("Checking touch:")
 }
 
+test "a check isn't offered for many touches that are too alike" {
+  var wizard = Wizard {}
+  alike = [
+    touch(180, 0, 0),
+    touch(175, 0, 0),
+    touch(-175, 0, 0),
+    touch(180, 5, 0),
+    touch(180, -5, 0),
+  ]
+  expect wizard.press(keys_to_add(alike) + "c").contains("nothing to check yet")
+}
+
 test "a failed check stays in the table, and x can't put it in the fit" {
   var wizard = Wizard {}
   missed = typed(touch(150, 20, 100, vec3(0.0, 3.0, 4.0)))
@@ -126,7 +162,7 @@ test "a failed check stays in the table, and x can't put it in the fit" {
   expect failed.contains("X 12.00  Y -34.00  Z 156.00 mm")
 
   passed = wizard.press("c{typed(touch(150, 20, 100))}\r")
-  expect passed.contains("The check passed")
+  expect passed.contains("The check passed") and wizard.highlighted_row() == "C2"
   expect row_named(passed, "C1")[7..] == ["5.00", "check", "only"]
   expect wizard.press(keys_to_add([touch(170, 0, 170)])).contains("The fit has changed")
 }
