@@ -26,6 +26,7 @@ claim before App.new(_, tolerance, _) {
 }
 
 // Nothing is saved except by the view, whose claims say what each key may save.
+claim never uses files except [storage.load, storage.commit]
 claim never uses storage.commit except [view.show]
 
 // How long the program has to finish after a signal such as SIGTERM.

@@ -99,6 +99,15 @@ test "a damaged file stops the wizard from starting, and is left alone" with sce
   })
 }
 
+test "a file that can't be read isn't taken for an empty logbook" with scenarios {
+  with_wizard(() => {
+    write_file("tool.json/other", "")
+    result = run_command("tool.json")
+    expect result.exit_code == 1 and result.stderr.contains("tool.json")
+    expect not result.stderr.contains("terminal")
+  })
+}
+
 test "it needs a file, a tolerance above zero and a terminal" with scenarios {
   with_wizard(() => {
     expect run_command("").exit_code == 2

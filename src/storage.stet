@@ -8,6 +8,8 @@ pub data Outdated { latest: Logbook }
 
 // A missing file is an empty logbook.
 pub fn load(path: Path) -> Logbook {
+  claim never uses files except [files.read]
+
   contents = io.read(path) catch io.Error { reason: :missing, .. } { return Logbook.new() }
   json.decode_saved<Logbook>(contents)
 }
@@ -15,13 +17,29 @@ pub fn load(path: Path) -> Logbook {
 // Applies the action to the file, and returns what that now holds. The user chose the action while
 // looking at `seen`, so it's refused if the file holds anything else.
 pub fn commit(path: Path, seen: Logbook, action: Action) -> Logbook {
+  claim never uses files except [io.update]
+  claim if succeeds { io.update returned _ and result.follows_from(seen, action) }
+  claim before replacement(_, was, now) { was == seen and now.follows_from(seen, action) }
+
   var next = copy seen
   next.apply(action)
-  io.update(path, wait: 5s, contents => {
-    latest = if contents is some(bytes) { json.decode_saved<Logbook>(bytes) } else { Logbook.new() }
-    if latest != seen { fail Outdated { latest } }
-    copy "{json.pretty(json.encode(next))}\n".bytes
-  })
-
+  io.update(path, wait: 5s, contents => replacement(contents, seen, next))
   next
+}
+
+// Returns the bytes to write over the file's contents, which are none if it's missing.
+fn replacement(contents: [u8]?, seen: Logbook, next: Logbook) -> List<u8> {
+  // What's written says just what `next` does, and only ever replaces what the user has seen.
+  claim if succeeds {
+    json.means_as_saved(result, next)
+      and if contents is some(bytes) {
+        json.means_as_saved(json.unmarked(bytes), seen)
+      } else {
+        seen == Logbook.new()
+      }
+  }
+
+  latest = if contents is some(bytes) { json.decode_saved<Logbook>(bytes) } else { Logbook.new() }
+  if latest != seen { fail Outdated { latest } }
+  copy "{json.pretty(json.encode(next))}\n".bytes
 }

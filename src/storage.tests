@@ -1,5 +1,6 @@
 import sim
 import system { FakeDisk }
+import tasks
 import ./robot { good_check, varied_touches }
 
 with Fs, Disk, FileInfo, FileControl = FakeDisk.new()
@@ -35,6 +36,22 @@ test "an action that was chosen from an old view of the file is refused" {
   first = commit(file, Logbook.new(), :add_touch(varied_touches()[0]))
   expect commit(file, Logbook.new(), :add_touch(varied_touches()[1])) fails Outdated { latest: _ }
   expect load(file) == first
+}
+
+test "a run that has missed a whole calibration can't overwrite it" {
+  book = calibrated()
+  expect book.in_progress == Logbook.new().in_progress
+  expect commit(file, Logbook.new(), :add_touch(good_check())) fails Outdated { latest: _ }
+  expect load(file) == book
+}
+
+test "of three runs that act on the same view at once, just one is told it's saved, and it is" {
+  seen = calibrated()
+  results = simulate(only: [], () => tasks.map(varied_touches()[..3], pose => {
+    some(commit(file, seen, :add_touch(pose))) catch Outdated(_) { none }
+  }))
+
+  expect results.filter_map(result => result) == [load(file)]
 }
 
 test "a file that's damaged, or from a newer version, is never overwritten" {

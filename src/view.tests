@@ -1,4 +1,5 @@
 // A Session runs the view with no terminal.
+import io
 import system { FakeDisk }
 import tasks
 import vectors { vec3 }
@@ -273,6 +274,36 @@ test "a review that another run has made stale isn't saved" {
   screen = wizard.press("yy")
   expect screen.contains("The file had changed") and screen.contains("The fit has changed")
   expect storage.load("tool.json").calibrations.is_empty()
+}
+
+test "a restart that another run has made stale has to be asked for again" {
+  var wizard = Wizard {}
+  _ = wizard.press(keys_to_add(varied_touches()) + "n")
+  latest = storage.commit("tool.json", wizard.app.logbook, :add_check(good_check()))
+  expect wizard.press("yy").contains("The file had changed")
+  expect storage.load("tool.json") == latest
+}
+
+test "a typed check outlasts another run's change, and is still a check" {
+  var wizard = Wizard {}
+  _ = wizard.press(keys_to_add(varied_touches()) + "c{typed(good_check())}")
+  _ = storage.commit("tool.json", wizard.app.logbook, :set_excluded(0, true))
+  expect wizard.press("\r").contains("The file had changed")
+  expect wizard.press("\r").contains("The check passed")
+  expect storage.load("tool.json").in_progress.checks.map(check => check.of_touches)
+    == [[2, 3, 4, 5]]
+}
+
+test "a save that fails says why, and stays in the review" {
+  var wizard = Wizard {}
+  _ = wizard.press(keys_to_touch_and_check() + "s")
+  contents = io.read("tool.json")
+  io.save("tool.json", "[oops")
+  screen = wizard.press("y")
+  expect screen.contains("the file is damaged") and screen.contains("Save this calibration?")
+
+  io.save("tool.json", contents)
+  expect wizard.press("y").contains("Saved calibration 1 of 1")
 }
 
 test "n starts again after a y, and the old touches stay in the file" {
