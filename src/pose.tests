@@ -16,6 +16,13 @@ test "a line that isn't a pose is refused, with the reason" {
   expect parse("1 2 3 4 5 -1800") fails :angle_too_large("-1800")
 }
 
+test "positions and angles are accepted up to their limits, in both directions" {
+  sign = each("", "-")
+  expect parse("{sign}1000000 0 0 {sign}360 0 0") succeeds
+  expect parse("0 0 {sign}1000000.0001 0 0 0") fails :too_far(_)
+  expect parse("0 0 0 0 {sign}360.0001 0") fails :angle_too_large(_)
+}
+
 test "every pose can be typed exactly" (pose: Pose) {
   expect parse("{pose.x} {pose.y} {pose.z} {pose.roll} {pose.pitch} {pose.yaw}") == pose
 }

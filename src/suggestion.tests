@@ -1,3 +1,4 @@
+import ./record
 import ./robot { record_of, touch }
 import ./verdict
 
@@ -28,6 +29,24 @@ test "a suggestion makes the tip more certain" (poses: List<Pose>) {
   expect uncertainty(poses + [next.pose()]) < uncertainty(poses)
 }
 
+test "a suggestion is far enough from every touch to serve as a check" (poses: List<Pose>) {
+  next = suggest(poses) else return
+  for used in poses {
+    expect pose.degrees_between(used.orientation(), next.pose().orientation())
+      >= record.min_check_angle
+  }
+}
+
+test "directions that were only roughly followed aren't suggested again" {
+  var poses: List<Pose> = [touch(180, 0, 0)]
+  for turns in moves() {
+    next = suggestion_of(0, poses[0].orientation(), turns)
+    poses.push(touch(next.roll, next.pitch, next.yaw + 9))
+  }
+
+  expect suggest(poses) is none
+}
+
 test "the turns are about the base's axes, in order" {
   turns = [Turn { axis: :x, degrees: 40 }, Turn { axis: :z, degrees: -60 }]
   next = suggestion_of(0, touch(180, 0, 0).orientation(), turns)
@@ -42,5 +61,6 @@ test "suggestions stay near the first touch, and run out rather than repeat" {
     poses.push(next.pose())
   }
 
+  expect poses.size == 1 + 14
   expect suggest([]) is none
 }

@@ -8,18 +8,47 @@ fn squared_errors(poses: [Pose]) -> F64? {
   poses.sum(pose => found.error_at(pose).powi(2))
 }
 
-test "the shortcut agrees with fitting again without each touch" (slips: List<(Angles, [i8; 3])>) {
-  poses = slips.map(((angles, steps)) => {
+// A touch's direction, and how far it slips in tenths of a millimetre.
+type Slip = (Angles, [i8; 3])
+
+fn touches_with(slips: [Slip]) -> List<Pose> {
+  slips.map(((angles, steps)) => {
     slip = vec3(F64(steps[0]), F64(steps[1]), F64(steps[2])) / 10.0
     touch(angles.roll, angles.pitch, angles.yaw, slip)
   })
+}
 
+test "the shortcut agrees with fitting again without each touch" (slips: List<Slip>) {
+  poses = touches_with(slips)
   drops = drops_without_each(poses) else return
   with_all = squared_errors(poses) else panic("there's a fit")
   for index, drop in drops {
     others = poses[..index] + poses[index + 1..]
     expect (with_all - (squared_errors(others) else continue) - drop).abs() < 0.001
   }
+}
+
+// Returns how much better the other touches agree without this one, by fitting them again.
+fn gain_without(poses: [Pose], index: Size) -> F64 {
+  with_all = squared_errors(poses) else panic("there's a fit")
+  with_all - (squared_errors(poses[..index] + poses[index + 1..]) else panic("there still is"))
+}
+
+test "a touch is suspicious just when leaving it out gains more than the tolerance squared" {
+  var poses = varied_touches()
+  poses[0] = slipped(poses[0], vec3(0.0, each(0.3, 6.0), 0.0))
+  limit = gain_without(poses, 0).sqrt()
+  expect find(poses, limit * 0.99)[0]
+  expect not find(poses, limit * 1.01).has(true)
+}
+
+test "of two slips, the lesser shows too only if it's within the tolerance squared of the greater" {
+  var poses = varied_touches() + [touch(150, 20, 100), touch(170, 0, 170)]
+  poses[0] = slipped(poses[0], vec3(10.0, 0.0, 0.0))
+  poses[5] = slipped(poses[5], vec3(0.0, 9.0, 0.0))
+  limit = (gain_without(poses, 0) - gain_without(poses, 5)).sqrt()
+  expect find(poses, limit * 0.99) == List.filled_by(7, index => index == 0)
+  expect find(poses, limit * 1.01) == List.filled_by(7, index => index == 0 or index == 5)
 }
 
 test "touches within the tolerance aren't suspicious" {

@@ -5,9 +5,11 @@ import tasks
 import vectors { vec3 }
 import extra/tui
 import ./pose { Vector }
+import ./fit
 import ./record { Tolerance }
 import ./robot {
-  good_check, keys_to_add, keys_to_touch_and_check, touch, typed, varied_touches, with_bent_tool,
+  good_check, keys_to_add, keys_to_touch_and_check, shaky_touches, touch, typed, varied_touches,
+  with_bent_tool,
 }
 
 with Fs, Disk, FileInfo, FileControl = FakeDisk.new()
@@ -63,9 +65,13 @@ test "letters aren't commands while a pose is typed, and Escape drops the line" 
   expect not wizard.press(escape).contains("Touch 1:")
 }
 
-// Returns the words of the table's row that has this name.
+// Returns the words of the table's row that has this name, without the border or the scroll bar.
 fn row_named(screen: Str, name: Str) -> List<Text> {
-  rows = screen.replace("│", " ").lines().map(line => line.words().map(word => "{word}"))
+  rows = screen
+    .replace("│", " ")
+    .replace("┃", " ")
+    .lines()
+    .map(line => line.words().map(word => "{word}"))
   rows.first_where(words => words.size >= 8 and words[0] == name) else panic("no row {name}")
 }
 
@@ -77,6 +83,21 @@ test "varied touches show the tip, and each touch's error" {
   screen = wizard.press(keys_to_add(varied_touches()[3..]))
   expect screen.contains("X 12.00  Y -34.00  Z 156.00 mm") and screen.contains("varied enough")
   expect row_named(screen, "3")[7..] == ["0.00"]
+}
+
+test "each figure on the screen is the one that it's labelled as" {
+  var wizard = Wizard {}
+  _ = wizard.press(keys_to_add([touch(170, 0, 170, vec3(8.0, 0.0, 0.0))]) + "x")
+  expect wizard.press(keys_to_add(shaky_touches()[..2])).contains("You have 2 of at least 4")
+
+  screen = wizard.press(keys_to_add(shaky_touches()[2..]) + "c{typed(good_check())}\r")
+  gain = fit.solve(shaky_touches())?.error_gain else panic("there's a fit")
+  expect screen.contains(
+    "RMS error 0.30 mm. An error of 1 mm can move the tip {gain.to_fixed(2)} mm"
+  )
+  expect screen.contains("it landed 0.50 mm from the point (limit 1 mm)")
+  expect row_named(screen, "11")[7..] == ["0.30"]
+  expect row_named(wizard.press("s"), "This")[1..6] == ["12.00", "-34.00", "156.00", "0.30", "0.50"]
 }
 
 test "the screen says when the poses are too alike" {
@@ -135,6 +156,12 @@ test "the suggestion starts from a touch that's in the fit" {
   screen = wizard.press(keys_to_add([touch(0, 90, 0)]) + "x" + keys_to_add([touch(180, 0, 0)]))
   expect screen.contains("Try roll -140, pitch 0, yaw 60.")
   expect screen.contains("From touch 2, that's a turn of 40° about base X, then 60° about base Z.")
+}
+
+test "the suggestion takes account of every touch in the fit" {
+  var wizard = Wizard {}
+  screen = wizard.press(keys_to_add([touch(180, 0, 0), touch(-140, 0, 60)]))
+  expect screen.contains("Try roll") and not screen.contains("Try roll -140, pitch 0, yaw 60.")
 }
 
 test "a check isn't offered until the poses are varied enough" {
