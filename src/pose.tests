@@ -1,6 +1,7 @@
 test "a pose is six numbers, with spaces or commas between them" {
   expected = Pose { x: 500, y: -20.5, z: 300.25, roll: 180, pitch: 0, yaw: -45 }
   expect parse("500 -20.5 300.25 180 0 -45") == expected
+  expect parse("499.99996 -20.49996 300.25004 180 0 -45") == expected
   expect parse("  500, -20.5,+300.25\t180  1.2e-16, -45.00001 ") == expected
 }
 

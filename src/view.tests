@@ -4,13 +4,15 @@ import system { FakeDisk }
 import tasks
 import vectors { vec3 }
 import extra/tui
-import ./pose { Vector }
+import ./pose { Degrees, Vector }
 import ./fit
 import ./record { Tolerance }
 import ./robot {
   good_check, keys_to_add, keys_to_touch_and_check, shaky_touches, touch, typed, varied_touches,
   with_bent_tool,
 }
+import ./suggestion
+import ./wording { exact }
 
 with Fs, Disk, FileInfo, FileControl = FakeDisk.new()
 
@@ -109,6 +111,18 @@ test "the screen says when the poses are too alike" {
   expect wizard.press(keys_to_add([touch(180, 50, 0)])).contains("only touch 6 fixes one direction")
 }
 
+test "while the poses are too alike, the tip is marked as untrusted and a direction is suggested" {
+  var wizard = Wizard {}
+  tilt: Degrees = each(10, 35)
+  poses: List<Pose> = [touch(0, 0, 0), touch(tilt, 0, 0), touch(-tilt, 0, 0), touch(0, tilt, 0)]
+  screen = wizard.press(keys_to_add(poses))
+  expect screen.contains("Too alike") and screen.contains("(not to be trusted yet)")
+  next = suggestion.suggest(poses) else panic("there's a direction left")
+  expect screen.contains(
+    "Try roll {exact(next.roll)}, pitch {exact(next.pitch)}, yaw {exact(next.yaw)}."
+  )
+}
+
 test "x excludes the selected touch, which still shows its error, and puts it back" {
   var wizard = Wizard {}
   slipped = touch(150, 20, 100, vec3(8.0, 0.0, 0.0))
@@ -149,6 +163,14 @@ test "a suspicious touch is pointed out, and stays in the fit until the user exc
   expect screen.contains("Touch 6 looks wrong") and row_named(screen, "6")[8..] == ["suspicious"]
   expect wizard.app.record().fitted_poses().has(slipped)
   expect not wizard.press("x").contains("looks wrong")
+}
+
+test "when either of two touches could be wrong, the screen names both, by a tight tolerance too" {
+  var wizard = wizard_with(0.1)
+  twists: List<Pose> = [touch(0, 0, 0), touch(0, 0, 90), touch(0, 0, 180)]
+  screen =
+    wizard.press(keys_to_add(twists + [touch(90, 0, 0), touch(90, 0, 0, vec3(0.0, 0.5, 0.5))]))
+  expect screen.contains("Touch 4 or 5 looks wrong")
 }
 
 test "the suggestion starts from a touch that's in the fit" {
@@ -202,7 +224,8 @@ test "a touch that can't be saved isn't shown as entered, and can be tried again
   expect screen.contains("That wasn't saved") and screen.contains("You have 0")
 
   Fs.free_bytes = room
-  expect wizard.press("\r").contains("You have 1")
+  expect wizard.press("\r").contains("You have 1") and wizard.app.warning.is_empty()
+  expect wizard.press("a").contains("Touch 2:")
 }
 
 test "s is refused until a check has passed, and nothing is saved until y" {
@@ -263,6 +286,14 @@ test "with three calibrations, each is shown beside the one just before it, and 
   expect wizard.press(left).contains("no previous calibration")
   _ = wizard.press("q")
   expect wizard.session.has_quit()
+}
+
+test "the review lists the new calibration's own touches, and its change along each axis" {
+  var wizard = Wizard {}
+  _ = wizard.press(keys_to_touch_and_check() + "sy" + escape)
+  review = wizard.press(keys_for_bent_tool(vec3(1.0, -2.0, 2.0)) + "s")
+  expect review.contains("+1.00    -2.00    +2.00") and review.contains("3.00 mm from the previous")
+  expect row_named(review, "1")[1..4] == ["587.00", "64.00", "208.00"]
 }
 
 test "the review warns of a suspicious touch in the fit, and of earlier checks" {
@@ -338,6 +369,9 @@ test "n starts again after a y, and the old touches stay in the file" {
   expect wizard.press(keys_to_touch_and_check() + "n").contains("Start again")
   expect wizard.press(escape).contains("The check passed")
   expect wizard.press("ny").contains("You have 0")
+
+  // With no touches, there's nothing to abandon.
+  _ = wizard.press("ny")
   expect storage.load("tool.json").abandoned == [robot.checked_record()]
 }
 
