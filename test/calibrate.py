@@ -9,7 +9,7 @@ import tempfile
 from fractions import Fraction
 
 sys.dont_write_bytecode = True
-from terminal import Wizard
+from terminal import ESCAPE, Wizard
 
 POINT = (600, 100, 50)
 FIELDS = ("x", "y", "z", "roll", "pitch", "yaw")
@@ -35,7 +35,8 @@ def touch(tip, angles, slip=0):
 
 
 def least_squares(poses):
-    """Solves R tip - point = -position for all six unknowns, by exact elimination."""
+    """Solves R tip - point = -position for all six unknowns, by exact elimination.
+    Returns the tip and the point."""
     rows = [
         row + [-(axis == other) for other in range(3)] + [-pose[axis]]
         for pose in poses
@@ -46,25 +47,50 @@ def least_squares(poses):
         system[i] = [value / system[i][i] for value in system[i]]
         for other in set(range(6)) - {i}:
             system[other] = [a - system[other][i] * b for a, b in zip(system[other], system[i])]
-    return [float(system[i][6]) for i in range(3)]
+    unknowns = [float(row[6]) for row in system]
+    return unknowns[:3], unknowns[3:]
+
+
+def error(pose, tip, point):
+    reach = [sum(r * t for r, t in zip(row, tip)) for row in rotation(*pose[3:])]
+    return math.dist([p + r for p, r in zip(pose, reach)], point)
 
 
 def typed(key, pose):
     return key + " ".join(map(str, pose)) + "\r"
 
 
-def check_and_save(wizard, tip):
-    wizard.press(typed("c", touch(tip, (150, 20, 120))), "The check passed")
+def check_and_save(wizard, tip, slip=0):
+    """Returns the checking touch."""
+    check = touch(tip, (150, 20, 120), slip)
+    wizard.press(typed("c", check), "The check passed")
     wizard.press("s", "Save this calibration?")
     wizard.press("y", "Saved calibration")
-    wizard.quit()
+    return check
 
 
-def latest_calibration(path, fitted):
+def latest_calibration(path, fitted, check):
+    """Returns it, after working out each of its figures again."""
     with open(path) as file:
-        latest = json.load(file)["calibrations"][-1]
-    assert math.dist([latest["tip"][axis] for axis in "xyz"], least_squares(fitted)) < 1e-4, latest["tip"]
+        *earlier, latest = json.load(file)["calibrations"]
+    tip, point = least_squares(fitted)
+    rms_error = math.sqrt(math.fsum(error(pose, tip, point) ** 2 for pose in fitted) / len(fitted))
+    assert math.dist(xyz(latest["tip"]), tip) < 1e-4, latest["tip"]
+    assert abs(latest["rms_error"] - rms_error) < 1e-4, latest["rms_error"]
+    assert abs(latest["check_error"] - error(check, tip, point)) < 1e-4, latest["check_error"]
+
+    change = latest.get("change_from_previous")
+    if earlier:
+        moved = [now - before for now, before in zip(xyz(latest["tip"]), xyz(earlier[-1]["tip"]))]
+        assert math.dist(xyz(change), moved) < 1e-9, change
+        assert abs(change["distance"] - math.hypot(*moved)) < 1e-4, change
+    else:
+        assert change is None, change
     return latest
+
+
+def xyz(saved):
+    return [saved[axis] for axis in "xyz"]
 
 
 def first_calibration(path):
@@ -77,9 +103,10 @@ def first_calibration(path):
         wizard.press("s", "Nothing can be saved")
         wizard.press("".join(typed("a", pose) for pose in tilts + [slipped]), "Touch 8 looks wrong")
         wizard.press("x", "excluded")
-        check_and_save(wizard, tip)
+        check = check_and_save(wizard, tip)
+        wizard.quit()
 
-    saved = latest_calibration(path, twists + tilts)
+    saved = latest_calibration(path, twists + tilts, check)
     assert saved["record"]["touches"][7] == {"pose": dict(zip(FIELDS, slipped)), "is_excluded": True}
 
 
@@ -96,11 +123,27 @@ def second_calibration_from_many_touches(path):
         json.dump(logbook, file)
 
     with Wizard(path) as wizard:
-        check_and_save(wizard, tip)
+        check = check_and_save(wizard, tip)
+        wizard.quit()
 
-    assert abs(latest_calibration(path, poses)["change_from_previous"]["distance"] - 5) < 0.5
+    assert abs(latest_calibration(path, poses, check)["change_from_previous"]["distance"] - 5) < 0.5
+
+
+def two_more_in_one_run(path):
+    """The second is only saved if the first, with its time from the real clock, reads back the same."""
+    directions = ((180, 0, 0), (140, 0, 0), (180, 40, 60), (-140, 0, -60), (180, -40, 0))
+    with Wizard(path, "--tolerance", "3.5") as wizard:
+        for tip in ((20, -30, 140), (-5, 8, 210)):
+            poses = [touch(tip, angles) for angles in directions]
+            wizard.press("".join(typed("a", pose) for pose in poses), "varied enough")
+            check = check_and_save(wizard, tip, slip=1.2)
+            saved = latest_calibration(path, poses, check)
+            assert saved["tolerance"] == 3.5 and saved["check_error"] > 1
+            wizard.press(ESCAPE, "The saved tip is")
+        wizard.quit()
 
 
 with tempfile.TemporaryDirectory() as folder:
     first_calibration(f"{folder}/tool.json")
     second_calibration_from_many_touches(f"{folder}/tool.json")
+    two_more_in_one_run(f"{folder}/tool.json")

@@ -9,6 +9,7 @@ import subprocess
 import termios
 
 ESCAPE_SEQUENCE = re.compile(rb"\x1b\[[0-9;?]*[a-zA-Z]")
+ESCAPE = "\x1b[27u"  # A lone Esc would be read as Alt with the key after it.
 REDRAW = "\x0c"  # Ctrl-L
 
 
