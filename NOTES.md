@@ -19,6 +19,8 @@
 4. A touch is excluded only when I say so, and every touch stays in the record as I entered it.
 5. The tip that I'm shown, and that's saved, is the least-squares answer for the touches in the fit.
 6. Saving never loses or changes an earlier calibration.
+7. What's saved is what I reviewed: judged by my tolerance, with its true errors, and compared with
+   the calibration just before it.
 
 ## Other rules
 - A position is within a kilometre of the base, and an angle within ±360°. Both are rounded to four
@@ -32,6 +34,7 @@
 - Only the latest check counts, and only while the fit has the touches that it was made for. Failed
   checks stay in the record, and the review says how many checks came before the last.
 - Every row's error is measured against the current fit, even for an excluded touch or an old check.
+- The history judges a calibration's touches by the tolerance that it was saved with.
 - Suggestions are turns of 40° and 60° from the most central touch, and ignore the robot's reach.
   They stop once all 14 have been used.
 - An action that can't be written to the file isn't done. If another program has changed the file,
