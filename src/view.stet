@@ -35,6 +35,9 @@ pub fn show(edit app: App) {
     }
   }
 
+  // An action is for the logbook that's on the screen.
+  claim before storage.commit(_, seen, _) { seen == old app.logbook }
+
   // A calibration is reviewed and saved with the user's tolerance.
   claim app.tolerance == old app.tolerance
   claim before Logbook.propose(_, tolerance, _) { tolerance == old app.tolerance }
