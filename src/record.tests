@@ -35,6 +35,19 @@ test "a check can't be entered again, as a touch or as a check" {
   expect record.add_check(touch(150, 20, 100)) fails :repeats_check(0)
 }
 
+test "a check can't join the fit by having its roll of 180° typed as -180°" {
+  var record = record_of(varied_touches())
+  check = touch(180, 20, 100)
+  record.add_check(check)
+  expect record.add_touch(Pose { ..check, roll: -180 }) fails :repeats_check(0)
+}
+
+test "a slipped touch can't vouch for itself by being typed with other angles" {
+  slipped = touch(90, 0, 0, vec3(0.0, 10.0, 10.0))
+  var record = record_of([touch(0, 0, 0), touch(0, 0, 90), touch(0, 0, 180), slipped])
+  expect record.add_touch(Pose { ..slipped, roll: -270 }) fails :repeats_touch(3)
+}
+
 test "a check has to come from a new direction" {
   var record = record_of(varied_touches())
   expect record.add_check(touch(131, 0, 0)) fails :too_near(1)
