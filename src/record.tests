@@ -48,6 +48,63 @@ test "a slipped touch can't vouch for itself by being typed with other angles" {
   expect record.add_touch(Pose { ..slipped, roll: -270 }) fails :repeats_touch(3)
 }
 
+// Whether every part of a tool would be in the same place.
+fn place_alike(a: Pose, b: Pose) -> Bool {
+  [vec3(0.0, 0.0, 0.0), vec3(100.0, 0.0, 0.0), vec3(0.0, 100.0, 0.0)].all(
+    part => (a.locate(part) - b.locate(part)).length() < 1e-6
+  )
+}
+
+// Right angles spell only 24 rotations, in 729 ways, so drawn ones are often the same.
+type Quarters = Int where -4 <= it <= 4
+data Entry { angles: [Quarters; 3], is_raised: Bool, is_check: Bool }
+
+test "a pose is refused as a repeat just when the wrist has been there, whatever its angles" (
+  entries: List<Entry>,
+) {
+  var record = Record.new(), accepted = List<Pose>()
+  for entry in entries {
+    angles = entry.angles.map(quarters => Number.units(quarters * 900_000))
+    z: Number = if entry.is_raised { 0.0001 } else { 0 }
+    typed = Pose { x: 0, y: 0, z, roll: angles[0], pitch: angles[1], yaw: angles[2] }
+    is_repeat = accepted.any(earlier => place_alike(earlier, typed))
+    (if entry.is_check { record.add_check(typed) } else { record.add_touch(typed) }) catch refusal {
+      expect is_repeat == (refusal is :repeats_touch(_) | :repeats_check(_))
+      continue
+    }
+
+    expect not is_repeat
+    accepted.push(typed)
+  }
+}
+
+fn half_turned(angle: Number) -> Number {
+  if angle > 0 { angle - 180 } else { angle + 180 }
+}
+
+fn nudged(number: Number) -> Number {
+  if number > 0 { number - 0.0001 } else { number + 0.0001 }
+}
+
+test "any pose is a repeat by its other three angles, and is new if one number differs at all" (
+  first: Pose,
+) {
+  var record = record_of([first])
+  (roll, pitch, yaw) = (half_turned(first.roll), half_turned(-first.pitch), half_turned(first.yaw))
+  expect record.add_touch(Pose { ..first, roll, pitch, yaw }) fails :repeats_touch(0)
+
+  for other in [
+    Pose { ..first, x: nudged(first.x) },
+    Pose { ..first, y: nudged(first.y) },
+    Pose { ..first, z: nudged(first.z) },
+    Pose { ..first, roll: nudged(first.roll) },
+    Pose { ..first, pitch: nudged(first.pitch) },
+    Pose { ..first, yaw: nudged(first.yaw) },
+  ] {
+    expect record_of([first, other]) succeeds
+  }
+}
+
 test "a check has to come from a new direction" {
   var record = record_of(varied_touches())
   expect record.add_check(touch(131, 0, 0)) fails :too_near(1)
