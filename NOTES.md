@@ -26,7 +26,8 @@
 - A position is within a kilometre of the base, and an angle within ±360°. Both are rounded to four
   decimal places.
 - A touch can't be edited or deleted. After a typo, exclude it and enter it again.
-- The same six numbers can't be entered twice in one attempt, as a touch or as a check.
+- The same pose can't be entered twice in one attempt, as a touch or as a check, even by other
+  angles that give the same rotation. If a file already has a touch twice, it counts twice.
 - No tip or errors are shown while 1 mm of error could move the tip by over 100 mm.
 - A touch is suspicious if leaving it out would lower the sum of squared errors by more than the
   tolerance squared, and no other touch would do clearly better. So bad touches show one at a time.

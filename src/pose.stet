@@ -86,6 +86,19 @@ pub fn degrees_between(a: Orientation, b: Orientation) -> F64 {
   a.inverse().times(b).to_rotation_vector().length().to_degrees()
 }
 
+// Half of the smallest turn that can be typed, and far more than the floats' own error.
+const min_distinct_degrees = 0.00005
+
+// Whether the wrist is in the same place and turned the same way. Many angles spell one rotation,
+// such as a roll of 180° and one of -180°.
+pub fn Pose.is_same_as(self, other: Pose) -> Bool {
+  claim if self == other { result }
+  claim if result { @x == other.x and @y == other.y and @z == other.z }
+
+  if (@x, @y, @z) != (other.x, other.y, other.z) { return false }
+  self == other or degrees_between(@orientation(), other.orientation()) < min_distinct_degrees
+}
+
 fn radians(angle: Degrees) -> F64 { to_float(angle).to_radians() }
 
 // Returns where the tool's tip is in the base's frame, given its offset in the wrist's.

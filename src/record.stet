@@ -47,8 +47,8 @@ pub type Refusal = repeats_touch(index: Size) | repeats_check(index: Size) | too
 
 pub fn Refusal.message(self) -> Text {
   match self {
-    :repeats_touch(index) => "Those are the numbers of touch {index + 1}. Make a new touch."
-    :repeats_check(index) => "Those are the numbers of check C{index + 1}. Make a new touch."
+    :repeats_touch(index) => "That's the pose of touch {index + 1}. Make a new touch."
+    :repeats_check(index) => "That's the pose of check C{index + 1}. Make a new touch."
     :too_near(index) => "Too like touch {index + 1} to check anything. Turn {min_check_angle}° or more from every touch."
   }
 }
@@ -58,7 +58,8 @@ pub fn Record.new() -> Record { Record { touches: [], checks: [] } }
 pub spec fn Record.is_blank(self) -> Bool { @touches.is_empty() and @checks.is_empty() }
 
 pub spec fn Record.holds(self, pose: Pose) -> Bool {
-  @touches.any(touch => touch.pose == pose) or @checks.any(check => check.pose == pose)
+  @touches.any(touch => touch.pose.is_same_as(pose))
+    or @checks.any(check => check.pose.is_same_as(pose))
 }
 
 // Whether the pose is turned far enough from every touch in the fit to check it.
@@ -66,13 +67,13 @@ pub spec fn Record.is_new_direction(self, pose: Pose) -> Bool {
   every touch in @touches { touch.is_excluded or not are_near(touch.pose, pose) }
 }
 
-// The same numbers twice are one measurement, which would look like the evidence of two.
+// The same pose twice is one measurement, which would look like the evidence of two.
 fn Record.refuse_repeat(self, pose: Pose) {
-  if @touches.find_where(touch => touch.pose == pose) is some(index) {
+  if @touches.find_where(touch => touch.pose.is_same_as(pose)) is some(index) {
     fail Refusal.repeats_touch(index)
   }
 
-  if @checks.find_where(check => check.pose == pose) is some(index) {
+  if @checks.find_where(check => check.pose.is_same_as(pose)) is some(index) {
     fail Refusal.repeats_check(index)
   }
 }

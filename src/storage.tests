@@ -1,6 +1,7 @@
 import sim
 import system { FakeDisk }
 import tasks
+import ./pose { Pose }
 import ./robot { good_check, varied_touches }
 
 with Fs, Disk, FileInfo, FileControl = FakeDisk.new()
@@ -70,6 +71,15 @@ test "a file whose checking touch has been copied into the fit is refused" {
   copied = `"touches":[{"is_excluded":false,"pose":` + json.encode(good_check()) + `}]`
   io.save(file, json.encode(book).replace(`"touches":[]`, copied))
   expect load(file) fails json.Error { .. }
+}
+
+test "a file that already has one pose in two spellings can still be used" {
+  first = varied_touches()[0]
+  book = commit(file, load(file), :add_touch(first))
+  again =
+    `"touches":[{"is_excluded":false,"pose":` + json.encode(Pose { ..first, roll: -180 }) + `},`
+  io.save(file, json.encode(book).replace(`"touches":[`, again))
+  expect commit(file, load(file), :set_excluded(0, true)).in_progress.fitted_poses() == [first]
 }
 
 test "after a crash, a disk fault or a power cut, the file is the old logbook or the new one" {

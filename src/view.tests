@@ -150,7 +150,7 @@ test "x acts on the highlighted row, even after a longer table in the history" {
 
 test "a touch that's typed twice is refused" {
   var wizard = Wizard {}
-  expect wizard.press("a1 2 3 4 5 6\ra1 2 3 4 5 6.0\r").contains("the numbers of touch 1")
+  expect wizard.press("a1 2 3 4 5 6\ra1 2 3 4 5 6.0\r").contains("the pose of touch 1")
 }
 
 test "a suspicious touch is pointed out, and stays in the fit until the user excludes it" {
