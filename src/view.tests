@@ -364,6 +364,18 @@ test "a save that fails says why, and stays in the review" {
   expect wizard.press("y").contains("Saved calibration 1 of 1")
 }
 
+test "a calibration that reached the file before the disk failed isn't said to be unsaved" {
+  var wizard = Wizard {}
+  _ = wizard.press(keys_to_touch_and_check() + "s")
+
+  // The second sync is the folder's, after the new file has taken the old one's place.
+  Fs.syncs_before_failure = 1
+  screen = wizard.press("y")
+  expect storage.load("tool.json").calibrations.size == 1
+  expect not screen.contains("wasn't saved")
+  expect screen.contains("a power cut could undo it") and screen.contains("The saved tip is")
+}
+
 test "n starts again after a y, and the old touches stay in the file" {
   var wizard = Wizard {}
   expect wizard.press(keys_to_touch_and_check() + "n").contains("Start again")
