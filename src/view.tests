@@ -1,5 +1,6 @@
 // A Session runs the view with no terminal.
 import io
+import json
 import system { FakeDisk }
 import tasks
 import vectors { vec3 }
@@ -374,6 +375,29 @@ test "a calibration that reached the file before the disk failed isn't said to b
   expect storage.load("tool.json").calibrations.size == 1
   expect not screen.contains("wasn't saved")
   expect screen.contains("a power cut could undo it") and screen.contains("The saved tip is")
+}
+
+fn checked_logbook() -> Logbook {
+  var book = Logbook.new()
+  for pose in varied_touches() { book.apply(:add_touch(pose)) }
+  book.apply(:add_check(good_check()))
+  book
+}
+
+test "whatever the disk does during an action, what the screen says of the file is true" {
+  io.save("tool.json", json.encode(checked_logbook()))
+  var wizard = wizard_with(1)
+  pose = typed(touch(170, 0, 170))
+  keys: Text = each("a{pose}\r", "c{pose}\r", "x", "sy", "ny")
+  screen = simulate(() => wizard.press(keys))
+
+  in_file = storage.load("tool.json")
+  if screen.contains("may not have been saved") {
+    expect Fs.read.calls.any(call => call.result is not :ok(_))
+  } else {
+    expect wizard.app.logbook == in_file
+    expect screen.contains("wasn't saved") == (in_file == checked_logbook())
+  }
 }
 
 test "n starts again after a y, and the old touches stay in the file" {
