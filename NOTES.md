@@ -40,5 +40,7 @@
   They stop once all 14 have been used.
 - An action that can't be written to the file isn't done. If another program has changed the file,
   the wizard shows what it holds now, and the action has to be repeated.
+- If the disk fails after the file has changed, the action stands, with a warning that a power cut
+  could undo it. If the wizard can't tell whether it changed, it says so.
 - The exit code is 0 after q, 130 after Ctrl-C, 1 if the file or the terminal can't be used, and 2
   for a wrong command line.

@@ -1,5 +1,4 @@
 // The state of the wizard, and what the user can do to it.
-import io
 import json
 import ./calibration { Calibration }
 import ./logbook { Action, Logbook }
@@ -56,15 +55,23 @@ pub fn App.switch_to(edit self, mode: Mode) {
   @warning.clear()
 }
 
-// Returns whether the action was done and saved, which ends whatever led up to it. If it wasn't,
-// the warning says why.
+// Returns whether the action was done and safely saved, which ends whatever led up to it. If it
+// wasn't, the warning says what happened.
 fn App.perform(edit self, action: Action) -> Bool {
   @warning.clear()
   @logbook = storage.commit(@file, @logbook, action) catch problem {
     @warning = match problem {
       record.Refusal(refusal) => refusal.message()
       calibration.NotReady(_) => not_ready
-      io.Error(error) => "That wasn't saved: {error}"
+      storage.WriteFailure(failure) => match failure {
+        :unwritten(error) => "That wasn't saved: {error}"
+        :unknown(error) => "That may not have been saved: {error}"
+        :unsynced(error, written) => {
+          @switch_to(:browsing)
+          @logbook = written
+          "That's in the file, but a power cut could undo it: {error}"
+        }
+      }
       json.Error(error) => "That wasn't saved, as the file is damaged: {error}"
       storage.Outdated(outdated) => {
         @logbook = outdated.latest

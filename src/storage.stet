@@ -6,6 +6,12 @@ import ./logbook { Action, Logbook }
 // Another run has changed the file, which now holds this.
 pub data Outdated { latest: Logbook }
 
+// A write can fail after the new file has taken the old one's place. This says what it left.
+pub type WriteFailure =
+  | unwritten(io.Error)
+  | unsynced(io.Error, written: Logbook)
+  | unknown(io.Error)
+
 // A missing file is an empty logbook.
 pub fn load(path: Path) -> Logbook {
   claim never uses files except [files.read]
@@ -17,13 +23,19 @@ pub fn load(path: Path) -> Logbook {
 // Applies the action to the file, and returns what that now holds. The user chose the action while
 // looking at `seen`, so it's refused if the file holds anything else.
 pub fn commit(path: Path, seen: Logbook, action: Action) -> Logbook {
-  claim never uses files except [io.update]
+  claim never uses files except [io.update, load]
   claim if succeeds { io.update returned _ and result.follows_from(seen, action) }
   claim before replacement(_, was, now) { was == seen and now.follows_from(seen, action) }
 
   var next = copy seen
   next.apply(action)
-  io.update(path, wait: 5s, contents => replacement(contents, seen, next))
+  io.update(path, wait: 5s, contents => replacement(contents, seen, next)) catch io.Error(error) {
+    latest = load(path) catch _ { fail WriteFailure.unknown(error) }
+    if latest == seen { fail WriteFailure.unwritten(error) }
+    if latest == next { fail WriteFailure.unsynced(error, latest) }
+    fail WriteFailure.unknown(error)
+  }
+
   next
 }
 

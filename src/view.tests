@@ -377,6 +377,16 @@ test "a calibration that reached the file before the disk failed isn't said to b
   expect screen.contains("a power cut could undo it") and screen.contains("The saved tip is")
 }
 
+test "if the file can't be read after a failed write, the screen doesn't claim to know" {
+  var wizard = Wizard {}
+  _ = wizard.press(keys_to_touch_and_check() + "s")
+  Fs.denied = ["tool.json"]
+  expect wizard.press("y").contains("may not have been saved")
+
+  Fs.denied = []
+  expect wizard.press("y").contains("Saved calibration 1 of 1")
+}
+
 fn checked_logbook() -> Logbook {
   var book = Logbook.new()
   for pose in varied_touches() { book.apply(:add_touch(pose)) }
