@@ -149,6 +149,14 @@ test "x acts on the highlighted row, even after a longer table in the history" {
   expect excluded == List.filled_by(3, index => index == 2 - moves)
 }
 
+test "a look at the history doesn't change which touch x excludes" {
+  var wizard = Wizard {}
+  _ = wizard.press(keys_to_touch_and_check() + "sy" + escape)
+  _ = wizard.press(keys_to_add(shaky_touches()) + "h" + escape)
+  _ = wizard.press("x")
+  expect wizard.app.record().touches.find_where(touch => touch.is_excluded) == 9
+}
+
 test "a touch that's typed twice is refused" {
   var wizard = Wizard {}
   expect wizard.press("a1 2 3 4 5 6\ra1 2 3 4 5 6.0\r").contains("the pose of touch 1")
