@@ -35,6 +35,9 @@ pub fn show(edit app: App) {
     }
   }
 
+  // The history never moves the selection that x acts on.
+  claim if old app.mode is :history(_) { app.selected == old app.selected }
+
   // An action is for the logbook that's on the screen.
   claim before storage.commit(_, seen, _) { seen == old app.logbook }
 
