@@ -34,7 +34,9 @@ pub type App {
   // A change shows here only once the file holds it, so there's never any unsaved work.
   pub readonly logbook: Logbook,
   pub readonly mode: Mode = :browsing,
+  // The selected row of the record in progress. The history's tables have a selection of their own.
   pub selected: Size = 0,
+  pub history_row: Size = 0,
   pub typed: Text = "",
   pub readonly warning: Text = "",
 }

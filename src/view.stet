@@ -138,7 +138,7 @@ fn history(edit app: App, index: Size) {
   saved = app.logbook.calibrations
   count = saved.size
   title = "Saved calibration {index + 1} of {count}"
-  app.selected = report.show(title, saved[index], saved.get(index - 1), app.selected)
+  app.history_row = report.show(title, saved[index], saved.get(index - 1), app.history_row)
   if index > 0 and ui.is_pressed(:left, help: "older") { app.switch_to(:history(index - 1)) }
   if index + 1 < count and ui.is_pressed(:right, help: "newer") {
     app.switch_to(:history(index + 1))
