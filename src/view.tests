@@ -361,6 +361,15 @@ test "a typed check outlasts another run's change, and is still a check" {
     == [[2, 3, 4, 5]]
 }
 
+test "a typed check doesn't join the next attempt, if another run has ended this one" {
+  var wizard = Wizard {}
+  _ = wizard.press(keys_to_add(varied_touches()) + "c{typed(good_check())}")
+  latest = storage.commit("tool.json", wizard.app.logbook, :start_over)
+  expect wizard.press("\r").contains("The file had changed")
+  _ = wizard.press("\r")
+  expect storage.load("tool.json") == latest
+}
+
 test "a save that fails says why, and stays in the review" {
   var wizard = Wizard {}
   _ = wizard.press(keys_to_touch_and_check() + "s")
