@@ -22,7 +22,8 @@ pub spec fn Mode.suits(self, logbook: Logbook, tolerance: Tolerance) -> Bool {
   match self {
     :reviewing(proposed) => logbook.leads_to(proposed) and proposed.tolerance == tolerance
     :history(index) => index < logbook.calibrations.size
-    :browsing | :typing_touch | :typing_check | :confirming_restart => true
+    :typing_check => verdict.judge(logbook.in_progress, tolerance).is_varied_enough()
+    :browsing | :typing_touch | :confirming_restart => true
   }
 }
 
