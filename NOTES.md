@@ -39,7 +39,8 @@
 - Suggestions are turns of 40° and 60° from the most central touch, and ignore the robot's reach.
   They stop once all 14 have been used.
 - An action that can't be written to the file isn't done. If another program has changed the file,
-  the wizard shows what it holds now, and the action has to be repeated.
+  the wizard shows what it holds now, and the action has to be repeated. A typed check is dropped
+  if there's no longer a fit to check.
 - If the disk fails after the file has changed, the action stands, with a warning that a power cut
   could undo it. If the wizard can't tell whether it changed, it says so.
 - The exit code is 0 after q, 130 after Ctrl-C, 1 if the file or the terminal can't be used, and 2

@@ -27,6 +27,16 @@ pub spec fn Mode.suits(self, logbook: Logbook, tolerance: Tolerance) -> Bool {
   }
 }
 
+// When another run changes the file, what the user was about to confirm is gone. A typed pose is
+// still good, unless it's a check and there's no longer a fit to check.
+fn Mode.outlasts_change(self, latest: Logbook, tolerance: Tolerance) -> Bool {
+  match self {
+    :typing_touch => true
+    :typing_check => verdict.judge(latest.in_progress, tolerance).is_varied_enough()
+    else => false
+  }
+}
+
 const not_ready = "Nothing can be saved until a checking touch has passed."
 
 pub type App {
@@ -78,9 +88,7 @@ fn App.perform(edit self, action: Action) -> Bool {
       json.Error(error) => "That wasn't saved, as the file is damaged: {error}"
       storage.Outdated(outdated) => {
         @logbook = outdated.latest
-
-        // What the user was about to confirm is gone, but a typed pose is still good.
-        if @mode is not :typing_touch | :typing_check { @mode = :browsing }
+        if not @mode.outlasts_change(@logbook, @tolerance) { @mode = :browsing }
         "The file had changed, so that wasn't done. This is what it holds now."
       }
     }
