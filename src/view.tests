@@ -307,9 +307,7 @@ test "the review lists the new calibration's own touches, and its change along e
 
 test "the review warns of a suspicious touch in the fit, and of earlier checks" {
   var wizard = Wizard {}
-  _ = wizard.press(
-    keys_to_add([touch(170, 10, -20, vec3(0.0, 0.0, 2.5))]) + keys_to_touch_and_check()
-  )
+  _ = wizard.press(keys_with_suspect())
   review = wizard.press("c{typed(touch(150, 20, 100))}\rs")
   expect review.contains("Touch 1 looks wrong, and is in the fit.")
   expect review.contains("It came after 1 other check.")
@@ -436,6 +434,20 @@ test "n starts again after a y, and the old touches stay in the file" {
   // With no touches, there's nothing to abandon.
   _ = wizard.press("ny")
   expect storage.load("tool.json").abandoned == [robot.checked_record()]
+}
+
+fn keys_with_suspect() -> Text {
+  keys_to_add([touch(170, 10, -20, vec3(0.0, 0.0, 2.5))]) + keys_to_touch_and_check()
+}
+
+test "a window that's too short for the touches or the review's warning says so" {
+  var wizard = Wizard { session: ui.Session.new((80, 12)) }
+  expect wizard.press(keys_with_suspect()).contains("Window too small")
+  expect wizard.press("s").contains("Window too small")
+
+  wizard.session.resize((80, 20))
+  review = wizard.press("")
+  expect review.contains("Touch 1 looks wrong") and not review.contains("Window too small")
 }
 
 // Random keys seldom spell a pose, so some steps type a whole one.
