@@ -450,6 +450,47 @@ test "a window that's too short for the touches or the review's warning says so"
   expect review.contains("Touch 1 looks wrong") and not review.contains("Window too small")
 }
 
+// Returns the words of the selected row and of all that's below the table, without the borders.
+fn Wizard.essential_words(edit self) -> List<Text> {
+  frame = @render()
+  below_table = frame.text().cut_text("╯").1 else ""
+  "{ui.highlighted_text(frame)} {below_table}".words()
+    .map(word => "{word}")
+    .filter(word => not word.contains("─") and word != "│")
+}
+
+type Columns = Int where 20 <= it <= 100
+type Rows = Int where 4 <= it <= 30
+
+test "a window of any size shows what a large one does, or says that it's too small" (
+  drawn: (Columns, Rows),
+) {
+  var book = checked_logbook()
+  book.apply(:calibrate(1, Moment.from_ms(0)))
+  for pose in [touch(170, 10, -20, vec3(0.0, 0.0, 2.5))] + varied_touches() {
+    book.apply(:add_touch(pose))
+  }
+
+  for pose in [touch(150, 20, 100), good_check()] { book.apply(:add_check(pose)) }
+
+  // The fullest screens: a failed check with a refused line, and a review with every caution.
+  screens: List<(Tolerance, Text)> = [(0.1, "a1\r"), (1, "s")]
+  for (tolerance, keys) in screens {
+    var wizard = Wizard {
+      app: App("tool.json", tolerance, book),
+      session: ui.Session.new((120, 40)),
+    }
+
+    _ = wizard.press(keys)
+    whole = wizard.essential_words()
+    sizes: List<(Int, Int)> = [(drawn.0, drawn.1), (80, drawn.1), (drawn.0, 20)]
+    for size in sizes {
+      wizard.session.resize(size)
+      expect wizard.press("").contains("Window too small") or wizard.essential_words() == whole
+    }
+  }
+}
+
 // Random keys seldom spell a pose, so some steps type a whole one.
 type Step = key(choice: u8) | touch(Pose) | check(Pose) | whole_attempt
 type Steps = List<Step> where it.size <= 16
