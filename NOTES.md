@@ -38,6 +38,7 @@
 - The history judges a calibration's touches by the tolerance that it was saved with.
 - Suggestions are turns of 40° and 60° from the most central touch, and ignore the robot's reach.
   They stop once all 14 have been used.
+- In a window under 80×20, the top line warns that things may be hidden. The keys still work.
 - An action that can't be written to the file isn't done. If another program has changed the file,
   the wizard shows what it holds now, and the action has to be repeated. A typed check is dropped
   if there's no longer a fit to check.

@@ -10,6 +10,10 @@ import ./storage
 import ./styles
 import ./touch_table
 
+// The fullest screen fits in this, with a row or two of the table.
+const min_columns = 80
+const min_rows = 20
+
 spec fn was_pressed(letter: Char) -> Bool {
   last ui.is_pressed(key, _, _) returned true and key == :char(letter)
 }
@@ -65,7 +69,26 @@ pub fn show(edit app: App) {
     }
   }
 
-  ui.label("Tool Tip Wizard: {app.file.display()}", style: styles.strong)
+  ui.with_size((columns, rows) => {
+    heading(app.file, columns, rows)
+    screen(edit app)
+    ui.text(app.warning, style: styles.bad)
+    ui.key_help()
+  })
+}
+
+fn heading(file: Path, columns: Size, rows: Size) {
+  if columns < min_columns or rows < min_rows {
+    ui.label(
+      "Window too small: under {min_columns}×{min_rows}, touches and warnings may be hidden.",
+      style: styles.bad,
+    )
+  } else {
+    ui.label("Tool Tip Wizard: {file.display()}", style: styles.strong)
+  }
+}
+
+fn screen(edit app: App) {
   match app.mode {
     :browsing => {
       touches(edit app)
@@ -86,9 +109,6 @@ pub fn show(edit app: App) {
     :reviewing(proposed) => review(edit app, proposed)
     :history(index) => history(edit app, index)
   }
-
-  ui.text(app.warning, style: styles.bad)
-  ui.key_help()
 }
 
 fn touches(edit app: App) {
