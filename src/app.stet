@@ -55,6 +55,8 @@ pub type App {
   claim @mode.suits(@logbook, @tolerance)
 
 pub fn App.new(file: Path, tolerance: Tolerance, logbook: Logbook) -> App {
+  claim result.tolerance == tolerance and result.logbook == logbook
+
   App { file, tolerance, logbook }
 }
 

@@ -25,6 +25,7 @@ pub fn load(path: Path) -> Logbook {
 pub fn commit(path: Path, seen: Logbook, action: Action) -> Logbook {
   claim never uses files except [io.update, load]
   claim if succeeds { io.update returned _ and result.follows_from(seen, action) }
+  claim if fails WriteFailure.unsynced(_, written) { written.follows_from(seen, action) }
   claim before replacement(_, was, now) { was == seen and now.follows_from(seen, action) }
 
   var next = copy seen

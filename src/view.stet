@@ -39,6 +39,13 @@ pub fn show(edit app: App) {
     }
   }
 
+  // x only acts on a touch that exists, and puts an excluded one back.
+  claim before storage.commit(_, seen, action) {
+    if action is :set_excluded(index, is_excluded) {
+      seen.in_progress.touches.get(index) is some(touch) and is_excluded != touch.is_excluded
+    }
+  }
+
   // The history never moves the selection that x acts on.
   claim if old app.mode is :history(_) { app.selected == old app.selected }
 
