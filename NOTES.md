@@ -10,6 +10,15 @@
 - **Is the comparison only shown, or saved too?** The spec can be read both ways, so it's both.
 - **May a calibration be saved with a suspicious touch still in the fit?** Yes, after a warning, if
   the check passes. Refusing would take the choice away from the user.
+- **Should the tolerance limit the tip's error too?** It limits only how far a touch may miss. With
+  poses that are barely varied enough, a 4 mm slip can go unflagged, pass a check that's just
+  twisted 10°, and save a tip that's 3 mm out. Requiring a tilted check would refuse more of those.
+- **Can many alike touches make up for few varied ones?** They do: 70 touches tilted by only 5° are
+  trusted. That's right for random errors, but not for a robot's systematic ones. A smallest spread
+  of angles could be required as well.
+- **Should a likely mistake of units be refused?** None is. Positions in metres pass almost any
+  check, and save a tip 1,000 times too short. A comma always separates numbers, so `588,1 66,1 206,5`
+  is read as a whole pose. The wizard could refuse a tiny tip, or commas mixed with spaces.
 
 ## Rules that must always hold
 1. Poses that leave the offset undetermined, or are too alike to trust, never give me a saved
@@ -25,6 +34,7 @@
 ## Other rules
 - A position is within a kilometre of the base, and an angle within ±360°. Both are rounded to four
   decimal places.
+- Limits apply to unrounded figures, so a check that's shown as 1.00 mm can be over a limit of 1.
 - A touch can't be edited or deleted. After a typo, exclude it and enter it again.
 - The same pose can't be entered twice in one attempt, as a touch or as a check, even by other
   angles that give the same rotation. If a file already has a touch twice, it counts twice.
@@ -44,5 +54,5 @@
   if there's no longer a fit to check.
 - If the disk fails after the file has changed, the action stands, with a warning that a power cut
   could undo it. If the wizard can't tell whether it changed, it says so.
-- The exit code is 0 after q, 130 after Ctrl-C, 1 if the file or the terminal can't be used, and 2
-  for a wrong command line.
+- The exit code is 0 after q, 130 after Ctrl-C, 1 if the file can't be read or the terminal can't be
+  used, and 2 for a wrong command line. A file that can't be written is only noticed at an action.
