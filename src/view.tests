@@ -524,3 +524,103 @@ test "with no touches, the screen explains a pose and shows the saved tip" {
   screen = wizard.press(keys_to_touch_and_check() + "sy" + escape)
   expect screen.contains("The saved tip is X 12.00  Y -34.00  Z 156.00 mm.")
 }
+
+const too_short = "under 5 mm from the wrist"
+
+fn keys_to_type(lines: [Str]) -> Text { lines.map(line => "a{line}\r").join("") }
+
+// Expects the warning, and that c and s are refused for that reason and leave the file alone.
+fn Wizard.expect_too_short(edit self) {
+  before = io.read("tool.json")
+  screen = @press("")
+  expect screen.contains("not to be trusted") and screen.contains(too_short)
+  expect screen.contains("must be the wrist's, in millimetres")
+  expect not screen.contains("Press c") and not screen.contains("Press s")
+  for keys in ["c", "sy"] {
+    expect @press(keys).count(too_short) == 2 and @app.mode is :browsing
+    expect @app.warning.contains(too_short)
+  }
+
+  expect io.read("tool.json") == before
+}
+
+test "positions in metres are warned of from the third touch, and give no calibration" {
+  var wizard = Wizard {}
+  screen = wizard.press(keys_to_type([
+    "0.5881 0.0661 0.206 180 0 0",
+    "0.6749 0.1618 0.1772 180 40 60",
+    "0.5157 0.1777 0.1618 180 -40 -60",
+  ]))
+  expect screen.contains("X 0.01  Y -0.03  Z 0.16 mm")
+  wizard.expect_too_short()
+
+  _ = wizard.press(keys_to_type([
+    "0.4846 0.0473 0.1476 -140 0 -60",
+    "0.5298 0.1268 0.1916 140 0 60",
+  ]))
+  wizard.expect_too_short()
+  saved = storage.load("tool.json")
+  expect saved.in_progress.touches.size == 5 and saved.calibrations.is_empty()
+}
+
+test "the tip's position, typed in place of the wrist's, gives no calibration" {
+  var wizard = Wizard {}
+  lines = ["180 0 0", "90 0 0", "180 90 0", "180 0 90"].map(angles => "a600 100 50 {angles}\r")
+  expect wizard.press(lines.join("")).contains("X 0.00  Y 0.00  Z 0.00 mm")
+  wizard.expect_too_short()
+}
+
+// Their tip is (3, 0, 3.9), which is 4.92 mm long.
+const just_too_short: List<Str> = [
+  "597 100 53.9 180 0 0",
+  "597 103.9 50 90 0 0",
+  "603.9 100 53 180 90 0",
+  "600 97 53.9 180 0 90",
+]
+
+// Their tip is (3, 0, 4.1), which is 5.08 mm long.
+const just_long_enough: List<Str> = [
+  "597 100 54.1 180 0 0",
+  "597 104.1 50 90 0 0",
+  "604.1 100 53 180 90 0",
+  "600 97 54.1 180 0 90",
+]
+
+test "a tip that's just under 5 mm is refused at any tolerance" {
+  var wizard = wizard_with(each(0.1, 1, 100))
+  expect wizard.press(keys_to_type(just_too_short)).contains("X 3.00  Y 0.00  Z 3.90 mm")
+  wizard.expect_too_short()
+}
+
+test "a tip that's just over 5 mm is saved, with no warning" {
+  var wizard = Wizard {}
+  for keys in [keys_to_type(just_long_enough), "c595.9 100 47 180 -90 0\r", "s", "y", escape] {
+    screen = wizard.press(keys)
+    expect not screen.contains(too_short) and not screen.contains("not to be trusted")
+  }
+
+  expect storage.load("tool.json").calibrations.map(saved => saved.tip)
+    == [calibration.Offset { x: 3, y: 0, z: 4.1 }]
+}
+
+// The touches of `just_too_short` and a passed check, from a wizard that had no shortest tip.
+const old_short_record = `
+  {"touches": [
+    {"pose": {"x": 597, "y": 100, "z": 53.9, "roll": 180, "pitch": 0, "yaw": 0}, "is_excluded": false},
+    {"pose": {"x": 597, "y": 103.9, "z": 50, "roll": 90, "pitch": 0, "yaw": 0}, "is_excluded": false},
+    {"pose": {"x": 603.9, "y": 100, "z": 53, "roll": 180, "pitch": 90, "yaw": 0}, "is_excluded": false},
+    {"pose": {"x": 600, "y": 97, "z": 53.9, "roll": 180, "pitch": 0, "yaw": 90}, "is_excluded": false}
+  ], "checks": [
+    {"pose": {"x": 596.1, "y": 100, "z": 47, "roll": 180, "pitch": -90, "yaw": 0},
+      "of_touches": [1, 2, 3, 4]}
+  ]}
+  `
+
+test "a tip that's too short isn't saved from an old file in which its check had passed" {
+  io.save(
+    "tool.json",
+    `{"calibrations": [], "abandoned": [], "in_progress": ` + old_short_record + "}",
+  )
+  var wizard = wizard_with(1)
+  wizard.expect_too_short()
+}
