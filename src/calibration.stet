@@ -35,6 +35,7 @@ pub spec fn Calibration.is_sound(self) -> Bool {
   found = fit.solve(poses) else return false
   check = @record.checks.last() else return false
   poses.size >= 4
+    and found.tip.length() >= 4.999_999_999_5  // 5 mm, but for the floats' own error
     and found.error_gain <= 2.0
     and fit.find_indispensable(poses, 5.0) is none
     and check.of_touches == @record.fitted_numbers()

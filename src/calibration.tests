@@ -1,4 +1,7 @@
-import ./robot { checked_record, good_check, record_of, shaky_touches, touch, varied_touches }
+import ./robot {
+  checked_record, good_check, record_of, shaky_touches, touch, true_tip, varied_touches,
+  with_bent_tool,
+}
 
 const noon = Moment.from_ms(1_799_323_200_000)
 
@@ -37,4 +40,48 @@ test "there's no calibration from undetermined poses, even with a perfect check"
   var record = record_of([0, 30, 60, 90, 120].map(yaw => touch(180, 0, Number.units(yaw * 10_000))))
   record.add_check(touch(140, 0, 0))
   expect conclude(record, 1000, none, noon) fails NotReady { verdict: :undetermined }
+}
+
+// Quarter turns keep the poses exact, so that the least-squares answer is this very tip.
+fn checked_record_of(tip: Offset) -> Record {
+  bend = vec3(to_float(tip.x), to_float(tip.y), to_float(tip.z)) - true_tip
+  turns = [touch(180, 0, 0), touch(90, 0, 0), touch(180, 90, 0), touch(180, 0, 90)]
+  var record = record_of(turns.map(pose => with_bent_tool(pose, bend)))
+  record.add_check(with_bent_tool(touch(180, -90, 0), bend))
+  record
+}
+
+// The squared length is worked out exactly, in whole units of the fourth place.
+fn expect_saved_unless_short(tip: Offset, tolerance: Tolerance) {
+  record = checked_record_of(tip)
+  if [tip.x, tip.y, tip.z].sum(part => part.units * part.units) < 50_000 * 50_000 {
+    expect conclude(record, tolerance, none, noon) fails NotReady { .. }
+  } else {
+    expect conclude(record, tolerance, none, noon).tip == tip
+  }
+}
+
+type Stubby = Number where -6 <= it <= 6
+
+test "a well-touched tip is saved if and only if it's at least 5 mm long" (
+  x: Stubby,
+  y: Stubby,
+  z: Stubby,
+  tolerance: Tolerance,
+) {
+  expect_saved_unless_short(Offset { x, y, z }, tolerance)
+}
+
+test "a tip of exactly 5 mm is saved, and one that only rounds to 5 mm isn't" {
+  // The solver's floats make the last three of these a little short.
+  exact: Offset = each(
+    Offset { x: 3, y: 0, z: 4 },
+    Offset { x: 1.4, y: 0, z: 4.8 },
+    Offset { x: 4.8, y: 1.4, z: 0 },
+    Offset { x: 1.8, y: 2.4, z: 4 },
+  )
+
+  expect_saved_unless_short(exact, 1)
+  expect_saved_unless_short(Offset { ..exact, x: exact.x - 0.0001 }, 1)
+  expect_saved_unless_short(Offset { x: 4.9999, y: 0.0316, z: 0.0011 }, 1)
 }
