@@ -16,9 +16,8 @@
 - **Can many alike touches make up for few varied ones?** They do: 70 touches tilted by only 5° are
   trusted. That's right for random errors, but not for a robot's systematic ones. A smallest spread
   of angles could be required as well.
-- **Should a likely mistake of units be refused?** None is. Positions in metres pass almost any
-  check, and save a tip 1,000 times too short. A comma always separates numbers, so `588,1 66,1 206,5`
-  is read as a whole pose. The wizard could refuse a tiny tip, or commas mixed with spaces.
+- **Should decimal commas be refused?** A comma always separates numbers, so `588,1 66,1 206,5` is
+  read as a whole pose.
 
 ## Rules that must always hold
 1. Poses that leave the offset undetermined, or are too alike to trust, never give me a saved
@@ -30,11 +29,17 @@
 6. Saving never loses or changes an earlier calibration.
 7. What's saved is what I reviewed: judged by my tolerance, with its true errors, and compared with
    the calibration just before it.
+8. A tip that's under 5 mm from the wrist never becomes a new calibration. Its length never stops
+   any other tip from being saved.
 
 ## Other rules
 - A position is within a kilometre of the base, and an angle within ±360°. Both are rounded to four
   decimal places.
 - Limits apply to unrounded figures, so a check that's shown as 1.00 mm can be over a limit of 1.
+- A tip of exactly 5 mm is long enough. So that the solver's floats can't refuse it, the limit
+  allows for 0.0000000005 mm of their error. Rounding can leave a saved tip just under 5 mm.
+- While the tip is too short, that's the only reason given for refusing c or s, and there's no
+  suggestion or advice about alike poses. A very long list of suspicious touches is cut short.
 - A touch can't be edited or deleted. After a typo, exclude it and enter it again.
 - The same pose can't be entered twice in one attempt, as a touch or as a check, even by other
   angles that give the same rotation. If a file already has a touch twice, it counts twice.

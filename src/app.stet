@@ -5,7 +5,7 @@ import ./logbook { Action, Logbook }
 import ./pose
 import ./record { Record, Tolerance }
 import ./storage
-import ./verdict
+import ./verdict { Verdict, too_short_reason }
 
 pub type Mode =
   | browsing
@@ -22,7 +22,7 @@ pub spec fn Mode.suits(self, logbook: Logbook, tolerance: Tolerance) -> Bool {
   match self {
     :reviewing(proposed) => logbook.leads_to(proposed) and proposed.tolerance == tolerance
     :history(index) => index < logbook.calibrations.size
-    :typing_check => verdict.judge(logbook.in_progress, tolerance).is_varied_enough()
+    :typing_check => verdict.judge(logbook.in_progress, tolerance).is_trusted()
     :browsing | :typing_touch | :confirming_restart => true
   }
 }
@@ -32,12 +32,20 @@ pub spec fn Mode.suits(self, logbook: Logbook, tolerance: Tolerance) -> Bool {
 fn Mode.outlasts_change(self, latest: Logbook, tolerance: Tolerance) -> Bool {
   match self {
     :typing_touch => true
-    :typing_check => verdict.judge(latest.in_progress, tolerance).is_varied_enough()
+    :typing_check => verdict.judge(latest.in_progress, tolerance).is_trusted()
     else => false
   }
 }
 
-const not_ready = "Nothing can be saved until a checking touch has passed."
+fn why_not_saved(state: Verdict) -> Text {
+  if state is :too_short { return "Nothing can be saved. {too_short_reason}" }
+  "Nothing can be saved until a checking touch has passed."
+}
+
+fn why_not_checked(state: Verdict) -> Text {
+  if state is :too_short { return "Nothing can be checked. {too_short_reason}" }
+  "There's nothing to check yet. Add more varied touches first."
+}
 
 pub type App {
   pub readonly file: Path,
@@ -77,7 +85,7 @@ fn App.perform(edit self, action: Action) -> Bool {
   @logbook = storage.commit(@file, @logbook, action) catch problem {
     @warning = match problem {
       record.Refusal(refusal) => refusal.message()
-      calibration.NotReady(_) => not_ready
+      calibration.NotReady(not_ready) => why_not_saved(not_ready.verdict)
       storage.WriteFailure(failure) => match failure {
         :unwritten(error) => "That wasn't saved: {error}"
         :unknown(error) => "That may not have been saved: {error}"
@@ -105,8 +113,9 @@ fn App.perform(edit self, action: Action) -> Bool {
 
 // A check is only of use once the fit can be trusted.
 pub fn App.begin_check(edit self) {
-  if verdict.judge(@record(), @tolerance).is_varied_enough() { return @switch_to(:typing_check) }
-  @warning = "There's nothing to check yet. Add more varied touches first."
+  state = verdict.judge(@record(), @tolerance)
+  if state.is_trusted() { return @switch_to(:typing_check) }
+  @warning = why_not_checked(state)
 }
 
 // Records the typed line. If that's refused, it stays on the screen to be corrected.
@@ -134,8 +143,8 @@ pub fn App.toggle_exclusion(edit self) {
 }
 
 pub fn App.begin_review(edit self, now: Moment) {
-  proposed = @logbook.propose(@tolerance, now) catch _ {
-    @warning = not_ready
+  proposed = @logbook.propose(@tolerance, now) catch not_ready {
+    @warning = why_not_saved(not_ready.verdict)
     return
   }
 

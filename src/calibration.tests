@@ -55,7 +55,7 @@ fn checked_record_of(tip: Offset) -> Record {
 fn expect_saved_unless_short(tip: Offset, tolerance: Tolerance) {
   record = checked_record_of(tip)
   if [tip.x, tip.y, tip.z].sum(part => part.units * part.units) < 50_000 * 50_000 {
-    expect conclude(record, tolerance, none, noon) fails NotReady { .. }
+    expect conclude(record, tolerance, none, noon) fails NotReady { verdict: :too_short }
   } else {
     expect conclude(record, tolerance, none, noon).tip == tip
   }

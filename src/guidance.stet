@@ -5,7 +5,7 @@ import ./logbook { Logbook }
 import ./record { Record, Tolerance }
 import ./styles
 import ./suggestion
-import ./verdict { Verdict, max_error_gain, min_touches }
+import ./verdict { Verdict, max_error_gain, min_touches, too_short_reason }
 import ./wording { decimal, exact, hundredths, xyz }
 
 // Takes the place of the table until there's a touch.
@@ -27,10 +27,13 @@ pub fn introduction(logbook: Logbook) {
 pub fn show(record: Record, tolerance: Tolerance) {
   state = verdict.judge(record, tolerance)
   ui.panel("Tip offset from the wrist", padding: (1, 0), () => tip_summary(record.fit(), state))
-  ui.panel("Next", padding: (1, 0), () => {
+
+  // A long list of suspicious touches mustn't squeeze out the warning above.
+  height: ui.Length = if state is :too_short { :at_most(5) } else { :auto }
+  ui.panel("Next", height: height, padding: (1, 0), () => {
     suspicion(record, tolerance)
     next_step(record, tolerance, state)
-    if state is not :check_passed(_) { direction(record) }
+    if state is not (:check_passed(_) | :too_short) { direction(record) }
   })
 }
 
@@ -45,12 +48,13 @@ fn suspicion(record: Record, tolerance: Tolerance) {
 
 fn tip_summary(found: Fit?, state: Verdict) {
   fit = found else return ui.label("Not determined yet.", style: styles.muted)
-  if not state.is_varied_enough() {
+  if not state.is_trusted() {
     ui.label("{xyz(fit.tip)} mm  (not to be trusted yet)", style: styles.muted)
   } else {
     ui.label("{xyz(fit.tip)} mm", style: styles.strong)
   }
 
+  if state is :too_short { ui.text(too_short_reason, style: styles.bad) }
   ui.text(
     "RMS error {hundredths(fit.rms_error)} mm. "
       + "An error of 1 mm can move the tip {hundredths(fit.error_gain)} mm (limit {max_error_gain})."
@@ -59,6 +63,7 @@ fn tip_summary(found: Fit?, state: Verdict) {
 
 fn next_step(record: Record, tolerance: Tolerance, state: Verdict) {
   match state {
+    :too_short => ui.text("Exclude any wrong touches with x, or press n to start again.")
     :too_few => ui.text(
       "Touch the tip to one fixed point, and press a to type the wrist's pose.\n"
         + "You have {record.fitted_poses().size} of at least {min_touches} touches."

@@ -1,5 +1,5 @@
 // Decides whether a record's result can be trusted.
-import ./fit
+import ./fit { Fit }
 import ./pose { Pose }
 import ./record { Record, Tolerance }
 
@@ -13,8 +13,19 @@ pub const max_error_gain = 2.0
 // stays small and even a check may pass. So the others have to give a rough tip without it.
 const max_gain_without_one = 5.0
 
+// No tool is shorter, in millimetres. Positions in metres give such a tip, and so do the tip's own.
+const min_tip_length = 5.0
+
+// The solver can make a tip of exactly that length a hair shorter. This is more than its error, and
+// less than any tip with four decimal places can fall short by.
+const float_error = 5e-10
+
+pub const too_short_reason: Text = "The tip is under {min_tip_length} mm from the wrist.\n"
+  + "Positions must be the wrist's, in millimetres."
+
 // A check's `error` is how far from the fixed point it landed, in millimetres.
 pub type Verdict =
+  | too_short
   | too_few
   | undetermined
   | too_alike
@@ -23,9 +34,9 @@ pub type Verdict =
   | check_failed(error: F64)
   | check_passed(error: F64)
 
-pub table Verdict.is_varied_enough(self) -> Bool {
-  :too_few or :undetermined or :too_alike or :rests_on(_) => false
-  :needs_check or :check_failed(_) or :check_passed(_)    => true
+pub table Verdict.is_trusted(self) -> Bool {
+  :too_short or :too_few or :undetermined or :too_alike or :rests_on(_) => false
+  :needs_check or :check_failed(_) or :check_passed(_)                  => true
 }
 
 // The limits are written out, so that a change to one of the constants is noticed.
@@ -36,6 +47,14 @@ spec fn are_varied_enough(poses: [Pose]) -> Bool {
     and fit.find_indispensable(poses, 5.0) is none
 }
 
+spec fn give_short_tip(poses: [Pose]) -> Bool {
+  fit.solve(poses) is some(found) and not found.tip.length() >= 4.999_999_999_5
+}
+
+spec fn can_be_trusted(poses: [Pose]) -> Bool {
+  are_varied_enough(poses) and not give_short_tip(poses)
+}
+
 spec fn passes_check(record: Record, tolerance: Tolerance) -> Bool {
   fit.solve(record.fitted_poses()) is some(found)
     and record.checks.last() is some(check)
@@ -43,15 +62,24 @@ spec fn passes_check(record: Record, tolerance: Tolerance) -> Bool {
     and found.error_at(check.pose) <= pose.to_float(tolerance)
 }
 
+fn is_too_short(solved: Fit?) -> Bool {
+  solved is some(found) and not found.tip.length() >= min_tip_length - float_error
+}
+
 pub fn judge(record: Record, tolerance: Tolerance) -> Verdict {
   // Good touches are never refused, and poor ones never accepted.
-  claim result.is_varied_enough() == are_varied_enough(record.fitted_poses())
+  claim result.is_trusted() == can_be_trusted(record.fitted_poses())
   claim (result is :check_passed(_))
-    == (are_varied_enough(record.fitted_poses()) and passes_check(record, tolerance))
+    == (can_be_trusted(record.fitted_poses()) and passes_check(record, tolerance))
+
+  // A short tip is the reason that's given, whatever else is wrong.
+  claim (result is :too_short) == give_short_tip(record.fitted_poses())
 
   poses = record.fitted_poses()
+  solved = fit.solve(poses)
+  if is_too_short(solved) { return :too_short }
   if poses.size < min_touches { return :too_few }
-  found = fit.solve(poses) else return :undetermined
+  found = solved else return :undetermined
   if not found.error_gain <= max_error_gain { return :too_alike }
   if fit.find_indispensable(poses, max_gain_without_one) is some(index) {
     return :rests_on(record.fitted_numbers()[index])

@@ -603,6 +603,44 @@ test "a tip that's just over 5 mm is saved, with no warning" {
     == [calibration.Offset { x: 3, y: 0, z: 4.1 }]
 }
 
+test "while the tip is too short, touches, x and n work, and the warning follows the fit" {
+  var wizard = Wizard {}
+  expect wizard.press(keys_to_type(just_too_short)).contains(too_short)
+  expect not wizard.press(keys_to_add([touch(140, 0, 0)])).contains(too_short)
+  expect wizard.press("x").contains(too_short)
+  expect not wizard.press("x").contains(too_short)
+  expect not wizard.press("xny").contains(too_short)
+  expect storage.load("tool.json").abandoned.map(record => record.touches.size) == [5]
+}
+
+test "a typed check is dropped if another run has made the tip too short" {
+  var wizard = Wizard {}
+  _ = wizard.press(keys_to_type(just_too_short) + keys_to_add([touch(140, 0, 0)]))
+  expect wizard.press("c596.1 100 47 180 -90 0").contains("Checking touch:")
+  _ = storage.commit("tool.json", wizard.app.logbook, :set_excluded(4, true))
+  expect wizard.press("\r").contains("The file had changed")
+  wizard.expect_too_short()
+}
+
+test "the warning of a short tip is whole at 80 by 20, however many touches look wrong" {
+  var book = Logbook.new()
+  for yaw in 0..each(4, 150) {
+    // Each pair misses the point by 3 mm to either side, and the tip is (0, 0, 0).
+    for x in [597, 603] {
+      book.apply(:add_touch(pose.parse("{x} 0 0 {yaw % 2 * 90} 0 {yaw}")))
+    }
+  }
+
+  io.save("tool.json", json.encode(book))
+  var wizard = Wizard { app: App("tool.json", 1, book), session: ui.Session.new((80, 20)) }
+  screen = wizard.press(each("", "c", "s", "n", "a1\r"))
+  expect screen.contains("(not to be trusted yet)") and screen.contains("Touch 1 or 2 or ")
+  expect screen.contains("│ The tip is under 5 mm from the wrist.")
+  expect screen.contains("│ Positions must be the wrist's, in millimetres.")
+  expect wizard.app.warning.lines().all(line => screen.contains("\n{line}"))
+  expect wizard.highlighted_row() == "1"
+}
+
 // The touches of `just_too_short` and a passed check, from a wizard that had no shortest tip.
 const old_short_record = `
   {"touches": [
