@@ -1,6 +1,9 @@
 # Notes
 
 ## Open questions
+- **Should a short tip that's already saved be marked too?** The ticket marks such a tip "whenever"
+  it's shown, but has the next compared with it "as usual". So it's marked on its own page of the
+  history, and on the first screen while it's the tip in use, but not as a comparison's Previous row.
 - **Which rotation convention?** The spec names none. The wizard takes millimetres, and roll, pitch
   and yaw in degrees about the base's fixed X, Y and Z axes. Quaternions and rotation vectors have
   to be converted first.
@@ -40,6 +43,7 @@
   allows for 0.0000000005 mm of their error. Rounding can leave a saved tip just under 5 mm.
 - While the tip is too short, that's the only reason given for refusing c or s, and there's no
   suggestion or advice about alike poses. A very long list of suspicious touches is cut short.
+- Whether a saved tip is too short is judged by fitting its touches again.
 - A touch can't be edited or deleted. After a typo, exclude it and enter it again.
 - The same pose can't be entered twice in one attempt, as a touch or as a check, even by other
   angles that give the same rotation. If a file already has a touch twice, it counts twice.

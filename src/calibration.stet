@@ -27,6 +27,9 @@ pub type Calibration {
 
 pub Calibration is Json
 
+// Only an older wizard could have saved such a tip. It's judged unrounded, as a new one is.
+pub fn Calibration.is_too_short(self) -> Bool { verdict.is_too_short(@record.fit()) }
+
 pub data NotReady { verdict: Verdict }
 
 // What has to be true of a calibration, whatever `verdict.judge` says.

@@ -3,6 +3,7 @@ import extra/term_ui as ui
 import ./fit { Fit }
 import ./logbook { Logbook }
 import ./record { Record, Tolerance }
+import ./report
 import ./styles
 import ./suggestion
 import ./verdict { Verdict, max_error_gain, min_touches, too_short_reason }
@@ -10,7 +11,11 @@ import ./wording { decimal, exact, hundredths, xyz }
 
 // Takes the place of the table until there's a touch.
 pub fn introduction(logbook: Logbook) {
-  ui.column(gap: 1, padding: (1, 1), () => {
+  is_too_short = logbook.calibrations.last() is some(saved) and saved.is_too_short()
+
+  // The smallest window only has room for the warning in place of the blank rows.
+  gap = if is_too_short { 0 } else { 1 }
+  ui.column(gap: gap, padding: (1, gap), () => {
     ui.text(
       "A pose is six numbers: the wrist's X, Y and Z in millimetres, then its roll, pitch and yaw "
         + "in degrees about the base's fixed X, Y and Z axes, in that order."
@@ -21,6 +26,8 @@ pub fn introduction(logbook: Logbook) {
       tip = latest.tip
       ui.text("The saved tip is X {decimal(tip.x)}  Y {decimal(tip.y)}  Z {decimal(tip.z)} mm.")
     }
+
+    if is_too_short { report.short_tip_warning() }
   })
 }
 

@@ -5,6 +5,7 @@ import ./calibration { Calibration }
 import ./pose { Number }
 import ./styles
 import ./touch_table
+import ./verdict { too_short_reason }
 import ./wording { decimal, exact }
 
 // Returns the row of the touches that's selected now.
@@ -50,7 +51,12 @@ fn signed(number: Number) -> Text {
   if digits.starts_with("-") or digits == "0.00" { digits } else { "+{digits}" }
 }
 
+pub fn short_tip_warning() {
+  ui.text("This calibration is not to be trusted. {too_short_reason}", style: styles.bad)
+}
+
 fn cautions(shown: Calibration) {
+  if shown.is_too_short() { short_tip_warning() }
   ui.text(
     "The checking touch was within the limit of {exact(shown.tolerance)} mm.",
     style: styles.good,

@@ -62,7 +62,7 @@ spec fn passes_check(record: Record, tolerance: Tolerance) -> Bool {
     and found.error_at(check.pose) <= pose.to_float(tolerance)
 }
 
-fn is_too_short(solved: Fit?) -> Bool {
+pub fn is_too_short(solved: Fit?) -> Bool {
   solved is some(found) and not found.tip.length() >= min_tip_length - float_error
 }
 

@@ -662,3 +662,40 @@ test "a tip that's too short isn't saved from an old file in which its check had
   var wizard = wizard_with(1)
   wizard.expect_too_short()
 }
+
+fn wizard_with_old_short_calibration() -> Wizard {
+  start = `
+    {"abandoned": [], "in_progress": {"touches": [], "checks": []}, "calibrations": [{
+      "made_at": "2027-01-07T09:00:00Z", "tip": {"x": 3, "y": 0, "z": 3.9}, "rms_error": 0,
+      "check_error": 0, "tolerance": 1, "record":
+    `
+
+  io.save("tool.json", start + old_short_record + "}]}")
+  wizard_with(1)
+}
+
+test "an old calibration that's too short is shown with the warning, whole at 80 by 20" {
+  var wizard = wizard_with_old_short_calibration()
+  wizard.session.resize((80, 20))
+  introduction = wizard.press(each("", "a1\r"))
+  _ = wizard.press(escape)
+  past = wizard.press("h")
+  expect introduction.contains("The saved tip is X 3.00  Y 0.00  Z 3.90 mm.")
+  expect row_named(past, "This")[1..4] == ["3.00", "0.00", "3.90"]
+  for screen in [introduction, past] {
+    expect screen.contains("not to be trusted") and screen.contains(too_short)
+    expect screen.contains("must be the wrist's, in millimetres")
+  }
+}
+
+test "an old calibration that's too short stays, and the next is compared with it" {
+  var wizard = wizard_with_old_short_calibration()
+  earlier = copy wizard.app.logbook.calibrations
+  review = wizard.press(keys_to_type(just_long_enough) + "c595.9 100 47 180 -90 0\rs")
+  expect review.contains("0.20 mm from the previous") and not review.contains(too_short)
+  expect not wizard.press("y" + escape).contains(too_short)
+
+  [first, second] = storage.load("tool.json").calibrations else panic("both are kept")
+  expect [first] == earlier
+  expect second.change_from_previous == calibration.Change { x: 0, y: 0, z: 0.2, distance: 0.2 }
+}
