@@ -699,3 +699,34 @@ test "an old calibration that's too short stays, and the next is compared with i
   expect [first] == earlier
   expect second.change_from_previous == calibration.Change { x: 0, y: 0, z: 0.2, distance: 0.2 }
 }
+
+test "a touch or a check with decimal commas is refused, and stays to be corrected" {
+  var wizard = Wizard { session: ui.Session.new((80, 20)) }
+  _ = wizard.press(keys_to_add(varied_touches()))
+  before = io.read("tool.json")
+  line = each(
+    "588,1 66,1 206,5",
+    "588,1, 66,1, 206,5",
+    "588,1 66,1 206,5 180,0 0,0 0,0",
+    "588,1 66.1 206 180 0",
+  )
+
+  screen = wizard.press("{each("a", "c")}{line}\r")
+  expect io.read("tool.json") == before
+  expect screen.contains("Decimals are written with a point") and screen.contains(": {line}")
+}
+
+test "commas that can only be separators are still read as those" {
+  var wizard = Wizard {}
+  _ = wizard.press(keys_to_type([
+    " 588.1,66.1,206,180,0,0 ",
+    "674.9, 161.8, 177.2, 180, 40, 60",
+    "515.7 177.7 161.8, 180 -40 -60",
+  ]))
+
+  expect storage.load("tool.json").in_progress.fitted_poses() == [
+    Pose { x: 588.1, y: 66.1, z: 206, roll: 180, pitch: 0, yaw: 0 },
+    Pose { x: 674.9, y: 161.8, z: 177.2, roll: 180, pitch: 40, yaw: 60 },
+    Pose { x: 515.7, y: 177.7, z: 161.8, roll: 180, pitch: -40, yaw: -60 },
+  ]
+}
