@@ -58,3 +58,35 @@ test "orientations are compared by the smallest turn, however they're spelled" {
   expect degrees_apart("180 0 0", "0 180 180") == 0.0
   expect degrees_apart("0 0 0", "0 180 0") == 180.0
 }
+
+type Numbers = List<Degrees> where 2 <= it.size <= 6
+
+// Writes a number as it's done in much of Europe, with no zeros after its last place.
+fn with_decimal_comma(number: Degrees) -> Text {
+  number.text().without_trailing_zeros().replace(".", ",")
+}
+
+test "numbers that are written with decimal commas are never read as other numbers" (
+  numbers: Numbers,
+) {
+  line = numbers.map(with_decimal_comma).join(each(" ", ", ", " , ", "\t"))
+  parsed = parse(line) catch _ { return }
+  expect [parsed.x, parsed.y, parsed.z, parsed.roll, parsed.pitch, parsed.yaw][..] == numbers
+}
+
+test "a pose is read with commas alone, or with spaces and no comma between two digits" (
+  pose: Pose,
+  choices: [u8; 5],
+) {
+  numbers: [Number; 6] = [pose.x, pose.y, pose.z, pose.roll, pose.pitch, pose.yaw]
+  separators: List<Str> = [" ", ", ", " ,", "\t"]
+  var spaced = "{pose.x}"
+  for index, choice in choices {
+    spaced.add("{separators[choice % separators.size]}{numbers[index + 1]}")
+  }
+
+  margin = each("", " ", "\t ")
+  for line in [spaced, numbers.map(number => "{number}").join(",")] {
+    expect parse("{margin}{line}{margin}") == pose
+  }
+}
