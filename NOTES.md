@@ -19,8 +19,6 @@
 - **Can many alike touches make up for few varied ones?** They do: 70 touches tilted by only 5° are
   trusted. That's right for random errors, but not for a robot's systematic ones. A smallest spread
   of angles could be required as well.
-- **Should decimal commas be refused?** A comma always separates numbers, so `588,1 66,1 206,5` is
-  read as a whole pose.
 
 ## Rules that must always hold
 1. Poses that leave the offset undetermined, or are too alike to trust, never give me a saved
@@ -34,10 +32,12 @@
    the calibration just before it.
 8. A tip that's under 5 mm from the wrist never becomes a new calibration. Its length never stops
    any other tip from being saved.
+9. A line that's refused changes nothing in my file.
 
 ## Other rules
 - A position is within a kilometre of the base, and an angle within ±360°. Both are rounded to four
   decimal places.
+- A pasted tab counts as a space, also in the rule about decimal commas.
 - Limits apply to unrounded figures, so a check that's shown as 1.00 mm can be over a limit of 1.
 - A tip of exactly 5 mm is long enough. So that the solver's floats can't refuse it, the limit
   allows for 0.0000000005 mm of their error. Rounding can leave a saved tip just under 5 mm.

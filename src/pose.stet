@@ -27,10 +27,17 @@ pub data Pose {
 
 pub Pose is Json
 
-pub type Mistake = wrong_count(Size) | not_a_number(Text) | too_far(Text) | angle_too_large(Text)
+pub type Mistake =
+  | decimal_comma
+  | wrong_count(Size)
+  | not_a_number(Text)
+  | too_far(Text)
+  | angle_too_large(Text)
 
 pub fn Mistake.message(self) -> Text {
   match self {
+    :decimal_comma =>
+      "Decimals are written with a point. If a comma separates, put a space after it."
     :wrong_count(count) => "Type six numbers: X Y Z roll pitch yaw. This line has {count}."
     :not_a_number(word) => "\"{word}\" isn't a number."
     :too_far(word) => "{word} mm is more than a kilometre from the base."
@@ -40,6 +47,7 @@ pub fn Mistake.message(self) -> Text {
 
 // Reads six numbers that are separated by spaces or commas.
 pub fn parse(line: Str) -> Pose {
+  if has_decimal_comma(line) { fail Mistake.decimal_comma }
   spaced = line.replace(",", " ")
   words = spaced.words().list()
   [x, y, z, roll, pitch, yaw] = words else fail Mistake.wrong_count(words.size)
@@ -51,6 +59,17 @@ pub fn parse(line: Str) -> Pose {
     pitch: parse_degrees(pitch),
     yaw: parse_degrees(yaw),
   }
+}
+
+// Where spaces separate the numbers, a comma between two digits is likely to be inside one.
+fn has_decimal_comma(line: Str) -> Bool {
+  text = line.trim().bytes
+  if not text.any(byte => byte.is_space()) { return false }
+  for at in 1..text.size - 1 {
+    if text[at] == ',' and text[at - 1].is_digit() and text[at + 1].is_digit() { return true }
+  }
+
+  false
 }
 
 fn parse_coordinate(word: Str) -> Coordinate {

@@ -8,13 +8,30 @@ test "a pose is six numbers, with spaces or commas between them" {
 test "a line that isn't a pose is refused, with the reason" {
   expect parse("") fails :wrong_count(0)
   expect parse("1 2 3 4 5") fails :wrong_count(5)
-  expect parse("1,5 2 3 4 5 6") fails :wrong_count(7)
+  expect parse("1, 5 2 3 4 5 6") fails :wrong_count(7)
   expect parse("1 2 3o 4 5 6") fails :not_a_number("3o")
   expect parse("1 2 3 NaN 5 6") fails :not_a_number("NaN")
   expect parse("inf 2 3 4 5 6") fails :not_a_number("inf")
   expect parse("1 1000000.1 3 4 5 6") fails :too_far("1000000.1")
   expect parse("1e300 2 3 4 5 6") fails :too_far("1e300")
   expect parse("1 2 3 4 5 -1800") fails :angle_too_large("-1800")
+}
+
+test "a comma between digits, in a line with spaces, is the reason that comes first" {
+  for line in [
+    "1,5 2 3 4 5 6",
+    "1 2 3 4 5,6",
+    "1,2,3, 4,5,6",
+    "1,5\t2,5\t3,5",
+    "x 1,5",
+    "1,5 1e300 3 4 5",
+    "0,0001 0,0001 0,0001",
+  ] {
+    expect parse(line) fails :decimal_comma
+  }
+
+  expect parse(" 1,5 ") fails :wrong_count(2)
+  expect parse(",1 2,-3 4.,5 6,") succeeds
 }
 
 test "positions and angles are accepted up to their limits, in both directions" {
@@ -67,11 +84,23 @@ fn with_decimal_comma(number: Degrees) -> Text {
 }
 
 test "numbers that are written with decimal commas are never read as other numbers" (
-  numbers: Numbers,
+  drawn: Numbers,
+  are_whole: Bool,
 ) {
+  numbers: List<Degrees> = drawn.map(number => if are_whole {
+    Number.units(number.units / 10_000 * 10_000)
+  } else {
+    number
+  })
+
   line = numbers.map(with_decimal_comma).join(each(" ", ", ", " , ", "\t"))
-  parsed = parse(line) catch _ { return }
-  expect [parsed.x, parsed.y, parsed.z, parsed.roll, parsed.pitch, parsed.yaw][..] == numbers
+  if numbers.any(number => number.units % 10_000 != 0) {
+    expect parse(line) fails :decimal_comma
+  } else if numbers is [x, y, z, roll, pitch, yaw] {
+    expect parse(line) == Pose { x, y, z, roll, pitch, yaw }
+  } else {
+    expect parse(line) fails :wrong_count(_)
+  }
 }
 
 test "a pose is read with commas alone, or with spaces and no comma between two digits" (
