@@ -4,21 +4,6 @@
 - **Should a short tip that's already saved be marked too?** The ticket marks such a tip "whenever"
   it's shown, but has the next compared with it "as usual". So it's marked on its own page of the
   history, and on the first screen while it's the tip in use, but not as a comparison's Previous row.
-- **Which rotation convention?** The spec names none. The wizard takes millimetres, and roll, pitch
-  and yaw in degrees about the base's fixed X, Y and Z axes. Quaternions and rotation vectors have
-  to be converted first.
-- **How alike is too alike?** The spec gives no number. The wizard wants four touches, varied enough
-  that 1 mm of error in the touches can move the tip by at most 2 mm, and by at most 5 mm with
-  any one touch left out.
-- **Is the comparison only shown, or saved too?** The spec can be read both ways, so it's both.
-- **May a calibration be saved with a suspicious touch still in the fit?** Yes, after a warning, if
-  the check passes. Refusing would take the choice away from the user.
-- **Should the tolerance limit the tip's error too?** It limits only how far a touch may miss. With
-  poses that are barely varied enough, a 4 mm slip can go unflagged, pass a check that's just
-  twisted 10°, and save a tip that's 3 mm out. Requiring a tilted check would refuse more of those.
-- **Can many alike touches make up for few varied ones?** They do: 70 touches tilted by only 5° are
-  trusted. That's right for random errors, but not for a robot's systematic ones. A smallest spread
-  of angles could be required as well.
 
 ## Rules that must always hold
 1. Poses that leave the offset undetermined, or are too alike to trust, never give me a saved
@@ -35,6 +20,14 @@
 9. A line that's refused changes nothing in my file.
 
 ## Other rules
+- A pose is in millimetres, with roll, pitch and yaw in degrees about the base's fixed X, Y and Z
+  axes. Quaternions and rotation vectors have to be converted first.
+- The wizard wants four touches, varied enough that 1 mm of error in the touches can move the tip by
+  at most 2 mm, and by at most 5 mm with any one touch left out. Many alike touches may make up for
+  few varied ones, so 70 that are tilted by only 5° are trusted.
+- The comparison with the previous calibration is both shown and saved.
+- A calibration may be saved with a suspicious touch in the fit, after the warning.
+- The tolerance limits how far a touch may miss, and not the tip's error. A check needn't be tilted.
 - A position is within a kilometre of the base, and an angle within ±360°. Both are rounded to four
   decimal places.
 - A pasted tab counts as a space, also in the rule about decimal commas.
