@@ -81,6 +81,9 @@ pub fn conclude(
   state = verdict.judge(record, tolerance)
   :check_passed(check_error) = state else fail NotReady { verdict: state }
   found = record.fit() else panic("a check can't pass without a fit")
+
+  // A short tip has a verdict of its own. Without this step, the proof takes a long search.
+  prove found.tip.length() >= 4.999_999_999_5
   tip = offset_of(found.tip)
   Calibration {
     made_at: now,
