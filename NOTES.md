@@ -1,9 +1,12 @@
 # Notes
 
 ## Open questions
-- **Should a short tip that's already saved be marked too?** The ticket marks such a tip "whenever"
-  it's shown, but has the next compared with it "as usual". So it's marked on its own page of the
-  history, and on the first screen while it's the tip in use, but not as a comparison's Previous row.
+- **Which format wins when the stored one isn't the attempt's?** That happens if a wizard that was
+  already open in another format excludes a touch, and so stores its own. Without `--format`, the
+  next wizard opens in the attempt's, as it could take no pose otherwise. `--print` uses the stored one.
+- **Should a coarsely rounded spelling count as a repeat?** In every format, two rotations are the
+  same if they're under 0.00005° apart, as before. So the rotation vector -3.1415927 0 0 repeats
+  3.1415927 0 0, but -3.1416 0 0 is 0.0008° from 3.1416 0 0, and is taken as a new touch.
 
 ## Rules that must always hold
 1. Poses that leave the offset undetermined, or are too alike to trust, never give me a saved
@@ -18,25 +21,36 @@
 8. A tip that's under 5 mm from the wrist never becomes a new calibration. Its length never stops
    any other tip from being saved.
 9. A line that's refused changes nothing in my file.
+10. Every touch and check stays in the record with the numbers and format that I entered. No option
+    changes what it means.
+11. The same poses give the same tip, errors and verdict in every format, apart from rounding.
+12. What's printed is exactly the latest saved tip, and never an unsaved fit.
+13. An attempt has one format.
+14. Just opening a file, or printing its tip, never changes it.
 
 ## Other rules
-- A pose is in millimetres, with roll, pitch and yaw in degrees about the base's fixed X, Y and Z
-  axes. Quaternions and rotation vectors have to be converted first.
 - The wizard wants four touches, varied enough that 1 mm of error in the touches can move the tip by
   at most 2 mm, and by at most 5 mm with any one touch left out. Many alike touches may make up for
   few varied ones, so 70 that are tilted by only 5° are trusted.
 - The comparison with the previous calibration is both shown and saved.
 - A calibration may be saved with a suspicious touch in the fit, after the warning.
 - The tolerance limits how far a touch may miss, and not the tip's error. A check needn't be tilted.
-- A position is within a kilometre of the base, and an angle within ±360°. Both are rounded to four
-  decimal places.
+- A position is within a kilometre of the base, and an angle within ±360°. Millimetres and degrees
+  are rounded to four decimal places, metres to seven and the rest to nine. A typed pose's limits
+  apply to those rounded numbers, exactly.
 - A pasted tab counts as a space, also in the rule about decimal commas.
-- Limits apply to unrounded figures, so a check that's shown as 1.00 mm can be over a limit of 1.
+- Other limits apply to unrounded figures, so a check shown as 1.00 mm can be over a limit of 1.
 - A tip of exactly 5 mm is long enough. So that the solver's floats can't refuse it, the limit
   allows for 0.0000000005 mm of their error. Rounding can leave a saved tip just under 5 mm.
 - While the tip is too short, that's the only reason given for refusing c or s, and there's no
   suggestion or advice about alike poses. A very long list of suspicious touches is cut short.
-- Whether a saved tip is too short is judged by fitting its touches again.
+- Whether a saved tip is too short is judged by fitting its touches again, for `--print` too.
+- A short saved tip is marked on its own page of the history, with advice in its own units, and on
+  the first screen while it's in use, with advice in mine. It isn't marked as a Previous row.
+- If another wizard has begun an attempt in another format, mine shows its touches in that format,
+  and refuses my touches and checks until it has ended. x, s and n still work.
+- An older wizard could leave a check in an attempt with no touches. That fixes the format as a touch
+  would, and n puts it away.
 - A touch can't be edited or deleted. After a typo, exclude it and enter it again.
 - The same pose can't be entered twice in one attempt, as a touch or as a check, even by other
   angles that give the same rotation. If a file already has a touch twice, it counts twice.
@@ -49,7 +63,8 @@
 - Every row's error is measured against the current fit, even for an excluded touch or an old check.
 - The history judges a calibration's touches by the tolerance that it was saved with.
 - Suggestions are turns of 40° and 60° from the most central touch, and ignore the robot's reach.
-  They stop once all 14 have been used.
+  They stop once all 14 have been used. In every format, they're chosen from the touches' roll, pitch
+  and yaw to four places, and are whole degrees of those.
 - In a window under 80×20, the top line warns that things may be hidden. The keys still work.
 - An action that can't be written to the file isn't done. If another program has changed the file,
   the wizard shows what it holds now, and the action has to be repeated. A typed check is dropped
@@ -58,3 +73,4 @@
   could undo it. If the wizard can't tell whether it changed, it says so.
 - The exit code is 0 after q, 130 after Ctrl-C, 1 if the file can't be read or the terminal can't be
   used, and 2 for a wrong command line. A file that can't be written is only noticed at an action.
+- `--tolerance` has no effect on `--print`.
