@@ -45,10 +45,12 @@ pub fn Mistake.message(self) -> Text {
   }
 }
 
-// Reads six numbers that are separated by spaces or commas.
+const punctuation = ascii_set(`,[](){}`)
+
+// Reads six numbers that are separated by spaces, commas or brackets.
 pub fn parse(line: Str) -> Pose {
   if has_decimal_comma(line) { fail Mistake.decimal_comma }
-  spaced = line.replace(",", " ")
+  spaced = with_plain_separators(line)
   words = spaced.words().list()
   [x, y, z, roll, pitch, yaw] = words else fail Mistake.wrong_count(words.size)
   Pose {
@@ -59,6 +61,11 @@ pub fn parse(line: Str) -> Pose {
     pitch: parse_degrees(pitch),
     yaw: parse_degrees(yaw),
   }
+}
+
+// Turns the punctuation that robots put around their numbers into spaces.
+fn with_plain_separators(line: Str) -> Text {
+  line.trim().trim_prefix("p[").split_in(punctuation).list().join(" ")
 }
 
 // Where spaces separate the numbers, a comma between two digits is likely to be inside one.

@@ -119,3 +119,19 @@ test "a pose is read with commas alone, or with spaces and no comma between two 
     expect parse("{margin}{line}{margin}") == pose
   }
 }
+
+test "brackets of any kind, and a leading p[, are separators" {
+  for line in ["p[1, 2, 3, 4, 5, 6]", " \tp[1 2 3 4 5 6", "[[1,2,3],[4,5,6]]", `}1(2)3{4]5[6`] {
+    expect parse(line) == parse("1 2 3 4 5 6")
+  }
+
+  for line in ["1 2 3 p[4 5 6]", "p[p[1 2 3 4 5 6]]", "p [1 2 3 4 5 6]", "P[1 2 3 4 5 6]"] {
+    expect parse(line) fails :wrong_count(7)
+  }
+}
+
+test "decimal commas are judged before brackets become spaces" {
+  expect parse("(1,2,3)(4,5,6)") succeeds
+  expect parse("(1,2,3) (4,5,6)") fails :decimal_comma
+  expect parse("[1 2 3],[4 5 6]") succeeds
+}
