@@ -1,6 +1,6 @@
 import vectors { vec3 }
-import ./pose { Degrees }
-import ./robot { Angles, rounded, touch, true_point, true_tip, varied_touches }
+import ./pose { Degrees, Rpy }
+import ./robot { Angles, rounded, rpy_of, touch, true_point, true_tip, varied_touches }
 
 fn solved(poses: [Pose]) -> Fit { solve(poses) else panic("the poses determine the tip") }
 
@@ -41,7 +41,7 @@ test "fewer than three rotations never determine the tip" (a: Pose, b: Pose, pic
 test "turns about a single axis never determine the tip" (
   start: Pose,
   axis: [i8; 3],
-  turns: List<(Degrees, Pose)>,
+  turns: List<(Degrees, Rpy)>,
 ) {
   first = space.Quat.from_mat3(start.rotation()) else panic("it's a rotation")
   direction = vec3(F64(axis[0]), F64(axis[1]), F64(axis[2]))
@@ -49,12 +49,12 @@ test "turns about a single axis never determine the tip" (
   for (degrees, place) in turns {
     turn = space.Quat.from_axis_angle(direction, pose.to_float(degrees).to_radians()) else continue
     (yaw, pitch, roll) = turn.times(first).to_euler(:zyx)
-    poses.push(Pose {
+    poses.push(:rpy(Rpy {
       ..place,
       roll: rounded(roll.to_degrees()),
       pitch: rounded(pitch.to_degrees()),
       yaw: rounded(yaw.to_degrees()),
-    })
+    }))
   }
 
   expect solve(poses) is none
@@ -87,13 +87,13 @@ test "some slips do move the tip as far as the error gain says" (angles: List<An
   poses = angles.first_items(8).map(each => touch(each.roll, each.pitch, each.yaw))
   fit = solve(poses) else return
   var moves = List<Vector>()
-  for index, pose in poses {
+  for index, pose in poses.map(rpy_of) {
     for moved in [
-      Pose { ..pose, x: pose.x + 1 },
-      Pose { ..pose, y: pose.y + 1 },
-      Pose { ..pose, z: pose.z + 1 },
+      Rpy { ..pose, x: pose.x + 1 },
+      Rpy { ..pose, y: pose.y + 1 },
+      Rpy { ..pose, z: pose.z + 1 },
     ] {
-      moves.push(solved(poses[..index] + [moved] + poses[index + 1..]).tip - fit.tip)
+      moves.push(solved(poses[..index] + [Pose.rpy(moved)] + poses[index + 1..]).tip - fit.tip)
     }
   }
 

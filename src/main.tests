@@ -86,7 +86,8 @@ test "two wizards that add a touch at once don't lose either" with scenarios {
       "\r",
       "You have 2",
     )
-    expect saved().in_progress.touches.map(touch => touch.pose.x).sorted() == [111, 222]
+    expect saved().in_progress.touches.map(touch => robot.rpy_of(touch.pose).x).sorted()
+      == [111, 222]
   })
 }
 

@@ -16,7 +16,7 @@ pub type Degrees = Number where -360 <= it <= 360
 
 // The wrist's position in millimetres, and its rotation: first by `roll` about the base's X axis,
 // then by `pitch` about the base's Y axis, and last by `yaw` about the base's Z axis.
-pub data Pose {
+pub data Rpy {
   x: Coordinate,
   y: Coordinate,
   z: Coordinate,
@@ -25,7 +25,10 @@ pub data Pose {
   yaw: Degrees,
 }
 
-pub Pose is Json
+// A pose keeps its format and its numbers as they were typed, in the file too.
+pub type Pose = rpy(Rpy)
+
+pub Pose is Json { tag = :member("format") }
 
 pub type Mistake =
   | decimal_comma
@@ -53,14 +56,14 @@ pub fn parse(line: Str) -> Pose {
   spaced = with_plain_separators(line)
   words = spaced.words().list()
   [x, y, z, roll, pitch, yaw] = words else fail Mistake.wrong_count(words.size)
-  Pose {
+  :rpy(Rpy {
     x: parse_coordinate(x),
     y: parse_coordinate(y),
     z: parse_coordinate(z),
     roll: parse_degrees(roll),
     pitch: parse_degrees(pitch),
     yaw: parse_degrees(yaw),
-  }
+  })
 }
 
 // Turns the punctuation that robots put around their numbers into spaces.
@@ -97,11 +100,27 @@ fn parse_number(word: Str) -> Number? {
 
 pub fn to_float(number: Number) -> F64 { F64(number.units) / 10_000.0 }
 
-pub fn Pose.position(self) -> Vector { vec3(to_float(@x), to_float(@y), to_float(@z)) }
+// Returns the wrist's exact position.
+pub fn Pose.millimetres(self) -> (Number, Number, Number) {
+  match self {
+    :rpy(pose) => (pose.x, pose.y, pose.z)
+  }
+}
+
+pub fn Pose.position(self) -> Vector {
+  (x, y, z) = @millimetres()
+  vec3(to_float(x), to_float(y), to_float(z))
+}
 
 pub fn Pose.orientation(self) -> Orientation {
+  match self {
+    :rpy(pose) => from_angles(pose.roll, pose.pitch, pose.yaw)
+  }
+}
+
+fn from_angles(roll: Degrees, pitch: Degrees, yaw: Degrees) -> Orientation {
   // extra/space turns about the moving axes, which is the same in the opposite order.
-  space.Quat.from_euler(:zyx, radians(@yaw), radians(@pitch), radians(@roll))
+  space.Quat.from_euler(:zyx, radians(yaw), radians(pitch), radians(roll))
 }
 
 // Turns a vector in the wrist's frame into one in the base's.
@@ -119,9 +138,9 @@ const min_distinct_degrees = 0.00005
 // such as a roll of 180° and one of -180°.
 pub fn Pose.is_same_as(self, other: Pose) -> Bool {
   claim if self == other { result }
-  claim if result { @x == other.x and @y == other.y and @z == other.z }
+  claim if result { @millimetres() == other.millimetres() }
 
-  if (@x, @y, @z) != (other.x, other.y, other.z) { return false }
+  if @millimetres() != other.millimetres() { return false }
   self == other or degrees_between(@orientation(), other.orientation()) < min_distinct_degrees
 }
 

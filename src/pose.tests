@@ -1,5 +1,5 @@
 test "a pose is six numbers, with spaces or commas between them" {
-  expected = Pose { x: 500, y: -20.5, z: 300.25, roll: 180, pitch: 0, yaw: -45 }
+  expected = Pose.rpy(Rpy { x: 500, y: -20.5, z: 300.25, roll: 180, pitch: 0, yaw: -45 })
   expect parse("500 -20.5 300.25 180 0 -45") == expected
   expect parse("499.99996 -20.49996 300.25004 180 0 -45") == expected
   expect parse("  500, -20.5,+300.25\t180  1.2e-16, -45.00001 ") == expected
@@ -41,8 +41,8 @@ test "positions and angles are accepted up to their limits, in both directions" 
   expect parse("0 0 0 0 {sign}360.0001 0") fails :angle_too_large(_)
 }
 
-test "every pose can be typed exactly" (pose: Pose) {
-  expect parse("{pose.x} {pose.y} {pose.z} {pose.roll} {pose.pitch} {pose.yaw}") == pose
+test "every pose can be typed exactly" (pose: Rpy) {
+  expect parse("{pose.x} {pose.y} {pose.z} {pose.roll} {pose.pitch} {pose.yaw}") == :rpy(pose)
 }
 
 // Turns a point in a plane counterclockwise.
@@ -51,12 +51,13 @@ fn turned(a: F64, b: F64, angle: Degrees) -> (F64, F64) {
   (a * cos - b * sin, a * sin + b * cos)
 }
 
-test "the wrist turns about the base's X axis, then its Y, then its Z" (pose: Pose) {
+test "the wrist turns about the base's X axis, then its Y, then its Z" (pose: Rpy) {
   var x = 10.0, y = 20.0, z = 30.0
   (y, z) = turned(y, z, pose.roll)
   (z, x) = turned(z, x, pose.pitch)
   (x, y) = turned(x, y, pose.yaw)
-  expect (pose.locate(vec3(10.0, 20.0, 30.0)) - pose.position() - vec3(x, y, z)).length() < 1e-8
+  wrist = Pose.rpy(pose)
+  expect (wrist.locate(vec3(10.0, 20.0, 30.0)) - wrist.position() - vec3(x, y, z)).length() < 1e-8
 }
 
 test "a quarter turn of roll points the wrist's Z axis along the base's -Y" {
@@ -97,14 +98,14 @@ test "numbers that are written with decimal commas are never read as other numbe
   if numbers.any(number => number.units % 10_000 != 0) {
     expect parse(line) fails :decimal_comma
   } else if numbers is [x, y, z, roll, pitch, yaw] {
-    expect parse(line) == Pose { x, y, z, roll, pitch, yaw }
+    expect parse(line) == Pose.rpy(Rpy { x, y, z, roll, pitch, yaw })
   } else {
     expect parse(line) fails :wrong_count(_)
   }
 }
 
 test "a pose is read with commas alone, or with spaces and no comma between two digits" (
-  pose: Pose,
+  pose: Rpy,
   choices: [u8; 5],
 ) {
   numbers: [Number; 6] = [pose.x, pose.y, pose.z, pose.roll, pose.pitch, pose.yaw]
@@ -116,7 +117,7 @@ test "a pose is read with commas alone, or with spaces and no comma between two 
 
   margin = each("", " ", "\t ")
   for line in [spaced, numbers.map(number => "{number}").join(",")] {
-    expect parse("{margin}{line}{margin}") == pose
+    expect parse("{margin}{line}{margin}") == :rpy(pose)
   }
 }
 

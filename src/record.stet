@@ -1,7 +1,7 @@
 // The record of one attempt at a calibration: every touch that the user has entered.
 import json { Json }
 import ./fit { Fit }
-import ./pose { Number, Pose }
+import ./pose { Number, Pose, Rpy }
 import ./suspects
 
 // How far from the fixed point a touch may land, in millimetres.
@@ -13,6 +13,27 @@ pub data Touch { pose: Pose, is_excluded: Bool }
 
 // A checking touch, and the numbers of the touches whose fit it was made to check.
 pub data Check { pose: Pose, of_touches: List<Int> }
+
+// Older files name no format, since every pose was in rpy.
+data TouchV1 { pose: Rpy, is_excluded: Bool }
+data CheckV1 { pose: Rpy, of_touches: List<Int> }
+
+pub TouchV1 is Json
+pub CheckV1 is Json
+
+pub Touch is Json {
+  version = 2
+  fn upgrade(take old: TouchV1) -> Touch {
+    Touch { pose: :rpy(old.pose), is_excluded: old.is_excluded }
+  }
+}
+
+pub Check is Json {
+  version = 2
+  fn upgrade(take old: CheckV1) -> Check {
+    Check { pose: :rpy(old.pose), of_touches: old.of_touches }
+  }
+}
 
 // A checking touch that's fewer degrees than this from a fitted one would agree with it even if the
 // tip were wrong.

@@ -1,5 +1,5 @@
 import vectors { vec3 }
-import ./robot { record_of, touch, true_tip, varied_touches }
+import ./robot { record_of, rpy_of, touch, true_tip, varied_touches }
 
 test "an excluded touch leaves the fit and stays in the record" {
   slipped = touch(150, 20, 100, vec3(8.0, 0.0, 0.0))
@@ -39,13 +39,13 @@ test "a check can't join the fit by having its roll of 180° typed as -180°" {
   var record = record_of(varied_touches())
   check = touch(180, 20, 100)
   record.add_check(check)
-  expect record.add_touch(Pose { ..check, roll: -180 }) fails :repeats_check(0)
+  expect record.add_touch(Pose.rpy(Rpy { ..rpy_of(check), roll: -180 })) fails :repeats_check(0)
 }
 
 test "a slipped touch can't vouch for itself by being typed with other angles" {
   slipped = touch(90, 0, 0, vec3(0.0, 10.0, 10.0))
   var record = record_of([touch(0, 0, 0), touch(0, 0, 90), touch(0, 0, 180), slipped])
-  expect record.add_touch(Pose { ..slipped, roll: -270 }) fails :repeats_touch(3)
+  expect record.add_touch(Pose.rpy(Rpy { ..rpy_of(slipped), roll: -270 })) fails :repeats_touch(3)
 }
 
 // Whether every part of a tool would be in the same place.
@@ -66,7 +66,7 @@ test "a pose is refused as a repeat just when the wrist has been there, whatever
   for entry in entries {
     angles = entry.angles.map(quarters => Number.units(quarters * 900_000))
     z: Number = if entry.is_raised { 0.0001 } else { 0 }
-    typed = Pose { x: 0, y: 0, z, roll: angles[0], pitch: angles[1], yaw: angles[2] }
+    typed = Pose.rpy(Rpy { x: 0, y: 0, z, roll: angles[0], pitch: angles[1], yaw: angles[2] })
     is_repeat = accepted.any(earlier => place_alike(earlier, typed))
     (if entry.is_check { record.add_check(typed) } else { record.add_touch(typed) }) catch refusal {
       expect is_repeat == (refusal is :repeats_touch(_) | :repeats_check(_))
@@ -87,21 +87,21 @@ fn nudged(number: Number) -> Number {
 }
 
 test "any pose is a repeat by its other three angles, and is new if one number differs at all" (
-  first: Pose,
+  first: Rpy,
 ) {
-  var record = record_of([first])
+  var record = record_of([Pose.rpy(first)])
   (roll, pitch, yaw) = (half_turned(first.roll), half_turned(-first.pitch), half_turned(first.yaw))
-  expect record.add_touch(Pose { ..first, roll, pitch, yaw }) fails :repeats_touch(0)
+  expect record.add_touch(Pose.rpy(Rpy { ..first, roll, pitch, yaw })) fails :repeats_touch(0)
 
   for other in [
-    Pose { ..first, x: nudged(first.x) },
-    Pose { ..first, y: nudged(first.y) },
-    Pose { ..first, z: nudged(first.z) },
-    Pose { ..first, roll: nudged(first.roll) },
-    Pose { ..first, pitch: nudged(first.pitch) },
-    Pose { ..first, yaw: nudged(first.yaw) },
+    Pose.rpy(Rpy { ..first, x: nudged(first.x) }),
+    Pose.rpy(Rpy { ..first, y: nudged(first.y) }),
+    Pose.rpy(Rpy { ..first, z: nudged(first.z) }),
+    Pose.rpy(Rpy { ..first, roll: nudged(first.roll) }),
+    Pose.rpy(Rpy { ..first, pitch: nudged(first.pitch) }),
+    Pose.rpy(Rpy { ..first, yaw: nudged(first.yaw) }),
   ] {
-    expect record_of([first, other]) succeeds
+    expect record_of([Pose.rpy(first), other]) succeeds
   }
 }
 

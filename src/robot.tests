@@ -1,6 +1,6 @@
 // A simulated robot, whose tool and fixed point are known.
 import vectors { vec3 }
-import ./pose { Degrees, Number, Pose, Vector }
+import ./pose { Degrees, Number, Pose, Rpy, Vector }
 import ./record { Record }
 
 pub const true_tip: Vector = vec3(12.0, -34.0, 156.0)
@@ -15,9 +15,20 @@ pub fn touch(
   yaw: Degrees,
   slip: Vector = vec3(0.0, 0.0, 0.0),
 ) -> Pose {
-  turned = Pose { x: 0, y: 0, z: 0, roll, pitch, yaw }
-  wrist = true_point + slip - turned.locate(true_tip)
-  Pose { ..turned, x: rounded(wrist.x), y: rounded(wrist.y), z: rounded(wrist.z) }
+  turned = Rpy { x: 0, y: 0, z: 0, roll, pitch, yaw }
+  wrist = true_point + slip - Pose.rpy(turned).locate(true_tip)
+  :rpy(Rpy { ..turned, x: rounded(wrist.x), y: rounded(wrist.y), z: rounded(wrist.z) })
+}
+
+pub fn rpy_of(pose: Pose) -> Rpy {
+  :rpy(numbers) = pose
+  numbers
+}
+
+// Returns a touch from the same direction that lands `slip` away from the point.
+pub fn slipped(pose: Pose, slip: Vector) -> Pose {
+  numbers = rpy_of(pose)
+  touch(numbers.roll, numbers.pitch, numbers.yaw, slip)
 }
 
 pub fn rounded(value: F64) -> Number {
@@ -37,7 +48,8 @@ pub fn record_of(poses: [Pose]) -> Record {
 
 // Returns the pose as the user would type it.
 pub fn typed(pose: Pose) -> Text {
-  "{pose.x} {pose.y} {pose.z} {pose.roll} {pose.pitch} {pose.yaw}"
+  Rpy { x, y, z, roll, pitch, yaw } = rpy_of(pose)
+  "{x} {y} {z} {roll} {pitch} {yaw}"
 }
 
 // Returns the keys that add these touches.
@@ -58,13 +70,12 @@ pub fn checked_record() -> Record {
 
 // An exact touch from the same direction, made with a tool whose tip is `bend` from the true one.
 pub fn with_bent_tool(pose: Pose, bend: Vector) -> Pose {
-  touch(pose.roll, pose.pitch, pose.yaw, pose.rotation().apply(bend * -1.0))
+  slipped(pose, pose.rotation().apply(bend * -1.0))
 }
 
 // Each direction is touched twice, 0.3 mm to either side of the point. So the fit is still exact,
 // and every touch's error is 0.3 mm.
 pub fn shaky_touches() -> List<Pose> {
-  varied_touches().flat_map(pose => {
-    [0.3, -0.3].map(slip => touch(pose.roll, pose.pitch, pose.yaw, vec3(slip, 0.0, 0.0)))
-  })
+  varied_touches()
+    .flat_map(pose => { [0.3, -0.3].map(slip => slipped(pose, vec3(slip, 0.0, 0.0))) })
 }

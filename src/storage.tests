@@ -1,8 +1,10 @@
 import sim
 import system { FakeDisk }
 import tasks
-import ./pose { Pose }
-import ./robot { good_check, varied_touches }
+import ./calibration
+import ./old_files
+import ./pose { Pose, Rpy }
+import ./robot { good_check, rpy_of, varied_touches }
 
 with Fs, Disk, FileInfo, FileControl = FakeDisk.new()
 
@@ -66,9 +68,13 @@ test "a file that's damaged, or from a newer version, is never overwritten" {
   expect io.read_text(file) == damaged
 }
 
+fn saved_touch(pose: Pose) -> Text {
+  `{"stet_version":2,"is_excluded":false,"pose":` + json.encode(pose) + "}"
+}
+
 test "a file whose checking touch has been copied into the fit is refused" {
   book = commit(file, load(file), :add_check(good_check()))
-  copied = `"touches":[{"is_excluded":false,"pose":` + json.encode(good_check()) + `}]`
+  copied = `"touches":[` + saved_touch(good_check()) + "]"
   io.save(file, json.encode(book).replace(`"touches":[]`, copied))
   expect load(file) fails json.Error { .. }
 }
@@ -76,8 +82,7 @@ test "a file whose checking touch has been copied into the fit is refused" {
 test "a file that already has one pose in two spellings can still be used" {
   first = varied_touches()[0]
   book = commit(file, load(file), :add_touch(first))
-  again =
-    `"touches":[{"is_excluded":false,"pose":` + json.encode(Pose { ..first, roll: -180 }) + `},`
+  again = `"touches":[` + saved_touch(:rpy(Rpy { ..rpy_of(first), roll: -180 })) + ","
   io.save(file, json.encode(book).replace(`"touches":[`, again))
   expect commit(file, load(file), :set_excluded(0, true)).in_progress.fitted_poses() == [first]
 }
@@ -97,4 +102,15 @@ test "after a crash, a disk fault or a power cut, the file is the old logbook or
 
   Disk.restart(Sim.below(9))
   expect load(file) == after or (load(file) == before and not was_reported_saved)
+}
+
+test "an older file's poses are rpy and give the same results, also once it's written again" {
+  io.save(file, old_files.before_formats)
+  book = load(file)
+  expect book.in_progress.fitted_poses() == [varied_touches()[0]]
+  saved = book.calibrations[0]
+  expect calibration.conclude(saved.record, 1, none, saved.made_at) == saved
+
+  _ = commit(file, book, :start_over)
+  expect load(file).calibrations == [saved] and load(file).abandoned == [book.in_progress]
 }

@@ -5,7 +5,7 @@
 import vectors { vec3 }
 import extra/space
 import ./fit { Spread }
-import ./pose { Degrees, Pose, Orientation, Vector }
+import ./pose { Degrees, Pose, Orientation, Rpy, Vector }
 import ./symmetric
 
 // A direction within this many degrees of a touch isn't a new one.
@@ -96,7 +96,7 @@ fn whole_degrees(radians: F64) -> Degrees {
 
 // The position doesn't affect how much a touch adds.
 fn Suggestion.pose(self) -> Pose {
-  Pose { x: 0, y: 0, z: 0, roll: @roll, pitch: @pitch, yaw: @yaw }
+  :rpy(Rpy { x: 0, y: 0, z: 0, roll: @roll, pitch: @pitch, yaw: @yaw })
 }
 
 // The tip's variance, summed over three directions, for each unit of variance in the touches.

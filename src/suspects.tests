@@ -1,7 +1,4 @@
-import ./pose { Vector }
-import ./robot { Angles, touch, varied_touches }
-
-fn slipped(pose: Pose, slip: Vector) -> Pose { touch(pose.roll, pose.pitch, pose.yaw, slip) }
+import ./robot { Angles, slipped, touch, varied_touches }
 
 fn squared_errors(poses: [Pose]) -> F64? {
   found = try fit.solve(poses)

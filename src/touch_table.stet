@@ -67,14 +67,15 @@ fn rows_of(record: Record, tolerance: Tolerance) -> List<Row> {
 
 // Cells are padded so that the columns don't move for ordinary numbers, but can grow for others.
 fn cell(row: Row, column: Column, fit: Fit?) -> Text {
+  :rpy(pose) = row.pose
   match column {
     :name => row.name.pad_start(3)
-    :x => decimal(row.pose.x).pad_start(8)
-    :y => decimal(row.pose.y).pad_start(8)
-    :z => decimal(row.pose.z).pad_start(8)
-    :roll => decimal(row.pose.roll).pad_start(7)
-    :pitch => decimal(row.pose.pitch).pad_start(7)
-    :yaw => decimal(row.pose.yaw).pad_start(7)
+    :x => decimal(pose.x).pad_start(8)
+    :y => decimal(pose.y).pad_start(8)
+    :z => decimal(pose.z).pad_start(8)
+    :roll => decimal(pose.roll).pad_start(7)
+    :pitch => decimal(pose.pitch).pad_start(7)
+    :yaw => decimal(pose.yaw).pad_start(7)
     :error => (fit.map(found => hundredths(found.error_at(row.pose))) else "-").pad_start(6)
     :remark => row.remark.text
   }

@@ -5,7 +5,7 @@ import system { FakeDisk }
 import tasks
 import vectors { vec3 }
 import extra/tui
-import ./pose { Degrees, Vector }
+import ./pose { Degrees, Rpy, Vector }
 import ./fit
 import ./record { Tolerance }
 import ./robot {
@@ -725,8 +725,8 @@ test "commas that can only be separators are still read as those" {
   ]))
 
   expect storage.load("tool.json").in_progress.fitted_poses() == [
-    Pose { x: 588.1, y: 66.1, z: 206, roll: 180, pitch: 0, yaw: 0 },
-    Pose { x: 674.9, y: 161.8, z: 177.2, roll: 180, pitch: 40, yaw: 60 },
-    Pose { x: 515.7, y: 177.7, z: 161.8, roll: 180, pitch: -40, yaw: -60 },
+    Pose.rpy(Rpy { x: 588.1, y: 66.1, z: 206, roll: 180, pitch: 0, yaw: 0 }),
+    Pose.rpy(Rpy { x: 674.9, y: 161.8, z: 177.2, roll: 180, pitch: 40, yaw: 60 }),
+    Pose.rpy(Rpy { x: 515.7, y: 177.7, z: 161.8, roll: 180, pitch: -40, yaw: -60 }),
   ]
 }

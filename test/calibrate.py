@@ -107,7 +107,8 @@ def first_calibration(path):
         wizard.quit()
 
     saved = latest_calibration(path, twists + tilts, check)
-    assert saved["record"]["touches"][7] == {"pose": dict(zip(FIELDS, slipped)), "is_excluded": True}
+    pose = {"format": "rpy", **dict(zip(FIELDS, slipped))}
+    assert saved["record"]["touches"][7] == {"stet_version": 2, "pose": pose, "is_excluded": True}
 
 
 def second_calibration_from_many_touches(path):

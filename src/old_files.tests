@@ -1,0 +1,21 @@
+// What earlier releases of the wizard wrote, with less white space.
+
+// The calibration from README.md, and one more touch, from a wizard that only had rpy.
+pub const before_formats = `
+  {"calibrations": [{
+    "made_at": "2027-01-07T22:23:56.195076Z", "tip": {"x": 11.926, "y": -34.1116, "z": 155.7711},
+    "rms_error": 0.1069, "check_error": 0.2698, "tolerance": 1, "record": {"touches": [
+      {"pose": {"x": 588.1, "y": 66.1, "z": 206, "roll": 180, "pitch": 0, "yaw": 0}, "is_excluded": false},
+      {"pose": {"x": 674.9, "y": 161.8, "z": 177.2, "roll": 180, "pitch": 40, "yaw": 60}, "is_excluded": false},
+      {"pose": {"x": 515.7, "y": 177.7, "z": 161.8, "roll": 180, "pitch": -40, "yaw": -60}, "is_excluded": false},
+      {"pose": {"x": 484.6, "y": 47.3, "z": 147.6, "roll": -140, "pitch": 0, "yaw": -60}, "is_excluded": false},
+      {"pose": {"x": 532.7, "y": 129.7, "z": 194.2, "roll": 140, "pitch": 0, "yaw": 60}, "is_excluded": true},
+      {"pose": {"x": 529.8, "y": 126.8, "z": 191.6, "roll": 140, "pitch": 0, "yaw": 60}, "is_excluded": false}
+    ], "checks": [
+      {"pose": {"x": 574.7, "y": -11.8, "z": 161.9, "roll": 180, "pitch": -40, "yaw": 60},
+        "of_touches": [1, 2, 3, 4, 6]}
+    ]}
+  }], "abandoned": [], "in_progress": {"touches": [
+    {"pose": {"x": 588, "y": 66, "z": 206, "roll": 180, "pitch": 0, "yaw": 0}, "is_excluded": false}
+  ], "checks": []}}
+  `
