@@ -120,8 +120,8 @@ pub fn App.begin_check(edit self) {
 
 // Records the typed line. If that's refused, it stays on the screen to be corrected.
 pub fn App.enter_pose(edit self) {
-  typed = pose.parse(@typed) catch mistake {
-    @warning = mistake.message()
+  typed = pose.parse(@typed, :rpy) catch mistake {
+    @warning = mistake.message(:rpy)
     return
   }
 

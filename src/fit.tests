@@ -7,7 +7,7 @@ fn solved(poses: [Pose]) -> Fit { solve(poses) else panic("the poses determine t
 test "a case that was worked out by hand" {
   // A tool 100 mm along Z touches the origin from above, and from two sides.
   fit = solved(
-    ["0 0 100 180 0 0", "0 100 0 90 0 0", "-100 0 0 0 90 0"].map(line => pose.parse(line))
+    ["0 0 100 180 0 0", "0 100 0 90 0 0", "-100 0 0 0 90 0"].map(line => pose.parse(line, :rpy))
   )
   expect (fit.tip - vec3(0.0, 0.0, 100.0)).length() < 1e-9
   expect fit.point.length() < 1e-9 and fit.rms_error < 1e-9

@@ -2,6 +2,7 @@
 import json { Json }
 import vectors { vec3 }
 import extra/space
+import ./formats { Format }
 
 pub type Vector = vectors.Vec3<F64>
 pub type Matrix = space.Mat3<F64>
@@ -25,23 +26,43 @@ pub data Rpy {
   yaw: Degrees,
 }
 
+// A is the yaw, B is the pitch and C is the roll.
+pub data Kuka { x: Coordinate, y: Coordinate, z: Coordinate, a: Degrees, b: Degrees, c: Degrees }
+
 // A pose keeps its format and its numbers as they were typed, in the file too.
-pub type Pose = rpy(Rpy)
+pub type Pose = rpy(Rpy) | kuka(Kuka)
 
 pub Pose is Json { tag = :member("format") }
+
+pub table Pose.format(self) -> Format {
+  :rpy(_)  => :rpy
+  :kuka(_) => :kuka
+}
+
+// Returns the numbers in the order and the units in which they were typed.
+pub fn Pose.numbers(self) -> List<F64> {
+  match self {
+    :rpy(Rpy { x, y, z, roll, pitch, yaw }) => floats([x, y, z, roll, pitch, yaw])
+    :kuka(Kuka { x, y, z, a, b, c }) => floats([x, y, z, a, b, c])
+  }
+}
+
+fn floats(numbers: [Number]) -> List<F64> { numbers.map(number => to_float(number)) }
 
 pub type Mistake =
   | decimal_comma
   | wrong_count(Size)
+  | wrong_letters
   | not_a_number(Text)
   | too_far(Text)
   | angle_too_large(Text)
 
-pub fn Mistake.message(self) -> Text {
+pub fn Mistake.message(self, format: Format) -> Text {
   match self {
     :decimal_comma =>
       "Decimals are written with a point. If a comma separates, put a space after it."
-    :wrong_count(count) => "Type six numbers: X Y Z roll pitch yaw. This line has {count}."
+    :wrong_count(count) => "Type six numbers: {format.names()}. This line has {count}."
+    :wrong_letters => "Type six numbers, with the letters X Y Z A B C in that order, or with none."
     :not_a_number(word) => "\"{word}\" isn't a number."
     :too_far(word) => "{word} mm is more than a kilometre from the base."
     :angle_too_large(word) => "{word}° is outside -360° to 360°."
@@ -50,20 +71,47 @@ pub fn Mistake.message(self) -> Text {
 
 const punctuation = ascii_set(`,[](){}`)
 
-// Reads six numbers that are separated by spaces, commas or brackets.
-pub fn parse(line: Str) -> Pose {
+// Reads numbers that are separated by spaces, commas or brackets.
+pub fn parse(line: Str, format: Format) -> Pose {
+  claim if succeeds { result.format() == format }
+
   if has_decimal_comma(line) { fail Mistake.decimal_comma }
   spaced = with_plain_separators(line)
   words = spaced.words().list()
+  match format {
+    :rpy => :rpy(parse_rpy(words))
+    :kuka => :kuka(parse_kuka(without_letters(words)))
+  }
+}
+
+fn parse_rpy(words: [Str]) -> Rpy {
   [x, y, z, roll, pitch, yaw] = words else fail Mistake.wrong_count(words.size)
-  :rpy(Rpy {
+  Rpy {
     x: parse_coordinate(x),
     y: parse_coordinate(y),
     z: parse_coordinate(z),
     roll: parse_degrees(roll),
     pitch: parse_degrees(pitch),
     yaw: parse_degrees(yaw),
-  })
+  }
+}
+
+fn parse_kuka(words: [Str]) -> Kuka {
+  [x, y, z, a, b, c] = words else fail Mistake.wrong_count(words.size)
+  Kuka {
+    x: parse_coordinate(x),
+    y: parse_coordinate(y),
+    z: parse_coordinate(z),
+    a: parse_degrees(a),
+    b: parse_degrees(b),
+    c: parse_degrees(c),
+  }
+}
+
+fn without_letters(words: [Str]) -> List<Str> {
+  if words is ["X", x, "Y", y, "Z", z, "A", a, "B", b, "C", c] { return [x, y, z, a, b, c] }
+  if words.any(word => word.size == 1 and word[0].is_letter()) { fail Mistake.wrong_letters }
+  copy words
 }
 
 // Turns the punctuation that robots put around their numbers into spaces.
@@ -103,7 +151,7 @@ pub fn to_float(number: Number) -> F64 { F64(number.units) / 10_000.0 }
 // Returns the wrist's exact position.
 pub fn Pose.millimetres(self) -> (Number, Number, Number) {
   match self {
-    :rpy(pose) => (pose.x, pose.y, pose.z)
+    :rpy(Rpy { x, y, z, .. }) | :kuka(Kuka { x, y, z, .. }) => (x, y, z)
   }
 }
 
@@ -115,6 +163,7 @@ pub fn Pose.position(self) -> Vector {
 pub fn Pose.orientation(self) -> Orientation {
   match self {
     :rpy(pose) => from_angles(pose.roll, pose.pitch, pose.yaw)
+    :kuka(pose) => from_angles(pose.c, pose.b, pose.a)
   }
 }
 

@@ -1,20 +1,20 @@
 test "a pose is six numbers, with spaces or commas between them" {
   expected = Pose.rpy(Rpy { x: 500, y: -20.5, z: 300.25, roll: 180, pitch: 0, yaw: -45 })
-  expect parse("500 -20.5 300.25 180 0 -45") == expected
-  expect parse("499.99996 -20.49996 300.25004 180 0 -45") == expected
-  expect parse("  500, -20.5,+300.25\t180  1.2e-16, -45.00001 ") == expected
+  expect parse("500 -20.5 300.25 180 0 -45", :rpy) == expected
+  expect parse("499.99996 -20.49996 300.25004 180 0 -45", :rpy) == expected
+  expect parse("  500, -20.5,+300.25\t180  1.2e-16, -45.00001 ", :rpy) == expected
 }
 
 test "a line that isn't a pose is refused, with the reason" {
-  expect parse("") fails :wrong_count(0)
-  expect parse("1 2 3 4 5") fails :wrong_count(5)
-  expect parse("1, 5 2 3 4 5 6") fails :wrong_count(7)
-  expect parse("1 2 3o 4 5 6") fails :not_a_number("3o")
-  expect parse("1 2 3 NaN 5 6") fails :not_a_number("NaN")
-  expect parse("inf 2 3 4 5 6") fails :not_a_number("inf")
-  expect parse("1 1000000.1 3 4 5 6") fails :too_far("1000000.1")
-  expect parse("1e300 2 3 4 5 6") fails :too_far("1e300")
-  expect parse("1 2 3 4 5 -1800") fails :angle_too_large("-1800")
+  expect parse("", :rpy) fails :wrong_count(0)
+  expect parse("1 2 3 4 5", :rpy) fails :wrong_count(5)
+  expect parse("1, 5 2 3 4 5 6", :rpy) fails :wrong_count(7)
+  expect parse("1 2 3o 4 5 6", :rpy) fails :not_a_number("3o")
+  expect parse("1 2 3 NaN 5 6", :rpy) fails :not_a_number("NaN")
+  expect parse("inf 2 3 4 5 6", :rpy) fails :not_a_number("inf")
+  expect parse("1 1000000.1 3 4 5 6", :rpy) fails :too_far("1000000.1")
+  expect parse("1e300 2 3 4 5 6", :rpy) fails :too_far("1e300")
+  expect parse("1 2 3 4 5 -1800", :rpy) fails :angle_too_large("-1800")
 }
 
 test "a comma between digits, in a line with spaces, is the reason that comes first" {
@@ -27,22 +27,22 @@ test "a comma between digits, in a line with spaces, is the reason that comes fi
     "1,5 1e300 3 4 5",
     "0,0001 0,0001 0,0001",
   ] {
-    expect parse(line) fails :decimal_comma
+    expect parse(line, :rpy) fails :decimal_comma
   }
 
-  expect parse(" 1,5 ") fails :wrong_count(2)
-  expect parse(",1 2,-3 4.,5 6,") succeeds
+  expect parse(" 1,5 ", :rpy) fails :wrong_count(2)
+  expect parse(",1 2,-3 4.,5 6,", :rpy) succeeds
 }
 
 test "positions and angles are accepted up to their limits, in both directions" {
   sign = each("", "-")
-  expect parse("{sign}1000000 0 0 {sign}360 0 0") succeeds
-  expect parse("0 0 {sign}1000000.0001 0 0 0") fails :too_far(_)
-  expect parse("0 0 0 0 {sign}360.0001 0") fails :angle_too_large(_)
+  expect parse("{sign}1000000 0 0 {sign}360 0 0", :rpy) succeeds
+  expect parse("0 0 {sign}1000000.0001 0 0 0", :rpy) fails :too_far(_)
+  expect parse("0 0 0 0 {sign}360.0001 0", :rpy) fails :angle_too_large(_)
 }
 
 test "every pose can be typed exactly" (pose: Rpy) {
-  expect parse("{pose.x} {pose.y} {pose.z} {pose.roll} {pose.pitch} {pose.yaw}") == :rpy(pose)
+  expect parse("{pose.x} {pose.y} {pose.z} {pose.roll} {pose.pitch} {pose.yaw}", :rpy) == :rpy(pose)
 }
 
 // Turns a point in a plane counterclockwise.
@@ -61,12 +61,13 @@ test "the wrist turns about the base's X axis, then its Y, then its Z" (pose: Rp
 }
 
 test "a quarter turn of roll points the wrist's Z axis along the base's -Y" {
-  tip = parse("1 2 3 90 0 0").locate(vec3(0.0, 0.0, 100.0))
+  tip = parse("1 2 3 90 0 0", :rpy).locate(vec3(0.0, 0.0, 100.0))
   expect (tip - vec3(1.0, -98.0, 3.0)).length() < 1e-9
 }
 
 fn degrees_apart(a: Str, b: Str) -> F64 {
-  degrees_between(parse("0 0 0 {a}").orientation(), parse("0 0 0 {b}").orientation()).round_to(6)
+  degrees_between(parse("0 0 0 {a}", :rpy).orientation(), parse("0 0 0 {b}", :rpy).orientation())
+    .round_to(6)
 }
 
 test "orientations are compared by the smallest turn, however they're spelled" {
@@ -96,11 +97,11 @@ test "numbers that are written with decimal commas are never read as other numbe
 
   line = numbers.map(with_decimal_comma).join(each(" ", ", ", " , ", "\t"))
   if numbers.any(number => number.units % 10_000 != 0) {
-    expect parse(line) fails :decimal_comma
+    expect parse(line, :rpy) fails :decimal_comma
   } else if numbers is [x, y, z, roll, pitch, yaw] {
-    expect parse(line) == Pose.rpy(Rpy { x, y, z, roll, pitch, yaw })
+    expect parse(line, :rpy) == Pose.rpy(Rpy { x, y, z, roll, pitch, yaw })
   } else {
-    expect parse(line) fails :wrong_count(_)
+    expect parse(line, :rpy) fails :wrong_count(_)
   }
 }
 
@@ -117,22 +118,53 @@ test "a pose is read with commas alone, or with spaces and no comma between two 
 
   margin = each("", " ", "\t ")
   for line in [spaced, numbers.map(number => "{number}").join(",")] {
-    expect parse("{margin}{line}{margin}") == :rpy(pose)
+    expect parse("{margin}{line}{margin}", :rpy) == :rpy(pose)
   }
 }
 
 test "brackets of any kind, and a leading p[, are separators" {
   for line in ["p[1, 2, 3, 4, 5, 6]", " \tp[1 2 3 4 5 6", "[[1,2,3],[4,5,6]]", `}1(2)3{4]5[6`] {
-    expect parse(line) == parse("1 2 3 4 5 6")
+    expect parse(line, :rpy) == parse("1 2 3 4 5 6", :rpy)
   }
 
   for line in ["1 2 3 p[4 5 6]", "p[p[1 2 3 4 5 6]]", "p [1 2 3 4 5 6]", "P[1 2 3 4 5 6]"] {
-    expect parse(line) fails :wrong_count(7)
+    expect parse(line, :rpy) fails :wrong_count(7)
   }
 }
 
 test "decimal commas are judged before brackets become spaces" {
-  expect parse("(1,2,3)(4,5,6)") succeeds
-  expect parse("(1,2,3) (4,5,6)") fails :decimal_comma
-  expect parse("[1 2 3],[4 5 6]") succeeds
+  expect parse("(1,2,3)(4,5,6)", :rpy) succeeds
+  expect parse("(1,2,3) (4,5,6)", :rpy) fails :decimal_comma
+  expect parse("[1 2 3],[4 5 6]", :rpy) succeeds
+}
+
+test "kuka's A, B and C are the yaw, the pitch and the roll, with their letters or without" (
+  pose: Rpy,
+) {
+  Rpy { x, y, z, roll, pitch, yaw } = pose
+  for line in [
+    "{x} {y} {z} {yaw} {pitch} {roll}",
+    "\{X {x}, Y {y}, Z {z}, A {yaw}, B {pitch}, C {roll}}",
+  ] {
+    typed = parse(line, :kuka)
+    expect typed == :kuka(Kuka { x, y, z, a: yaw, b: pitch, c: roll })
+    expect typed.is_same_as(:rpy(pose))
+  }
+}
+
+test "letters are only for kuka, and are all six capitals, in order, as separate words" {
+  for line in [
+    `{X 588, Y 256, Z 84, C 90, B 0, A 0}`,
+    "x 1 y 2 z 3 a 4 b 5 c 6",
+    "1 2 3 A 4 B 5 C 6",
+    "X 1 Y 2 Z 3",
+    "1 X 2 Y 3 Z 4 A 5 B 6 C",
+    "X 1 Y 2 Z 3 A 4 B 5 C 6 S 2 T 35",
+  ] {
+    expect parse(line, :kuka) fails :wrong_letters
+  }
+
+  expect parse("X1 Y2 Z3 A4 B5 C6", :kuka) fails :not_a_number("X1")
+  other = each(Format.all.filter(format => format != :kuka))
+  expect parse("X 1 Y 2 Z 3 A 4 B 5 C 6", other) fails :wrong_count(12)
 }

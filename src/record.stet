@@ -1,6 +1,7 @@
 // The record of one attempt at a calibration: every touch that the user has entered.
 import json { Json }
 import ./fit { Fit }
+import ./formats { Format }
 import ./pose { Number, Pose, Rpy }
 import ./suspects
 
@@ -75,6 +76,11 @@ pub fn Refusal.message(self) -> Text {
 }
 
 pub fn Record.new() -> Record { Record { touches: [], checks: [] } }
+
+// Returns none until there's a touch, or a check that an older wizard left without any.
+pub fn Record.format(self) -> Format? {
+  (@touches.first()?.pose else @checks.first()?.pose)?.format()
+}
 
 pub spec fn Record.is_blank(self) -> Bool { @touches.is_empty() and @checks.is_empty() }
 

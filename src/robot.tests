@@ -21,7 +21,7 @@ pub fn touch(
 }
 
 pub fn rpy_of(pose: Pose) -> Rpy {
-  :rpy(numbers) = pose
+  :rpy(numbers) = pose else panic("the pose is in rpy")
   numbers
 }
 
@@ -47,10 +47,7 @@ pub fn record_of(poses: [Pose]) -> Record {
 }
 
 // Returns the pose as the user would type it.
-pub fn typed(pose: Pose) -> Text {
-  Rpy { x, y, z, roll, pitch, yaw } = rpy_of(pose)
-  "{x} {y} {z} {roll} {pitch} {yaw}"
-}
+pub fn typed(pose: Pose) -> Text { pose.numbers().map(number => "{number}").join(" ") }
 
 // Returns the keys that add these touches.
 pub fn keys_to_add(poses: [Pose]) -> Text { poses.map(pose => "a{typed(pose)}\r").join("") }

@@ -5,19 +5,8 @@ import ./fit { Fit }
 import ./pose { Pose }
 import ./record { Record, Tolerance }
 import ./styles
-import ./wording { decimal, hundredths }
-
-table Column | title: Str | align: ui.Align {
-  name       | "#"        | :right
-  x          | "X"        | :right
-  y          | "Y"        | :right
-  z          | "Z"        | :right
-  roll       | "Roll"     | :right
-  pitch      | "Pitch"    | :right
-  yaw        | "Yaw"      | :right
-  error      | "Error"    | :right
-  remark     | ""         | :left
-}
+import ./wording { hundredths }
+import ./formats { Format }
 
 table Remark | text: Str    | style: Style {
   ordinary   | ""           | styles.plain
@@ -30,17 +19,20 @@ data Row { name: Text, pose: Pose, remark: Remark }
 
 // Returns the row that's selected now.
 pub fn show(record: Record, tolerance: Tolerance, selected: Size) -> Size {
+  format = record.format() else return 0
   fit = record.fit()
   rows = rows_of(record, tolerance)
-  headings = Column.all.map(column => {
-    width: ui.Length = if column is :remark { :fill } else { :fit }
-    ui.TableColumn { title: column.title, width, align: column.align }
+  columns = columns_of(format)
+  ui.table_list("touches", columns, rows.size, selected, takes_focus: false, (index, place) => {
+    row = rows[index]
+    ui.label(cells(row, fit)[place], style: row.remark.style, align: columns[place].align)
   })
+}
 
-  ui.table_list("touches", headings, rows.size, selected, takes_focus: false, (index, place) => {
-    (row, column) = (rows[index], Column.all[place])
-    ui.label(cell(row, column, fit), style: row.remark.style, align: column.align)
-  })
+fn columns_of(format: Format) -> List<ui.TableColumn> {
+  titles: List<Str> = ["#"] + format.headings.words().list() + ["Error"]
+  remarks = ui.TableColumn { title: "", width: :fill, align: :left }
+  titles.map(title => ui.TableColumn { title, width: :fit, align: :right }) + [remarks]
 }
 
 fn rows_of(record: Record, tolerance: Tolerance) -> List<Row> {
@@ -66,17 +58,13 @@ fn rows_of(record: Record, tolerance: Tolerance) -> List<Row> {
 }
 
 // Cells are padded so that the columns don't move for ordinary numbers, but can grow for others.
-fn cell(row: Row, column: Column, fit: Fit?) -> Text {
-  :rpy(pose) = row.pose
-  match column {
-    :name => row.name.pad_start(3)
-    :x => decimal(pose.x).pad_start(8)
-    :y => decimal(pose.y).pad_start(8)
-    :z => decimal(pose.z).pad_start(8)
-    :roll => decimal(pose.roll).pad_start(7)
-    :pitch => decimal(pose.pitch).pad_start(7)
-    :yaw => decimal(pose.yaw).pad_start(7)
-    :error => (fit.map(found => hundredths(found.error_at(row.pose))) else "-").pad_start(6)
-    :remark => row.remark.text
+fn cells(row: Row, fit: Fit?) -> List<Text> {
+  var texts: List<Text> = [row.name.pad_start(3)]
+  for place, number in row.pose.numbers() {
+    texts.push(hundredths(number).pad_start(if place < 3 { 8 } else { 7 }))
   }
+
+  texts.push((fit.map(found => hundredths(found.error_at(row.pose))) else "-").pad_start(6))
+  texts.push(row.remark.text)
+  texts
 }

@@ -627,7 +627,7 @@ test "the warning of a short tip is whole at 80 by 20, however many touches look
   for yaw in 0..each(4, 150) {
     // Each pair misses the point by 3 mm to either side, and the tip is (0, 0, 0).
     for x in [597, 603] {
-      book.apply(:add_touch(pose.parse("{x} 0 0 {yaw % 2 * 90} 0 {yaw}")))
+      book.apply(:add_touch(pose.parse("{x} 0 0 {yaw % 2 * 90} 0 {yaw}", :rpy)))
     }
   }
 
