@@ -164,7 +164,7 @@ pub fn App.show_latest(edit self) {
 }
 
 pub fn App.begin_restart(edit self) {
-  if not @record().touches.is_empty() { @switch_to(:confirming_restart) }
+  if @record().format() is not none { @switch_to(:confirming_restart) }
 }
 
 pub fn App.restart(edit self) { _ = @perform(:start_over) }

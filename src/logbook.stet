@@ -68,8 +68,8 @@ pub fn Logbook.propose(self, tolerance: Tolerance, now: Moment) -> Calibration {
 
 pub spec fn Logbook.allows(self, action: Action) -> Bool {
   match action {
-    :add_touch(pose) => not @in_progress.holds(pose)
-    :add_check(pose) => not @in_progress.holds(pose) and @in_progress.is_new_direction(pose)
+    :add_touch(pose) => @in_progress.can_take(pose)
+    :add_check(pose) => @in_progress.can_take(pose) and @in_progress.is_new_direction(pose)
     :calibrate(tolerance, _) => verdict.judge(@in_progress, tolerance) is :check_passed(_)
     :set_excluded(..) | :start_over => true
   }

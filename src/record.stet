@@ -47,6 +47,10 @@ pub type Record { pub readonly touches: List<Touch>, pub readonly checks: List<C
     every touch in @touches { touch.pose != check.pose }
   }
 
+  // All the touches and checks are in one format.
+  claim every touch in @touches { format_of(@touches, @checks) == touch.pose.format() }
+  claim every check in @checks { format_of(@touches, @checks) == check.pose.format() }
+
   // Every touch and every check stays in the record, in its place and as it was entered.
   claim every method { @extends(old self) }
 
@@ -65,10 +69,16 @@ pub spec fn Record.extends(self, before: Record) -> Bool {
     and @checks.starts_with(before.checks)
 }
 
-pub type Refusal = repeats_touch(index: Size) | repeats_check(index: Size) | too_near(index: Size)
+pub type Refusal =
+  | other_format(of_attempt: Format)
+  | repeats_touch(index: Size)
+  | repeats_check(index: Size)
+  | too_near(index: Size)
 
 pub fn Refusal.message(self) -> Text {
   match self {
+    :other_format(format) =>
+      "The attempt in progress is in {format.name} format. Finish that attempt, or start again."
     :repeats_touch(index) => "That's the pose of touch {index + 1}. Make a new touch."
     :repeats_check(index) => "That's the pose of check C{index + 1}. Make a new touch."
     :too_near(index) => "Too like touch {index + 1} to check anything. Turn {min_check_angle}° or more from every touch."
@@ -78,8 +88,15 @@ pub fn Refusal.message(self) -> Text {
 pub fn Record.new() -> Record { Record { touches: [], checks: [] } }
 
 // Returns none until there's a touch, or a check that an older wizard left without any.
-pub fn Record.format(self) -> Format? {
-  (@touches.first()?.pose else @checks.first()?.pose)?.format()
+pub fn Record.format(self) -> Format? { format_of(@touches, @checks) }
+
+fn format_of(touches: [Touch], checks: [Check]) -> Format? {
+  (touches.first()?.pose else checks.first()?.pose)?.format()
+}
+
+pub spec fn Record.is_all_in(self, format: Format) -> Bool {
+  @touches.all(touch => touch.pose.format() == format)
+    and @checks.all(check => check.pose.format() == format)
 }
 
 pub spec fn Record.is_blank(self) -> Bool { @touches.is_empty() and @checks.is_empty() }
@@ -89,9 +106,19 @@ pub spec fn Record.holds(self, pose: Pose) -> Bool {
     or @checks.any(check => check.pose.is_same_as(pose))
 }
 
+pub spec fn Record.can_take(self, pose: Pose) -> Bool {
+  @is_all_in(pose.format()) and not @holds(pose)
+}
+
 // Whether the pose is turned far enough from every touch in the fit to check it.
 pub spec fn Record.is_new_direction(self, pose: Pose) -> Bool {
   every touch in @touches { touch.is_excluded or not are_near(touch.pose, pose) }
+}
+
+fn Record.refuse_other_format(self, pose: Pose) {
+  claim succeeds == @is_all_in(pose.format())
+
+  if @format() is some(format) and format != pose.format() { fail Refusal.other_format(format) }
 }
 
 // The same pose twice is one measurement, which would look like the evidence of two.
@@ -106,19 +133,20 @@ fn Record.refuse_repeat(self, pose: Pose) {
 }
 
 pub fn Record.add_touch(edit self, pose: Pose) {
-  claim fails == (old self).holds(pose)
+  claim succeeds == (old self).can_take(pose)
   claim if succeeds {
     @touches == old @touches + [Touch { pose, is_excluded: false }]
   }
 
   claim if fails { self == old self }
 
+  @refuse_other_format(pose)
   @refuse_repeat(pose)
   @touches.push(Touch { pose, is_excluded: false })
 }
 
 pub fn Record.add_check(edit self, pose: Pose) {
-  claim succeeds == (not (old self).holds(pose) and (old self).is_new_direction(pose))
+  claim succeeds == ((old self).can_take(pose) and (old self).is_new_direction(pose))
   claim @touches == old @touches
   claim if succeeds {
     @checks == old @checks + [Check { pose, of_touches: (old self).fitted_numbers() }]
@@ -126,6 +154,7 @@ pub fn Record.add_check(edit self, pose: Pose) {
 
   claim if fails { self == old self }
 
+  @refuse_other_format(pose)
   @refuse_repeat(pose)
   if @touches.find_where(touch => not touch.is_excluded and are_near(touch.pose, pose))
       is some(index) {

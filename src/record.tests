@@ -117,3 +117,11 @@ test "a check has to come from a new direction" {
   expect record.add_check(varied_touches()[1]) fails :repeats_touch(1)
   record.add_check(touch(141, 0, 0))
 }
+
+test "the first touch fixes the attempt's format, even if it's excluded" {
+  var record = record_of([pose.parse("588 66 206 0 0 180", :kuka)])
+  record.set_excluded(0, each(true, false))
+  expect record.add_touch(touch(90, 0, 0)) fails :other_format(:kuka)
+  expect record.add_check(touch(90, 0, 0)) fails :other_format(:kuka)
+  record.add_touch(pose.parse("588 256 84 0 0 90", :kuka))
+}

@@ -1,5 +1,6 @@
 // A simulated robot, whose tool and fixed point are known.
 import vectors { vec3 }
+import ./formats { Format }
 import ./pose { Degrees, Number, Pose, Rpy, Vector }
 import ./record { Record }
 
@@ -75,4 +76,17 @@ pub fn with_bent_tool(pose: Pose, bend: Vector) -> Pose {
 pub fn shaky_touches() -> List<Pose> {
   varied_touches()
     .flat_map(pose => { [0.3, -0.3].map(slip => slipped(pose, vec3(slip, 0.0, 0.0))) })
+}
+
+// Returns the line that a robot with this format shows for a pose that's given in rpy.
+pub fn shown_in(format: Format, given: Pose) -> Text {
+  Rpy { x, y, z, roll, pitch, yaw } = rpy_of(given)
+  match format {
+    :rpy => typed(given)
+    :kuka => "\{X {x}, Y {y}, Z {z}, A {yaw}, B {pitch}, C {roll}}"
+  }
+}
+
+pub fn converted(given: Pose, format: Format) -> Pose {
+  pose.parse(shown_in(format, given), format) catch _ { panic("a robot shows a valid pose") }
 }

@@ -2,6 +2,7 @@
 import io
 import json
 import ./logbook { Action, Logbook }
+import ./record { Refusal }
 
 // Another run has changed the file, which now holds this.
 pub data Outdated { latest: Logbook }
@@ -29,7 +30,13 @@ pub fn commit(path: Path, seen: Logbook, action: Action) -> Logbook {
   claim before replacement(_, was, now) { was == seen and now.follows_from(seen, action) }
 
   var next = copy seen
-  next.apply(action)
+  next.apply(action) catch Refusal.other_format(format) {
+    // That attempt may have ended since. Without a look, every pose would be refused for good.
+    latest = load(path) catch io.Error(error) { fail WriteFailure.unwritten(error) }
+    if latest != seen { fail Outdated { latest } }
+    fail Refusal.other_format(format)
+  }
+
   io.update(path, wait: 5s, contents => replacement(contents, seen, next)) catch io.Error(error) {
     latest = load(path) catch _ { fail WriteFailure.unknown(error) }
     if latest == seen { fail WriteFailure.unwritten(error) }

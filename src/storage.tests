@@ -114,3 +114,19 @@ test "an older file's poses are rpy and give the same results, also once it's wr
   _ = commit(file, book, :start_over)
   expect load(file).calibrations == [saved] and load(file).abandoned == [book.in_progress]
 }
+
+fn kuka_touch() -> Pose { pose.parse("588 66 206 0 0 180", :kuka) }
+
+test "a pose isn't refused for the format of an attempt that has ended since" {
+  seen = commit(file, load(file), :add_touch(kuka_touch()))
+  expect commit(file, seen, :add_touch(good_check())) fails Refusal.other_format(:kuka)
+  _ = commit(file, seen, :start_over)
+  expect commit(file, seen, :add_touch(good_check())) fails Outdated { latest: _ }
+}
+
+test "a file that has two formats in one attempt is refused" {
+  book = commit(file, load(file), :add_check(good_check()))
+  mixed = `"touches":[` + saved_touch(kuka_touch()) + "]"
+  io.save(file, json.encode(book).replace(`"touches":[]`, mixed))
+  expect load(file) fails json.Error { .. }
+}

@@ -1,5 +1,5 @@
 import ./record
-import ./robot { record_of, touch }
+import ./robot { converted, record_of, touch }
 import ./verdict
 
 fn suggested(poses: [Pose]) -> Pose {
@@ -9,7 +9,7 @@ fn suggested(poses: [Pose]) -> Pose {
 
 test "from any first touch, three suggestions are enough to trust the fit" (first: Pose) {
   var poses: List<Pose> = [first]
-  for _ in 0..3 { poses.push(suggested(poses)) }
+  for _ in 0..3 { poses.push(converted(suggested(poses), first.format())) }
   expect verdict.judge(record_of(poses), 1) == :needs_check
 }
 

@@ -730,3 +730,10 @@ test "commas that can only be separators are still read as those" {
     Pose.rpy(Rpy { x: 515.7, y: 177.7, z: 161.8, roll: 180, pitch: -40, yaw: -60 }),
   ]
 }
+
+test "n puts away a check that an older wizard left without any touches" {
+  _ = storage.commit("tool.json", Logbook.new(), :add_check(good_check()))
+  var wizard = wizard_with(1)
+  _ = wizard.press("ny")
+  expect wizard.app.record().format() is none and wizard.app.logbook.abandoned.size == 1
+}
