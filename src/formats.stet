@@ -1,11 +1,30 @@
 // The ways in which robots write a pose.
 
-pub table Format | headings: Str {
-  rpy            | "X Y Z Roll Pitch Yaw"
-  kuka           | "X Y Z A B C"
+// The table of touches shows a number with this many `places`, padded to this `width`.
+pub table Unit | symbol: Str | places: Int | width: Size {
+  millimetres  | "mm"        | 2           | 8
+  metres       | "m"         | 4           | 7
+}
+
+pub table Rotation | places: Int | width: Size {
+  degrees          | 2           | 7
+  quaternion       | 3           | 6
+  radians          | 4           | 7
+}
+
+pub table Format | unit: Unit   | rotation: Rotation | headings: Str {
+  rpy            | :millimetres | :degrees           | "X Y Z Roll Pitch Yaw"
+  kuka           | :millimetres | :degrees           | "X Y Z A B C"
+  abb            | :millimetres | :quaternion        | "X Y Z QW QX QY QZ"
+  ros            | :metres      | :quaternion        | "X Y Z QX QY QZ QW"
+  ur             | :metres      | :radians           | "X Y Z RX RY RZ"
 }
 
 // Returns the names of a pose's numbers, in the order that they're typed.
 pub fn Format.names(self) -> Str {
   if self is :rpy { "X Y Z roll pitch yaw" } else { @headings }
+}
+
+pub fn Format.count_in_words(self) -> Str {
+  if @rotation is :quaternion { "seven" } else { "six" }
 }

@@ -15,6 +15,14 @@ pub type Number = Decimal(4)
 pub type Coordinate = Number where -1_000_000 <= it <= 1_000_000
 pub type Degrees = Number where -360 <= it <= 360
 
+// Seven places of a metre are four of a millimetre, so the two convert exactly.
+pub type Metres = Decimal(7)
+pub type MetreCoordinate = Metres where -1000 <= it <= 1000
+
+// One number of a quaternion or a rotation vector. Their lengths have tighter limits than this.
+pub type Fine = Decimal(9)
+pub type Component = Fine where -10 <= it <= 10
+
 // The wrist's position in millimetres, and its rotation: first by `roll` about the base's X axis,
 // then by `pitch` about the base's Y axis, and last by `yaw` about the base's Z axis.
 pub data Rpy {
@@ -29,14 +37,58 @@ pub data Rpy {
 // A is the yaw, B is the pitch and C is the roll.
 pub data Kuka { x: Coordinate, y: Coordinate, z: Coordinate, a: Degrees, b: Degrees, c: Degrees }
 
+pub data Abb {
+  x: Coordinate,
+  y: Coordinate,
+  z: Coordinate,
+  qw: Component,
+  qx: Component,
+  qy: Component,
+  qz: Component,
+} where is_near_unit(qw, qx, qy, qz)
+
+pub data Ros {
+  x: MetreCoordinate,
+  y: MetreCoordinate,
+  z: MetreCoordinate,
+  qx: Component,
+  qy: Component,
+  qz: Component,
+  qw: Component,
+} where is_near_unit(qw, qx, qy, qz)
+
+// The rotation vector lies along the turn's axis, and its length is the angle in radians.
+pub data Ur {
+  x: MetreCoordinate,
+  y: MetreCoordinate,
+  z: MetreCoordinate,
+  rx: Component,
+  ry: Component,
+  rz: Component,
+} where is_within_full_turn(rx, ry, rz)
+
+fn is_near_unit(w: Component, x: Component, y: Component, z: Component) -> Bool {
+  square(0.99) <= square(w) + square(x) + square(y) + square(z) <= square(1.01)
+}
+
+fn is_within_full_turn(x: Component, y: Component, z: Component) -> Bool {
+  square(x) + square(y) + square(z) <= square(6.2832)
+}
+
+// This is exact, where floats could refuse a length that's just at its limit.
+fn square(number: Component) -> i128 { i128(number.units) * i128(number.units) }
+
 // A pose keeps its format and its numbers as they were typed, in the file too.
-pub type Pose = rpy(Rpy) | kuka(Kuka)
+pub type Pose = rpy(Rpy) | kuka(Kuka) | abb(Abb) | ros(Ros) | ur(Ur)
 
 pub Pose is Json { tag = :member("format") }
 
 pub table Pose.format(self) -> Format {
   :rpy(_)  => :rpy
   :kuka(_) => :kuka
+  :abb(_)  => :abb
+  :ros(_)  => :ros
+  :ur(_)   => :ur
 }
 
 // Returns the numbers in the order and the units in which they were typed.
@@ -44,10 +96,13 @@ pub fn Pose.numbers(self) -> List<F64> {
   match self {
     :rpy(Rpy { x, y, z, roll, pitch, yaw }) => floats([x, y, z, roll, pitch, yaw])
     :kuka(Kuka { x, y, z, a, b, c }) => floats([x, y, z, a, b, c])
+    :abb(Abb { x, y, z, qw, qx, qy, qz }) => floats([x, y, z]) + floats([qw, qx, qy, qz])
+    :ros(Ros { x, y, z, qx, qy, qz, qw }) => floats([x, y, z]) + floats([qx, qy, qz, qw])
+    :ur(Ur { x, y, z, rx, ry, rz }) => floats([x, y, z]) + floats([rx, ry, rz])
   }
 }
 
-fn floats(numbers: [Number]) -> List<F64> { numbers.map(number => to_float(number)) }
+fn floats<D: Decimal>(numbers: [D]) -> List<F64> { numbers.map(number => to_float(number)) }
 
 pub type Mistake =
   | decimal_comma
@@ -56,16 +111,21 @@ pub type Mistake =
   | not_a_number(Text)
   | too_far(Text)
   | angle_too_large(Text)
+  | quaternion_length
+  | vector_length
 
 pub fn Mistake.message(self, format: Format) -> Text {
   match self {
     :decimal_comma =>
       "Decimals are written with a point. If a comma separates, put a space after it."
-    :wrong_count(count) => "Type six numbers: {format.names()}. This line has {count}."
+    :wrong_count(count) =>
+      "Type {format.count_in_words()} numbers: {format.names()}. This line has {count}."
     :wrong_letters => "Type six numbers, with the letters X Y Z A B C in that order, or with none."
     :not_a_number(word) => "\"{word}\" isn't a number."
-    :too_far(word) => "{word} mm is more than a kilometre from the base."
+    :too_far(word) => "{word} {format.unit.symbol} is more than a kilometre from the base."
     :angle_too_large(word) => "{word}° is outside -360° to 360°."
+    :quaternion_length => "The quaternion's length must be from 0.99 to 1.01."
+    :vector_length => "The rotation vector's length must be at most 6.2832. It's in radians."
   }
 }
 
@@ -81,6 +141,9 @@ pub fn parse(line: Str, format: Format) -> Pose {
   match format {
     :rpy => :rpy(parse_rpy(words))
     :kuka => :kuka(parse_kuka(without_letters(words)))
+    :abb => :abb(parse_abb(words))
+    :ros => :ros(parse_ros(words))
+    :ur => :ur(parse_ur(words))
   }
 }
 
@@ -108,6 +171,37 @@ fn parse_kuka(words: [Str]) -> Kuka {
   }
 }
 
+fn parse_abb(words: [Str]) -> Abb {
+  if words.size != 7 { fail Mistake.wrong_count(words.size) }
+  (x, y, z) = (parse_coordinate(words[0]), parse_coordinate(words[1]), parse_coordinate(words[2]))
+  (qw, qx, qy, qz) = parse_quaternion(words[3..])
+  Abb { x, y, z, qw, qx, qy, qz }
+}
+
+fn parse_ros(words: [Str]) -> Ros {
+  if words.size != 7 { fail Mistake.wrong_count(words.size) }
+  (x, y, z) = (parse_metres(words[0]), parse_metres(words[1]), parse_metres(words[2]))
+  (qx, qy, qz, qw) = parse_quaternion(words[3..])
+  Ros { x, y, z, qx, qy, qz, qw }
+}
+
+fn parse_ur(words: [Str]) -> Ur {
+  if words.size != 6 { fail Mistake.wrong_count(words.size) }
+  (x, y, z) = (parse_metres(words[0]), parse_metres(words[1]), parse_metres(words[2]))
+  parts = words[3..].map(word => parse_component(word) else fail Mistake.vector_length)
+  if not is_within_full_turn(parts[0], parts[1], parts[2]) { fail Mistake.vector_length }
+  Ur { x, y, z, rx: parts[0], ry: parts[1], rz: parts[2] }
+}
+
+// Returns the four numbers in the order that they were typed.
+fn parse_quaternion(words: [Str]) -> (Component, Component, Component, Component) {
+  require words.size == 4
+
+  parts = words.map(word => parse_component(word) else fail Mistake.quaternion_length)
+  if not is_near_unit(parts[0], parts[1], parts[2], parts[3]) { fail Mistake.quaternion_length }
+  (parts[0], parts[1], parts[2], parts[3])
+}
+
 fn without_letters(words: [Str]) -> List<Str> {
   if words is ["X", x, "Y", y, "Z", z, "A", a, "B", b, "C", c] { return [x, y, z, a, b, c] }
   if words.any(word => word.size == 1 and word[0].is_letter()) { fail Mistake.wrong_letters }
@@ -131,27 +225,42 @@ fn has_decimal_comma(line: Str) -> Bool {
 }
 
 fn parse_coordinate(word: Str) -> Coordinate {
-  if parse_number(word) is some(number) and Coordinate.of(number) is some(mm) { return mm }
+  if parse_number<Number>(word) is some(number) and Coordinate.of(number) is some(mm) { return mm }
   fail Mistake.too_far(word)
 }
 
 fn parse_degrees(word: Str) -> Degrees {
-  if parse_number(word) is some(number) and Degrees.of(number) is some(angle) { return angle }
+  if parse_number<Number>(word) is some(number) and Degrees.of(number) is some(angle) {
+    return angle
+  }
+
   fail Mistake.angle_too_large(word)
 }
 
-// Returns none if the number is too large. Going by way of a float accepts what other programs
-// print, such as 1.2e-16.
-fn parse_number(word: Str) -> Number? {
-  Number.from_float(word.to_float() else fail Mistake.not_a_number(word), :half_even)
+fn parse_metres(word: Str) -> MetreCoordinate {
+  if parse_number<Metres>(word) is some(number) and MetreCoordinate.of(number) is some(metres) {
+    return metres
+  }
+
+  fail Mistake.too_far(word)
 }
 
-pub fn to_float(number: Number) -> F64 { F64(number.units) / 10_000.0 }
+fn parse_component(word: Str) -> Component? { Component.of(try parse_number<Fine>(word)) }
+
+// Returns none if the number is too large. Going by way of a float accepts what other programs
+// print, such as 1.2e-16.
+fn parse_number<D: Decimal>(word: Str) -> D? {
+  D.from_float(word.to_float() else fail Mistake.not_a_number(word), :half_even)
+}
+
+pub fn to_float<D: Decimal>(number: D) -> F64 { F64(number.units) / F64(10.pow(D.places)) }
 
 // Returns the wrist's exact position.
 pub fn Pose.millimetres(self) -> (Number, Number, Number) {
   match self {
-    :rpy(Rpy { x, y, z, .. }) | :kuka(Kuka { x, y, z, .. }) => (x, y, z)
+    :rpy(Rpy { x, y, z, .. }) | :kuka(Kuka { x, y, z, .. }) | :abb(Abb { x, y, z, .. }) => (x, y, z)
+    :ros(Ros { x, y, z, .. }) | :ur(Ur { x, y, z, .. }) =>
+      (Number.units(x.units), Number.units(y.units), Number.units(z.units))
   }
 }
 
@@ -164,6 +273,12 @@ pub fn Pose.orientation(self) -> Orientation {
   match self {
     :rpy(pose) => from_angles(pose.roll, pose.pitch, pose.yaw)
     :kuka(pose) => from_angles(pose.c, pose.b, pose.a)
+    :abb(Abb { qw, qx, qy, qz, .. }) | :ros(Ros { qw, qx, qy, qz, .. }) => {
+      typed = space.Quat { parts: [to_float(qx), to_float(qy), to_float(qz), to_float(qw)] }
+      typed.normalize() else panic("a pose's quaternion is nearly of length 1")
+    }
+    :ur(Ur { rx, ry, rz, .. }) =>
+      space.Quat.from_rotation_vector(vec3(to_float(rx), to_float(ry), to_float(rz)))
   }
 }
 
@@ -180,7 +295,7 @@ pub fn degrees_between(a: Orientation, b: Orientation) -> F64 {
   a.inverse().times(b).to_rotation_vector().length().to_degrees()
 }
 
-// Half of the smallest turn that can be typed, and far more than the floats' own error.
+// Half of the smallest turn that can be typed in degrees, and far more than the floats' own error.
 const min_distinct_degrees = 0.00005
 
 // Whether the wrist is in the same place and turned the same way. Many angles spell one rotation,

@@ -1,3 +1,5 @@
+import ./robot { converted }
+
 test "a pose is six numbers, with spaces or commas between them" {
   expected = Pose.rpy(Rpy { x: 500, y: -20.5, z: 300.25, roll: 180, pitch: 0, yaw: -45 })
   expect parse("500 -20.5 300.25 180 0 -45", :rpy) == expected
@@ -167,4 +169,67 @@ test "letters are only for kuka, and are all six capitals, in order, as separate
   expect parse("X1 Y2 Z3 A4 B5 C6", :kuka) fails :not_a_number("X1")
   other = each(Format.all.filter(format => format != :kuka))
   expect parse("X 1 Y 2 Z 3 A 4 B 5 C 6", other) fails :wrong_count(12)
+}
+
+test "a pose is the same pose in every format, and keeps the numbers that were typed" (given: Rpy) {
+  for format in Format.all {
+    pose = converted(:rpy(given), format)
+    expect pose.is_same_as(:rpy(given)) and pose.format() == format
+    expect parse(robot.typed(pose), format) == pose
+    expect json.decode<Pose>(json.encode(pose)) == pose
+  }
+}
+
+test "metres are kept to seven places and the rest to nine, and a quaternion is kept unscaled" {
+  expect parse("0.12345678 0 0 0.1234567891 0 -1e-10", :ur).numbers()
+    == [0.1234568, 0.0, 0.0, 0.123456789, 0.0, 0.0]
+  expect parse("0.12345678 0 0 1.0050000004 0 0 0", :abb).numbers()
+    == [0.1235, 0.0, 0.0, 1.005, 0.0, 0.0, 0.0]
+}
+
+test "a position in metres is within a kilometre too" {
+  (format, rotation): (Format, Str) = each((:ros, "0 0 0 1"), (:ur, "0 0 0"))
+  expect parse("1000 -1000 0 {rotation}", format) succeeds
+  expect parse("0 0 {each("1000.0000001", "-1000.1", "1e300")} {rotation}", format) fails :too_far(
+    _
+  )
+}
+
+test "a quaternion's length is from 0.99 to 1.01 exactly, and it counts as scaled to 1" {
+  format: Format = each(:abb, :ros)
+  for parts in ["0 0.99 0 0", "0 0 0 -1.01", "0.495 0.495 0.495 0.495", "0.606 0 0.808 0"] {
+    reach = parse("0 0 0 {parts}", format).locate(vec3(20.0, 30.0, 60.0)).length()
+    expect (reach - 70.0).abs() < 1e-9
+  }
+
+  for parts in ["0 0 0 0", "0.989999999 0 0 0", "0 1.01 1e-9 0", "0 0 90 0", "0 0 0 1e300"] {
+    expect parse("0 0 0 {parts}", format) fails :quaternion_length
+  }
+}
+
+test "a rotation vector's length is at most 6.2832 exactly, and zero is no turn" {
+  expect parse("0 0 0 0 0 0", :ur).locate(vec3(1.0, 2.0, 3.0)) == vec3(1.0, 2.0, 3.0)
+  for parts in ["-6.2832 0 0", "0 3.76992 5.02656", "0 0 1e-9"] {
+    expect parse("0 0 0 {parts}", :ur) succeeds
+  }
+
+  for parts in ["6.2832 0 1e-9", "4 4 4", "180 0 0", "0 1e300 0"] {
+    expect parse("0 0 0 {parts}", :ur) fails :vector_length
+  }
+}
+
+test "a quaternion or a rotation vector is the same pose however it's spelled" {
+  spellings: List<(Format, Str, Str)> = [
+    (:abb, "0 1 0 0", "0 -1.005 0 0"),
+    (:ros, "0.71 0 0 0.71", "-0.707107 0 0 -0.707107"),
+    (:ur, "3.1415927 0 0", "-3.1415927 0 0"),
+    (:ur, "0 0 0", "0 6.2831853 0"),
+    (:ur, "0 0 1", "0 0 -5.2831853"),
+  ]
+
+  for (format, one, other) in spellings {
+    first = parse("1 2 3 {one}", format)
+    expect first.is_same_as(parse("1 2 3 {other}", format))
+    expect not first.is_same_as(parse("1 2 3.0001 {other}", format))
+  }
 }

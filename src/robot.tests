@@ -81,10 +81,33 @@ pub fn shaky_touches() -> List<Pose> {
 // Returns the line that a robot with this format shows for a pose that's given in rpy.
 pub fn shown_in(format: Format, given: Pose) -> Text {
   Rpy { x, y, z, roll, pitch, yaw } = rpy_of(given)
+  [qw, qx, qy, qz] = quaternion_of(rpy_of(given))
+  metres = [x, y, z].map(mm => "{mm}e-3").join(", ")
   match format {
     :rpy => typed(given)
     :kuka => "\{X {x}, Y {y}, Z {z}, A {yaw}, B {pitch}, C {roll}}"
+    :abb => "[[{x},{y},{z}],[{qw},{qx},{qy},{qz}]]"
+    :ros => "({metres}) ({qx}, {qy}, {qz}, {qw})"
+    :ur => {
+      sine = vec3(qx, qy, qz).length()
+      scale = if sine == 0.0 { 0.0 } else { 2.0 * sine.atan2(qw) / sine }
+      "p[{metres}, {qx * scale}, {qy * scale}, {qz * scale}]"
+    }
   }
+}
+
+// Returns W, X, Y and Z by the textbook's formula, without the library that the wizard uses.
+fn quaternion_of(given: Rpy) -> [F64; 4] {
+  halves =
+    [given.roll, given.pitch, given.yaw].map(angle => pose.to_float(angle).to_radians() / 2.0)
+  (sr, sp, sy) = (halves[0].sin(), halves[1].sin(), halves[2].sin())
+  (cr, cp, cy) = (halves[0].cos(), halves[1].cos(), halves[2].cos())
+  [
+    cr * cp * cy + sr * sp * sy,
+    sr * cp * cy - cr * sp * sy,
+    cr * sp * cy + sr * cp * sy,
+    cr * cp * sy - sr * sp * cy,
+  ]
 }
 
 pub fn converted(given: Pose, format: Format) -> Pose {

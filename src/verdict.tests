@@ -1,6 +1,7 @@
 import vectors { vec3 }
+import ./formats { Format }
 import ./pose { Degrees }
-import ./robot { record_of, touch, varied_touches }
+import ./robot { Angles, converted, record_of, touch, varied_touches }
 
 // One upright touch, and three that are tilted away from it.
 fn tilted_by(tilt: Degrees) -> List<Pose> {
@@ -78,4 +79,52 @@ test "poses aren't trusted while a slip in one touch could go unseen" {
   var record = record_of(twists + [touch(90, 0, 0, vec3(0.0, 10.0, 10.0))])
   record.add_check(touch(0, 0, -90))
   expect judge(record, 1) == :rests_on(4)
+}
+
+// The last pose is the check.
+fn attempt_in(format: Format, poses: [Pose]) -> Record {
+  var record = Record.new()
+  for index, given in poses {
+    typed = converted(given, format)
+    (if index + 1 < poses.size {
+      record.add_touch(typed)
+    } else {
+      record.add_check(typed)
+    }) catch _ {}
+  }
+
+  record
+}
+
+fn without_error(state: Verdict) -> Verdict {
+  match state {
+    :check_passed(_) => :check_passed(0.0)
+    :check_failed(_) => :check_failed(0.0)
+    else => state
+  }
+}
+
+test "the same poses give the same tip, errors and verdict in every format" (
+  slips: List<(Angles, [i8; 3])>,
+) {
+  poses = slips.map(((angles, steps)) => {
+    slip = vec3(F64(steps[0]), F64(steps[1]), F64(steps[2])) / 100.0
+    touch(angles.roll, angles.pitch, angles.yaw, slip)
+  })
+
+  expected = attempt_in(:rpy, poses)
+  for format in Format.all {
+    record = attempt_in(format, poses)
+    expect record.touches.size == expected.touches.size
+
+    // No slip is exactly this long, which would leave the verdict to rounding.
+    tolerance: Tolerance = 0.5031
+    expect without_error(judge(record, tolerance)) == without_error(judge(expected, tolerance))
+    expect (record.fit() is none) == (expected.fit() is none)
+    (some(found), some(wanted)) = (record.fit(), expected.fit()) else continue
+    expect (found.tip - wanted.tip).length() < 1e-4
+    for given in poses {
+      expect (found.error_at(converted(given, format)) - wanted.error_at(given)).abs() < 1e-4
+    }
+  }
 }
