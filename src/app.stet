@@ -1,8 +1,10 @@
 // The state of the wizard, and what the user can do to it.
 import json
 import ./calibration { Calibration }
+import ./formats { Format }
 import ./logbook { Action, Logbook }
 import ./pose
+import ./preferences { Preferences }
 import ./record { Record, Tolerance }
 import ./storage
 import ./verdict { Verdict, too_short_reason }
@@ -49,6 +51,7 @@ fn why_not_checked(state: Verdict) -> Text {
 
 pub type App {
   pub readonly file: Path,
+  pub readonly format: Format,
   pub readonly tolerance: Tolerance,
   // A change shows here only once the file holds it, so there's never any unsaved work.
   pub readonly logbook: Logbook,
@@ -59,13 +62,14 @@ pub type App {
   pub typed: Text = "",
   pub readonly warning: Text = "",
 }
-  claim every method { @tolerance == old @tolerance }
+  claim every method { @tolerance == old @tolerance and @format == old @format }
   claim @mode.suits(@logbook, @tolerance)
 
-pub fn App.new(file: Path, tolerance: Tolerance, logbook: Logbook) -> App {
-  claim result.tolerance == tolerance and result.logbook == logbook
+pub fn App.new(file: Path, preferences: Preferences, logbook: Logbook) -> App {
+  claim result.tolerance == preferences.tolerance and result.logbook == logbook
+  claim result.format == preferences.format
 
-  App { file, tolerance, logbook }
+  App { file, format: preferences.format, tolerance: preferences.tolerance, logbook }
 }
 
 pub fn App.record(self) -> read Record { @logbook.in_progress }
@@ -82,7 +86,8 @@ pub fn App.switch_to(edit self, mode: Mode) {
 // wasn't, the warning says what happened.
 fn App.perform(edit self, action: Action) -> Bool {
   @warning.clear()
-  @logbook = storage.commit(@file, @logbook, action) catch problem {
+  preferences = Preferences { format: @format, tolerance: @tolerance }
+  @logbook = storage.commit(@file, @logbook, action, preferences) catch problem {
     @warning = match problem {
       record.Refusal(refusal) => refusal.message()
       calibration.NotReady(not_ready) => why_not_saved(not_ready.verdict)
@@ -120,8 +125,8 @@ pub fn App.begin_check(edit self) {
 
 // Records the typed line. If that's refused, it stays on the screen to be corrected.
 pub fn App.enter_pose(edit self) {
-  typed = pose.parse(@typed, :rpy) catch mistake {
-    @warning = mistake.message(:rpy)
+  typed = pose.parse(@typed, @format) catch mistake {
+    @warning = mistake.message(@format)
     return
   }
 

@@ -1,7 +1,9 @@
 // All that's known about one tool: its calibrations, and the touches that led to none.
 import json { Json }
 import ./calibration { Calibration, Offset }
+import ./formats { Format }
 import ./pose { Pose }
+import ./preferences { Preferences }
 import ./record { Check, Record, Tolerance, Touch }
 import ./verdict
 
@@ -18,6 +20,7 @@ pub type Logbook {
   pub readonly calibrations: List<Calibration>,
   pub readonly abandoned: List<Record>,
   pub readonly in_progress: Record,
+  pub readonly preferences: Preferences = Preferences {},
 }
   // No calibration is lost or changed.
   claim every method { @calibrations.starts_with(old @calibrations) }
@@ -48,6 +51,28 @@ pub fn Logbook.new() -> Logbook {
   Logbook { calibrations: [], abandoned: [], in_progress: Record.new() }
 }
 
+// Returns what a wizard that starts with these options runs with.
+pub fn Logbook.choose(self, format: Format?, tolerance: Tolerance?) -> Preferences {
+  claim fails == (format is some(named) and not @in_progress.is_all_in(named))
+  claim if succeeds {
+    result.tolerance == (tolerance else @preferences.tolerance)
+      and result.format == (format else @in_progress.format() else @preferences.format)
+  }
+
+  // A wizard never starts in a format in which it couldn't add to the attempt.
+  claim if succeeds { @in_progress.is_all_in(result.format) }
+
+  chosen = format else @in_progress.format() else @preferences.format
+  @in_progress.refuse_other_format(chosen)
+  Preferences { format: chosen, tolerance: tolerance else @preferences.tolerance }
+}
+
+pub fn Logbook.remember(edit self, preferences: Preferences) {
+  claim self == Logbook { ..old self, preferences }
+
+  @preferences = preferences
+}
+
 // Whether this is the calibration for the record in progress. Only its time and tolerance are left
 // open.
 pub spec fn Logbook.leads_to(self, next: Calibration) -> Bool {
@@ -75,7 +100,8 @@ pub spec fn Logbook.allows(self, action: Action) -> Bool {
   }
 }
 
-// Whether this is the logbook `before` with the action done, and nothing else changed.
+// Whether this is the logbook `before` with the action done, and nothing else changed but perhaps
+// the preferences.
 pub spec fn Logbook.follows_from(self, before: Logbook, action: Action) -> Bool {
   (was, now) = (before.in_progress, @in_progress)
   is_history_same = @calibrations == before.calibrations and @abandoned == before.abandoned
@@ -107,6 +133,7 @@ pub spec fn Logbook.follows_from(self, before: Logbook, action: Action) -> Bool 
 
 pub fn Logbook.apply(edit self, action: Action) {
   claim if fails { self == old self }
+  claim @preferences == old @preferences
 
   // A touch is excluded only if it was already, or this action asks for just that.
   claim every index, touch in @in_progress.touches {

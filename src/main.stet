@@ -5,24 +5,34 @@ import cli
 import io
 import json
 import screen_io { ScreenIo }
+import system
 import terminal
 import extra/term_ui as ui
 import ./app { App }
-import ./record { Tolerance, default_tolerance }
+import ./formats { Format }
+import ./logbook { Logbook }
+import ./record { Tolerance }
 import ./storage
 import ./view
 
 // Finds a robot tool's tip from typed wrist poses.
 data Options {
-  file: cli.File,                            // the tool's logbook, which is created if it's missing
-  tolerance: Tolerance = default_tolerance,  // how far a touch may miss, in mm
+  file: cli.File,         // the tool's logbook, which is created if it's missing
+  format: Format?,        // how your robot writes a pose (default: as last used, or rpy)
+  tolerance: Tolerance?,  // how far a touch may miss, in mm (default: as last used, or 1)
 }
 
-Options is cli.Cli { file as "FILE", tolerance as "--tolerance MM" }
+Options is cli.Cli {
+  file as "FILE", format as "--format NAME", tolerance as "--tolerance MM"
+}
 
-// The wizard's tolerance is the one on the command line.
-claim before App.new(_, tolerance, _) {
-  any cli.read<Options>(_, _, _, _, _) returned options { tolerance == options.tolerance }
+// The wizard's format and tolerance are those on the command line, or else the file's.
+claim before App.new(_, chosen, logbook) {
+  any cli.read<Options>(_, _, _, _, _) returned options {
+    stored = logbook.preferences
+    chosen.tolerance == (options.tolerance else stored.tolerance)
+      and chosen.format == (options.format else logbook.in_progress.format() else stored.format)
+  }
 }
 
 // Nothing is saved except by the view, whose claims say what each key may save.
@@ -55,7 +65,11 @@ fn main() -> u8 {
     }
   }
 
-  var app = App(file, options.tolerance, logbook)
+  preferences = logbook.choose(options.format, options.tolerance) catch refusal {
+    return io.report(2, "tipwizard: {system.unquoted_line(refusal.message())}")
+  }
+
+  var app = App(file, preferences, logbook)
   ending = run_on_screen(edit app) catch e {
     return io.report(1, "tipwizard: can't use the terminal: {e}")
   }

@@ -7,7 +7,7 @@ import extra/tui
 import server/scenarios {
   HostProcess, becomes_true, read_file, run_command, start_command, write_file,
 }
-import ./logbook { Logbook }
+import ./old_files
 import ./robot { keys_to_add, keys_to_touch_and_check, varied_touches }
 
 fn with_wizard(scene: fn()) { scenarios.run(main, autostart: false, scene) }
@@ -66,7 +66,7 @@ test "--tolerance decides whether a check passes, and is saved with the calibrat
     press(strict, "sy", "Nothing can be saved")
     expect saved().calibrations.is_empty()
 
-    (option, tolerance): (Str, Tolerance) = each(("", 1), (" --tolerance 0.6", 0.6))
+    (option, tolerance): (Str, Tolerance) = each((" --tolerance 1", 1), (" --tolerance 0.6", 0.6))
     press(start("tool.json{option}"), "sy", "Saved calibration 1 of 1")
     expect saved().calibrations.map(calibration => calibration.tolerance) == [tolerance]
   })
@@ -138,4 +138,97 @@ test "the terminal is put back after q or SIGTERM"
   }
 
   expect Terminal.mode is :normal
+}
+
+fn top_line(wizard: HostProcess) -> Text { screen(wizard).lines()[0] }
+
+fn quit(wizard: HostProcess) {
+  wizard.type_text("q")
+  expect wizard.wait_for_exit(1s) == 0
+}
+
+fn expect_kept_out(format: Str, of_attempt: Str) {
+  result = run_command("tool.json --format {format}")
+  expect result.exit_code == 2 and result.stderr.contains("in {of_attempt} format")
+  expect result.stderr.contains("Finish that attempt, or start again.")
+}
+
+const kuka_touches = "a\{X 588, Y 66, Z 206, A 0, B 0, C 180}\r"
+  + "a588 256 84 0 0 90\ra756 66 62 0 90 180\ra634 88 206 90 0 180\r"
+
+test "actions store the options for later runs, and just starting stores nothing" with scenarios {
+  with_wizard(() => {
+    first = start("tool.json --format kuka --tolerance 0.25")
+    press(first, "{kuka_touches}c444.8 66 38 0 -90 180\r", "missed by 0.80 mm")
+    quit(first)
+    before = read_file("tool.json")
+
+    second = start()
+    expect top_line(second).contains("Format kuka, tolerance 0.25 mm")
+    press(second, "", "missed by 0.80 mm")
+    press(second, "s", "Nothing can be saved")
+    loose = start("tool.json --tolerance 1")
+    press(loose, "", "The check passed")
+    quit(loose)
+
+    last = start()
+    press(last, "", "missed by 0.80 mm")
+    expect_kept_out("ur", "kuka")
+    expect read_file("tool.json") == before
+
+    attempt = saved().in_progress
+    press(last, "ny", "You have 0")
+    expect top_line(start()).contains("Format kuka, tolerance 0.25 mm")
+    expect top_line(start("tool.json --format ur")).contains("Format ur, tolerance 0.25 mm")
+    expect saved().abandoned == [attempt] and attempt.format() == :kuka
+  })
+}
+
+test "of two wizards in different formats, only the one that begins the attempt can add to it"
+    with scenarios {
+  with_wizard(() => {
+    (kuka, rpy) = (start("tool.json --format kuka"), start("tool.json --format rpy"))
+    kuka.type_text("a588 66 206 0 0 180\r")
+    is_race = each(false, true)
+    if not is_race { press(kuka, "", "You have 1") }
+    rpy.type_text("a588 256 84 90 0 0\r")
+    expect becomes_true(10s, () => "{screen(kuka)}{screen(rpy)}".contains("file had changed"))
+
+    winner = saved().preferences.format
+    expect is_race or winner == :kuka
+    press(if winner is :kuka { rpy } else { kuka }, "\r", "is in {winner.name} format")
+    expect saved().in_progress.touches.size == 1
+  })
+}
+
+test "a wizard opens in the attempt's format, even if one in another format wrote last"
+    with scenarios {
+  with_wizard(() => {
+    other = start("tool.json --format ur")
+    press(start("tool.json --format kuka"), kuka_touches, "varied enough")
+    press(other, "a0 0 0 0 0 0\r", "file had changed")
+    press(other, "\x1b", "add touch")
+    press(other, "x", "excluded")
+    expect saved().preferences.format == :ur and top_line(start()).contains("Format kuka")
+  })
+}
+
+test "an older file opens as rpy, with a tolerance of 1 and the same history" with scenarios {
+  with_wizard(() => {
+    write_file("tool.json", old_files.before_formats)
+    wizard = start()
+    expect top_line(wizard).contains("Format rpy, tolerance 1 mm")
+    press(wizard, "h", "This        11.93   -34.11   155.77     0.11     0.27")
+    expect_kept_out("abb", "rpy")
+    expect read_file("tool.json") == old_files.before_formats
+  })
+}
+
+test "the top line has the format and the tolerance, however long the file's name" with scenarios {
+  with_wizard(() => {
+    wizard = start("{"long-".repeat(30)}.json --format abb --tolerance 1234.5678")
+    expect top_line(wizard).contains("Format abb, tolerance 1234.5678 mm")
+    expect top_line(start()).contains("Format rpy, tolerance 1 mm")
+    expect run_command("tool.json --format fanuc").exit_code == 2
+  })
 }

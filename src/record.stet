@@ -115,10 +115,10 @@ pub spec fn Record.is_new_direction(self, pose: Pose) -> Bool {
   every touch in @touches { touch.is_excluded or not are_near(touch.pose, pose) }
 }
 
-fn Record.refuse_other_format(self, pose: Pose) {
-  claim succeeds == @is_all_in(pose.format())
+pub fn Record.refuse_other_format(self, format: Format) {
+  claim succeeds == @is_all_in(format)
 
-  if @format() is some(format) and format != pose.format() { fail Refusal.other_format(format) }
+  if @format() is some(fixed) and fixed != format { fail Refusal.other_format(fixed) }
 }
 
 // The same pose twice is one measurement, which would look like the evidence of two.
@@ -140,7 +140,7 @@ pub fn Record.add_touch(edit self, pose: Pose) {
 
   claim if fails { self == old self }
 
-  @refuse_other_format(pose)
+  @refuse_other_format(pose.format())
   @refuse_repeat(pose)
   @touches.push(Touch { pose, is_excluded: false })
 }
@@ -154,7 +154,7 @@ pub fn Record.add_check(edit self, pose: Pose) {
 
   claim if fails { self == old self }
 
-  @refuse_other_format(pose)
+  @refuse_other_format(pose.format())
   @refuse_repeat(pose)
   if @touches.find_where(touch => not touch.is_excluded and are_near(touch.pose, pose))
       is some(index) {

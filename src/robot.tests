@@ -51,13 +51,15 @@ pub fn record_of(poses: [Pose]) -> Record {
 pub fn typed(pose: Pose) -> Text { pose.numbers().map(number => "{number}").join(" ") }
 
 // Returns the keys that add these touches.
-pub fn keys_to_add(poses: [Pose]) -> Text { poses.map(pose => "a{typed(pose)}\r").join("") }
+pub fn keys_to_add(poses: [Pose], format: Format = :rpy) -> Text {
+  poses.map(pose => "a{shown_in(format, pose)}\r").join("")
+}
 
 // A touch from another direction than those, which misses by 0.5 mm.
 pub fn good_check() -> Pose { touch(150, 20, 100, vec3(0.3, 0.4, 0.0)) }
 
-pub fn keys_to_touch_and_check() -> Text {
-  "{keys_to_add(varied_touches())}c{typed(good_check())}\r"
+pub fn keys_to_touch_and_check(format: Format = :rpy) -> Text {
+  "{keys_to_add(varied_touches(), format)}c{shown_in(format, good_check())}\r"
 }
 
 pub fn checked_record() -> Record {

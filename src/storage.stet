@@ -2,6 +2,7 @@
 import io
 import json
 import ./logbook { Action, Logbook }
+import ./preferences { Preferences }
 import ./record { Refusal }
 
 // Another run has changed the file, which now holds this.
@@ -21,13 +22,14 @@ pub fn load(path: Path) -> Logbook {
   json.decode_saved<Logbook>(contents)
 }
 
-// Applies the action to the file, and returns what that now holds. The user chose the action while
-// looking at `seen`, so it's refused if the file holds anything else.
-pub fn commit(path: Path, seen: Logbook, action: Action) -> Logbook {
+// Applies the action to the file, stores the preferences and returns what it now holds. The user
+// chose the action while looking at `seen`, so it's refused if the file holds anything else.
+pub fn commit(path: Path, seen: Logbook, action: Action, preferences: Preferences) -> Logbook {
   claim never uses files except [io.update, load]
   claim if succeeds { io.update returned _ and result.follows_from(seen, action) }
   claim if fails WriteFailure.unsynced(_, written) { written.follows_from(seen, action) }
   claim before replacement(_, was, now) { was == seen and now.follows_from(seen, action) }
+  claim before replacement(_, _, now) { now.preferences == preferences }
 
   var next = copy seen
   next.apply(action) catch Refusal.other_format(format) {
@@ -37,6 +39,7 @@ pub fn commit(path: Path, seen: Logbook, action: Action) -> Logbook {
     fail Refusal.other_format(format)
   }
 
+  next.remember(preferences)
   io.update(path, wait: 5s, contents => replacement(contents, seen, next)) catch io.Error(error) {
     latest = load(path) catch _ { fail WriteFailure.unknown(error) }
     if latest == seen { fail WriteFailure.unwritten(error) }

@@ -10,12 +10,14 @@ with Fs, Disk, FileInfo, FileControl = FakeDisk.new()
 
 const file: Path = "tool.json"
 
+fn act(seen: Logbook, action: Action) -> Logbook { commit(file, seen, action, Preferences {}) }
+
 fn calibrated() -> Logbook {
   var book = load(file)
-  for pose in varied_touches() { book = commit(file, book, :add_touch(pose)) }
-  book = commit(file, book, :set_excluded(0, true))
-  book = commit(file, book, :add_check(good_check()))
-  commit(file, book, :calibrate(1, Moment.from_ms(0)))
+  for pose in varied_touches() { book = act(book, :add_touch(pose)) }
+  book = act(book, :set_excluded(0, true))
+  book = act(book, :add_check(good_check()))
+  act(book, :calibrate(1, Moment.from_ms(0)))
 }
 
 test "the file holds each change, with the excluded touch and the comparison" {
@@ -36,22 +38,22 @@ test "the file holds each change, with the excluded touch and the comparison" {
 }
 
 test "an action that was chosen from an old view of the file is refused" {
-  first = commit(file, Logbook.new(), :add_touch(varied_touches()[0]))
-  expect commit(file, Logbook.new(), :add_touch(varied_touches()[1])) fails Outdated { latest: _ }
+  first = act(Logbook.new(), :add_touch(varied_touches()[0]))
+  expect act(Logbook.new(), :add_touch(varied_touches()[1])) fails Outdated { latest: _ }
   expect load(file) == first
 }
 
 test "a run that has missed a whole calibration can't overwrite it" {
   book = calibrated()
   expect book.in_progress == Logbook.new().in_progress
-  expect commit(file, Logbook.new(), :add_touch(good_check())) fails Outdated { latest: _ }
+  expect act(Logbook.new(), :add_touch(good_check())) fails Outdated { latest: _ }
   expect load(file) == book
 }
 
 test "of three runs that act on the same view at once, just one is told it's saved, and it is" {
   seen = calibrated()
   results = simulate(only: [], () => tasks.map(varied_touches()[..3], pose => {
-    some(commit(file, seen, :add_touch(pose))) catch Outdated(_) { none }
+    some(act(seen, :add_touch(pose))) catch Outdated(_) { none }
   }))
 
   expect results.filter_map(result => result) == [load(file)]
@@ -64,7 +66,7 @@ test "a file that's damaged, or from a newer version, is never overwritten" {
     each("", saved.first_bytes(200), saved.replace(`"abandoned"`, `"notes": 1, "abandoned"`))
   io.save(file, damaged)
   expect load(file) fails json.Error { .. }
-  expect commit(file, book, :start_over) fails json.Error { .. }
+  expect act(book, :start_over) fails json.Error { .. }
   expect io.read_text(file) == damaged
 }
 
@@ -73,7 +75,7 @@ fn saved_touch(pose: Pose) -> Text {
 }
 
 test "a file whose checking touch has been copied into the fit is refused" {
-  book = commit(file, load(file), :add_check(good_check()))
+  book = act(load(file), :add_check(good_check()))
   copied = `"touches":[` + saved_touch(good_check()) + "]"
   io.save(file, json.encode(book).replace(`"touches":[]`, copied))
   expect load(file) fails json.Error { .. }
@@ -81,22 +83,22 @@ test "a file whose checking touch has been copied into the fit is refused" {
 
 test "a file that already has one pose in two spellings can still be used" {
   first = varied_touches()[0]
-  book = commit(file, load(file), :add_touch(first))
+  book = act(load(file), :add_touch(first))
   again = `"touches":[` + saved_touch(:rpy(Rpy { ..rpy_of(first), roll: -180 })) + ","
   io.save(file, json.encode(book).replace(`"touches":[`, again))
-  expect commit(file, load(file), :set_excluded(0, true)).in_progress.fitted_poses() == [first]
+  expect act(load(file), :set_excluded(0, true)).in_progress.fitted_poses() == [first]
 }
 
 test "after a crash, a disk fault or a power cut, the file is the old logbook or the new one" {
   var before = calibrated()
-  for pose in varied_touches() { before = commit(file, before, :add_touch(pose)) }
-  before = commit(file, before, :add_check(good_check()))
+  for pose in varied_touches() { before = act(before, :add_touch(pose)) }
+  before = act(before, :add_check(good_check()))
   save: Action = :calibrate(1, Moment.from_ms(0))
   var after = copy before
   after.apply(save)
 
   was_reported_saved = simulate(() => sim.with_crashes(() => {
-    _ = commit(file, before, save) catch _ { return false }
+    _ = act(before, save) catch _ { return false }
     true
   }))
 
@@ -111,21 +113,21 @@ test "an older file's poses are rpy and give the same results, also once it's wr
   saved = book.calibrations[0]
   expect calibration.conclude(saved.record, 1, none, saved.made_at) == saved
 
-  _ = commit(file, book, :start_over)
+  _ = act(book, :start_over)
   expect load(file).calibrations == [saved] and load(file).abandoned == [book.in_progress]
 }
 
 fn kuka_touch() -> Pose { pose.parse("588 66 206 0 0 180", :kuka) }
 
 test "a pose isn't refused for the format of an attempt that has ended since" {
-  seen = commit(file, load(file), :add_touch(kuka_touch()))
-  expect commit(file, seen, :add_touch(good_check())) fails Refusal.other_format(:kuka)
-  _ = commit(file, seen, :start_over)
-  expect commit(file, seen, :add_touch(good_check())) fails Outdated { latest: _ }
+  seen = act(load(file), :add_touch(kuka_touch()))
+  expect act(seen, :add_touch(good_check())) fails Refusal.other_format(:kuka)
+  _ = act(seen, :start_over)
+  expect act(seen, :add_touch(good_check())) fails Outdated { latest: _ }
 }
 
 test "a file that has two formats in one attempt is refused" {
-  book = commit(file, load(file), :add_check(good_check()))
+  book = act(load(file), :add_check(good_check()))
   mixed = `"touches":[` + saved_touch(kuka_touch()) + "]"
   io.save(file, json.encode(book).replace(`"touches":[]`, mixed))
   expect load(file) fails json.Error { .. }

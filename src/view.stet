@@ -9,6 +9,7 @@ import ./report
 import ./storage
 import ./styles
 import ./touch_table
+import ./wording { exact }
 
 // The fullest screen fits in this, with a row or two of the table.
 const min_columns = 80
@@ -26,7 +27,7 @@ spec fn was_entered(typed: Pose) -> Bool {
 pub fn show(edit app: App) {
   // Nothing is done to the logbook unless the user asked for it. So a pose that's typed as a check
   // is never saved as a touch, and only x excludes a touch, which is the selected one.
-  claim before storage.commit(_, _, action) {
+  claim before storage.commit(_, _, action, _) {
     match action {
       :add_touch(typed) => old app.mode is :typing_touch and was_entered(typed)
       :add_check(typed) => old app.mode is :typing_check and was_entered(typed)
@@ -40,7 +41,7 @@ pub fn show(edit app: App) {
   }
 
   // x only acts on a touch that exists, and puts an excluded one back.
-  claim before storage.commit(_, seen, action) {
+  claim before storage.commit(_, seen, action, _) {
     if action is :set_excluded(index, is_excluded) {
       seen.in_progress.touches.get(index) is some(touch) and is_excluded != touch.is_excluded
     }
@@ -50,17 +51,24 @@ pub fn show(edit app: App) {
   claim if old app.mode is :history(_) { app.selected == old app.selected }
 
   // An action is for the logbook that's on the screen.
-  claim before storage.commit(_, seen, _) { seen == old app.logbook }
+  claim before storage.commit(_, seen, _, _) { seen == old app.logbook }
 
   // A calibration is reviewed and saved with the user's tolerance.
   claim app.tolerance == old app.tolerance
   claim before Logbook.propose(_, tolerance, _) { tolerance == old app.tolerance }
-  claim before storage.commit(_, _, action) {
+  claim before storage.commit(_, _, action, _) {
     if action is :calibrate(tolerance, _) { tolerance == old app.tolerance }
   }
 
+  // A pose is read in the user's format, and every action stores that and the tolerance.
+  claim app.format == old app.format
+  claim before pose.parse(_, format) { format == old app.format }
+  claim before storage.commit(_, _, _, stored) {
+    stored.format == old app.format and stored.tolerance == old app.tolerance
+  }
+
   // A calibration is only saved from its review, while the logbook is the one that was reviewed.
-  claim before storage.commit(_, seen, action) {
+  claim before storage.commit(_, seen, action, _) {
     if action is :calibrate(_, made_at) {
       old app.mode is :reviewing(shown) and seen.leads_to(shown) and made_at == shown.made_at
     }
@@ -77,21 +85,24 @@ pub fn show(edit app: App) {
   }
 
   ui.with_size((columns, rows) => {
-    heading(app.file, columns, rows)
+    heading(app, columns, rows)
     screen(edit app)
     ui.text(app.warning, style: styles.bad)
     ui.key_help()
   })
 }
 
-fn heading(file: Path, columns: Size, rows: Size) {
+fn heading(app: App, columns: Size, rows: Size) {
   if columns < min_columns or rows < min_rows {
     ui.label(
       "Window too small: under {min_columns}×{min_rows}, touches and warnings may be hidden.",
       style: styles.bad,
     )
   } else {
-    ui.label("Tool Tip Wizard: {file.display()}", style: styles.strong)
+    ui.row(gap: 2, () => {
+      ui.label("Tool Tip Wizard: {app.file.display()}", style: styles.strong, width: :fill)
+      ui.label("Format {app.format.name}, tolerance {exact(app.tolerance)} mm")
+    })
   }
 }
 

@@ -7,6 +7,8 @@ import vectors { vec3 }
 import extra/tui
 import ./pose { Degrees, Rpy, Vector }
 import ./fit
+import ./formats { Format }
+import ./preferences { Preferences }
 import ./record { Tolerance }
 import ./robot {
   good_check, keys_to_add, keys_to_touch_and_check, shaky_touches, touch, typed, varied_touches,
@@ -24,13 +26,17 @@ const right = "\x1b[C"
 const escape = "\x1b"
 
 type Wizard {
-  app: App = App("tool.json", 1, Logbook.new()),
+  app: App = App("tool.json", Preferences {}, Logbook.new()),
   session: ui.Session = ui.Session.new((80, 24)),
 }
 
 // Starts another run on the same file.
-fn wizard_with(tolerance: Tolerance) -> Wizard {
-  Wizard { app: App("tool.json", tolerance, storage.load("tool.json")) }
+fn wizard_with(tolerance: Tolerance, format: Format = :rpy) -> Wizard {
+  Wizard { app: App("tool.json", Preferences { format, tolerance }, storage.load("tool.json")) }
+}
+
+fn act_in_another_run(seen: Logbook, action: logbook.Action) -> Logbook {
+  storage.commit("tool.json", seen, action, Preferences {})
 }
 
 // Types the keys, and returns the text on the screen.
@@ -335,7 +341,7 @@ test "a loose tolerance accepts a touch and a check that the default wouldn't" {
 test "a review that another run has made stale isn't saved" {
   var wizard = Wizard {}
   _ = wizard.press(keys_to_touch_and_check() + "s")
-  _ = storage.commit("tool.json", wizard.app.logbook, :set_excluded(0, true))
+  _ = act_in_another_run(wizard.app.logbook, :set_excluded(0, true))
   screen = wizard.press("yy")
   expect screen.contains("The file had changed") and screen.contains("The fit has changed")
   expect storage.load("tool.json").calibrations.is_empty()
@@ -344,7 +350,7 @@ test "a review that another run has made stale isn't saved" {
 test "a restart that another run has made stale has to be asked for again" {
   var wizard = Wizard {}
   _ = wizard.press(keys_to_add(varied_touches()) + "n")
-  latest = storage.commit("tool.json", wizard.app.logbook, :add_check(good_check()))
+  latest = act_in_another_run(wizard.app.logbook, :add_check(good_check()))
   expect wizard.press("yy").contains("The file had changed")
   expect storage.load("tool.json") == latest
 }
@@ -352,7 +358,7 @@ test "a restart that another run has made stale has to be asked for again" {
 test "a typed check outlasts another run's change, and is still a check" {
   var wizard = Wizard {}
   _ = wizard.press(keys_to_add(varied_touches()) + "c{typed(good_check())}")
-  _ = storage.commit("tool.json", wizard.app.logbook, :set_excluded(0, true))
+  _ = act_in_another_run(wizard.app.logbook, :set_excluded(0, true))
   expect wizard.press("\r").contains("The file had changed")
   expect wizard.press("\r").contains("The check passed")
   expect storage.load("tool.json").in_progress.checks.map(check => check.of_touches)
@@ -362,7 +368,7 @@ test "a typed check outlasts another run's change, and is still a check" {
 test "a typed check doesn't join the next attempt, if another run has ended this one" {
   var wizard = Wizard {}
   _ = wizard.press(keys_to_add(varied_touches()) + "c{typed(good_check())}")
-  latest = storage.commit("tool.json", wizard.app.logbook, :start_over)
+  latest = act_in_another_run(wizard.app.logbook, :start_over)
   expect wizard.press("\r").contains("The file had changed")
   _ = wizard.press("\r")
   expect storage.load("tool.json") == latest
@@ -477,7 +483,7 @@ test "a window of any size shows what a large one does, or says that it's too sm
   screens: List<(Tolerance, Text)> = [(0.1, "a1\r"), (1, "s")]
   for (tolerance, keys) in screens {
     var wizard = Wizard {
-      app: App("tool.json", tolerance, book),
+      app: App("tool.json", Preferences { tolerance }, book),
       session: ui.Session.new((120, 40)),
     }
 
@@ -492,15 +498,17 @@ test "a window of any size shows what a large one does, or says that it's too sm
 }
 
 // Random keys seldom spell a pose, so some steps type a whole one.
-type Step = key(choice: u8) | touch(Pose) | check(Pose) | whole_attempt
+type Step = key(choice: u8) | touch(Rpy) | check(Rpy) | whole_attempt
 type Steps = List<Step> where it.size <= 16
 
 test "whatever is pressed, on a screen of any size, the file holds what's shown" (
   steps: Steps,
   size: (u8, u8),
+  format: Format,
 ) {
   set_time_limit(120s)
-  var wizard = Wizard { session: ui.Session.new((Int(size.0), Int(size.1))) }
+  var wizard = wizard_with(1, format)
+  wizard.session = ui.Session.new((Int(size.0), Int(size.1)))
   _ = wizard.press("")
   for step in steps {
     _ = match step {
@@ -509,9 +517,9 @@ test "whatever is pressed, on a screen of any size, the file holds what's shown"
         wizard.session.send_event(events[choice % events.size])
         wizard.press("")
       }
-      :touch(pose) => wizard.press(keys_to_add([pose]))
-      :check(pose) => wizard.press("c{typed(pose)}\r")
-      :whole_attempt => wizard.press("ny" + keys_to_touch_and_check())
+      :touch(pose) => wizard.press(keys_to_add([:rpy(pose)], format))
+      :check(pose) => wizard.press("c{robot.shown_in(format, :rpy(pose))}\r")
+      :whole_attempt => wizard.press("ny" + keys_to_touch_and_check(format))
     }
 
     expect storage.load("tool.json") == wizard.app.logbook
@@ -617,7 +625,7 @@ test "a typed check is dropped if another run has made the tip too short" {
   var wizard = Wizard {}
   _ = wizard.press(keys_to_type(just_too_short) + keys_to_add([touch(140, 0, 0)]))
   expect wizard.press("c596.1 100 47 180 -90 0").contains("Checking touch:")
-  _ = storage.commit("tool.json", wizard.app.logbook, :set_excluded(4, true))
+  _ = act_in_another_run(wizard.app.logbook, :set_excluded(4, true))
   expect wizard.press("\r").contains("The file had changed")
   wizard.expect_too_short()
 }
@@ -632,7 +640,11 @@ test "the warning of a short tip is whole at 80 by 20, however many touches look
   }
 
   io.save("tool.json", json.encode(book))
-  var wizard = Wizard { app: App("tool.json", 1, book), session: ui.Session.new((80, 20)) }
+  var wizard = Wizard {
+    app: App("tool.json", Preferences {}, book),
+    session: ui.Session.new((80, 20)),
+  }
+
   screen = wizard.press(each("", "c", "s", "n", "a1\r"))
   expect screen.contains("(not to be trusted yet)") and screen.contains("Touch 1 or 2 or ")
   expect screen.contains("│ The tip is under 5 mm from the wrist.")
@@ -732,7 +744,7 @@ test "commas that can only be separators are still read as those" {
 }
 
 test "n puts away a check that an older wizard left without any touches" {
-  _ = storage.commit("tool.json", Logbook.new(), :add_check(good_check()))
+  _ = act_in_another_run(Logbook.new(), :add_check(good_check()))
   var wizard = wizard_with(1)
   _ = wizard.press("ny")
   expect wizard.app.record().format() is none and wizard.app.logbook.abandoned.size == 1
