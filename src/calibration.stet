@@ -2,6 +2,7 @@
 import json { Json }
 import vectors { vec3 }
 import ./fit
+import ./formats { Format }
 import ./pose { Number, Vector, to_float }
 import ./record { Record, Tolerance }
 import ./verdict { Verdict }
@@ -26,6 +27,9 @@ pub type Calibration {
 }
 
 pub Calibration is Json
+
+// Only a file that was edited by hand has a calibration with no touches.
+pub fn Calibration.format(self) -> Format { @record.format() else :rpy }
 
 // Only an older wizard could have saved such a tip. It's judged unrounded, as a new one is.
 pub fn Calibration.is_too_short(self) -> Bool { verdict.is_too_short(@record.fit()) }

@@ -25,6 +25,14 @@ pub fn Format.names(self) -> Str {
   if self is :rpy { "X Y Z roll pitch yaw" } else { @headings }
 }
 
+// Names the units in the table of touches.
+pub table Format.units(self) -> Str {
+  :rpy or :kuka => "mm and degrees"
+  :abb          => "mm and a quaternion"
+  :ros          => "metres and a quaternion, with errors in mm"
+  :ur           => "metres and radians, with errors in mm"
+}
+
 pub fn Format.count_in_words(self) -> Str {
   if @rotation is :quaternion { "seven" } else { "six" }
 }

@@ -11,7 +11,7 @@ import ./wording { decimal, exact }
 // Returns the row of the touches that's selected now.
 pub fn show(title: Str, shown: Calibration, previous: read Calibration?, selected: Size) -> Size {
   var now_selected = selected
-  ui.panel("Its touches (mm and degrees)", height: :fill, () => {
+  ui.panel("Its touches ({shown.format().units()})", height: :fill, () => {
     now_selected = touch_table.show(shown.record, shown.tolerance, selected)
   })
 

@@ -5,7 +5,7 @@ import ./fit { Fit }
 import ./pose { Pose }
 import ./record { Record, Tolerance }
 import ./styles
-import ./wording { hundredths }
+import ./wording { fixed, hundredths }
 import ./formats { Format }
 
 table Remark | text: Str    | style: Style {
@@ -23,10 +23,21 @@ pub fn show(record: Record, tolerance: Tolerance, selected: Size) -> Size {
   fit = record.fit()
   rows = rows_of(record, tolerance)
   columns = columns_of(format)
-  ui.table_list("touches", columns, rows.size, selected, takes_focus: false, (index, place) => {
+
+  // A table's columns never shrink, so wider rows get a table of their own. Otherwise they'd go on
+  // squeezing out the remarks after they had gone.
+  size = if rows.any(row => is_wide(row.pose, fit)) { "wide" } else { "ordinary" }
+  name = "{size} {format.name} touches"
+  ui.table_list(name, columns, rows.size, selected, takes_focus: false, (index, place) => {
     row = rows[index]
     ui.label(cells(row, fit)[place], style: row.remark.style, align: columns[place].align)
   })
+}
+
+// Any other row is whole in the smallest window.
+fn is_wide(pose: Pose, fit: Fit?) -> Bool {
+  (x, y, z) = pose.millimetres()
+  [x, y, z].any(mm => mm.abs() >= 9000) or (fit is some(found) and found.error_at(pose) >= 900.0)
 }
 
 fn columns_of(format: Format) -> List<ui.TableColumn> {
@@ -59,9 +70,16 @@ fn rows_of(record: Record, tolerance: Tolerance) -> List<Row> {
 
 // Cells are padded so that the columns don't move for ordinary numbers, but can grow for others.
 fn cells(row: Row, fit: Fit?) -> List<Text> {
+  (unit, rotation) = (row.pose.format().unit, row.pose.format().rotation)
   var texts: List<Text> = [row.name.pad_start(3)]
   for place, number in row.pose.numbers() {
-    texts.push(hundredths(number).pad_start(if place < 3 { 8 } else { 7 }))
+    (places, width) = if place < 3 {
+      (unit.places, unit.width)
+    } else {
+      (rotation.places, rotation.width)
+    }
+
+    texts.push(fixed(number, places).pad_start(width))
   }
 
   texts.push((fit.map(found => hundredths(found.error_at(row.pose))) else "-").pad_start(6))

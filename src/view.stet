@@ -130,7 +130,9 @@ fn screen(edit app: App) {
 }
 
 fn touches(edit app: App) {
-  ui.panel("Touches (mm and degrees)", height: :fill, () => {
+  // Another wizard may have begun the attempt, in its own format.
+  format = app.record().format() else app.format
+  ui.panel("Touches ({format.units()})", height: :fill, () => {
     if app.record().touches.is_empty() { return guidance.introduction(app.logbook) }
     app.selected = touch_table.show(app.record(), app.tolerance, app.selected)
   })

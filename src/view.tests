@@ -749,3 +749,86 @@ test "n puts away a check that an older wizard left without any touches" {
   _ = wizard.press("ny")
   expect wizard.app.record().format() is none and wizard.app.logbook.abandoned.size == 1
 }
+
+fn small_wizard(format: Format) -> Wizard {
+  Wizard { ..wizard_with(1, format), session: ui.Session.new((80, 20)) }
+}
+
+test "the table has my numbers in my order, under the format's headings and units" {
+  (format, units, headings, row): (Format, Str, Str, Str) = each(
+    (:kuka, "mm and degrees", "A B C", "588.00 256.00 84.00 0.00 0.00 90.00"),
+    (:abb, "mm and a quaternion", "QW QX QY QZ", "588.00 256.00 84.00 0.707 0.707 0.000 0.000"),
+    (:ros, "metres and a", "QX QY QZ QW", "0.5880 0.2560 0.0840 0.707 0.000 0.000 0.707"),
+    (:ur, "metres and radians", "RX RY RZ", "0.5880 0.2560 0.0840 1.5708 0.0000 0.0000"),
+  )
+
+  var wizard = wizard_with(1, format)
+  current = wizard.press(keys_to_add([touch(90, 0, 0)], format))
+  _ = wizard.press(keys_to_touch_and_check(format) + "sy")
+  var later = small_wizard(:rpy)
+  for screen in [current, later.press("h")] {
+    expect screen.contains("ouches ({units}")
+    expect screen.contains("errors in mm") == (format is :ros | :ur)
+    expect row_named(screen, "#").join(" ") == "# X Y Z {headings} Error"
+    expect row_named(screen, "1").join(" ").starts_with("1 {row} ")
+  }
+}
+
+test "the widest rows are whole at 80 by 20, whatever the table has shown before" {
+  format = each(Format.all)
+  far = vec3(-8600.0, -8100.0, -8050.0)
+  poses = List.filled_by(12, index => {
+    robot.slipped(varied_touches()[index % 5], far + vec3(F64(index) / 10_000.0, 0.0, 0.0))
+  })
+
+  // The earlier calibration is in another format, or has a wild typo.
+  earlier: (Format, F64) = each((:rpy, 899.0), (format, 500_000.0))
+  for (typed_in, miss) in [earlier, (format, 899.0)] {
+    var book = storage.load("tool.json")
+    for pose in poses { book.apply(:add_touch(robot.converted(pose, typed_in))) }
+    for slip in [far + vec3(0.0, miss, 0.0), far] {
+      book.apply(:add_check(robot.converted(touch(-150, -120, -100, slip), typed_in)))
+    }
+
+    book.apply(:calibrate(1, Moment.from_ms(0)))
+    io.save("tool.json", json.encode(book))
+  }
+
+  var wizard = small_wizard(format)
+  for keys in ["h", down.repeat(20), left] { _ = wizard.press(keys) }
+  screen = wizard.press(right)
+  expect row_named(screen, "C1").last_items(3) == ["899.00", "check", "only"]
+  expect not screen.contains("…")
+}
+
+test "an abb attempt refuses other spellings and bad lines, and finds the tip" {
+  var wizard = small_wizard(:abb)
+  _ = wizard.press("a[[588,66,206],[0,1,0,0]]\r")
+  before = io.read("tool.json")
+  refusals: List<(Str, Str)> = [
+    ("588 66 206 0 -1 0 0", "the pose of touch 1"),
+    ("588 66 206 0 1.005 0 0", "the pose of touch 1"),
+    ("588 256 84 0 0 0 0", "quaternion's length"),
+    ("588 256 84 0.72 0.72 0 0", "quaternion's length"),
+    ("588 256 84 90 0 0", "Type seven numbers"),
+    ("[[588,256,84], [0.71,0.71,0,0]]", "Decimals are written with a point"),
+  ]
+
+  for (line, reason) in refusals {
+    expect wizard.press("a{line}\r").contains(reason) and io.read("tool.json") == before
+    _ = wizard.press(escape)
+  }
+
+  screen = wizard.press(keys_to_type([
+    "588 256 84 0.71 0.71 0 0",
+    "756 66 62 0 0.707107 0 -0.707107",
+    "634 88 206 0 0.707107 0.707107 0",
+  ]))
+
+  expect row_named(screen, "2")[4..6] == ["0.710", "0.710"]
+  expect screen.contains("X 12.00  Y -34.00  Z 156.00 mm")
+  for number in 1..=4 { expect row_named(screen, "{number}")[8..] == ["0.00"] }
+  checked = wizard.press("c444 66 38 0 0.707107 0 0.707107\r")
+  expect checked.contains("The check passed")
+  expect row_named(checked, "C1")[8..] == ["0.00", "check", "only"]
+}
