@@ -39,13 +39,13 @@ fn Mode.outlasts_change(self, latest: Logbook, tolerance: Tolerance) -> Bool {
   }
 }
 
-fn why_not_saved(state: Verdict) -> Text {
-  if state is :too_short { return "Nothing can be saved. {too_short_reason}" }
+fn why_not_saved(state: Verdict, format: Format) -> Text {
+  if state is :too_short { return "Nothing can be saved. {too_short_reason(format)}" }
   "Nothing can be saved until a checking touch has passed."
 }
 
-fn why_not_checked(state: Verdict) -> Text {
-  if state is :too_short { return "Nothing can be checked. {too_short_reason}" }
+fn why_not_checked(state: Verdict, format: Format) -> Text {
+  if state is :too_short { return "Nothing can be checked. {too_short_reason(format)}" }
   "There's nothing to check yet. Add more varied touches first."
 }
 
@@ -90,7 +90,7 @@ fn App.perform(edit self, action: Action) -> Bool {
   @logbook = storage.commit(@file, @logbook, action, preferences) catch problem {
     @warning = match problem {
       record.Refusal(refusal) => refusal.message()
-      calibration.NotReady(not_ready) => why_not_saved(not_ready.verdict)
+      calibration.NotReady(not_ready) => why_not_saved(not_ready.verdict, @format)
       storage.WriteFailure(failure) => match failure {
         :unwritten(error) => "That wasn't saved: {error}"
         :unknown(error) => "That may not have been saved: {error}"
@@ -120,7 +120,7 @@ fn App.perform(edit self, action: Action) -> Bool {
 pub fn App.begin_check(edit self) {
   state = verdict.judge(@record(), @tolerance)
   if state.is_trusted() { return @switch_to(:typing_check) }
-  @warning = why_not_checked(state)
+  @warning = why_not_checked(state, @format)
 }
 
 // Records the typed line. If that's refused, it stays on the screen to be corrected.
@@ -149,7 +149,7 @@ pub fn App.toggle_exclusion(edit self) {
 
 pub fn App.begin_review(edit self, now: Moment) {
   proposed = @logbook.propose(@tolerance, now) catch not_ready {
-    @warning = why_not_saved(not_ready.verdict)
+    @warning = why_not_saved(not_ready.verdict, @format)
     return
   }
 

@@ -1,6 +1,7 @@
 // The panels that say what the touches have found, and what to do next.
 import extra/term_ui as ui
 import ./fit { Fit }
+import ./formats { Format }
 import ./logbook { Logbook }
 import ./record { Record, Tolerance }
 import ./report
@@ -10,30 +11,30 @@ import ./verdict { Verdict, max_error_gain, min_touches, too_short_reason }
 import ./wording { decimal, exact, hundredths, xyz }
 
 // Takes the place of the table until there's a touch.
-pub fn introduction(logbook: Logbook) {
+pub fn introduction(logbook: Logbook, format: Format) {
   is_too_short = logbook.calibrations.last() is some(saved) and saved.is_too_short()
 
   // The smallest window only has room for the warning in place of the blank rows.
   gap = if is_too_short { 0 } else { 1 }
   ui.column(gap: gap, padding: (1, gap), () => {
-    ui.text(
-      "A pose is six numbers: the wrist's X, Y and Z in millimetres, then its roll, pitch and yaw "
-        + "in degrees about the base's fixed X, Y and Z axes, in that order."
-    )
-
-    ui.text("For example: 588.1 66.1 206 180 0 0", style: styles.muted)
+    ui.text(format.explanation())
+    ui.text("For example: {format.example()}", style: styles.muted)
     if logbook.calibrations.last() is some(latest) {
       tip = latest.tip
       ui.text("The saved tip is X {decimal(tip.x)}  Y {decimal(tip.y)}  Z {decimal(tip.z)} mm.")
     }
 
-    if is_too_short { report.short_tip_warning() }
+    if is_too_short { report.short_tip_warning(format) }
   })
 }
 
-pub fn show(record: Record, tolerance: Tolerance) {
+pub fn show(record: Record, tolerance: Tolerance, format: Format) {
   state = verdict.judge(record, tolerance)
-  ui.panel("Tip offset from the wrist", padding: (1, 0), () => tip_summary(record.fit(), state))
+  ui.panel(
+    "Tip offset from the wrist",
+    padding: (1, 0),
+    () => tip_summary(record.fit(), state, format),
+  )
 
   // A long list of suspicious touches mustn't squeeze out the warning above.
   height: ui.Length = if state is :too_short { :at_most(5) } else { :auto }
@@ -53,7 +54,7 @@ fn suspicion(record: Record, tolerance: Tolerance) {
   )
 }
 
-fn tip_summary(found: Fit?, state: Verdict) {
+fn tip_summary(found: Fit?, state: Verdict, format: Format) {
   fit = found else return ui.label("Not determined yet.", style: styles.muted)
   if not state.is_trusted() {
     ui.label("{xyz(fit.tip)} mm  (not to be trusted yet)", style: styles.muted)
@@ -61,7 +62,7 @@ fn tip_summary(found: Fit?, state: Verdict) {
     ui.label("{xyz(fit.tip)} mm", style: styles.strong)
   }
 
-  if state is :too_short { ui.text(too_short_reason, style: styles.bad) }
+  if state is :too_short { ui.text(too_short_reason(format), style: styles.bad) }
   ui.text(
     "RMS error {hundredths(fit.rms_error)} mm. "
       + "An error of 1 mm can move the tip {hundredths(fit.error_gain)} mm (limit {max_error_gain})."

@@ -2,6 +2,7 @@
 import time
 import extra/term_ui as ui
 import ./calibration { Calibration }
+import ./formats { Format }
 import ./pose { Number }
 import ./styles
 import ./touch_table
@@ -51,12 +52,12 @@ fn signed(number: Number) -> Text {
   if digits.starts_with("-") or digits == "0.00" { digits } else { "+{digits}" }
 }
 
-pub fn short_tip_warning() {
-  ui.text("This calibration is not to be trusted. {too_short_reason}", style: styles.bad)
+pub fn short_tip_warning(format: Format) {
+  ui.text("This calibration is not to be trusted. {too_short_reason(format)}", style: styles.bad)
 }
 
 fn cautions(shown: Calibration) {
-  if shown.is_too_short() { short_tip_warning() }
+  if shown.is_too_short() { short_tip_warning(shown.format()) }
   ui.text(
     "The checking touch was within the limit of {exact(shown.tolerance)} mm.",
     style: styles.good,

@@ -1,5 +1,6 @@
 // Decides whether a record's result can be trusted.
 import ./fit { Fit }
+import ./formats { Format }
 import ./pose { Pose }
 import ./record { Record, Tolerance }
 
@@ -20,8 +21,10 @@ const min_tip_length = 5.0
 // less than any tip with four decimal places can fall short by.
 const float_error = 5e-10
 
-pub const too_short_reason: Text = "The tip is under {min_tip_length} mm from the wrist.\n"
-  + "Positions must be the wrist's, in millimetres."
+pub fn too_short_reason(format: Format) -> Text {
+  "The tip is under {min_tip_length} mm from the wrist.\n"
+    + "Positions must be the wrist's, in {format.unit.name}."
+}
 
 // A check's `error` is how far from the fixed point it landed, in millimetres.
 pub type Verdict =

@@ -133,11 +133,11 @@ fn touches(edit app: App) {
   // Another wizard may have begun the attempt, in its own format.
   format = app.record().format() else app.format
   ui.panel("Touches ({format.units()})", height: :fill, () => {
-    if app.record().touches.is_empty() { return guidance.introduction(app.logbook) }
+    if app.record().touches.is_empty() { return guidance.introduction(app.logbook, app.format) }
     app.selected = touch_table.show(app.record(), app.tolerance, app.selected)
   })
 
-  guidance.show(app.record(), app.tolerance)
+  guidance.show(app.record(), app.tolerance, app.format)
 }
 
 fn commands(edit app: App) {
@@ -153,7 +153,7 @@ fn commands(edit app: App) {
 fn pose_input(edit app: App, prompt: Str) {
   ui.row(gap: 1, () => {
     ui.label(prompt, style: styles.prompt)
-    if ui.text_input("pose", edit app.typed, placeholder: "X Y Z roll pitch yaw, then Enter") {
+    if ui.text_input("pose", edit app.typed, placeholder: "{app.format.names()}, then Enter") {
       app.enter_pose()
     }
   })

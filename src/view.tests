@@ -832,3 +832,31 @@ test "an abb attempt refuses other spellings and bad lines, and finds the tip" {
   expect checked.contains("The check passed")
   expect row_named(checked, "C1")[8..] == ["0.00", "check", "only"]
 }
+
+test "the introduction, its example, the prompt and the refusals suit the format, at 80 by 20" {
+  (format, unit, ending, names): (Format, Str, Str, Str) = each(
+    (:rpy, "millimetres", "order.", "X Y Z roll pitch yaw"),
+    (:kuka, "millimetres", "yaw, pitch and roll.", "X Y Z A B C"),
+    (:abb, "millimetres", "W X Y Z.", "X Y Z QW QX QY QZ"),
+    (:ros, "metres", "X Y Z W.", "X Y Z QX QY QZ QW"),
+    (:ur, "metres", "in radians.", "X Y Z RX RY RZ"),
+  )
+
+  _ = wizard_with_old_short_calibration()
+  var wizard = small_wizard(format)
+  expect wizard.press("a").contains("Touch 1: {names}, then Enter")
+  screen = wizard.press("1\r")
+  expect screen.contains("numbers: {names}. This line has 1.")
+  expect screen.contains("X, Y and Z in {unit},") and screen.contains(ending)
+  expect screen.contains("Positions must be the wrist's, in {unit}.")
+  expect screen.contains("For example: {format.example()}")
+  expect pose.parse(format.example(), format).is_same_as(pose.parse(Format.rpy.example(), :rpy))
+}
+
+test "a short tip's advice is about metres in the formats that have those" {
+  format: Format = each(:ros, :ur)
+  var wizard = small_wizard(format)
+  _ = wizard.press(keys_to_add(just_too_short.map(line => pose.parse(line, :rpy)), format))
+  screen = wizard.press(each("c", "s"))
+  expect screen.count(too_short) == 2 and screen.count("must be the wrist's, in metres.") == 2
+}
