@@ -41,7 +41,7 @@ pub fn show(record: Record, tolerance: Tolerance, format: Format) {
   ui.panel("Next", height: height, padding: (1, 0), () => {
     suspicion(record, tolerance)
     next_step(record, tolerance, state)
-    if state is not (:check_passed(_) | :too_short) { direction(record) }
+    if state is not (:check_passed(_) | :too_short) { direction(record, format) }
   })
 }
 
@@ -106,11 +106,11 @@ fn next_step(record: Record, tolerance: Tolerance, state: Verdict) {
   }
 }
 
-fn direction(record: Record) {
+fn direction(record: Record, format: Format) {
   next = suggestion.suggest(record.fitted_poses()) else return
   turns = next.turns.map(turn => "{turn.degrees}° about base {turn.axis.title}").join(", then ")
   ui.text(
-    "Try roll {exact(next.roll)}, pitch {exact(next.pitch)}, yaw {exact(next.yaw)}.\n"
+    "Try {next.spelled_in(format)}.\n"
       + "From touch {record.fitted_numbers()[next.from]}, that's a turn of {turns}.",
     style: styles.hint,
   )

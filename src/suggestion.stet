@@ -2,11 +2,14 @@
 //
 // The wizard doesn't know what the robot can reach, so it only considers a short list of turns away
 // from the most central touch. Each can be made with one or two of a pendant's jog keys.
+import arrays
 import vectors { vec3 }
 import extra/space
 import ./fit { Spread }
+import ./formats { Format }
 import ./pose { Degrees, Pose, Orientation, Rpy, Vector }
 import ./symmetric
+import ./wording { exact, fixed }
 
 // A direction within this many degrees of a touch isn't a new one.
 const min_novelty = 15.0
@@ -38,8 +41,9 @@ pub data Suggestion { from: Size, turns: List<Turn>, roll: Degrees, pitch: Degre
 
 // Returns the new direction that would leave the tip least uncertain. Returns none if there's no
 // touch to start from, or if every direction on the list has been used.
-pub fn suggest(poses: [Pose]) -> Suggestion? {
-  if poses.is_empty() { return none }
+pub fn suggest(touches: [Pose]) -> Suggestion? {
+  if touches.is_empty() { return none }
+  poses = touches.map(in_degrees)
   spread = fit.spread_of(poses)
   from =
     poses.find_min_by(pose => without_noise(off_center(spread, pose))) else panic("there are poses")
@@ -47,7 +51,15 @@ pub fn suggest(poses: [Pose]) -> Suggestion? {
   moves()
     .map(turns => suggestion_of(from, orientations[from], turns))
     .filter(choice => is_new(choice.pose().orientation(), orientations))
-    .min_by(choice => without_noise(uncertainty(poses + [choice.pose()])))
+    .min_by(choice => without_noise(uncertainty(poses[..] + [choice.pose()])))
+}
+
+// Rounds the rotation as if it had been typed in degrees. Otherwise the last digit of a number such
+// as 3.1415927 would break a tie, and the suggestion would depend on the format.
+fn in_degrees(touch: Pose) -> Pose {
+  if touch.format().rotation is :degrees { return touch }
+  (yaw, pitch, roll) = touch.orientation().to_euler(:zyx)
+  turned_by(to_degrees(roll, 4), to_degrees(pitch, 4), to_degrees(yaw, 4))
 }
 
 fn is_new(orientation: Orientation, used: [Orientation]) -> Bool {
@@ -84,19 +96,36 @@ fn suggestion_of(from: Size, start: Orientation, turns: [Turn]) -> Suggestion {
   Suggestion {
     from,
     turns: copy turns,
-    roll: whole_degrees(roll),
-    pitch: whole_degrees(pitch),
-    yaw: whole_degrees(yaw),
+    roll: to_degrees(roll, 0),
+    pitch: to_degrees(pitch, 0),
+    yaw: to_degrees(yaw, 0),
   }
 }
 
-fn whole_degrees(radians: F64) -> Degrees {
-  pose.Number.from_float(radians.to_degrees().round(), :half_even) else panic("an angle is finite")
+fn to_degrees(radians: F64, places: Int) -> Degrees {
+  pose.Number.from_float(radians.to_degrees().round_to(places), :half_even)
+    else panic("an angle is finite")
 }
 
 // The position doesn't affect how much a touch adds.
-fn Suggestion.pose(self) -> Pose {
-  :rpy(Rpy { x: 0, y: 0, z: 0, roll: @roll, pitch: @pitch, yaw: @yaw })
+fn turned_by(roll: Degrees, pitch: Degrees, yaw: Degrees) -> Pose {
+  :rpy(Rpy { x: 0, y: 0, z: 0, roll, pitch, yaw })
+}
+
+fn Suggestion.pose(self) -> Pose { turned_by(@roll, @pitch, @yaw) }
+
+// Returns the rotation's numbers, with their names, in the order that they're typed.
+pub fn Suggestion.spelled_in(self, format: Format) -> Text {
+  orientation = @pose().orientation()
+  [qx, qy, qz, qw] = arrays.map(orientation.parts, part => fixed(part, 4))
+  turn = orientation.to_rotation_vector()
+  match format {
+    :rpy => "roll {exact(@roll)}, pitch {exact(@pitch)}, yaw {exact(@yaw)}"
+    :kuka => "A {exact(@yaw)}, B {exact(@pitch)}, C {exact(@roll)}"
+    :abb => "QW {qw}, QX {qx}, QY {qy}, QZ {qz}"
+    :ros => "QX {qx}, QY {qy}, QZ {qz}, QW {qw}"
+    :ur => "RX {fixed(turn.x, 4)}, RY {fixed(turn.y, 4)}, RZ {fixed(turn.z, 4)}"
+  }
 }
 
 // The tip's variance, summed over three directions, for each unit of variance in the touches.

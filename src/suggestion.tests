@@ -64,3 +64,34 @@ test "suggestions stay near the first touch, and run out rather than repeat" {
   expect poses.size == 1 + 14
   expect suggest([]) is none
 }
+
+// Round angles make ties, and a pitch of 90°.
+type Tens = Int where -18 <= it <= 18
+
+test "the same touches get the same suggestion in every format" (drawn: List<[Tens; 3]>) {
+  poses = drawn.first_items(6).map(tens => {
+    angles = tens.map(count => pose.Number.units(count * 100_000))
+    touch(angles[0], angles[1], angles[2])
+  })
+
+  expected = suggest(poses) else return
+  for format in Format.all {
+    next = suggest(poses.map(given => converted(given, format))) else panic("rpy has one")
+    expect next.from == expected.from and next.turns == expected.turns
+    expect next.pose().is_same_as(expected.pose())
+  }
+}
+
+test "the rounding of a half turn in radians doesn't change the suggestion" {
+  first = pose.parse("0.588 0.066 0.206 {each("3.1415927", "3.1415926", "-3.1415927")} 0 0", :ur)
+  expect suggest([first]) == suggest([touch(180, 0, 0)])
+}
+
+test "a suggestion's numbers can be typed in as they are, and give its rotation" (first: Rpy) {
+  next = suggest([:rpy(first)]) else panic("there's a direction left")
+  for format in Format.all {
+    numbers = next.spelled_in(format).split(',').map(part => part.words().list()[1]).join(" ")
+    typed = pose.parse("0 0 0 {numbers}", format)
+    expect pose.degrees_between(typed.orientation(), next.pose().orientation()) < 0.012
+  }
+}

@@ -860,3 +860,15 @@ test "a short tip's advice is about metres in the formats that have those" {
   screen = wizard.press(each("c", "s"))
   expect screen.count(too_short) == 2 and screen.count("must be the wrist's, in metres.") == 2
 }
+
+test "the suggestion is in my format" {
+  (format, rotation): (Format, Str) = each(
+    (:kuka, "A 60, B 0, C -140"),
+    (:abb, "QW 0.2962, QX -0.8138, QY -0.4698, QZ 0.1710"),
+    (:ros, "QX -0.8138, QY -0.4698, QZ 0.1710, QW 0.2962"),
+    (:ur, "RX -2.1643, RY -1.2496, RZ 0.4548"),
+  )
+
+  var wizard = small_wizard(format)
+  expect wizard.press(keys_to_add([touch(180, 0, 0)], format)).contains("Try {rotation}.")
+}
