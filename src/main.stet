@@ -11,6 +11,7 @@ import extra/term_ui as ui
 import ./app { App }
 import ./formats { Format }
 import ./logbook { Logbook }
+import ./printing
 import ./record { Tolerance }
 import ./storage
 import ./view
@@ -20,6 +21,7 @@ data Options {
   file: cli.File,         // the tool's logbook, which is created if it's missing
   format: Format?,        // how your robot writes a pose (default: as last used, or rpy)
   tolerance: Tolerance?,  // how far a touch may miss, in mm (default: as last used, or 1)
+  print: Bool,            // print the tip in use, and exit
 }
 
 Options is cli.Cli {
@@ -39,6 +41,14 @@ claim before App.new(_, chosen, logbook) {
 claim never uses files except [storage.load, storage.commit]
 claim never uses storage.commit except [view.show]
 
+// All that's printed is the line for the latest tip in the file, in the format that's asked for.
+claim before Console.print(printed) {
+  last cli.read<Options>(_, _, _, _, _) returned options
+    and last storage.load returned logbook
+    and logbook.calibrations.last() is some(latest)
+    and printed == printing.line(latest.tip, options.format else logbook.preferences.format)
+}
+
 // How long the program has to finish after a signal such as SIGTERM.
 const time_to_stop = 5s
 
@@ -55,7 +65,21 @@ fn run_on_screen(edit app: App) -> ui.Ending {
   ending
 }
 
+fn print_tip(logbook: Logbook, format: Format) -> u8 {
+  tip = printing.tip_in_use(logbook) catch reason {
+    return io.report(1, "tipwizard: {reason.message}")
+  }
+
+  Console.print(printing.line(tip, format))
+  0
+}
+
 fn main() -> u8 {
+  // Printing never opens the wizard, and so never writes the file.
+  claim before run_on_screen(_) {
+    last cli.read<Options>(_, _, _, _, _) returned given and not given.print
+  }
+
   options = cli.read<Options>("tipwizard") catch e { return cli.report(e) }
   file = options.file.path()
   logbook = storage.load(file) catch problem {
@@ -63,6 +87,10 @@ fn main() -> u8 {
       io.Error(e) => io.report(1, "tipwizard: {e}")
       json.Error(e) => io.report(1, "tipwizard: that file doesn't hold a logbook: {e}")
     }
+  }
+
+  if options.print {
+    return print_tip(logbook, options.format else logbook.preferences.format)
   }
 
   preferences = logbook.choose(options.format, options.tolerance) catch refusal {

@@ -232,3 +232,95 @@ test "the top line has the format and the tolerance, however long the file's nam
     expect run_command("tool.json --format fanuc").exit_code == 2
   })
 }
+
+fn expect_printed(options: Str, line: Str) {
+  before = read_file("tool.json")
+  result = run_command("tool.json --print{options}")
+  expect result.exit_code == 0 and result.stdout == "{line}\n" and result.stderr == ""
+  expect read_file("tool.json") == before
+}
+
+fn calibrate_in_kuka() {
+  wizard = start("tool.json --format kuka")
+  press(wizard, "a\{X 588, Y 256, Z 84, C 90, B 0, A 0}\r", "X Y Z A B C in that order")
+  press(wizard, "\x1b", "add touch")
+  press(wizard, "{kuka_touches}c444 66 38 0 -90 180\r", "The check passed")
+  press(wizard, "sy", "Saved calibration 1 of 1")
+  quit(wizard)
+}
+
+test "--print gives the saved tip in the stored format, or in any other" with scenarios {
+  with_wizard(() => {
+    calibrate_in_kuka()
+    expect_printed("", `{X 12.0000, Y -34.0000, Z 156.0000}`)
+    expect_printed(" --format rpy --tolerance 7", "12.0000 -34.0000 156.0000")
+    expect_printed(" --format abb", "[12.0000,-34.0000,156.0000]")
+    expect_printed(" --format ros", "0.0120000 -0.0340000 0.1560000")
+    expect_printed(" --format ur", "p[0.0120000, -0.0340000, 0.1560000, 0, 0, 0]")
+  })
+}
+
+test "ur poses are precise enough to give the very tip, at a tolerance of 0.001" with scenarios {
+  with_wizard(() => {
+    wizard = start("tool.json --format ur --tolerance 0.001")
+    touches = "ap[0.588, 0.066, 0.206, 3.1415927, 0, 0]\r"
+      + "a0.674986 0.1618796 0.1772164 2.3109528 1.3342292 -0.841118\r"
+      + "a0.5158214 0.1778015 0.1617895 2.3109528 -1.3342292 0.841118\r"
+      + "a0.4846033 0.0472321 0.1476482 3.1891634 -1.8412643 0.6701654\r"
+      + "a0.5297155 0.1267224 0.1913577 2.1643071 1.2495633 0.4548038\r"
+    press(wizard, "{touches}a0.588 0.066 0.206 180 0 0\r", "rotation vector's length")
+    press(wizard, "\x1b", "add touch")
+    press(wizard, "a1000.1 0 0 0 0 0\r", "1000.1 m is more than a kilometre")
+    press(wizard, "\x1b", "add touch")
+    press(wizard, "c0.588 0.134 -0.106 0 0 0\r", "The check passed")
+    press(wizard, "sy", "Saved calibration 1 of 1")
+    expect_printed("", "p[0.0120000, -0.0340000, 0.1560000, 0, 0, 0]")
+  })
+}
+
+test "a new fit, in another format, is only printed once it's saved" with scenarios {
+  with_wizard(() => {
+    calibrate_in_kuka()
+    wizard = start("tool.json --format ros")
+    touches = "a(0.588, 0.066, 0.208) (1, 0, 0, 0)\r"
+      + "a0.588 0.258 0.084 0.707107 0 0 0.707107\r"
+      + "a0.758 0.066 0.062 0.707107 0 -0.707107 0\r"
+      + "a0.634 0.088 0.208 0.707107 0.707107 0 0\r"
+    press(wizard, "{touches}c0.442 0.066 0.038 0.707107 0 0.707107 0\r", "The check passed")
+    expect_printed("", "0.0120000 -0.0340000 0.1560000")
+    expect_printed(" --format abb", "[12.0000,-34.0000,156.0000]")
+
+    press(wizard, "sy", "Saved calibration 2 of 2")
+    expect screen(wizard).contains("Change       0.00     0.00    +2.00")
+    expect_printed("", "0.0120000 -0.0340000 0.1580000")
+    press(wizard, "\x1b[D", "Z       A       B       C")
+    expect screen(wizard).contains("1   588.00    66.00   206.00    0.00    0.00  180.00")
+  })
+}
+
+test "--print gives an older file's tip in any format, whatever is in progress" with scenarios {
+  with_wizard(() => {
+    write_file("tool.json", old_files.before_formats)
+    expect_printed("", "11.9260 -34.1116 155.7711")
+    expect_printed(" --format abb", "[11.9260,-34.1116,155.7711]")
+  })
+}
+
+fn expect_no_tip(reason: Str) {
+  before = read_file("tool.json")
+  result = run_command("tool.json --print")
+  expect result.exit_code == 1 and result.stdout == "" and result.stderr.contains(reason)
+  expect read_file("tool.json") == before
+}
+
+test "--print gives only the reason if there's no saved tip to trust" with scenarios {
+  with_wizard(() => {
+    expect_no_tip("no calibration")
+    press(start("tool.json --format abb"), keys_to_touch_and_check(:abb), "The check passed")
+    expect_no_tip("no calibration")
+    write_file("tool.json", old_files.short_calibration())
+    expect_no_tip("under 5 mm from the wrist")
+    write_file("tool.json", "[oops")
+    expect_no_tip("doesn't hold a logbook")
+  })
+}

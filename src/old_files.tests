@@ -19,3 +19,26 @@ pub const before_formats = `
     {"pose": {"x": 588, "y": 66, "z": 206, "roll": 180, "pitch": 0, "yaw": 0}, "is_excluded": false}
   ], "checks": []}}
   `
+
+// Touches whose tip is (3, 0, 3.9), and a passed check, from a wizard that had no shortest tip.
+pub const short_record = `
+  {"touches": [
+    {"pose": {"x": 597, "y": 100, "z": 53.9, "roll": 180, "pitch": 0, "yaw": 0}, "is_excluded": false},
+    {"pose": {"x": 597, "y": 103.9, "z": 50, "roll": 90, "pitch": 0, "yaw": 0}, "is_excluded": false},
+    {"pose": {"x": 603.9, "y": 100, "z": 53, "roll": 180, "pitch": 90, "yaw": 0}, "is_excluded": false},
+    {"pose": {"x": 600, "y": 97, "z": 53.9, "roll": 180, "pitch": 0, "yaw": 90}, "is_excluded": false}
+  ], "checks": [
+    {"pose": {"x": 596.1, "y": 100, "z": 47, "roll": 180, "pitch": -90, "yaw": 0},
+      "of_touches": [1, 2, 3, 4]}
+  ]}
+  `
+
+pub fn short_calibration() -> Text {
+  start = `
+    {"abandoned": [], "in_progress": {"touches": [], "checks": []}, "calibrations": [{
+      "made_at": "2027-01-07T09:00:00Z", "tip": {"x": 3, "y": 0, "z": 3.9}, "rms_error": 0,
+      "check_error": 0, "tolerance": 1, "record":
+    `
+
+  start + short_record + "}]}"
+}

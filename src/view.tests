@@ -8,6 +8,7 @@ import extra/tui
 import ./pose { Degrees, Rpy, Vector }
 import ./fit
 import ./formats { Format }
+import ./old_files
 import ./preferences { Preferences }
 import ./record { Tolerance }
 import ./robot {
@@ -653,36 +654,17 @@ test "the warning of a short tip is whole at 80 by 20, however many touches look
   expect wizard.highlighted_row() == "1"
 }
 
-// The touches of `just_too_short` and a passed check, from a wizard that had no shortest tip.
-const old_short_record = `
-  {"touches": [
-    {"pose": {"x": 597, "y": 100, "z": 53.9, "roll": 180, "pitch": 0, "yaw": 0}, "is_excluded": false},
-    {"pose": {"x": 597, "y": 103.9, "z": 50, "roll": 90, "pitch": 0, "yaw": 0}, "is_excluded": false},
-    {"pose": {"x": 603.9, "y": 100, "z": 53, "roll": 180, "pitch": 90, "yaw": 0}, "is_excluded": false},
-    {"pose": {"x": 600, "y": 97, "z": 53.9, "roll": 180, "pitch": 0, "yaw": 90}, "is_excluded": false}
-  ], "checks": [
-    {"pose": {"x": 596.1, "y": 100, "z": 47, "roll": 180, "pitch": -90, "yaw": 0},
-      "of_touches": [1, 2, 3, 4]}
-  ]}
-  `
-
 test "a tip that's too short isn't saved from an old file in which its check had passed" {
   io.save(
     "tool.json",
-    `{"calibrations": [], "abandoned": [], "in_progress": ` + old_short_record + "}",
+    `{"calibrations": [], "abandoned": [], "in_progress": ` + old_files.short_record + "}",
   )
   var wizard = wizard_with(1)
   wizard.expect_too_short()
 }
 
 fn wizard_with_old_short_calibration() -> Wizard {
-  start = `
-    {"abandoned": [], "in_progress": {"touches": [], "checks": []}, "calibrations": [{
-      "made_at": "2027-01-07T09:00:00Z", "tip": {"x": 3, "y": 0, "z": 3.9}, "rms_error": 0,
-      "check_error": 0, "tolerance": 1, "record":
-    `
-
-  io.save("tool.json", start + old_short_record + "}]}")
+  io.save("tool.json", old_files.short_calibration())
   wizard_with(1)
 }
 
