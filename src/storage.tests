@@ -132,3 +132,9 @@ test "a file that has two formats in one attempt is refused" {
   io.save(file, json.encode(book).replace(`"touches":[]`, mixed))
   expect load(file) fails json.Error { .. }
 }
+
+test "a file with a quaternion that couldn't have been typed is refused" {
+  book = act(load(file), :add_touch(pose.parse("0 0 0 1 0 0 0", each(:abb, :ros))))
+  io.save(file, json.encode(book).replace("1.000000000", each("0", "2", "9000000000")))
+  expect load(file) fails json.Error { .. }
+}

@@ -3,7 +3,9 @@
 with a least-squares solution that's worked out here in another way."""
 import json
 import math
+import os
 import random
+import subprocess
 import sys
 import tempfile
 from fractions import Fraction
@@ -144,7 +146,51 @@ def two_more_in_one_run(path):
         wizard.quit()
 
 
+def in_format(name, pose):
+    """The pose's numbers by their names, in that robot's order. Its turn must be under 180°."""
+    x, y, z, roll, pitch, yaw = pose
+    m = rotation(roll, pitch, yaw)
+    qw = math.sqrt(1 + m[0][0] + m[1][1] + m[2][2]) / 2
+    qx, qy, qz = ((m[i][j] - m[j][i]) / (4 * qw) for i, j in ((2, 1), (0, 2), (1, 0)))
+    sine = math.hypot(qx, qy, qz)
+    scale = 2 * math.atan2(sine, qw) / sine if sine else 0
+    metres = dict(x=x / 1000, y=y / 1000, z=z / 1000)
+    numbers = {
+        "kuka": dict(x=x, y=y, z=z, a=yaw, b=pitch, c=roll),
+        "abb": dict(x=x, y=y, z=z, qw=qw, qx=qx, qy=qy, qz=qz),
+        "ros": dict(metres, qx=qx, qy=qy, qz=qz, qw=qw),
+        "ur": dict(metres, rx=qx * scale, ry=qy * scale, rz=qz * scale),
+    }[name]
+    return {field: round(number, 9) for field, number in numbers.items()}
+
+
+def one_in_each_other_format(path, count=1000):
+    for name, tip in (("kuka", (1, 2, 90)), ("abb", (-7, 0, 60)), ("ros", (0, 40, 5)), ("ur", (9, 9, -80))):
+        poses = [touch(tip, [rng.randint(-60, 60) for _ in range(3)]) for _ in range(count)]
+        touches = [
+            {"stet_version": 2, "pose": {"format": name, **in_format(name, pose)}, "is_excluded": False}
+            for pose in poses
+        ]
+        with open(path) as file:
+            logbook = json.load(file)
+        logbook["in_progress"]["touches"] = touches
+        with open(path, "w") as file:
+            json.dump(logbook, file)
+
+        check = touch(tip, (150, 20, 120))
+        with Wizard(path, "--format", name) as wizard:
+            wizard.press(typed("c", in_format(name, check).values()) + "sy", "Saved calibration")
+            wizard.quit()
+
+        saved = latest_calibration(path, poses, check)
+        assert saved["record"]["touches"] == touches
+        assert saved["record"]["checks"][0]["pose"] == {"format": name, **in_format(name, check)}
+        printed = subprocess.check_output([os.environ["PROGRAM"], path, "--print", "--format", "abb"])
+        assert json.loads(printed) == xyz(saved["tip"])
+
+
 with tempfile.TemporaryDirectory() as folder:
     first_calibration(f"{folder}/tool.json")
     second_calibration_from_many_touches(f"{folder}/tool.json")
     two_more_in_one_run(f"{folder}/tool.json")
+    one_in_each_other_format(f"{folder}/tool.json")
