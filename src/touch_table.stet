@@ -2,11 +2,11 @@
 import extra/term_ui as ui
 import extra/tui { Style }
 import ./fit { Fit }
+import ./formats { Format }
 import ./pose { Pose }
 import ./record { Record, Tolerance }
 import ./styles
 import ./wording { fixed, hundredths }
-import ./formats { Format }
 
 table Remark | text: Str    | style: Style {
   ordinary   | ""           | styles.plain

@@ -854,3 +854,10 @@ test "the suggestion is in my format" {
   var wizard = small_wizard(format)
   expect wizard.press(keys_to_add([touch(180, 0, 0)], format)).contains("Try {rotation}.")
 }
+
+test "a wide row that's added to a long table is in view and selected" {
+  var wizard = small_wizard(:abb)
+  _ = wizard.press(keys_to_add(shaky_touches(), :abb))
+  _ = wizard.press("a58810 66 206 0 1 0 0\r")
+  expect wizard.highlighted_row() == "11"
+}
