@@ -2,7 +2,6 @@
 //
 // The wizard doesn't know what the robot can reach, so it only considers a short list of turns away
 // from the most central touch. Each can be made with one or two of a pendant's jog keys.
-import arrays
 import vectors { vec3 }
 import extra/space
 import ./fit { Spread }
@@ -117,7 +116,8 @@ fn Suggestion.pose(self) -> Pose { turned_by(@roll, @pitch, @yaw) }
 // Returns the rotation's numbers, with their names, in the order that they're typed.
 pub fn Suggestion.spelled_in(self, format: Format) -> Text {
   orientation = @pose().orientation()
-  [qx, qy, qz, qw] = arrays.map(orientation.parts, part => fixed(part, 4))
+  [x, y, z, w] = orientation.parts
+  (qx, qy, qz, qw) = (fixed(x, 4), fixed(y, 4), fixed(z, 4), fixed(w, 4))
   turn = orientation.to_rotation_vector()
   match format {
     :rpy => "roll {exact(@roll)}, pitch {exact(@pitch)}, yaw {exact(@yaw)}"
