@@ -1,12 +1,7 @@
 # Notes
 
 ## Open questions
-- **Which format wins when the stored one isn't the attempt's?** That happens if a wizard that was
-  already open in another format excludes a touch, and so stores its own. Without `--format`, the
-  next wizard opens in the attempt's, as it could take no pose otherwise. `--print` uses the stored one.
-- **Should a coarsely rounded spelling count as a repeat?** In every format, two rotations are the
-  same if they're under 0.00005° apart, as before. So the rotation vector -3.1415927 0 0 repeats
-  3.1415927 0 0, but -3.1416 0 0 is 0.0008° from 3.1416 0 0, and is taken as a new touch.
+None.
 
 ## Rules that must always hold
 1. Poses that leave the offset undetermined, or are too alike to trust, never give me a saved
@@ -14,6 +9,7 @@
 2. Nothing is saved as a calibration until a final touch has checked that very fit, and passed.
 3. My checking touch is never used in the fit.
 4. A touch is excluded only when I say so, and every touch stays in the record as I entered it.
+   If I correct one, the pose that it had stays with it.
 5. The tip that I'm shown, and that's saved, is the least-squares answer for the touches in the fit.
 6. Saving never loses or changes an earlier calibration.
 7. What's saved is what I reviewed: judged by my tolerance, with its true errors, and compared with
@@ -21,12 +17,15 @@
 8. A tip that's under 5 mm from the wrist never becomes a new calibration. Its length never stops
    any other tip from being saved.
 9. A line that's refused changes nothing in my file.
-10. Every touch and check stays in the record with the numbers and format that I entered. No option
-    changes what it means.
+10. Every touch and check stays in the record with the numbers and format that I entered, as its
+    pose or as one that I replaced. No option changes what it means.
 11. The same poses give the same tip, errors and verdict in every format, apart from rounding.
 12. What's printed is exactly the latest saved tip, and never an unsaved fit.
 13. An attempt has one format.
 14. Just opening a file, or printing its tip, never changes it.
+15. After a correction, the tip and the touches' errors are what they'd be if I had typed the touch
+    that way at first.
+16. A correction changes no other touch.
 
 ## Other rules
 - The wizard wants four touches, varied enough that 1 mm of error in the touches can move the tip by
@@ -48,18 +47,26 @@
 - A short saved tip is marked on its own page of the history, with advice in its own units, and on
   the first screen while it's in use, with advice in mine. It isn't marked as a Previous row.
 - If another wizard has begun an attempt in another format, mine shows its touches in that format,
-  and refuses my touches and checks until it has ended. x, s and n still work.
+  and refuses my touches, checks and corrections until it has ended. x, s and n still work.
+- Without `--format`, the wizard opens in the attempt's format, even if another is stored. `--print`
+  uses the stored one.
 - An older wizard could leave a check in an attempt with no touches. That fixes the format as a touch
   would, and n puts it away.
-- A touch can't be edited or deleted. After a typo, exclude it and enter it again.
+- A touch can't be deleted.
+- A correction is for the touch that its prompt names, even if the arrows have moved the selection.
+  Other numbers for the same rotation, such as -180 for 180, count as a correction.
 - The same pose can't be entered twice in one attempt, as a touch or as a check, even by other
   angles that give the same rotation. If a file already has a touch twice, it counts twice.
+- Two rotations are the same if they're under 0.00005° apart. So the rotation vector -3.1415927 0 0
+  repeats 3.1415927 0 0, but -3.1416 0 0 doesn't repeat 3.1416 0 0.
 - No tip or errors are shown while 1 mm of error could move the tip by over 100 mm.
 - A touch is suspicious if leaving it out would lower the sum of squared errors by more than the
   tolerance squared, and no other touch would do clearly better. So bad touches show one at a time.
 - A checking touch has to be turned at least 10° from every touch in the fit.
 - Only the latest check counts, and only while the fit has the touches that it was made for. Failed
   checks stay in the record, and the review says how many checks came before the last.
+- So correcting a touch in the fit calls for a new check, and correcting an excluded one doesn't. If
+  the touch is corrected back to the numbers that were checked, the check counts again.
 - Every row's error is measured against the current fit, even for an excluded touch or an old check.
 - The history judges a calibration's touches by the tolerance that it was saved with.
 - Suggestions are turns of 40° and 60° from the most central touch, and ignore the robot's reach.
@@ -68,7 +75,8 @@
 - In a window under 80×20, the top line warns that things may be hidden. The keys still work.
 - An action that can't be written to the file isn't done. If another program has changed the file,
   the wizard shows what it holds now, and the action has to be repeated. A typed check is dropped
-  if there's no longer a fit to check.
+  if there's no longer a fit to check, and a typed correction if that touch's numbers have changed or
+  its attempt has ended.
 - If the disk fails after the file has changed, the action stands, with a warning that a power cut
   could undo it. If the wizard can't tell whether it changed, it says so.
 - The exit code is 0 after q, 130 after Ctrl-C, 1 if the file can't be read or the terminal can't be
