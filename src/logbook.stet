@@ -11,6 +11,7 @@ import ./verdict
 pub type Action =
   | add_touch(Pose)
   | add_check(Pose)
+  | correct(index: Size, Pose)
   | set_excluded(index: Size, is_excluded: Bool)
   | calibrate(tolerance: Tolerance, now: Moment)
   | start_over
@@ -95,6 +96,7 @@ pub spec fn Logbook.allows(self, action: Action) -> Bool {
   match action {
     :add_touch(pose) => @in_progress.can_take(pose)
     :add_check(pose) => @in_progress.can_take(pose) and @in_progress.is_new_direction(pose)
+    :correct(index, pose) => @in_progress.can_correct(index, pose)
     :calibrate(tolerance, _) => verdict.judge(@in_progress, tolerance) is :check_passed(_)
     :set_excluded(..) | :start_over => true
   }
@@ -112,6 +114,19 @@ pub spec fn Logbook.follows_from(self, before: Logbook, action: Action) -> Bool 
     :add_check(pose) => is_history_same
       and now.touches == was.touches
       and now.checks == was.checks + [Check { pose, of_touches: was.fitted_numbers() }]
+    :correct(chosen, pose) => is_history_same
+      and now.checks == was.checks
+      and now.touches.size == was.touches.size
+      and every index, touch in was.touches {
+        after = now.touches[index]
+        if index == chosen {
+          after.pose == pose
+            and after.replaced == touch.entered()
+            and after.is_excluded == touch.is_excluded
+        } else {
+          after == touch
+        }
+      }
     :set_excluded(chosen, is_excluded) => is_history_same
       and now.checks == was.checks
       and now.touches.size == was.touches.size
@@ -138,13 +153,16 @@ pub fn Logbook.apply(edit self, action: Action) {
   // A touch is excluded only if it was already, or this action asks for just that.
   claim every index, touch in @in_progress.touches {
     if touch.is_excluded {
-      action == :set_excluded(index, true) or (old @in_progress).touches.get(index) == some(touch)
+      action == :set_excluded(index, true)
+        or (old @in_progress).touches.get(index)?.is_excluded == some(true)
     }
   }
 
-  // A pose only joins the touches, which are all that can be fitted, if it's entered as a touch.
+  // A pose only joins the touches, which are all that can be fitted, if it's entered as a touch
+  // or as that touch's correction.
   claim every index, touch in @in_progress.touches {
     action == :add_touch(touch.pose)
+      or action == :correct(index, touch.pose)
       or (old @in_progress).touches.get(index)?.pose == some(touch.pose)
   }
 
@@ -155,6 +173,7 @@ pub fn Logbook.apply(edit self, action: Action) {
   match action {
     :add_touch(pose) => @in_progress.add_touch(pose)
     :add_check(pose) => @in_progress.add_check(pose)
+    :correct(index, pose) => @in_progress.correct(index, pose)
     :set_excluded(index, is_excluded) => @in_progress.set_excluded(index, is_excluded)
     :calibrate(tolerance, now) => {
       @calibrations.push(@propose(tolerance, now))

@@ -10,7 +10,15 @@ pub type Tolerance = Number where it > 0, "must be more than 0"
 
 pub const default_tolerance: Tolerance = 1
 
-pub data Touch { pose: Pose, is_excluded: Bool }
+pub data Touch {
+  pose: Pose,
+  is_excluded: Bool,
+  // The poses that corrections have replaced, oldest first.
+  replaced: List<Pose> = [],
+}
+
+// Every pose that has been entered for this touch, oldest first.
+pub spec fn Touch.entered(self) -> [Pose] { @replaced + [@pose] }
 
 // A checking touch, and the numbers of the touches whose fit it was made to check.
 pub data Check { pose: Pose, of_touches: List<Int> }
@@ -54,6 +62,11 @@ pub type Record { pub readonly touches: List<Touch>, pub readonly checks: List<C
   // Every touch and every check stays in the record, in its place and as it was entered.
   claim every method { @extends(old self) }
 
+  // Only `correct` changes a touch's pose.
+  claim every method except [correct] {
+    every index, touch in old @touches { @touches[index].pose == touch.pose }
+  }
+
   // Only `set_excluded` changes which touches are excluded, and a new touch never is.
   claim every method except [set_excluded] {
     every index, touch in @touches {
@@ -65,7 +78,9 @@ pub Record is Json
 
 pub spec fn Record.extends(self, before: Record) -> Bool {
   before.touches.size <= @touches.size
-    and (every index, touch in before.touches { @touches[index].pose == touch.pose })
+    and (every index, touch in before.touches {
+      @touches[index].entered().starts_with(touch.entered())
+    })
     and @checks.starts_with(before.checks)
 }
 
@@ -110,6 +125,12 @@ pub spec fn Record.can_take(self, pose: Pose) -> Bool {
   @is_all_in(pose.format()) and not @holds(pose)
 }
 
+pub spec fn Record.can_correct(self, corrected: Size, pose: Pose) -> Bool {
+  @is_all_in(pose.format())
+    and (every index, touch in @touches { index == corrected or not touch.pose.is_same_as(pose) })
+    and not @checks.any(check => check.pose.is_same_as(pose))
+}
+
 // Whether the pose is turned far enough from every touch in the fit to check it.
 pub spec fn Record.is_new_direction(self, pose: Pose) -> Bool {
   every touch in @touches { touch.is_excluded or not are_near(touch.pose, pose) }
@@ -122,9 +143,9 @@ pub fn Record.refuse_other_format(self, format: Format) {
 }
 
 // The same pose twice is one measurement, which would look like the evidence of two.
-fn Record.refuse_repeat(self, pose: Pose) {
-  if @touches.find_where(touch => touch.pose.is_same_as(pose)) is some(index) {
-    fail Refusal.repeats_touch(index)
+fn Record.refuse_repeat(self, pose: Pose, except_touch: Size? = none) {
+  for index, touch in @touches {
+    if except_touch != index and touch.pose.is_same_as(pose) { fail Refusal.repeats_touch(index) }
   }
 
   if @checks.find_where(check => check.pose.is_same_as(pose)) is some(index) {
@@ -143,6 +164,23 @@ pub fn Record.add_touch(edit self, pose: Pose) {
   @refuse_other_format(pose.format())
   @refuse_repeat(pose)
   @touches.push(Touch { pose, is_excluded: false })
+}
+
+pub fn Record.correct(edit self, index: Size, pose: Pose) {
+  require index < @touches.size
+
+  claim succeeds == (old self).can_correct(index, pose)
+  claim if fails { self == old self }
+
+  // No other touch changes.
+  claim @touches.size == old @touches.size
+  claim every other, touch in @touches { other == index or touch == (old @touches)[other] }
+
+  @refuse_other_format(pose.format())
+  @refuse_repeat(pose, except_touch: index)
+  edit touch = @touches[index]
+  touch.replaced.push(touch.pose)
+  touch.pose = pose
 }
 
 pub fn Record.add_check(edit self, pose: Pose) {
@@ -187,7 +225,10 @@ pub fn Record.set_excluded(edit self, index: Size, is_excluded: Bool) {
 
 // Returns the poses that go into the fit.
 pub fn Record.fitted_poses(self) -> List<Pose> {
-  claim every pose in result { @touches.has(Touch { pose, is_excluded: false }) }
+  claim every pose in result {
+    @touches.any(touch => touch.pose == pose and not touch.is_excluded)
+  }
+
   claim every check in @checks { not result.has(check.pose) }
   claim every touch in @touches { touch.is_excluded or result.has(touch.pose) }
 

@@ -125,3 +125,43 @@ test "the first touch fixes the attempt's format, even if it's excluded" {
   expect record.add_check(touch(90, 0, 0)) fails :other_format(:kuka)
   record.add_touch(pose.parse("588 256 84 0 0 90", :kuka))
 }
+
+test "a corrected touch gives the fit that it would have at first, and changes no other" (
+  typo: Rpy,
+  is_excluded: Bool,
+) {
+  index = each(0..5)
+  var poses = varied_touches(), right = record_of(varied_touches())
+  poses[index] = :rpy(typo)
+  var record = record_of(poses) catch _ { return }
+  record.set_excluded(index, is_excluded)
+  right.set_excluded(index, is_excluded)
+
+  record.correct(index, varied_touches()[index])
+  expect record.fit() == right.fit() and record.suspicious_numbers(1).is_empty()
+  for other, touch in right.touches {
+    replaced: List<Pose> = if other == index { [:rpy(typo)] } else { [] }
+    expect record.touches[other] == Touch { ..touch, replaced }
+  }
+}
+
+test "a correction is refused as a new touch is, but isn't compared with the touch itself" {
+  var record = robot.checked_record()
+  record.set_excluded(1, each(true, false))
+  before = copy record
+  expect record.correct(0, varied_touches()[1]) fails :repeats_touch(1)
+  expect record.correct(0, robot.good_check()) fails :repeats_check(0)
+  expect record.correct(0, pose.parse("1 2 3 4 5 6", :kuka)) fails :other_format(:rpy)
+  expect record == before
+  record.correct(0, touch(-180, 0, 0))
+}
+
+test "replaced poses are kept, oldest first, and aren't repeats" {
+  typos: List<Pose> = [touch(10, 0, 0), touch(30, 0, 0), touch(50, 0, 0)]
+  var record = record_of([typos[0], touch(180, 0, 0)])
+  for pose in [typos[1], typos[2], touch(90, 0, 0)] { record.correct(0, pose) }
+  record.add_touch(typos[0])
+  record.correct(1, typos[1])
+  record.add_check(typos[2])
+  expect record.touches[0].replaced == typos
+}

@@ -31,6 +31,7 @@ pub fn show(edit app: App) {
     match action {
       :add_touch(typed) => old app.mode is :typing_touch and was_entered(typed)
       :add_check(typed) => old app.mode is :typing_check and was_entered(typed)
+      :correct(..) => false
       :set_excluded(index, _) => old app.mode is :browsing
         and was_pressed('x')
         and last touch_table.show returned selected

@@ -110,7 +110,8 @@ def first_calibration(path):
 
     saved = latest_calibration(path, twists + tilts, check)
     pose = {"format": "rpy", **dict(zip(FIELDS, slipped))}
-    assert saved["record"]["touches"][7] == {"stet_version": 2, "pose": pose, "is_excluded": True}
+    excluded = {"stet_version": 2, "pose": pose, "is_excluded": True, "replaced": []}
+    assert saved["record"]["touches"][7] == excluded
 
 
 def second_calibration_from_many_touches(path):
@@ -183,7 +184,7 @@ def one_in_each_other_format(path, count=1000):
             wizard.quit()
 
         saved = latest_calibration(path, poses, check)
-        assert saved["record"]["touches"] == touches
+        assert saved["record"]["touches"] == [{**each, "replaced": []} for each in touches]
         assert saved["record"]["checks"][0]["pose"] == {"format": name, **in_format(name, check)}
         printed = subprocess.check_output([os.environ["PROGRAM"], path, "--print", "--format", "abb"])
         assert json.loads(printed) == xyz(saved["tip"])
