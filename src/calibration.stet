@@ -45,7 +45,7 @@ pub spec fn Calibration.is_sound(self) -> Bool {
     and found.tip.length() >= 4.999_999_999_5  // 5 mm, but for the floats' own error
     and found.error_gain <= 2.0
     and fit.find_indispensable(poses, 5.0) is none
-    and check.of_touches == @record.fitted_numbers()
+    and check.is_for(@record)
     and found.error_at(check.pose) <= to_float(@tolerance)
     and rounds_to(found.tip.x, @tip.x)
     and rounds_to(found.tip.y, @tip.y)

@@ -4,7 +4,7 @@ import ./calibration { Calibration, Offset }
 import ./formats { Format }
 import ./pose { Pose }
 import ./preferences { Preferences }
-import ./record { Check, Record, Tolerance, Touch }
+import ./record { Record, Tolerance, Touch }
 import ./verdict
 
 // All that the user can do to a logbook.
@@ -113,7 +113,7 @@ pub spec fn Logbook.follows_from(self, before: Logbook, action: Action) -> Bool 
       and now.checks == was.checks
     :add_check(pose) => is_history_same
       and now.touches == was.touches
-      and now.checks == was.checks + [Check { pose, of_touches: was.fitted_numbers() }]
+      and now.checks == was.checks + [was.check_of_fit(pose)]
     :correct(chosen, pose) => is_history_same
       and now.checks == was.checks
       and now.touches.size == was.touches.size

@@ -20,6 +20,19 @@ pub const before_formats = `
   ], "checks": []}}
   `
 
+// Four touches and a passed check, from a wizard that couldn't correct a touch.
+pub const before_corrections = `
+  {"calibrations": [], "abandoned": [], "in_progress": {"touches": [
+    {"stet_version": 2, "pose": {"format": "kuka", "x": 588, "y": 66, "z": 206, "a": 0, "b": 0, "c": 180}, "is_excluded": false},
+    {"stet_version": 2, "pose": {"format": "kuka", "x": 588, "y": 256, "z": 84, "a": 0, "b": 0, "c": 90}, "is_excluded": false},
+    {"stet_version": 2, "pose": {"format": "kuka", "x": 756, "y": 66, "z": 62, "a": 0, "b": 90, "c": 180}, "is_excluded": false},
+    {"stet_version": 2, "pose": {"format": "kuka", "x": 634, "y": 88, "z": 206, "a": 90, "b": 0, "c": 180}, "is_excluded": false}
+  ], "checks": [
+    {"stet_version": 2, "pose": {"format": "kuka", "x": 444, "y": 66, "z": 38, "a": 0, "b": -90, "c": 180},
+      "of_touches": [1, 2, 3, 4]}
+  ]}, "preferences": {"format": "kuka", "tolerance": 0.5}}
+  `
+
 // Touches whose tip is (3, 0, 3.9), and a passed check, from a wizard that had no shortest tip.
 pub const short_record = `
   {"touches": [

@@ -20,8 +20,14 @@ pub data Touch {
 // Every pose that has been entered for this touch, oldest first.
 pub spec fn Touch.entered(self) -> [Pose] { @replaced + [@pose] }
 
-// A checking touch, and the numbers of the touches whose fit it was made to check.
-pub data Check { pose: Pose, of_touches: List<Int> }
+fn Touch.first_pose(self) -> Pose { @replaced.first() else @pose }
+
+// The number of a touch, and the pose that it had in place of its first.
+pub data Correction { touch: Int, pose: Pose }
+
+// A checking touch, and the fit that it was made to check: the numbers of the touches in it, and
+// how those had been corrected by then.
+pub data Check { pose: Pose, of_touches: List<Int>, of_corrections: List<Correction> = [] }
 
 // Older files name no format, since every pose was in rpy.
 data TouchV1 { pose: Rpy, is_excluded: Bool }
@@ -186,9 +192,7 @@ pub fn Record.correct(edit self, index: Size, pose: Pose) {
 pub fn Record.add_check(edit self, pose: Pose) {
   claim succeeds == ((old self).can_take(pose) and (old self).is_new_direction(pose))
   claim @touches == old @touches
-  claim if succeeds {
-    @checks == old @checks + [Check { pose, of_touches: (old self).fitted_numbers() }]
-  }
+  claim if succeeds { @checks == old @checks + [(old self).check_of_fit(pose)] }
 
   claim if fails { self == old self }
 
@@ -199,7 +203,18 @@ pub fn Record.add_check(edit self, pose: Pose) {
     fail Refusal.too_near(index)
   }
 
-  @checks.push(Check { pose, of_touches: @fitted_numbers() })
+  @checks.push(@check_of_fit(pose))
+}
+
+pub fn Record.check_of_fit(self, pose: Pose) -> Check {
+  claim result.pose == pose and result.is_for(self)
+
+  Check { pose, of_touches: @fitted_numbers(), of_corrections: @fitted_corrections() }
+}
+
+// Whether this was made for the fit that the record has now.
+pub fn Check.is_for(self, record: Record) -> Bool {
+  @of_touches == record.fitted_numbers() and @of_corrections == record.fitted_corrections()
 }
 
 // Rounding keeps a turn of exactly the limit from falling just short of it.
@@ -208,10 +223,10 @@ fn are_near(a: Pose, b: Pose) -> Bool {
 }
 
 // Returns the latest checking touch, unless the fit has changed since. Otherwise the user could
-// exclude touches until the check passed, and it would have shaped the fit after all.
+// exclude or correct touches until the check passed, and it would have shaped the fit after all.
 pub fn Record.final_check(self) -> Pose? {
   latest = try @checks.last()
-  if latest.of_touches == @fitted_numbers() { latest.pose } else { none }
+  if latest.is_for(self) { latest.pose } else { none }
 }
 
 pub fn Record.set_excluded(edit self, index: Size, is_excluded: Bool) {
@@ -252,6 +267,18 @@ pub fn Record.fitted_numbers(self) -> List<Int> {
   }
 
   numbers
+}
+
+// Returns how the touches in the fit differ from what was first entered.
+fn Record.fitted_corrections(self) -> List<Correction> {
+  var corrections = List<Correction>()
+  for index, touch in @touches {
+    if not touch.is_excluded and touch.pose != touch.first_pose() {
+      corrections.push(Correction { touch: index + 1, pose: touch.pose })
+    }
+  }
+
+  corrections
 }
 
 // Returns the numbers of the touches in the fit that look wrong.

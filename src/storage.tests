@@ -138,3 +138,15 @@ test "a file with a quaternion that couldn't have been typed is refused" {
   io.save(file, json.encode(book).replace("1.000000000", each("0", "2", "9000000000")))
   expect load(file) fails json.Error { .. }
 }
+
+test "an older file's check still counts, but not while a touch in its fit is corrected" {
+  io.save(file, old_files.before_corrections)
+  save: Action = :calibrate(1, Moment.from_ms(0))
+  if each(false, true) {
+    _ = act(load(file), :correct(0, pose.parse("588.1 66 206 0 0 180", :kuka)))
+    expect act(load(file), save) fails calibration.NotReady { verdict: :needs_check }
+    _ = act(load(file), :correct(0, kuka_touch()))
+  }
+
+  expect act(load(file), save).calibrations[0].tip == calibration.Offset { x: 12, y: -34, z: 156 }
+}

@@ -61,7 +61,7 @@ spec fn can_be_trusted(poses: [Pose]) -> Bool {
 spec fn passes_check(record: Record, tolerance: Tolerance) -> Bool {
   fit.solve(record.fitted_poses()) is some(found)
     and record.checks.last() is some(check)
-    and check.of_touches == record.fitted_numbers()
+    and check.is_for(record)
     and found.error_at(check.pose) <= pose.to_float(tolerance)
 }
 

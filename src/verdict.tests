@@ -128,3 +128,40 @@ test "the same poses give the same tip, errors and verdict in every format" (
     }
   }
 }
+
+fn slightly_off(index: Size, mm: F64) -> Pose {
+  robot.slipped(varied_touches()[index], vec3(mm, 0.0, 0.0))
+}
+
+test "a check only counts while the touches in the fit have the numbers that it checked" {
+  var record = robot.checked_record()
+  record.correct(1, slightly_off(1, 0.0001))
+  expect judge(record, 1) is :needs_check
+  record.correct(1, varied_touches()[1])
+  expect judge(record, 1) is :check_passed(_)
+}
+
+test "a check of a corrected touch doesn't count for its first pose, or for a later one" {
+  var record = record_of(varied_touches())
+  record.correct(1, slightly_off(1, 0.1))
+  record.add_check(robot.good_check())
+  expect judge(record, 1) is :check_passed(_)
+  record.correct(1, slightly_off(1, each(0.0, 0.2)))
+  expect judge(record, 1) is :needs_check
+}
+
+test "a touch can't get past the check by being excluded while it's corrected" {
+  var record = robot.checked_record()
+  record.set_excluded(1, true)
+  record.correct(1, slightly_off(1, 0.1))
+  record.set_excluded(1, false)
+  expect judge(record, 1) is :needs_check
+}
+
+test "correcting a touch that's outside the checked fit leaves the check standing" {
+  var record = record_of(varied_touches())
+  record.set_excluded(0, true)
+  record.add_check(robot.good_check())
+  record.correct(0, slightly_off(0, 9.0))
+  expect judge(record, 1) is :check_passed(_)
+}
