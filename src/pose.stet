@@ -104,6 +104,23 @@ pub fn Pose.numbers(self) -> List<F64> {
 
 fn floats<D: Decimal>(numbers: [D]) -> List<F64> { numbers.map(number => to_float(number)) }
 
+// Returns a line that's read as exactly this pose.
+pub fn Pose.line(self) -> Text {
+  words = match self {
+    :rpy(Rpy { x, y, z, roll, pitch, yaw }) => spelled([x, y, z, roll, pitch, yaw])
+    :kuka(Kuka { x, y, z, a, b, c }) => spelled([x, y, z, a, b, c])
+    :abb(Abb { x, y, z, qw, qx, qy, qz }) => spelled([x, y, z]) + spelled([qw, qx, qy, qz])
+    :ros(Ros { x, y, z, qx, qy, qz, qw }) => spelled([x, y, z]) + spelled([qx, qy, qz, qw])
+    :ur(Ur { x, y, z, rx, ry, rz }) => spelled([x, y, z]) + spelled([rx, ry, rz])
+  }
+
+  words.join(" ")
+}
+
+fn spelled<D: Decimal>(numbers: [D]) -> List<Text> {
+  numbers.map(number => number.text().without_trailing_zeros())
+}
+
 pub type Mistake =
   | decimal_comma
   | wrong_count(Size)

@@ -233,3 +233,23 @@ test "a quaternion or a rotation vector is the same pose however it's spelled" {
     expect not first.is_same_as(parse("1 2 3.0001 {other}", format))
   }
 }
+
+test "a pose's line has every place that's kept, in the format's order, and no trailing zeros" {
+  lines: List<(Format, Str, Str)> = [
+    (:rpy, "100.0,-0.00001,-999999.99994,180,0.50,-7", "100 0 -999999.9999 180 0.5 -7"),
+    (:kuka, `{X 1, Y 2, Z 3, A 40, B 50, C 60}`, "1 2 3 40 50 60"),
+    (:abb, "[[1e6,2,3],[0.6,0,0.805,1e-9]]", "1000000 2 3 0.6 0 0.805 0.000000001"),
+    (:ros, "(1e-7, 2, 3) (0.6, 0, 0.8, -0.01)", "0.0000001 2 3 0.6 0 0.8 -0.01"),
+    (:ur, "p[0.12345678, 2, 3, 0.1234567891, -1.10, 0]", "0.1234568 2 3 0.123456789 -1.1 0"),
+  ]
+
+  for (format, typed, line) in lines { expect parse(typed, format).line() == line }
+}
+
+test "any pose's line is read as that very pose" (drawn: Pose, given: Rpy) {
+  expect parse(drawn.line(), drawn.format()) == drawn
+  for format in Format.all {
+    pose = converted(:rpy(given), format)
+    expect parse(pose.line(), format) == pose
+  }
+}
