@@ -3,7 +3,7 @@ import json
 import ./calibration { Calibration }
 import ./formats { Format }
 import ./logbook { Action, Logbook }
-import ./pose
+import ./pose { Pose }
 import ./preferences { Preferences }
 import ./record { Record, Tolerance }
 import ./storage
@@ -13,6 +13,8 @@ pub type Mode =
   | browsing
   | typing_touch
   | typing_check
+  // The typed line is to replace the pose of the touch at this index.
+  | correcting(index: Size)
   | confirming_restart
   // This is exactly what saving would add to the logbook.
   | reviewing(Calibration)
@@ -24,6 +26,7 @@ pub spec fn Mode.suits(self, logbook: Logbook, tolerance: Tolerance) -> Bool {
   match self {
     :reviewing(proposed) => logbook.leads_to(proposed) and proposed.tolerance == tolerance
     :history(index) => index < logbook.calibrations.size
+    :correcting(index) => index < logbook.in_progress.touches.size
     :typing_check => verdict.judge(logbook.in_progress, tolerance).is_trusted()
     :browsing | :typing_touch | :confirming_restart => true
   }
@@ -123,12 +126,37 @@ pub fn App.begin_check(edit self) {
   @warning = why_not_checked(state, @format)
 }
 
+// Opens the prompt, with the selected touch's numbers.
+pub fn App.begin_correction(edit self) {
+  touch = @record().touches.get(@selected) else {
+    if not @record().touches.is_empty() { @warning = "Only touches can be corrected." }
+    return
+  }
+
+  // Another format's numbers would be misread.
+  @record().refuse_other_format(@format) catch refusal {
+    @warning = refusal.message()
+    return
+  }
+
+  @switch_to(:correcting(@selected))
+  @typed = touch.pose.line()
+}
+
+fn App.correct(edit self, index: Size, typed: Pose) {
+  @selected = index
+  if typed == @record().touches[index].pose { return @switch_to(:browsing) }
+  _ = @perform(:correct(index, typed))
+}
+
 // Records the typed line. If that's refused, it stays on the screen to be corrected.
 pub fn App.enter_pose(edit self) {
   typed = pose.parse(@typed, @format) catch mistake {
     @warning = mistake.message(@format)
     return
   }
+
+  if @mode is :correcting(index) { return @correct(index, typed) }
 
   is_check = @mode is :typing_check
   if not @perform(if is_check { :add_check(typed) } else { :add_touch(typed) }) { return }

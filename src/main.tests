@@ -207,7 +207,7 @@ test "a wizard opens in the attempt's format, even if one in another format wrot
     other = start("tool.json --format ur")
     press(start("tool.json --format kuka"), kuka_touches, "varied enough")
     press(other, "a0 0 0 0 0 0\r", "file had changed")
-    press(other, "\x1b", "add touch")
+    press(other, "\x1b", "a add")
     press(other, "x", "excluded")
     expect saved().preferences.format == :ur and top_line(start()).contains("Format kuka")
   })
@@ -243,7 +243,7 @@ fn expect_printed(options: Str, line: Str) {
 fn calibrate_in_kuka() {
   wizard = start("tool.json --format kuka")
   press(wizard, "a\{X 588, Y 256, Z 84, C 90, B 0, A 0}\r", "X Y Z A B C in that order")
-  press(wizard, "\x1b", "add touch")
+  press(wizard, "\x1b", "a add")
   press(wizard, "{kuka_touches}c444 66 38 0 -90 180\r", "The check passed")
   press(wizard, "sy", "Saved calibration 1 of 1")
   quit(wizard)
@@ -269,9 +269,9 @@ test "ur poses are precise enough to give the very tip, at a tolerance of 0.001"
       + "a0.4846033 0.0472321 0.1476482 3.1891634 -1.8412643 0.6701654\r"
       + "a0.5297155 0.1267224 0.1913577 2.1643071 1.2495633 0.4548038\r"
     press(wizard, "{touches}a0.588 0.066 0.206 180 0 0\r", "rotation vector's length")
-    press(wizard, "\x1b", "add touch")
+    press(wizard, "\x1b", "a add")
     press(wizard, "a1000.1 0 0 0 0 0\r", "1000.1 m is more than a kilometre")
-    press(wizard, "\x1b", "add touch")
+    press(wizard, "\x1b", "a add")
     press(wizard, "c0.588 0.134 -0.106 0 0 0\r", "The check passed")
     press(wizard, "sy", "Saved calibration 1 of 1")
     expect_printed("", "p[0.0120000, -0.0340000, 0.1560000, 0, 0, 0]")

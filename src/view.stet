@@ -31,7 +31,7 @@ pub fn show(edit app: App) {
     match action {
       :add_touch(typed) => old app.mode is :typing_touch and was_entered(typed)
       :add_check(typed) => old app.mode is :typing_check and was_entered(typed)
-      :correct(..) => false
+      :correct(index, typed) => old app.mode == :correcting(index) and was_entered(typed)
       :set_excluded(index, _) => old app.mode is :browsing
         and was_pressed('x')
         and last touch_table.show returned selected
@@ -45,6 +45,22 @@ pub fn show(edit app: App) {
   claim before storage.commit(_, seen, action, _) {
     if action is :set_excluded(index, is_excluded) {
       seen.in_progress.touches.get(index) is some(touch) and is_excluded != touch.is_excluded
+    }
+  }
+
+  // Only e begins a correction, which is of the selected touch, and in the user's format.
+  claim if app.mode is :correcting(index) and app.mode != old app.mode {
+    old app.mode is :browsing
+      and (any ui.is_pressed(key, _, _) returned true { key == :char('e') })
+      and last touch_table.show returned selected
+      and index == selected
+      and app.record().is_all_in(app.format)
+  }
+
+  // Numbers that haven't changed aren't written.
+  claim before storage.commit(_, seen, action, _) {
+    if action is :correct(index, typed) {
+      seen.in_progress.touches.get(index) is some(touch) and typed != touch.pose
     }
   }
 
@@ -121,6 +137,10 @@ fn screen(edit app: App) {
       touches(edit app)
       pose_input(edit app, "Checking touch:")
     }
+    :correcting(index) => {
+      touches(edit app)
+      pose_input(edit app, "Correct touch {index + 1}:")
+    }
     :confirming_restart => {
       touches(edit app)
       restart_question(edit app)
@@ -142,7 +162,8 @@ fn touches(edit app: App) {
 }
 
 fn commands(edit app: App) {
-  if ui.is_pressed(:char('a'), help: "add touch") { app.switch_to(:typing_touch) }
+  if ui.is_pressed(:char('a'), help: "add") { app.switch_to(:typing_touch) }
+  if ui.is_pressed(:char('e'), help: "correct") { app.begin_correction() }
   if ui.is_pressed(:char('x'), help: "exclude/include") { app.toggle_exclusion() }
   if ui.is_pressed(:char('c'), help: "check") { app.begin_check() }
   if ui.is_pressed(:char('s'), help: "save") { app.begin_review(Clock.now()) }

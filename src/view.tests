@@ -861,3 +861,151 @@ test "a wide row that's added to a long table is in view and selected" {
   _ = wizard.press("a58810 66 206 0 1 0 0\r")
   expect wizard.highlighted_row() == "11"
 }
+
+const home = "\x1b[H"
+const backspace = "\x7f"
+const clear_line = "\x15"  // Ctrl-U
+
+const true_tip = "X 12.00  Y -34.00  Z 156.00 mm"
+const keys_to_check = "c444 66 38 180 -90 0\r"
+
+// Adds four touches, and selects the second.
+fn wizard_on_second_touch(second: Str = "588 256 84 90 0 0") -> Wizard {
+  var wizard = small_wizard(:rpy)
+  lines: List<Str> = ["588 66 206 180 0 0", second, "756 66 62 180 90 0", "634 88 206 180 0 90"]
+  _ = wizard.press(keys_to_type(lines) + up + up)
+  wizard
+}
+
+fn keys_to_correct(line: Str) -> Text { "e{clear_line}{line}\r" }
+
+fn saved_touches() -> List<record.Touch> { storage.load("tool.json").in_progress.touches }
+
+test "e corrects a mistyped touch, and the tip, the errors and the suggestion follow" {
+  var wizard = wizard_on_second_touch("588 265 84 90 0 0")
+  before = wizard.press("")
+  expect before.contains("X 12.83  Y -36.17  Z 158.83")
+  expect row_named(before, "2")[8..] == ["suspicious"]
+  expect wizard.press("e").contains("Correct touch 2: 588 265 84 90 0 0")
+
+  after = wizard.press("{left.repeat(10)}{backspace.repeat(2)}56\r")
+  expect saved_touches().size == 4 and wizard.highlighted_row() == "2"
+  expect row_named(after, "2")[2] == "256.00" and after.contains(true_tip)
+  for number in 1..=4 { expect row_named(after, "{number}")[7] == "0.00" }
+
+  io.remove("tool.json")
+  var careful = wizard_on_second_touch()
+  expect after == careful.press("")
+}
+
+test "a correction that's refused, canceled or unchanged writes nothing" {
+  var wizard = wizard_on_second_touch()
+  (screen, contents) = (wizard.press(""), io.read("tool.json"))
+  refusals: List<(Str, Str)> = [
+    ("588 66 206 -180 0 0", "the pose of touch 1"),
+    ("588,5 256 84 90 0 0", "Decimals are written with a point"),
+    ("588 256 84 90 0", "Type six numbers"),
+  ]
+
+  _ = wizard.press("e")
+  for (line, reason) in refusals {
+    refused = wizard.press("{clear_line}{line}\r")
+    expect refused.contains(reason) and refused.contains("Correct touch 2: {line}")
+  }
+
+  for keys in [escape, "e\r", keys_to_correct("588.0, 256.00001, 84, 90, -0, 0")] {
+    expect wizard.press(keys) == screen and io.read("tool.json") == contents
+  }
+
+  expect wizard.press("a").contains("Touch 5: X Y Z roll pitch yaw, then Enter")
+}
+
+test "an unchanged line doesn't even store my options" {
+  _ = wizard_on_second_touch()
+  before = io.read("tool.json")
+  var wizard = wizard_with(0.5)
+  _ = wizard.press("e\r")
+  expect wizard.app.mode is :browsing and io.read("tool.json") == before
+}
+
+test "a later run can correct a touch back, and the file has both replaced poses" {
+  var first = wizard_on_second_touch()
+  expect first.press(keys_to_correct("588 257 84 90 0 0")).contains("X 12.09  Y -34.24  Z 156.31")
+
+  var later = small_wizard(:rpy)
+  screen = later.press(down + keys_to_correct("588 256 84 90 0 0"))
+  expect screen.contains(true_tip)
+  expect saved_touches()[1].replaced.map(pose => robot.rpy_of(pose).y) == [256, 257]
+}
+
+test "an excluded touch stays excluded when it's corrected" {
+  var wizard = wizard_on_second_touch()
+  expect row_named(wizard.press("a588 143 -106 0 0 0\rx"), "5")[7..] == ["9.00", "excluded"]
+  screen = wizard.press(keys_to_correct("588 134 -106 0 0 0"))
+  expect row_named(screen, "5")[7..] == ["0.00", "excluded"] and screen.contains(true_tip)
+}
+
+test "correcting one number leaves the others exactly as they were" {
+  var wizard = small_wizard(:ur)
+  _ = wizard.press("ap[0.5158214, 0.1778015, 0.1617895, 2.310952812, -1.3342292, 0.8411180]\r")
+  rest = "0.1778015 0.1617895 2.310952812 -1.3342292 0.841118"
+  expect wizard.press("e").contains("Correct touch 1: 0.5158214 {rest}")
+  _ = wizard.press("{home}{right.repeat(9)}{backspace.repeat(2)}41\r")
+  expect saved_touches()[0].pose == :ur(pose.Ur {
+    x: 0.5158241,
+    y: 0.1778015,
+    z: 0.1617895,
+    rx: 2.310952812,
+    ry: -1.3342292,
+    rz: 0.841118,
+  })
+}
+
+test "a line that's wider than the window scrolls, and the cursor always starts at its end" {
+  var wizard = small_wizard(:ros)
+  line = "-0.5158214 -0.1778015 -0.1617895 -0.500000001 -0.500000002 -0.500000003 -0.500000004"
+  expect wizard.press("a{line}\re").contains("-0.500000004")
+  expect wizard.press(home).contains("Correct touch 1: -0.5158214")
+  _ = wizard.press("\re5")
+  expect wizard.app.typed == "{line}5"
+}
+
+test "e refuses a check, and does nothing with no rows, in the review or in the history" {
+  var empty = small_wizard(:rpy)
+  expect empty.press("") == empty.press("e") and not io.exists("tool.json")
+
+  var wizard = wizard_on_second_touch()
+  expect wizard.press("{keys_to_check}e").contains("Only touches can be corrected.")
+  expect wizard.app.mode is :browsing
+  for key in ["s", "y"] { expect wizard.press(key) == wizard.press("e") }
+  expect wizard.app.mode is :history(0)
+}
+
+test "a correction is for the touch that its prompt names, wherever the arrows have gone" {
+  var wizard = wizard_on_second_touch()
+  _ = wizard.press("e{each(up, down)}.5\r")
+  expect saved_touches().map(touch => touch.replaced.size) == [0, 1, 0, 0]
+  expect wizard.highlighted_row() == "2"
+}
+
+test "after a correction, nothing is saved until there's a new check" {
+  var wizard = wizard_on_second_touch()
+  screen = wizard.press(keys_to_check + up.repeat(3) + keys_to_correct("588 256.1 84 90 0 0"))
+  expect screen.contains("The fit has changed since the last check")
+  expect wizard.press("sy").contains("Nothing can be saved")
+  expect wizard.press("c588 134 -106 0 0 0\rsy").contains("Saved calibration 1 of 1")
+}
+
+test "e is refused while the attempt is in another wizard's format" {
+  var mine = small_wizard(:kuka)
+  _ = wizard_on_second_touch()
+  expect mine.press("a1 2 3 4 5 6\r").contains("The file had changed")
+  _ = mine.press(escape)
+  expect mine.press("e").contains("is in rpy format") and mine.app.mode is :browsing
+}
+
+test "the bottom line has every key at 80 columns" {
+  var wizard = wizard_on_second_touch()
+  expect wizard.press("").lines()[19].words().list().join(" ")
+    == "a add e correct x exclude/include c check s save h history n new q quit"
+}
