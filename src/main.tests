@@ -324,3 +324,17 @@ test "--print gives only the reason if there's no saved tip to trust" with scena
     expect_no_tip("doesn't hold a logbook")
   })
 }
+
+test "a corrected touch gives the printed tip, and is saved with its replaced pose" with scenarios {
+  with_wizard(() => {
+    wizard = start()
+    touches = "a588 66 206 180 0 0\ra588 265 84 90 0 0\ra756 66 62 180 90 0\ra634 88 206 180 0 90\r"
+    press(wizard, "{touches}\x1b[A\x1b[Ae", "Correct touch 2: 588 265 84 90 0 0")
+    press(wizard, "\x15588 256 84 90 0 0\rc444 66 38 180 -90 0\r", "The check passed")
+    press(wizard, "sy", "Saved calibration 1 of 1")
+    expect screen(wizard).contains("corrected")
+    expect_printed("", "12.0000 -34.0000 156.0000")
+    replaced = saved().calibrations[0].record.touches[1].replaced
+    expect replaced.map(pose => pose.line()) == ["588 265 84 90 0 0"]
+  })
+}

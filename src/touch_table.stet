@@ -10,6 +10,7 @@ import ./wording { fixed, hundredths }
 
 table Remark | text: Str    | style: Style {
   ordinary   | ""           | styles.plain
+  corrected  | "corrected"  | styles.plain
   suspicious | "suspicious" | styles.caution
   checking   | "check only" | styles.hint
   excluded   | "excluded"   | styles.muted
@@ -54,6 +55,8 @@ fn rows_of(record: Record, tolerance: Tolerance) -> List<Row> {
       :excluded
     } else if suspicious.has(index + 1) {
       :suspicious
+    } else if not touch.replaced.is_empty() {
+      :corrected
     } else {
       :ordinary
     }

@@ -892,10 +892,12 @@ test "e corrects a mistyped touch, and the tip, the errors and the suggestion fo
   expect saved_touches().size == 4 and wizard.highlighted_row() == "2"
   expect row_named(after, "2")[2] == "256.00" and after.contains(true_tip)
   for number in 1..=4 { expect row_named(after, "{number}")[7] == "0.00" }
+  expect row_named(after, "2")[8..] == ["corrected"]
 
+  // Only the remark tells it from the screen of someone who made no mistake.
   io.remove("tool.json")
   var careful = wizard_on_second_touch()
-  expect after == careful.press("")
+  expect after.replace("corrected", " ".repeat(9)) == careful.press("")
 }
 
 test "a correction that's refused, canceled or unchanged writes nothing" {
@@ -934,7 +936,7 @@ test "a later run can correct a touch back, and the file has both replaced poses
 
   var later = small_wizard(:rpy)
   screen = later.press(down + keys_to_correct("588 256 84 90 0 0"))
-  expect screen.contains(true_tip)
+  expect screen.contains(true_tip) and row_named(screen, "2")[8..] == ["corrected"]
   expect saved_touches()[1].replaced.map(pose => robot.rpy_of(pose).y) == [256, 257]
 }
 
@@ -943,6 +945,7 @@ test "an excluded touch stays excluded when it's corrected" {
   expect row_named(wizard.press("a588 143 -106 0 0 0\rx"), "5")[7..] == ["9.00", "excluded"]
   screen = wizard.press(keys_to_correct("588 134 -106 0 0 0"))
   expect row_named(screen, "5")[7..] == ["0.00", "excluded"] and screen.contains(true_tip)
+  expect row_named(wizard.press("x"), "5")[8..] == ["corrected"]
 }
 
 test "correcting one number leaves the others exactly as they were" {
@@ -1008,4 +1011,15 @@ test "the bottom line has every key at 80 columns" {
   var wizard = wizard_on_second_touch()
   expect wizard.press("").lines()[19].words().list().join(" ")
     == "a add e correct x exclude/include c check s save h history n new q quit"
+}
+
+test "a corrected touch is marked unless it's suspicious, in the review and the history too" {
+  (y, remark): (Str, Str) = each(("256", "corrected"), ("258", "suspicious"))
+  var wizard = wizard_on_second_touch("588 265 84 90 0 0")
+  wizard.session.resize((80, 24))
+  for keys in [keys_to_correct("588 {y} 84 90 0 0"), "c566 112.5 206 180 0 -90\rs", "y"] {
+    expect row_named(wizard.press(keys), "2")[8..] == [remark]
+  }
+
+  expect wizard.app.mode is :history(0)
 }
