@@ -33,10 +33,13 @@ pub spec fn Mode.suits(self, logbook: Logbook, tolerance: Tolerance) -> Bool {
 }
 
 // When another run changes the file, what the user was about to confirm is gone. A typed pose is
-// still good, unless it's a check and there's no longer a fit to check.
-fn Mode.outlasts_change(self, latest: Logbook, tolerance: Tolerance) -> Bool {
+// still good, unless there's no longer a fit for it to check, or the same touch for it to correct.
+fn Mode.outlasts_change(self, seen: Logbook, latest: Logbook, tolerance: Tolerance) -> Bool {
   match self {
     :typing_touch => true
+    :correcting(index) => latest.calibrations.size == seen.calibrations.size
+      and latest.abandoned.size == seen.abandoned.size
+      and latest.in_progress.touches.get(index)?.pose == seen.in_progress.touches[index].pose
     :typing_check => verdict.judge(latest.in_progress, tolerance).is_trusted()
     else => false
   }
@@ -105,8 +108,8 @@ fn App.perform(edit self, action: Action) -> Bool {
       }
       json.Error(error) => "That wasn't saved, as the file is damaged: {error}"
       storage.Outdated(outdated) => {
+        if not @mode.outlasts_change(@logbook, outdated.latest, @tolerance) { @mode = :browsing }
         @logbook = outdated.latest
-        if not @mode.outlasts_change(@logbook, @tolerance) { @mode = :browsing }
         "The file had changed, so that wasn't done. This is what it holds now."
       }
     }

@@ -338,3 +338,18 @@ test "a corrected touch gives the printed tip, and is saved with its replaced po
     expect replaced.map(pose => pose.line()) == ["588 265 84 90 0 0"]
   })
 }
+
+test "two wizards that correct different touches at once don't lose either" with scenarios {
+  with_wizard(() => {
+    write_file("tool.json", old_files.before_corrections)
+    (first, second) = (start(), start())
+    first.type_text("e.1\r")
+    second.type_text("\x1b[Be.2\r")
+    expect becomes_true(10s, () => "{screen(first)}{screen(second)}".contains("file had changed"))
+
+    loser = if screen(first).contains("file had changed") { first } else { second }
+    press(loser, "\r", "a add")
+    expect saved().in_progress.touches[..2].map(touch => touch.pose.line())
+      == ["588 66 206 0 0 180.1", "588 256 84 0 0 90.2"]
+  })
+}

@@ -420,7 +420,7 @@ test "whatever the disk does during an action, what the screen says of the file 
   io.save("tool.json", json.encode(checked_logbook()))
   var wizard = wizard_with(1)
   pose = typed(touch(170, 0, 170))
-  keys: Text = each("a{pose}\r", "c{pose}\r", "x", "sy", "ny")
+  keys: Text = each("a{pose}\r", "c{pose}\r", keys_to_correct(pose), "x", "sy", "ny")
   screen = simulate(() => wizard.press(keys))
 
   in_file = storage.load("tool.json")
@@ -499,7 +499,7 @@ test "a window of any size shows what a large one does, or says that it's too sm
 }
 
 // Random keys seldom spell a pose, so some steps type a whole one.
-type Step = key(choice: u8) | touch(Rpy) | check(Rpy) | whole_attempt
+type Step = key(choice: u8) | touch(Rpy) | check(Rpy) | correct(Rpy) | whole_attempt
 type Steps = List<Step> where it.size <= 16
 
 test "whatever is pressed, on a screen of any size, the file holds what's shown" (
@@ -520,6 +520,7 @@ test "whatever is pressed, on a screen of any size, the file holds what's shown"
       }
       :touch(pose) => wizard.press(keys_to_add([:rpy(pose)], format))
       :check(pose) => wizard.press("c{robot.shown_in(format, :rpy(pose))}\r")
+      :correct(pose) => wizard.press(keys_to_correct(robot.shown_in(format, :rpy(pose))))
       :whole_attempt => wizard.press("ny" + keys_to_touch_and_check(format))
     }
 
@@ -1022,4 +1023,32 @@ test "a corrected touch is marked unless it's suspicious, in the review and the 
   }
 
   expect wizard.app.mode is :history(0)
+}
+
+test "a typed correction outlasts another run's change that leaves its touch's numbers alone" {
+  var wizard = wizard_on_second_touch()
+  _ = wizard.press("e.5")
+  action: logbook.Action = each(:set_excluded(1, true), :correct(0, good_check()))
+  _ = act_in_another_run(wizard.app.logbook, action)
+  expect wizard.press("\r").contains("The file had changed")
+  _ = wizard.press("\r")
+  expect saved_touches()[1].pose.line() == "588 256 84 90 0 0.5"
+}
+
+test "a typed correction is dropped if another run has corrected that touch" {
+  var wizard = wizard_on_second_touch()
+  _ = wizard.press("e.5")
+  latest = act_in_another_run(wizard.app.logbook, :correct(1, good_check()))
+  expect wizard.press("\r\r").contains("The file had changed")
+  expect storage.load("tool.json") == latest
+}
+
+test "a typed correction doesn't reach the next attempt, even if that has the same touches" {
+  var wizard = Wizard {}
+  _ = wizard.press(keys_to_touch_and_check() + up + "e.5")
+  var other = wizard_with(1)
+  _ = other.press("{each("ny", "sy")}{escape}")
+  _ = other.press(keys_to_add(varied_touches()[..each(0, 5)]))
+  expect wizard.press("\r\r").contains("The file had changed")
+  expect storage.load("tool.json") == other.app.logbook
 }
