@@ -131,6 +131,12 @@ pub fn App.begin_check(edit self) {
 
 // Opens the prompt, with the selected touch's numbers.
 pub fn App.begin_correction(edit self) {
+  claim if @selected < @record().touches.size and @record().is_all_in(@format) {
+    @mode == :correcting(old @selected)
+  } else {
+    @mode == old @mode
+  }
+
   touch = @record().touches.get(@selected) else {
     if not @record().touches.is_empty() { @warning = "Only touches can be corrected." }
     return

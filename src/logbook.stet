@@ -121,7 +121,7 @@ pub spec fn Logbook.follows_from(self, before: Logbook, action: Action) -> Bool 
         after = now.touches[index]
         if index == chosen {
           after.pose == pose
-            and after.replaced == touch.entered()
+            and after.replaced == touch.replaced + [touch.pose]
             and after.is_excluded == touch.is_excluded
         } else {
           after == touch

@@ -17,8 +17,11 @@ pub data Touch {
   replaced: List<Pose> = [],
 }
 
-// Every pose that has been entered for this touch, oldest first.
-pub spec fn Touch.entered(self) -> [Pose] { @replaced + [@pose] }
+// Whether this has every pose that had been entered for `before`, in the same order.
+spec fn Touch.extends(self, before: Touch) -> Bool {
+  @replaced.starts_with(before.replaced)
+    and (@replaced.get(before.replaced.size) else @pose) == before.pose
+}
 
 fn Touch.first_pose(self) -> Pose { @replaced.first() else @pose }
 
@@ -84,9 +87,7 @@ pub Record is Json
 
 pub spec fn Record.extends(self, before: Record) -> Bool {
   before.touches.size <= @touches.size
-    and (every index, touch in before.touches {
-      @touches[index].entered().starts_with(touch.entered())
-    })
+    and (every index, touch in before.touches { @touches[index].extends(touch) })
     and @checks.starts_with(before.checks)
 }
 
@@ -217,6 +218,28 @@ pub fn Check.is_for(self, record: Record) -> Bool {
   @of_touches == record.fitted_numbers() and @of_corrections == record.fitted_corrections()
 }
 
+// Whatever has been excluded or corrected since, a check never vouches for poses that it didn't
+// check.
+pub proof fn check_is_for_one_fit(check: Check, then: Record, now: Record, index: Size) {
+  require now.extends(then) and check.is_for(then) and check.is_for(now)
+  claim now.fitted_pose(index) == then.fitted_pose(index)
+
+  prove now.fitted_numbers().has(index + 1) == then.fitted_numbers().has(index + 1)
+
+  if index < then.touches.size {
+    was = Correction { touch: index + 1, pose: then.touches[index].pose }
+    latest = Correction { touch: index + 1, pose: now.touches[index].pose }
+    prove now.touches[index].first_pose() == then.touches[index].first_pose()
+    prove now.fitted_corrections().has(was) == then.fitted_corrections().has(was)
+    prove now.fitted_corrections().has(latest) == then.fitted_corrections().has(latest)
+  }
+}
+
+spec fn Record.fitted_pose(self, index: Size) -> Pose? {
+  touch = try @touches.get(index)
+  if touch.is_excluded { none } else { touch.pose }
+}
+
 // Rounding keeps a turn of exactly the limit from falling just short of it.
 fn are_near(a: Pose, b: Pose) -> Bool {
   pose.degrees_between(a.orientation(), b.orientation()).round_to(6) < min_check_angle
@@ -271,6 +294,14 @@ pub fn Record.fitted_numbers(self) -> List<Int> {
 
 // Returns how the touches in the fit differ from what was first entered.
 fn Record.fitted_corrections(self) -> List<Correction> {
+  claim every correction: Correction {
+    result.has(correction)
+      == (1 <= correction.touch <= @touches.size
+        and not @touches[correction.touch - 1].is_excluded
+        and correction.pose == @touches[correction.touch - 1].pose
+        and correction.pose != @touches[correction.touch - 1].first_pose())
+  }
+
   var corrections = List<Correction>()
   for index, touch in @touches {
     if not touch.is_excluded and touch.pose != touch.first_pose() {

@@ -48,13 +48,12 @@ pub fn show(edit app: App) {
     }
   }
 
-  // Only e begins a correction, which is of the selected touch, and in the user's format.
-  claim if app.mode is :correcting(index) and app.mode != old app.mode {
+  // Only e begins a correction, which is of the selected touch. With no touches, there's no table.
+  claim before App.begin_correction(asked) {
     old app.mode is :browsing
-      and (any ui.is_pressed(key, _, _) returned true { key == :char('e') })
-      and last touch_table.show returned selected
-      and index == selected
-      and app.record().is_all_in(app.format)
+      and was_pressed('e')
+      and (asked.record().touches.is_empty()
+        or (last touch_table.show returned selected and asked.selected == selected))
   }
 
   // Numbers that haven't changed aren't written.
