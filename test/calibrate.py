@@ -11,7 +11,7 @@ import tempfile
 from fractions import Fraction
 
 sys.dont_write_bytecode = True
-from terminal import ESCAPE, Wizard
+from terminal import CLEAR_LINE, ESCAPE, Wizard
 
 POINT = (600, 100, 50)
 FIELDS = ("x", "y", "z", "roll", "pitch", "yaw")
@@ -190,8 +190,27 @@ def one_in_each_other_format(path, count=1000):
         assert json.loads(printed) == xyz(saved["tip"])
 
 
+def a_correction_among_many_touches(path):
+    tip = (12, -34, 156)
+    poses = [touch(tip, [rng.randint(-60, 60) for _ in range(3)]) for _ in range(10_000)]
+    typo = [poses[0][0] + 900] + poses[0][1:]
+    touches = [{"pose": dict(zip(FIELDS, pose)), "is_excluded": False} for pose in [typo] + poses[1:]]
+    with open(path, "w") as file:
+        json.dump({"calibrations": [], "abandoned": [], "in_progress": {"touches": touches, "checks": []}}, file)
+
+    with Wizard(path) as wizard:
+        wizard.press(typed("e" + CLEAR_LINE, poses[0]), "corrected")
+        check = check_and_save(wizard, tip)
+        wizard.quit()
+
+    saved = latest_calibration(path, poses, check)["record"]["touches"]
+    assert [[each["pose"][field] for field in FIELDS] for each in saved] == poses
+    assert saved[0]["replaced"] == [{"format": "rpy", **dict(zip(FIELDS, typo))}]
+
+
 with tempfile.TemporaryDirectory() as folder:
     first_calibration(f"{folder}/tool.json")
     second_calibration_from_many_touches(f"{folder}/tool.json")
     two_more_in_one_run(f"{folder}/tool.json")
     one_in_each_other_format(f"{folder}/tool.json")
+    a_correction_among_many_touches(f"{folder}/corrected.json")

@@ -10,6 +10,7 @@ import termios
 
 ESCAPE_SEQUENCE = re.compile(rb"\x1b\[[0-9;?]*[a-zA-Z]")
 ESCAPE = "\x1b[27u"  # A lone Esc would be read as Alt with the key after it.
+CLEAR_LINE = "\x15"  # Ctrl-U
 REDRAW = "\x0c"  # Ctrl-L
 
 
