@@ -55,3 +55,14 @@ pub fn short_calibration() -> Text {
 
   start + short_record + "}]}"
 }
+
+// The last touch is 0.01 mm from the one before, from a wizard that only refused exact repeats.
+pub const near_repeat = `
+  {"calibrations": [], "abandoned": [], "in_progress": {"touches": [
+    {"stet_version": 2, "pose": {"format": "rpy", "x": 588, "y": 66, "z": 206, "roll": 180, "pitch": 0, "yaw": 0}, "is_excluded": false, "replaced": []},
+    {"stet_version": 2, "pose": {"format": "rpy", "x": 634, "y": 88, "z": 206, "roll": 180, "pitch": 0, "yaw": 90}, "is_excluded": false, "replaced": []},
+    {"stet_version": 2, "pose": {"format": "rpy", "x": 612, "y": 134, "z": 206, "roll": 180, "pitch": 0, "yaw": 180}, "is_excluded": false, "replaced": []},
+    {"stet_version": 2, "pose": {"format": "rpy", "x": 588, "y": 276, "z": 64, "roll": 90, "pitch": 0, "yaw": 0}, "is_excluded": false, "replaced": []},
+    {"stet_version": 2, "pose": {"format": "rpy", "x": 588.01, "y": 276, "z": 64, "roll": 90, "pitch": 0, "yaw": 0}, "is_excluded": false, "replaced": []}
+  ], "checks": []}, "preferences": {"format": "rpy", "tolerance": 1}}
+  `

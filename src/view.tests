@@ -1052,3 +1052,54 @@ test "a typed correction doesn't reach the next attempt, even if that has the sa
   expect wizard.press("\r\r").contains("The file had changed")
   expect storage.load("tool.json") == other.app.logbook
 }
+
+// Expects the line to be refused with the file left alone, and closes the prompt.
+fn Wizard.expect_repeat(edit self, keys: Str, of: Str) {
+  before = io.read("tool.json")
+  expect @press(keys).contains("That's the pose of {of}.") and io.read("tool.json") == before
+  _ = @press(escape)
+}
+
+test "reading the pendant twice doesn't vouch for a slipped touch" {
+  var wizard = small_wizard(:rpy)
+  screen = wizard.press(keys_to_type([
+    "588 66 206 180 0 0",
+    "634 88 206 180 0 90",
+    "612 134 206 180 0 180",
+    "588 276 64 90 0 0",
+  ]))
+
+  expect screen.contains("only touch 4 fixes one direction, so a slip in it could hide")
+  wizard.expect_repeat("a588.01 276 64 90 0 0\r", "touch 4")
+  wizard.expect_repeat("a588.1 275.9 64.1 90.9 0 0\r", "touch 4")
+  expect wizard.press("c").contains("nothing to check yet")
+
+  _ = wizard.press(keys_to_type(["588.1001 276 64 90 0 0", "588 276 64 91 0 0"]))
+  expect saved_touches().size == 6
+}
+
+test "a near repeat is refused as a correction, and after a check" {
+  var wizard = wizard_on_second_touch()
+  wizard.expect_repeat(keys_to_correct("588.05 66 206 180 0 0"), "touch 1")
+  _ = wizard.press(keys_to_correct("588.05 256 84 90 0 0") + keys_to_check)
+  expect saved_touches()[1].pose.line() == "588.05 256 84 90 0 0"
+  for key in ["a", "c"] {
+    wizard.expect_repeat("{key}444.05 66 38 180 -90 0\r", "check C1")
+  }
+}
+
+test "a coarsely rounded spelling is a repeat, up to 0.1 mm away in metres too" {
+  var wizard = small_wizard(:ur)
+  _ = wizard.press("a0.588 0.066 0.206 3.1416 0 0\r")
+  wizard.expect_repeat("a0.5881 0.066 0.206 -3.1416 0 0\r", "touch 1")
+  _ = wizard.press("a0.5882 0.066 0.206 3.1416 0 0\r")
+  expect saved_touches().size == 2
+}
+
+test "a near repeat that an older wizard took still counts" {
+  io.save("tool.json", old_files.near_repeat)
+  var wizard = small_wizard(:rpy)
+  screen = wizard.press("")
+  expect screen.contains("Z 176.00") and screen.contains("varied enough")
+  expect wizard.app.record().fitted_poses().size == 5
+}
