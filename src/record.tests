@@ -105,6 +105,80 @@ test "any pose is a repeat by its other three angles, and is new if one number d
   }
 }
 
+// How far a second reading is from the first, in ten-thousandths of a millimetre or a degree.
+const drifts = [0, 1, -100, 1000, -1000, 999, 1001, -1001]
+const turns = [0, 1, -5000, 9999, -9999, 10_000, -10_000, 10_001]
+
+type Choice = Int where 0 <= it < 8
+type Axis = Int where 0 <= it < 3
+
+// Changing one of the three angles turns the wrist by just that much. Returns none if it would be
+// out of range.
+fn read_again(first: Rpy, drift: [Int], axis: Axis, turn: Int) -> Pose? {
+  var angles: [Number; 3] = [first.roll, first.pitch, first.yaw]
+  angles[axis] += Number.units(turn)
+  :rpy(Rpy {
+    x: try pose.Coordinate.of(first.x + Number.units(drift[0])),
+    y: try pose.Coordinate.of(first.y + Number.units(drift[1])),
+    z: try pose.Coordinate.of(first.z + Number.units(drift[2])),
+    roll: half_turned(angles[0]),
+    pitch: half_turned(-angles[1]),
+    yaw: half_turned(angles[2]),
+  })
+}
+
+test "however a pose is entered, it's a repeat just when it's within 0.1 mm and under 1°" (
+  first: Rpy,
+  drift_choices: [Choice; 3],
+  axis: Axis,
+  format: Format,
+  is_excluded: Bool,
+) {
+  drift = drift_choices.map(choice => drifts[choice])
+  earlier = robot.converted(:rpy(first), format)
+  elsewhere = robot.converted(:rpy(Rpy { ..first, x: if first.x > 0 { -1 } else { 1 } }), format)
+  var touched = record_of([elsewhere, earlier]), checked = Record.new()
+  touched.set_excluded(1, is_excluded)
+  checked.add_check(earlier)
+  checked.add_touch(elsewhere)
+
+  for turn in turns {
+    again = robot.converted(read_again(first, drift, axis, turn) else return, format)
+    is_repeat = drift.all(units => units.abs() <= 1000) and turn.abs() < 10_000
+    for (before, reason) in [
+      (touched, Refusal.repeats_touch(1)),
+      (checked, Refusal.repeats_check(0)),
+    ] {
+      var added = copy before, corrected = copy before, rechecked = copy before
+      if is_repeat {
+        expect refusal_of(() => added.add_touch(again)) == reason
+        expect refusal_of(() => corrected.correct(0, again)) == reason
+        expect refusal_of(() => rechecked.add_check(again)) == reason
+      } else {
+        expect added.add_touch(again) succeeds
+        expect corrected.correct(0, again) succeeds
+        expect rechecked.add_check(again) fails :too_near(0)
+      }
+    }
+  }
+}
+
+fn refusal_of(enter: fn() fails Refusal) -> Refusal? {
+  enter() catch refusal { return refusal }
+  none
+}
+
+test "it's the whole turn that has to be under 1°, and not each angle" {
+  var record = record_of([pose.parse("0 0 0 0 0 0", :rpy)])
+  expect record.add_touch(pose.parse("0 0 0 0.7 0.7 0", :rpy)) fails :repeats_touch(0)
+  expect record.add_touch(pose.parse("0 0 0 0.71 0.71 0", :rpy)) succeeds
+
+  // A degree is 0.0174532925 radians.
+  record = record_of([pose.parse("0 0 0 0 0 0", :ur)])
+  expect record.add_touch(pose.parse("0 0 0 0.017453292 0 0", :ur)) fails :repeats_touch(0)
+  expect record.add_touch(pose.parse("0 0 0 0.017453293 0 0", :ur)) succeeds
+}
+
 test "a check has to come from a new direction" {
   var record = record_of(varied_touches())
   expect record.add_check(touch(131, 0, 0)) fails :too_near(1)
