@@ -26,6 +26,7 @@ None.
 15. After a correction, the tip and the touches' errors are what they'd be if I had typed the touch
     that way at first.
 16. A correction changes no other touch.
+17. A pose that repeats another in my attempt is never taken.
 
 ## Other rules
 - The wizard wants four touches, varied enough that 1 mm of error in the touches can move the tip by
@@ -55,10 +56,9 @@ None.
 - A touch can't be deleted.
 - A correction is for the touch that its prompt names, even if the arrows have moved the selection.
   Other numbers for the same rotation, such as -180 for 180, count as a correction.
-- The same pose can't be entered twice in one attempt, as a touch or as a check, even by other
-  angles that give the same rotation. If a file already has a touch twice, it counts twice.
-- Two rotations are the same if they're under 0.00005° apart. So the rotation vector -3.1415927 0 0
-  repeats 3.1415927 0 0, but -3.1416 0 0 doesn't repeat 3.1416 0 0.
+- A pose repeats another if their X, Y and Z each differ by at most 0.1 mm, and their rotations are
+  under 1° apart, however they're spelled. That turn is rounded to a billionth of a degree, so that
+  one of exactly 1° is new. If a file already has a touch and its repeat, both count.
 - No tip or errors are shown while 1 mm of error could move the tip by over 100 mm.
 - A touch is suspicious if leaving it out would lower the sum of squared errors by more than the
   tolerance squared, and no other touch would do clearly better. So bad touches show one at a time.

@@ -312,17 +312,34 @@ pub fn degrees_between(a: Orientation, b: Orientation) -> F64 {
   a.inverse().times(b).to_rotation_vector().length().to_degrees()
 }
 
-// Half of the smallest turn that can be typed in degrees, and far more than the floats' own error.
-const min_distinct_degrees = 0.00005
+// Two readings of a wrist that hasn't moved may differ by this many millimetres along each axis.
+const max_repeat_drift: Number = 0.1
+const min_distinct_degrees = 1.0
 
-// Whether the wrist is in the same place and turned the same way. Many angles spell one rotation,
-// such as a roll of 180° and one of -180°.
-pub fn Pose.is_same_as(self, other: Pose) -> Bool {
+// Whether the wrist is in nearly the same place, and turned nearly the same way. Many angles spell
+// one rotation, such as a roll of 180° and one of -180°.
+pub fn Pose.repeats(self, other: Pose) -> Bool {
   claim if self == other { result }
-  claim if result { @millimetres() == other.millimetres() }
+  claim if result { is_within_a_tenth(self, other) }
+  claim if is_within_a_tenth(self, other) and self != other {
+    result == (turn_between(self, other) < 1.0)
+  }
 
-  if @millimetres() != other.millimetres() { return false }
-  self == other or degrees_between(@orientation(), other.orientation()) < min_distinct_degrees
+  (here, there) = (@millimetres(), other.millimetres())
+  drifts = [here.0 - there.0, here.1 - there.1, here.2 - there.2]
+  if drifts.any(drift => drift.abs() > max_repeat_drift) { return false }
+  self == other or turn_between(self, other) < min_distinct_degrees
+}
+
+spec fn is_within_a_tenth(a: Pose, b: Pose) -> Bool {
+  (ax, ay, az) = a.millimetres()
+  (bx, by, bz) = b.millimetres()
+  -0.1 <= ax - bx <= 0.1 and -0.1 <= ay - by <= 0.1 and -0.1 <= az - bz <= 0.1
+}
+
+// Returns degrees. Rounding keeps a turn of exactly the limit from falling just short of it.
+fn turn_between(a: Pose, b: Pose) -> F64 {
+  degrees_between(a.orientation(), b.orientation()).round_to(9)
 }
 
 fn radians(angle: Degrees) -> F64 { to_float(angle).to_radians() }

@@ -1,4 +1,4 @@
-import ./robot { converted }
+import ./robot { are_same, converted }
 
 test "a pose is six numbers, with spaces or commas between them" {
   expected = Pose.rpy(Rpy { x: 500, y: -20.5, z: 300.25, roll: 180, pitch: 0, yaw: -45 })
@@ -150,7 +150,7 @@ test "kuka's A, B and C are the yaw, the pitch and the roll, with their letters 
   ] {
     typed = parse(line, :kuka)
     expect typed == :kuka(Kuka { x, y, z, a: yaw, b: pitch, c: roll })
-    expect typed.is_same_as(:rpy(pose))
+    expect are_same(typed, :rpy(pose))
   }
 }
 
@@ -174,7 +174,7 @@ test "letters are only for kuka, and are all six capitals, in order, as separate
 test "a pose is the same pose in every format, and keeps the numbers that were typed" (given: Rpy) {
   for format in Format.all {
     pose = converted(:rpy(given), format)
-    expect pose.is_same_as(:rpy(given)) and pose.format() == format
+    expect are_same(pose, :rpy(given)) and pose.format() == format
     expect parse(robot.typed(pose), format) == pose
     expect json.decode<Pose>(json.encode(pose)) == pose
   }
@@ -229,8 +229,10 @@ test "a quaternion or a rotation vector is the same pose however it's spelled" {
 
   for (format, one, other) in spellings {
     first = parse("1 2 3 {one}", format)
-    expect first.is_same_as(parse("1 2 3 {other}", format))
-    expect not first.is_same_as(parse("1 2 3.0001 {other}", format))
+    second = parse("1 2 3 {other}", format)
+    expect are_same(first, second) and first.repeats(second)
+    z: Str = if format is :abb { "3.1001" } else { "3.0001001" }
+    expect not first.repeats(parse("1 2 {z} {other}", format))
   }
 }
 

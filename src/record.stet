@@ -124,8 +124,7 @@ pub spec fn Record.is_all_in(self, format: Format) -> Bool {
 pub spec fn Record.is_blank(self) -> Bool { @touches.is_empty() and @checks.is_empty() }
 
 pub spec fn Record.holds(self, pose: Pose) -> Bool {
-  @touches.any(touch => touch.pose.is_same_as(pose))
-    or @checks.any(check => check.pose.is_same_as(pose))
+  @touches.any(touch => touch.pose.repeats(pose)) or @checks.any(check => check.pose.repeats(pose))
 }
 
 pub spec fn Record.can_take(self, pose: Pose) -> Bool {
@@ -134,8 +133,8 @@ pub spec fn Record.can_take(self, pose: Pose) -> Bool {
 
 pub spec fn Record.can_correct(self, corrected: Size, pose: Pose) -> Bool {
   @is_all_in(pose.format())
-    and (every index, touch in @touches { index == corrected or not touch.pose.is_same_as(pose) })
-    and not @checks.any(check => check.pose.is_same_as(pose))
+    and (every index, touch in @touches { index == corrected or not touch.pose.repeats(pose) })
+    and not @checks.any(check => check.pose.repeats(pose))
 }
 
 // Whether the pose is turned far enough from every touch in the fit to check it.
@@ -152,10 +151,10 @@ pub fn Record.refuse_other_format(self, format: Format) {
 // The same pose twice is one measurement, which would look like the evidence of two.
 fn Record.refuse_repeat(self, pose: Pose, except_touch: Size? = none) {
   for index, touch in @touches {
-    if except_touch != index and touch.pose.is_same_as(pose) { fail Refusal.repeats_touch(index) }
+    if except_touch != index and touch.pose.repeats(pose) { fail Refusal.repeats_touch(index) }
   }
 
-  if @checks.find_where(check => check.pose.is_same_as(pose)) is some(index) {
+  if @checks.find_where(check => check.pose.repeats(pose)) is some(index) {
     fail Refusal.repeats_check(index)
   }
 }

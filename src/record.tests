@@ -65,7 +65,7 @@ test "a pose is refused as a repeat just when the wrist has been there, whatever
   var record = Record.new(), accepted = List<Pose>()
   for entry in entries {
     angles = entry.angles.map(quarters => Number.units(quarters * 900_000))
-    z: Number = if entry.is_raised { 0.0001 } else { 0 }
+    z: Number = if entry.is_raised { 0.1001 } else { 0 }
     typed = Pose.rpy(Rpy { x: 0, y: 0, z, roll: angles[0], pitch: angles[1], yaw: angles[2] })
     is_repeat = accepted.any(earlier => place_alike(earlier, typed))
     (if entry.is_check { record.add_check(typed) } else { record.add_touch(typed) }) catch refusal {
@@ -82,11 +82,11 @@ fn half_turned(angle: Number) -> Number {
   if angle > 0 { angle - 180 } else { angle + 180 }
 }
 
-fn nudged(number: Number) -> Number {
-  if number > 0 { number - 0.0001 } else { number + 0.0001 }
+fn nudged(number: Number, step: Number) -> Number {
+  if number > 0 { number - step } else { number + step }
 }
 
-test "any pose is a repeat by its other three angles, and is new if one number differs at all" (
+test "any pose is a repeat by its other three angles, and is new if one number differs enough" (
   first: Rpy,
 ) {
   var record = record_of([Pose.rpy(first)])
@@ -94,12 +94,12 @@ test "any pose is a repeat by its other three angles, and is new if one number d
   expect record.add_touch(Pose.rpy(Rpy { ..first, roll, pitch, yaw })) fails :repeats_touch(0)
 
   for other in [
-    Pose.rpy(Rpy { ..first, x: nudged(first.x) }),
-    Pose.rpy(Rpy { ..first, y: nudged(first.y) }),
-    Pose.rpy(Rpy { ..first, z: nudged(first.z) }),
-    Pose.rpy(Rpy { ..first, roll: nudged(first.roll) }),
-    Pose.rpy(Rpy { ..first, pitch: nudged(first.pitch) }),
-    Pose.rpy(Rpy { ..first, yaw: nudged(first.yaw) }),
+    Pose.rpy(Rpy { ..first, x: nudged(first.x, 0.1001) }),
+    Pose.rpy(Rpy { ..first, y: nudged(first.y, 0.1001) }),
+    Pose.rpy(Rpy { ..first, z: nudged(first.z, 0.1001) }),
+    Pose.rpy(Rpy { ..first, roll: nudged(first.roll, 1) }),
+    Pose.rpy(Rpy { ..first, pitch: nudged(first.pitch, 1) }),
+    Pose.rpy(Rpy { ..first, yaw: nudged(first.yaw, 1) }),
   ] {
     expect record_of([Pose.rpy(first), other]) succeeds
   }
@@ -143,6 +143,8 @@ test "however a pose is entered, it's a repeat just when it's within 0.1 mm and 
   checked.add_touch(elsewhere)
 
   for turn in turns {
+    // Only degrees can spell a turn of exactly 1°. The next test has its neighbours in radians.
+    if turn.abs() == 10_000 and format.rotation is not :degrees { continue }
     again = robot.converted(read_again(first, drift, axis, turn) else return, format)
     is_repeat = drift.all(units => units.abs() <= 1000) and turn.abs() < 10_000
     for (before, reason) in [
@@ -183,7 +185,7 @@ test "a check has to come from a new direction" {
   var record = record_of(varied_touches())
   expect record.add_check(touch(131, 0, 0)) fails :too_near(1)
   expect record.add_check(touch(130.0001, 0, 0)) fails :too_near(1)
-  expect record.add_check(touch(-180, 0, 360, vec3(0.1, 0.0, 0.0))) fails :too_near(0)
+  expect record.add_check(touch(-180, 0, 360, vec3(0.1001, 0.0, 0.0))) fails :too_near(0)
   record.add_check(touch(130, 0, 0))
 
   // An excluded touch's direction is free again, but not its numbers.

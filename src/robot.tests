@@ -115,3 +115,9 @@ fn quaternion_of(given: Rpy) -> [F64; 4] {
 pub fn converted(given: Pose, format: Format) -> Pose {
   pose.parse(shown_in(format, given), format) catch _ { panic("a robot shows a valid pose") }
 }
+
+// Whether these differ only in their spelling. That's far stricter than being a repeat.
+pub fn are_same(a: Pose, b: Pose) -> Bool {
+  a.millimetres() == b.millimetres()
+    and pose.degrees_between(a.orientation(), b.orientation()) < 0.00005
+}

@@ -78,7 +78,7 @@ test "the same touches get the same suggestion in every format" (drawn: List<[Te
   for format in Format.all {
     next = suggest(poses.map(given => converted(given, format))) else panic("rpy has one")
     expect next.from == expected.from and next.turns == expected.turns
-    expect next.pose().is_same_as(expected.pose())
+    expect robot.are_same(next.pose(), expected.pose())
   }
 }
 

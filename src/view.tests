@@ -761,7 +761,8 @@ test "the widest rows are whole at 80 by 20, whatever the table has shown before
   format = each(Format.all)
   far = vec3(-8600.0, -8100.0, -8050.0)
   poses = List.filled_by(12, index => {
-    robot.slipped(varied_touches()[index % 5], far + vec3(F64(index) / 10_000.0, 0.0, 0.0))
+    slips = [0.2, -0.2, 0.0]  // These cancel, so the fit is exact.
+    robot.slipped(varied_touches()[index % 5], far + vec3(slips[index / 5], 0.0, 0.0))
   })
 
   // The earlier calibration is in another format, or has a wild typo.
@@ -833,7 +834,10 @@ test "the introduction, its example, the prompt and the refusals suit the format
   expect screen.contains("X, Y and Z in {unit},") and screen.contains(ending)
   expect screen.contains("Positions must be the wrist's, in {unit}.")
   expect screen.contains("For example: {format.example()}")
-  expect pose.parse(format.example(), format).is_same_as(pose.parse(Format.rpy.example(), :rpy))
+  expect robot.are_same(
+    pose.parse(format.example(), format),
+    pose.parse(Format.rpy.example(), :rpy),
+  )
 }
 
 test "a short tip's advice is about metres in the formats that have those" {
