@@ -1107,3 +1107,55 @@ test "a near repeat that an older wizard took still counts" {
   expect screen.contains("Z 176.00") and screen.contains("varied enough")
   expect wizard.app.record().fitted_poses().size == 5
 }
+
+const unexplained = "No one touch explains the errors: add more before you exclude any, "
+  + "or press n if the point has moved."
+
+// Returns the screen's words on one line, so that a sentence can be found wherever it wraps.
+fn unwrapped(screen: Str) -> Text { screen.replace("│", " ").words().list().join(" ") }
+
+// The first two are 10 mm out.
+const with_two_slips: List<Str> = [
+  "588 76 206 180 0 0",
+  "675 171.9 177.2 180 40 60",
+  "515.8 177.8 161.8 180 -40 -60",
+  "484.6 47.2 147.6 -140 0 -60",
+  "529.7 126.7 191.4 140 0 60",
+]
+
+test "when two bad touches get a good one blamed, I'm warned not to exclude it" {
+  var wizard = small_wizard(:rpy)
+  first = wizard.press(keys_to_type(with_two_slips))
+  expect unwrapped(first).contains("Touch 5 looks wrong. {unexplained}")
+  expect row_named(first, "5")[8..] == ["suspicious"] and not first.contains("stays in the fit")
+
+  second = wizard.press("x{up}{up}")
+  expect unwrapped(second).contains("Touch 3 looks wrong. {unexplained}")
+  expect row_named(second, "3")[8..] == ["suspicious"]
+}
+
+test "there's no such warning if leaving out one touch brings the others within the tolerance" {
+  var loose = Wizard { ..wizard_with(4), session: ui.Session.new((80, 20)) }
+  expect unwrapped(loose.press(keys_to_type(with_two_slips)))
+    .contains("Touch 1 or 2 or 5 looks wrong. It stays in the fit unless you exclude it.")
+
+  io.remove("tool.json")
+  var wizard = wizard_on_second_touch("588 265 84 90 0 0")
+  screen = wizard.press("")
+  expect screen.contains("RMS error 2.74 mm") and not screen.contains("No one touch")
+  expect screen.contains("Touch 2 looks wrong. It stays in the fit unless you exclude it.")
+}
+
+test "that warning blocks nothing, and isn't in the review or the history" {
+  var wizard = small_wizard(:rpy)
+  slips = [5.0, -5.0].map(mm => touch(170, 0, 170, vec3(mm, 0.0, 0.0)))
+  expect unwrapped(wizard.press(keys_to_add(slips) + keys_to_touch_and_check()))
+    .contains(unexplained)
+  for key in ["s", "y"] {
+    screen = wizard.press(key)
+    expect screen.contains("Touch 1 or 2 looks wrong, and is in the fit.")
+    expect not screen.contains("No one touch")
+  }
+
+  expect storage.load("tool.json").calibrations.size == 1
+}
