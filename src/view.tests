@@ -1159,3 +1159,38 @@ test "that warning blocks nothing, and isn't in the review or the history" {
 
   expect storage.load("tool.json").calibrations.size == 1
 }
+
+// Each touch's direction, and how far it slips in tenths of a millimetre.
+type Slips = List<(robot.Angles, [i8; 3])> where 1 <= it.size <= 4
+
+test "I'm warned just when a touch is suspicious, and no one exclusion would mend the fit" (
+  slips: Slips,
+  excludes_last: Bool,
+) {
+  var book = Logbook.new()
+  for pose in varied_touches() { book.apply(:add_touch(pose)) }
+  for (angles, steps) in slips {
+    slip = vec3(F64(steps[0]), F64(steps[1]), F64(steps[2])) / 10.0
+    book.apply(
+      :add_touch(touch(angles.roll, angles.pitch, angles.yaw, slip))
+    ) catch record.Refusal(_) {}
+  }
+
+  book.apply(:set_excluded(book.in_progress.touches.size - 1, excludes_last))
+  poses = book.in_progress.fitted_poses()
+  var least = F64.infinity()
+  for index in 0..poses.size {
+    others = fit.solve(poses[..index] + poses[index + 1..]) else panic("three are varied")
+    least = min(least, others.rms_error)
+  }
+
+  for mm in [least - 0.001, least + 0.001, least / 2.0, least * 2.0] {
+    tolerance = Tolerance.of(robot.rounded(mm)) else continue
+    var wizard = Wizard { app: App("tool.json", Preferences { tolerance }, book) }
+    screen = unwrapped(wizard.press(""))
+    has_suspect = not book.in_progress.suspicious_numbers(tolerance).is_empty()
+    is_mended = least <= pose.to_float(tolerance) + 9e-7
+    expect screen.contains(unexplained) == (has_suspect and not is_mended)
+    expect screen.contains("in the fit unless you exclude") == (has_suspect and is_mended)
+  }
+}
