@@ -1,7 +1,8 @@
 # Notes
 
 ## Open questions
-None.
+- What's "the others' own fit" if leaving a touch out leaves the tip undetermined? For the warning
+  that no one touch explains the errors, the wizard takes the least RMS error that any tip gives them.
 
 ## Rules that must always hold
 1. Poses that leave the offset undetermined, or are too alike to trust, never give me a saved
@@ -61,7 +62,10 @@ None.
   one of exactly 1° is new. If a file already has a touch and its repeat, both count.
 - No tip or errors are shown while 1 mm of error could move the tip by over 100 mm.
 - A touch is suspicious if leaving it out would lower the sum of squared errors by more than the
-  tolerance squared, and no other touch would do clearly better. So bad touches show one at a time.
+  tolerance squared, and no other touch would do clearly better.
+- If a touch is suspicious, and the others' own fit would have an RMS error over the tolerance
+  whichever one touch is left out, the advice is to add more before excluding any. That warning blocks
+  nothing, and isn't in the review or the history.
 - A checking touch has to be turned at least 10° from every touch in the fit.
 - Only the latest check counts, and only while the fit has the touches that it was made for. Failed
   checks stay in the record, and the review says how many checks came before the last.

@@ -16,6 +16,13 @@ import ./symmetric
 // and the rounding of the typed angles could be all that determines it.
 const min_information = 1e-4
 
+// This little is just the floats' own error, where there's really none.
+const no_information = 1e-9
+
+// The floats can make an error of exactly the tolerance a hair larger. This many millimetres allows
+// for that, and leaves room for them to err the other way within a millionth.
+const allowance = 9e-7
+
 // How varied some poses' rotations are. Their positions play no part in that.
 pub data Spread { mean: Matrix, information: Matrix }
 
@@ -45,25 +52,32 @@ pub fn solve(poses: [Pose]) -> Fit? {
   spread = spread_of(poses)
   pairs = symmetric.eigenpairs(spread.information)
   if pairs[0].value < min_information { return none }
+  (tip, point, rms_error) = solve_along(pairs, spread.mean, poses)
+  Fit { tip, point, error_gain: 1.0 / pairs[0].value.sqrt(), rms_error }
+}
 
+// Returns the least RMS error that any tip gives these poses, even if they leave it undetermined.
+pub fn least_rms_error(poses: [Pose]) -> F64 {
+  spread = spread_of(poses)
+  pairs = symmetric.eigenpairs(spread.information).filter(pair => pair.value > no_information)
+  (_, _, rms_error) = solve_along(pairs, spread.mean, poses)
+  rms_error
+}
+
+// Returns the best tip along these directions of the information, its point and its RMS error.
+fn solve_along(pairs: [symmetric.Eigenpair], mean: Matrix, poses: [Pose]) -> (Vector, Vector, F64) {
   center = vector_sum(poses.map(pose => pose.position())) / F64(poses.size)
-  pulls = poses.map(pose => {
-    (pose.rotation() - spread.mean).transpose().apply(center - pose.position())
-  })
-
+  pulls = poses.map(pose => (pose.rotation() - mean).transpose().apply(center - pose.position()))
   tip = symmetric.solve(pairs, vector_sum(pulls))
-  point = center + spread.mean.apply(tip)
+  point = center + mean.apply(tip)
   squared_errors = poses.sum(pose => (pose.locate(tip) - point).length_squared())
-  Fit {
-    tip,
-    point,
-    error_gain: 1.0 / pairs[0].value.sqrt(),
-    rms_error: (squared_errors / F64(poses.size)).sqrt(),
-  }
+  (tip, point, (squared_errors / F64(poses.size)).sqrt())
 }
 
 // Returns how far from the fixed point this pose puts the tip.
 pub fn Fit.error_at(self, pose: Pose) -> F64 { (pose.locate(@tip) - @point).length() }
+
+pub fn is_within(error: F64, tolerance: F64) -> Bool { error <= tolerance + allowance }
 
 // Returns the index of a pose without which the error gain would be above the limit.
 pub fn find_indispensable(poses: [Pose], max_gain: F64) -> Size? {

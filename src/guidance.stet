@@ -3,10 +3,12 @@ import extra/term_ui as ui
 import ./fit { Fit }
 import ./formats { Format }
 import ./logbook { Logbook }
+import ./pose
 import ./record { Record, Tolerance }
 import ./report
 import ./styles
 import ./suggestion
+import ./suspects
 import ./verdict { Verdict, max_error_gain, min_touches, too_short_reason }
 import ./wording { decimal, exact, hundredths, xyz }
 
@@ -48,10 +50,14 @@ pub fn show(record: Record, tolerance: Tolerance, format: Format) {
 fn suspicion(record: Record, tolerance: Tolerance) {
   numbers = record.suspicious_numbers(tolerance)
   if numbers.is_empty() { return }
-  ui.text(
-    "Touch {wording.either(numbers)} looks wrong. It stays in the fit unless you exclude it.",
-    style: styles.caution,
-  )
+  is_explained = suspects.can_one_explain_errors(record.fitted_poses(), pose.to_float(tolerance))
+  advice: Str = if is_explained {
+    "It stays in the fit unless you exclude it."
+  } else {
+    "No one touch explains the errors: add more before you exclude any, or press n if the point has moved."
+  }
+
+  ui.text("Touch {wording.either(numbers)} looks wrong. {advice}", style: styles.caution)
 }
 
 fn tip_summary(found: Fit?, state: Verdict, format: Format) {

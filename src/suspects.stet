@@ -20,6 +20,16 @@ pub fn find(poses: [Pose], tolerance: F64) -> List<Bool> {
   drops.map(drop => drop > noise and drop >= largest - noise)
 }
 
+// Whether leaving out some one pose would give the others an RMS error within the tolerance. The
+// poses must have a fit.
+pub fn can_one_explain_errors(poses: [Pose], tolerance: F64) -> Bool {
+  drops = drops_without_each(poses) else panic("the poses have a fit")
+  worst = drops.find_max_by(drop => drop) else panic("a fit has touches")
+
+  // Subtracting a wild typo's drop would leave too few digits, so the others are fitted again.
+  fit.is_within(fit.least_rms_error(poses[..worst] + poses[worst + 1..]), tolerance)
+}
+
 // Returns how far the sum of squared errors would fall without each pose, or none if there's no
 // fit. For a touch with the error e and the leverage H, that's eᵀ(I - H)⁻¹e, so nothing is fitted
 // again.

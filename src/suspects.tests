@@ -96,3 +96,31 @@ test "nothing is suspicious until there's a fit" {
   expect find([], 1.0).is_empty()
   expect find([touch(0, 0, 0), touch(0, 0, 0, vec3(50.0, 0.0, 0.0))], 1.0) == [false, false]
 }
+
+test "one touch explains the errors even if the others leave the tip undetermined" {
+  twists: List<Pose> = [touch(0, 0, 0), touch(0, 0, 90), touch(0, 0, 180)]
+  var poses = twists + [touch(90, 0, 0, vec3(20.0, 0.0, 0.0))]
+  expect find(poses, 1.0)[3] and can_one_explain_errors(poses, 1.0)
+
+  // No tip can take up a slip along the twists' axis. This one leaves an RMS error of √18 mm.
+  poses[0] = slipped(poses[0], vec3(0.0, 0.0, 9.0))
+  expect can_one_explain_errors(poses, 4.25) and not can_one_explain_errors(poses, 4.24)
+}
+
+test "one wild typo explains the errors, at the tightest tolerance" {
+  culprit = each(0..5)
+  var poses = varied_touches()
+  poses[culprit] = slipped(poses[culprit], vec3(900_000.0, 0.0, 0.0))
+  expect can_one_explain_errors(poses, 0.0001)
+}
+
+test "others whose RMS error is exactly the tolerance are within it" {
+  // Quarter turns keep the poses exact.
+  turns = [touch(180, 0, 0), touch(90, 0, 0), touch(180, 90, 0), touch(180, 0, 90)]
+  mm = each(0.1, 0.3, 1.0)
+  shaky = turns.flat_map(pose => [mm, -mm].map(slip => slipped(pose, vec3(slip, 0.0, 0.0))))
+  poses = shaky + [touch(0, 0, 0, vec3(30.0, 0.0, 0.0))]
+  for ordered in [poses, poses.reversed()] {
+    expect can_one_explain_errors(ordered, mm) and not can_one_explain_errors(ordered, mm - 0.0001)
+  }
+}
