@@ -353,3 +353,27 @@ test "two wizards that correct different touches at once don't lose either" with
       == ["588 66 206 0 0 180.1", "588 256 84 0 0 90.2"]
   })
 }
+
+test "n by accident, n for no, and then s and y save the attempt" with scenarios {
+  with_wizard(() => {
+    wizard = start()
+    touches = "a588 66 206 180 0 0\ra588 256 84 90 0 0\ra756 66 62 180 90 0\ra634 88 206 180 0 90\r"
+    press(wizard, "{touches}c444 66 38 180 -90 0\r", "The check passed")
+    press(wizard, "nnsy", "Saved calibration 1 of 1")
+    expect_printed("", "12.0000 -34.0000 156.0000")
+
+    press(wizard, "\x1b", "a add")
+    press(wizard, "a588 66 206 180 0 0\r", "You have 1")
+    press(wizard, "ny", "You have 0")
+    expect saved().abandoned.map(attempt => attempt.touches.size) == [1]
+  })
+}
+
+test "Ctrl-C quits at the question about starting again" with scenarios {
+  with_wizard(() => {
+    wizard = start()
+    press(wizard, "a588 66 206 180 0 0\rn", "Start again")
+    wizard.type_text("\x03")
+    expect wizard.wait_for_exit(1s) == 130
+  })
+}

@@ -1194,3 +1194,12 @@ test "I'm warned just when a touch is suspicious, and no one exclusion would men
     expect screen.contains("in the fit unless you exclude") == (has_suspect and is_mended)
   }
 }
+
+test "a letter closes the question about starting again, and does nothing else" {
+  var wizard = wizard_on_second_touch()
+  (screen, contents) = (wizard.press(keys_to_check + up), io.read("tool.json"))
+  for keys in ["nxy", "nq", "nYy"] {
+    expect wizard.press(keys) == screen and io.read("tool.json") == contents
+    expect not wizard.session.has_quit()
+  }
+}
