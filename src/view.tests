@@ -1203,3 +1203,34 @@ test "a letter closes the question about starting again, and does nothing else" 
     expect not wizard.session.has_quit()
   }
 }
+
+// Of the letters, these leave out those that open another prompt or screen. Alt-n is also what a
+// quick Esc and n are read as.
+const letters: List<Str> = ["n", "y", "N", "Y", "x", "j", "k", "g", "é", "н", "\x1bn", "\x1by"]
+const other_keys: List<Str> = [up, down, "1", " ", "\r", "\t", clear_line]
+
+test "an attempt is abandoned just by a y that's the first letter after the n that asked" (
+  choices: [u8; 6],
+) {
+  var wizard = small_wizard(:rpy), is_asking = true
+  _ = wizard.press("a1 2 3 4 5 6\rn")
+  keys: List<Str> = letters + other_keys + [escape]
+  for key in choices.map(choice => keys[choice % keys.size]) + ["y"] {
+    screen = wizard.press(key)
+    is_confirmed = is_asking and key == "y"
+    expect storage.load("tool.json").abandoned.is_empty() != is_confirmed
+    if is_confirmed { return }
+    if not other_keys.has(key) { is_asking = not is_asking and key == "n" }
+    expect screen.contains("Start again") == is_asking
+  }
+}
+
+test "every letter but y leaves the question as Esc does" {
+  var wizard = wizard_on_second_touch()
+  _ = wizard.press(keys_to_check + up + up)
+  (screen, contents) = (wizard.press("n{escape}"), io.read("tool.json"))
+  for letter in "abcdefghijklmnopqrstuvwxzABCDEFGHIJKLMNOPQRSTUVWXYZßÑ否".chars {
+    expect wizard.press("n{letter}") == screen and wizard.highlighted_row() == "3"
+    expect io.read("tool.json") == contents and not wizard.session.has_quit()
+  }
+}
