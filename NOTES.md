@@ -28,6 +28,7 @@
     that way at first.
 16. A correction changes no other touch.
 17. A pose that repeats another in my attempt is never taken.
+18. An attempt is only abandoned by y, with no other letter pressed since the n that asked.
 
 ## Other rules
 - The wizard wants four touches, varied enough that 1 mm of error in the touches can move the tip by
@@ -54,6 +55,8 @@
   uses the stored one.
 - An older wizard could leave a check in an attempt with no touches. That fixes the format as a touch
   would, and n puts it away.
+- At n's question, a letter is one of any alphabet, with Alt too, so Y and Alt-y close it. Keys with
+  Ctrl, pastes, digits and arrows leave it open.
 - A touch can't be deleted.
 - A correction is for the touch that its prompt names, even if the arrows have moved the selection.
   Other numbers for the same rotation, such as -180 for 180, count as a correction.

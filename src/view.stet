@@ -1,5 +1,7 @@
 // What the screen shows, and what each key does.
+import unicode
 import extra/term_ui as ui
+import extra/tui
 import ./app { App }
 import ./calibration { Calibration }
 import ./guidance
@@ -40,6 +42,13 @@ pub fn show(edit app: App) {
       :start_over => old app.mode is :confirming_restart and was_pressed('y')
     }
   }
+
+  // Only n asks whether to start again, and the question doesn't outlast another letter.
+  claim if app.mode is :confirming_restart {
+    old app.mode is :confirming_restart or ui.is_pressed(:char('n')) returned true
+  }
+
+  claim if is_letter_but_y returned true { app.mode is :browsing }
 
   // x only acts on a touch that exists, and puts an excluded one back.
   claim before storage.commit(_, seen, action, _) {
@@ -186,6 +195,19 @@ fn restart_question(edit app: App) {
   ui.text("Start again with no touches? These stay in the file as abandoned.", style: styles.prompt)
   if ui.is_pressed(:char('y'), help: "start again") { app.restart() }
   if ui.is_pressed(:escape, help: "keep going") { app.switch_to(:browsing) }
+
+  // This comes before the table, so that the letter does nothing else.
+  ui.intercept_keys(event => {
+    if not is_letter_but_y(event) { return false }
+    app.switch_to(:browsing)
+    true
+  })
+}
+
+// A key with Ctrl isn't a letter, so that Ctrl-C, Ctrl-L and Ctrl-Z still work.
+fn is_letter_but_y(event: tui.Event) -> Bool {
+  :key(:char(typed), mods) = event else return false
+  unicode.is_letter(typed) and not mods.has_ctrl and event is not :key(:char('y'), :plain)
 }
 
 fn review(edit app: App, proposed: Calibration) {
