@@ -1234,3 +1234,60 @@ test "every letter but y leaves the question as Esc does" {
     expect io.read("tool.json") == contents and not wizard.session.has_quit()
   }
 }
+
+const four_touches: List<Str> = [
+  "588 66 206 180 0 0",
+  "588 256 84 90 0 0",
+  "756 66 62 180 90 0",
+  "634 88 206 180 0 90",
+]
+
+// The four touches are made this many times, 0.2 mm apart in X, and then all again 3 mm higher.
+fn touches_of_moved_point(rounds: Size) -> List<Pose> {
+  var poses = List<Pose>()
+  for z in [0.0, 3.0] {
+    for round in 0..rounds {
+      slip = vec3(F64(round) * 0.2, 0.0, z)
+      poses += four_touches.map(line => robot.slipped(pose.parse(line, :rpy), slip))
+    }
+  }
+
+  poses
+}
+
+test "with 32 suspicious touches, the selected row, the tip and the RMS error stay in view" {
+  var wizard = small_wizard(:rpy)
+  checked = wizard.press(keys_to_add(touches_of_moved_point(4)) + keys_to_check)
+  for keys in [up.repeat(3), "e", "{clear_line}1 2 3\r"] {
+    screen = wizard.press(keys)
+    expect wizard.highlighted_row() == "30"
+    expect screen.contains(true_tip) and screen.contains("RMS error 1.52 mm")
+  }
+
+  refused = wizard.press("")
+  expect refused.contains("Correct touch 30: 1 2 3") and refused.contains("This line has 3.")
+  for screen in [checked, refused] {
+    expect unwrapped(screen).contains("32 touches look wrong. {unexplained}")
+    expect screen.contains("missed by 1.53 mm")
+  }
+}
+
+test "up to five suspicious touches are named and more are counted, in the review and history too" {
+  (count, opening, advice, caution): (Size, Str, Str, Str) = each(
+    (5, "Touch 1 or 2 or 3 or 4 or 5 looks", "It stays in the fit unless you exclude it.", "is"),
+    (6, "6 touches look", "They stay in the fit unless you exclude them.", "are"),
+  )
+
+  // These lie on a ring around the point, so that they're equally wrong.
+  ring = List.filled_by(count, index => {
+    angle = (360.0 * F64(index) / F64(count)).to_radians()
+    touch(170, 0, 170, vec3(angle.cos(), angle.sin(), 0.0) * 1.2)
+  })
+
+  var wizard = small_wizard(:rpy)
+  screen = wizard.press(keys_to_add(ring) + keys_to_touch_and_check())
+  expect unwrapped(screen).contains("{opening} wrong. {advice}")
+  for key in ["s", "y"] {
+    expect wizard.press(key).contains("{opening} wrong, and {caution} in the fit.")
+  }
+}
