@@ -1291,3 +1291,79 @@ test "up to five suspicious touches are named and more are counted, in the revie
     expect wizard.press(key).contains("{opening} wrong, and {caution} in the fit.")
   }
 }
+
+type Rounds = Int where 1 <= it <= 6
+type Spare = Int where 0 <= it <= 6
+type WordSize = Int where 1 <= it <= 1500
+
+test "from 80 by 20 up, no advice or refusal hides the selected row, the tip or the RMS line" (
+  rounds: Rounds,
+  typo: Rpy?,
+  is_checked: Bool,
+  format: Format,
+  spare: (Spare, Spare),
+  word_size: WordSize,
+  choice: u8,
+) {
+  set_time_limit(120s)
+  var book = Logbook.new(), poses = touches_of_moved_point(rounds)
+  if typo is some(numbers) and not poses.any(pose => pose.repeats(:rpy(numbers))) {
+    poses.push(:rpy(numbers))
+  }
+
+  for pose in poses { book.apply(:add_touch(robot.converted(pose, format))) }
+  if is_checked {
+    book.apply(:add_check(robot.converted(good_check(), format))) catch record.Refusal(_) {}
+  }
+
+  found = book.in_progress.fit() else panic("the touches are varied")
+  var wizard = Wizard {
+    app: App("tool.json", Preferences { format }, book),
+    session: ui.Session.new((80 + spare.0, 20 + spare.1)),
+  }
+
+  wizard.app.selected = choice % poses.size
+  number = wizard.app.selected + 1
+  steps: List<(Text, Text)> = [
+    ("", "q quit"),
+    ("n", "Start again"),
+    (escape, "q quit"),
+    ("s", "Nothing can be saved"),
+    ("e", "Correct touch {number}:"),
+    ("\x1b[200~{"?".repeat(word_size)}\x1b[201~\r", "\n\""),
+  ]
+
+  for (keys, shown) in steps {
+    screen = wizard.press(keys)
+    expect wizard.highlighted_row() == "{number}" and screen.contains(shown)
+    expect screen.contains(wording.xyz(found.tip))
+    expect screen.contains("RMS error {wording.hundredths(found.rms_error)} mm.")
+    expect unwrapped(screen).contains("mm (limit 2).")
+  }
+}
+
+test "as a refusal grows, the suggestion gives way first, and the suspicious touches last" {
+  var wizard = small_wizard(:rpy)
+  _ = wizard.press(keys_to_add(touches_of_moved_point(4)) + keys_to_check + "a")
+  advice: List<Str> = [
+    "32 touches", "has moved.", "missed by", "Improve the", "Try roll", "From touch",
+  ]
+  for rows in 1..=6 {
+    screen = wizard.press("{clear_line}{"o".repeat(80 * rows - 40)} 2 3 4 5 6\r")
+    expect advice.filter(line => screen.contains(line)) == advice[..7 - rows]
+    expect screen.contains("isn't a number.") and screen.contains("Touch 33:")
+    expect wizard.highlighted_row() == "C1"
+  }
+}
+
+test "a long reason for a failed save doesn't hide the review's selected row or its tip" {
+  _ = wizard_with_old_short_calibration()
+  var wizard = small_wizard(:rpy)
+  _ = wizard.press(keys_with_suspect() + "c{typed(touch(150, 20, 100))}\r")
+  name = "{"long".repeat(200)}.json"
+  wizard.app = App("./{name}", Preferences {}, wizard.app.logbook)
+  Fs.denied = [name]
+  screen = wizard.press("sy")
+  expect screen.contains("may not have been saved") and wizard.highlighted_row() == "1"
+  expect row_named(screen, "This").size == 8
+}
