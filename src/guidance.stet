@@ -50,14 +50,19 @@ pub fn show(record: Record, tolerance: Tolerance, format: Format) {
 fn suspicion(record: Record, tolerance: Tolerance) {
   numbers = record.suspicious_numbers(tolerance)
   if numbers.is_empty() { return }
-  is_explained = suspects.can_one_explain_errors(record.fitted_poses(), pose.to_float(tolerance))
-  advice: Str = if is_explained {
-    "It stays in the fit unless you exclude it."
+  advice = if suspects.can_one_explain_errors(record.fitted_poses(), pose.to_float(tolerance)) {
+    wording.look_wrong(
+      numbers,
+      ". It stays in the fit unless you exclude it.",
+      ". They stay in the fit unless you exclude them.",
+    )
   } else {
-    "No one touch explains the errors: add more before you exclude any, or press n if the point has moved."
+    warning = ". No one touch explains the errors: add more before you exclude any, "
+      + "or press n if the point has moved."
+    wording.look_wrong(numbers, warning, warning)
   }
 
-  ui.text("Touch {wording.either(numbers)} looks wrong. {advice}", style: styles.caution)
+  ui.text(advice, style: styles.caution)
 }
 
 fn tip_summary(found: Fit?, state: Verdict, format: Format) {

@@ -73,7 +73,7 @@ fn cautions(shown: Calibration) {
   suspicious = shown.record.suspicious_numbers(shown.tolerance)
   if not suspicious.is_empty() {
     ui.text(
-      "Touch {wording.either(suspicious)} looks wrong, and is in the fit.",
+      wording.look_wrong(suspicious, ", and is in the fit.", ", and are in the fit."),
       style: styles.caution,
     )
   }

@@ -648,7 +648,8 @@ test "the warning of a short tip is whole at 80 by 20, however many touches look
   }
 
   screen = wizard.press(each("", "c", "s", "n", "a1\r"))
-  expect screen.contains("(not to be trusted yet)") and screen.contains("Touch 1 or 2 or ")
+  expect screen.contains("(not to be trusted yet)")
+  expect screen.contains("{book.in_progress.suspicious_numbers(1).size} touches look wrong")
   expect screen.contains("│ The tip is under 5 mm from the wrist.")
   expect screen.contains("│ Positions must be the wrist's, in millimetres.")
   expect wizard.app.warning.lines().all(line => screen.contains("\n{line}"))
