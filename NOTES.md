@@ -45,7 +45,7 @@
 - A tip of exactly 5 mm is long enough. So that the solver's floats can't refuse it, the limit
   allows for 0.0000000005 mm of their error. Rounding can leave a saved tip just under 5 mm.
 - While the tip is too short, that's the only reason given for refusing c or s, and there's no
-  suggestion or advice about alike poses. A very long list of suspicious touches is cut short.
+  suggestion or advice about alike poses.
 - Whether a saved tip is too short is judged by fitting its touches again, for `--print` too.
 - A short saved tip is marked on its own page of the history, with advice in its own units, and on
   the first screen while it's in use, with advice in mine. It isn't marked as a Previous row.
@@ -79,6 +79,9 @@
 - Suggestions are turns of 40° and 60° from the most central touch, and ignore the robot's reach.
   They stop once all 14 have been used. In every format, they're chosen from the touches' roll, pitch
   and yaw to four places, and are whole degrees of those.
+- At 80×20 or more, the selected row, the tip and the RMS line stay in view. If room runs out, the
+  advice is cut from its end, where the suggestion is. A refusal is cut at six rows, plus one for each
+  row that the window has over 20.
 - In a window under 80×20, the top line warns that things may be hidden. The keys still work.
 - An action that can't be written to the file isn't done. If another program has changed the file,
   the wizard shows what it holds now, and the action has to be repeated. A typed check is dropped

@@ -1,5 +1,6 @@
 // The panels that say what the touches have found, and what to do next.
 import extra/term_ui as ui
+import extra/tui { Run, Style }
 import ./fit { Fit }
 import ./formats { Format }
 import ./logbook { Logbook }
@@ -30,27 +31,48 @@ pub fn introduction(logbook: Logbook, format: Format) {
   })
 }
 
-pub fn show(record: Record, tolerance: Tolerance, format: Format) {
-  state = verdict.judge(record, tolerance)
-  ui.panel(
-    "Tip offset from the wrist",
-    padding: (1, 0),
-    () => tip_summary(record.fit(), state, format),
-  )
+// A panel's border takes two rows, and with its padding four columns.
+const border_rows = 2
+const border_columns = 4
 
-  // A long list of suspicious touches mustn't squeeze out the warning above.
-  height: ui.Length = if state is :too_short { :at_most(5) } else { :auto }
-  ui.panel("Next", height: height, padding: (1, 0), () => {
-    suspicion(record, tolerance)
-    next_step(record, tolerance, state)
-    if state is not (:check_passed(_) | :too_short) { direction(record, format) }
+// The tip's panel is always whole. The advice gets the rest of the rows, and is cut from its end.
+pub fn show(record: Record, tolerance: Tolerance, format: Format, columns: Size, rows: Int) {
+  state = verdict.judge(record, tolerance)
+  summary = stacked(tip_summary(record.fit(), state, format))
+  summary_rows = tui.wrap(summary, max(columns - border_columns, 0)).size + border_rows
+  ui.panel("Tip offset from the wrist", padding: (1, 0), () => ui.styled_text(summary))
+
+  room = rows - summary_rows
+  if room <= border_rows { return }
+  ui.panel("Next", height: :at_most(room), padding: (1, 0), () => {
+    ui.styled_text(stacked(advice(record, tolerance, state, format)))
   })
 }
 
-fn suspicion(record: Record, tolerance: Tolerance) {
+fn paragraph(text: Str, style: Style = styles.plain) -> Run { Run { text, style } }
+
+// Makes one text of them, in which each starts a new row.
+fn stacked(take paragraphs: List<Run>) -> List<Run> {
+  for index in 1..paragraphs.size { paragraphs[index - 1].text.add("\n") }
+  paragraphs
+}
+
+// What matters most comes first.
+fn advice(record: Record, tolerance: Tolerance, state: Verdict, format: Format) -> List<Run> {
+  var paragraphs = List<Run>()
+  if suspicion(record, tolerance) is some(text) { paragraphs.push(paragraph(text, styles.caution)) }
+  paragraphs.push(next_step(record, tolerance, state))
+  if state is not (:check_passed(_) | :too_short) and direction(record, format) is some(text) {
+    paragraphs.push(paragraph(text, styles.hint))
+  }
+
+  paragraphs
+}
+
+fn suspicion(record: Record, tolerance: Tolerance) -> Text? {
   numbers = record.suspicious_numbers(tolerance)
-  if numbers.is_empty() { return }
-  advice = if suspects.can_one_explain_errors(record.fitted_poses(), pose.to_float(tolerance)) {
+  if numbers.is_empty() { return none }
+  if suspects.can_one_explain_errors(record.fitted_poses(), pose.to_float(tolerance)) {
     wording.look_wrong(
       numbers,
       ". It stays in the fit unless you exclude it.",
@@ -61,55 +83,59 @@ fn suspicion(record: Record, tolerance: Tolerance) {
       + "or press n if the point has moved."
     wording.look_wrong(numbers, warning, warning)
   }
-
-  ui.text(advice, style: styles.caution)
 }
 
-fn tip_summary(found: Fit?, state: Verdict, format: Format) {
-  fit = found else return ui.label("Not determined yet.", style: styles.muted)
-  if not state.is_trusted() {
-    ui.label("{xyz(fit.tip)} mm  (not to be trusted yet)", style: styles.muted)
+fn tip_summary(found: Fit?, state: Verdict, format: Format) -> List<Run> {
+  fit = found else return [paragraph("Not determined yet.", styles.muted)]
+  tip = if state.is_trusted() {
+    paragraph("{xyz(fit.tip)} mm", styles.strong)
   } else {
-    ui.label("{xyz(fit.tip)} mm", style: styles.strong)
+    paragraph("{xyz(fit.tip)} mm  (not to be trusted yet)", styles.muted)
   }
 
-  if state is :too_short { ui.text(too_short_reason(format), style: styles.bad) }
-  ui.text(
+  errors = paragraph(
     "RMS error {hundredths(fit.rms_error)} mm. "
       + "An error of 1 mm can move the tip {hundredths(fit.error_gain)} mm (limit {max_error_gain})."
   )
+
+  if state is :too_short {
+    return [tip, paragraph(too_short_reason(format), styles.bad), errors]
+  }
+
+  [tip, errors]
 }
 
-fn next_step(record: Record, tolerance: Tolerance, state: Verdict) {
+fn next_step(record: Record, tolerance: Tolerance, state: Verdict) -> Run {
   match state {
-    :too_short => ui.text("Exclude any wrong touches with x, or press n to start again.")
-    :too_few => ui.text(
+    :too_short => paragraph("Exclude any wrong touches with x, or press n to start again.")
+    :too_few => paragraph(
       "Touch the tip to one fixed point, and press a to type the wrist's pose.\n"
         + "You have {record.fitted_poses().size} of at least {min_touches} touches."
     )
-    :undetermined => ui.text(
+    :undetermined => paragraph(
       "Too alike: with turns about one axis at most, the tip is undetermined.",
       style: styles.caution,
     )
-    :too_alike => ui.text(
+    :too_alike => paragraph(
       "Too alike to trust, however small the errors look. Add a different touch.",
       style: styles.caution,
     )
-    :rests_on(number) => ui.text(
+    :rests_on(number) => paragraph(
       "Too alike: only touch {number} fixes one direction, so a slip in it could hide.",
       style: styles.caution,
     )
-    :needs_check if record.checks.is_empty() => ui.text(
+    :needs_check if record.checks.is_empty() => paragraph(
       "The poses are varied enough. Press c to check with one more touch.",
       style: styles.good,
     )
-    :needs_check => ui.text("The fit has changed since the last check. Press c to check it again.")
-    :check_failed(error) => ui.text(
+    :needs_check =>
+      paragraph("The fit has changed since the last check. Press c to check it again.")
+    :check_failed(error) => paragraph(
       "The check missed by {hundredths(error)} mm, which is over the limit of {exact(tolerance)} mm.\n"
         + "Improve the touches, or press c to check again.",
       style: styles.bad,
     )
-    :check_passed(error) => ui.text(
+    :check_passed(error) => paragraph(
       "The check passed: it landed {hundredths(error)} mm from the point (limit {exact(tolerance)} mm).\n"
         + "Press s to review the calibration and save it.",
       style: styles.good,
@@ -117,12 +143,9 @@ fn next_step(record: Record, tolerance: Tolerance, state: Verdict) {
   }
 }
 
-fn direction(record: Record, format: Format) {
-  next = suggestion.suggest(record.fitted_poses()) else return
+fn direction(record: Record, format: Format) -> Text? {
+  next = try suggestion.suggest(record.fitted_poses())
   turns = next.turns.map(turn => "{turn.degrees}° about base {turn.axis.title}").join(", then ")
-  ui.text(
-    "Try {next.spelled_in(format)}.\n"
-      + "From touch {record.fitted_numbers()[next.from]}, that's a turn of {turns}.",
-    style: styles.hint,
-  )
+  "Try {next.spelled_in(format)}.\n"
+    + "From touch {record.fitted_numbers()[next.from]}, that's a turn of {turns}."
 }

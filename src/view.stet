@@ -17,6 +17,10 @@ import ./wording { exact }
 const min_columns = 80
 const min_rows = 20
 
+// A warning can quote text of any length. It leaves this many rows for the heading, the table, the
+// tip's panel at its tallest, a prompt and the keys.
+const reserved_rows = 14
+
 spec fn was_pressed(letter: Char) -> Bool {
   last ui.is_pressed(key, _, _) returned true and key == :char(letter)
 }
@@ -112,7 +116,10 @@ pub fn show(edit app: App) {
   ui.with_size((columns, rows) => {
     heading(app, columns, rows)
     screen(edit app)
-    ui.text(app.warning, style: styles.bad)
+    ui.column(height: :at_most(max(rows, min_rows) - reserved_rows), () => {
+      ui.text(app.warning, style: styles.bad)
+    })
+
     ui.key_help()
   })
 }
@@ -161,12 +168,15 @@ fn screen(edit app: App) {
 fn touches(edit app: App) {
   // Another wizard may have begun the attempt, in its own format.
   format = app.record().format() else app.format
-  ui.panel("Touches ({format.units()})", height: :fill, () => {
-    if app.record().touches.is_empty() { return guidance.introduction(app.logbook, app.format) }
-    app.selected = touch_table.show(app.record(), app.tolerance, app.selected)
-  })
+  ui.with_size((columns, rows) => {
+    ui.panel("Touches ({format.units()})", height: :fill, () => {
+      if app.record().touches.is_empty() { return guidance.introduction(app.logbook, app.format) }
+      app.selected = touch_table.show(app.record(), app.tolerance, app.selected)
+    })
 
-  guidance.show(app.record(), app.tolerance, app.format)
+    room = rows - touch_table.min_panel_rows
+    guidance.show(app.record(), app.tolerance, app.format, columns, room)
+  })
 }
 
 fn commands(edit app: App) {

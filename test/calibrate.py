@@ -190,13 +190,17 @@ def one_in_each_other_format(path, count=1000):
         assert json.loads(printed) == xyz(saved["tip"])
 
 
+def write_attempt(path, poses):
+    touches = [{"pose": dict(zip(FIELDS, pose)), "is_excluded": False} for pose in poses]
+    with open(path, "w") as file:
+        json.dump({"calibrations": [], "abandoned": [], "in_progress": {"touches": touches, "checks": []}}, file)
+
+
 def a_correction_among_many_touches(path):
     tip = (12, -34, 156)
     poses = [touch(tip, [rng.randint(-60, 60) for _ in range(3)]) for _ in range(10_000)]
     typo = [poses[0][0] + 900] + poses[0][1:]
-    touches = [{"pose": dict(zip(FIELDS, pose)), "is_excluded": False} for pose in [typo] + poses[1:]]
-    with open(path, "w") as file:
-        json.dump({"calibrations": [], "abandoned": [], "in_progress": {"touches": touches, "checks": []}}, file)
+    write_attempt(path, [typo] + poses[1:])
 
     with Wizard(path) as wizard:
         wizard.press(typed("e" + CLEAR_LINE, poses[0]), "corrected")
@@ -208,9 +212,21 @@ def a_correction_among_many_touches(path):
     assert saved[0]["replaced"] == [{"format": "rpy", **dict(zip(FIELDS, typo))}]
 
 
+def a_moved_point_among_many_touches(path):
+    """A great many look wrong, and the table still has rows."""
+    directions = [[rng.randint(-60, 60) for _ in range(3)] for _ in range(10_000)]
+    write_attempt(path, [touch((12, -34, 156), angles, 3 * (index % 2)) for index, angles in enumerate(directions)])
+    with Wizard(path) as wizard:
+        wizard.press("", "touches look wrong. No one touch explains the errors")
+        wizard.press("x", "excluded")
+        wizard.press("", "RMS error 2.6")
+        wizard.quit()
+
+
 with tempfile.TemporaryDirectory() as folder:
     first_calibration(f"{folder}/tool.json")
     second_calibration_from_many_touches(f"{folder}/tool.json")
     two_more_in_one_run(f"{folder}/tool.json")
     one_in_each_other_format(f"{folder}/tool.json")
     a_correction_among_many_touches(f"{folder}/corrected.json")
+    a_moved_point_among_many_touches(f"{folder}/moved.json")
