@@ -1368,3 +1368,17 @@ test "a long reason for a failed save doesn't hide the review's selected row or 
   expect screen.contains("may not have been saved") and wizard.highlighted_row() == "1"
   expect row_named(screen, "This").size == 8
 }
+
+test "a check that misses by exactly the tolerance passes, and can be saved" {
+  (tolerance, y): (Tolerance, Str) = each((1, "65"), (1, "67"), (0.1, "65.9"), (0.1, "66.1"))
+  var wizard = wizard_with(tolerance)
+  _ = wizard.press(keys_to_type(each(four_touches, four_touches.reversed())))
+  expect wizard.press("c444 {y} 38 {each(180, -180)} -90 0\r").contains("The check passed")
+  expect wizard.press("sy").contains("Saved calibration 1 of 1")
+}
+
+test "a check that misses by the least more that can be typed fails" {
+  var wizard = wizard_on_second_touch()
+  expect wizard.press("c444 64.9999 38 180 -90 0\r").contains("The check missed")
+  expect wizard.press("sy").contains("Nothing can be saved")
+}
