@@ -85,3 +85,50 @@ test "a tip of exactly 5 mm is saved, and one that only rounds to 5 mm isn't" {
   expect_saved_unless_short(Offset { ..exact, x: exact.x - 0.0001 }, 1)
   expect_saved_unless_short(Offset { x: 4.9999, y: 0.0316, z: 0.0011 }, 1)
 }
+
+type Reach = Number where -500 <= it <= 500
+type Place = Number where -990_000 <= it <= 990_000
+type Stride = Number where 0.0001 <= it <= 2
+
+// Quarter turns keep the poses exact, and the miss is (2, 3, 6) strides, which is exactly 7 long.
+test "a miss of exactly the tolerance passes in any order and spelling, and one just over fails" (
+  tip: [Reach; 2],
+  point: [Place; 3],
+  stride: Stride,
+  is_backward: Bool,
+  order: [u8; 4],
+  is_respelled: [Bool; 5],
+  format: Format,
+) {
+  bend = vec3(to_float(tip[0]), to_float(tip[1]), 0.0)
+  shift = vec3(to_float(point[0]), to_float(point[1]), to_float(point[2]))
+  miss = vec3(2.0, 3.0, 6.0) * to_float(if is_backward { -stride } else { stride })
+  turns: [[pose.Degrees; 3]; 5] = [
+    [180, 0, 0],
+    [90, 0, 0],
+    [180, 90, 0],
+    [180, 0, 90],
+    [180, -90, 0],
+  ]
+  poses = List.filled_by(5, index => {
+    [roll, pitch, yaw] = turns[index]
+    turned = touch(if is_respelled[index] { roll - 360 } else { roll }, pitch, yaw)
+    slip = shift - turned.rotation().apply(bend)
+    robot.converted(robot.slipped(turned, if index == 4 { slip + miss } else { slip }), format)
+  })
+
+  var record = record_of([0, 1, 2, 3].sorted_by(index => order[index]).map(index => poses[index]))
+  record.add_check(poses[4])
+  expect conclude(record, stride * 7, none, noon).check_error == stride * 7
+  expect conclude(record, stride * 7 - 0.0001, none, noon) fails NotReady {
+    verdict: :check_failed(_),
+  }
+}
+
+test "a miss that's just over a millionth of a millimetre beyond the tolerance fails" {
+  var record = checked_record_of(Offset { x: 12, y: -34, z: 156 })
+
+  // This is 1.000001025 mm long.
+  record.add_check(touch(180, -90, 0, vec3(each(1.0, -1.0), 0.0014, 0.0003)))
+  expect conclude(record, 1, none, noon) fails NotReady { verdict: :check_failed(_) }
+}
