@@ -29,6 +29,8 @@
 16. A correction changes no other touch.
 17. A pose that repeats another in my attempt is never taken.
 18. An attempt is only abandoned by y, with no other letter pressed since the n that asked.
+19. A check within the tolerance passes, even at exactly the tolerance. One that's over it by more
+    than a millionth of a millimetre never does.
 
 ## Other rules
 - The wizard wants four touches, varied enough that 1 mm of error in the touches can move the tip by
@@ -42,6 +44,8 @@
   apply to those rounded numbers, exactly.
 - A pasted tab counts as a space, also in the rule about decimal commas.
 - Other limits apply to unrounded figures, so a check shown as 1.00 mm can be over a limit of 1.
+- A check may be 0.0000009 mm over the tolerance, which allows for the floats' error. So may the
+  others' RMS error, before the warning that no one touch explains the errors.
 - A tip of exactly 5 mm is long enough. So that the solver's floats can't refuse it, the limit
   allows for 0.0000000005 mm of their error. Rounding can leave a saved tip just under 5 mm.
 - While the tip is too short, that's the only reason given for refusing c or s, and there's no

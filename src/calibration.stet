@@ -46,7 +46,7 @@ pub spec fn Calibration.is_sound(self) -> Bool {
     and found.error_gain <= 2.0
     and fit.find_indispensable(poses, 5.0) is none
     and check.is_for(@record)
-    and found.error_at(check.pose) <= to_float(@tolerance)
+    and found.error_at(check.pose) <= to_float(@tolerance) + 0.000_000_9
     and rounds_to(found.tip.x, @tip.x)
     and rounds_to(found.tip.y, @tip.y)
     and rounds_to(found.tip.z, @tip.z)
