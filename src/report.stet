@@ -10,18 +10,22 @@ import ./verdict { too_short_reason }
 import ./wording { decimal, exact }
 
 // Returns the row of the touches that's selected now.
-pub fn show(title: Str, shown: Calibration, previous: read Calibration?, selected: Size) -> Size {
+pub fn show(
+  title: Str,
+  shown: Calibration,
+  previous: read Calibration?,
+  selected: Size,
+  rows: Size,
+) -> Size {
   var now_selected = selected
-  ui.with_size((_, rows) => {
-    ui.panel("Its touches ({shown.format().units()})", height: :fill, () => {
-      now_selected = touch_table.show(shown.record, shown.tolerance, selected)
-    })
+  ui.panel("Its touches ({shown.format().units()})", height: :fill, () => {
+    now_selected = touch_table.show(shown.record, shown.tolerance, selected)
+  })
 
-    room = max(rows - touch_table.min_panel_rows, 0)
-    ui.panel(title, height: :at_most(room), padding: (1, 0), () => {
-      comparison(shown, previous)
-      cautions(shown)
-    })
+  room = max(rows - touch_table.min_panel_rows, 0)
+  ui.panel(title, height: :at_most(room), padding: (1, 0), () => {
+    comparison(shown, previous)
+    cautions(shown)
   })
 
   now_selected

@@ -13,7 +13,7 @@ import ./styles
 import ./touch_table
 import ./wording { exact }
 
-// The fullest screen fits in this, with a row or two of the table.
+// This always has room for the selected row, the tip and the RMS line.
 const min_columns = 80
 const min_rows = 20
 
@@ -104,7 +104,7 @@ pub fn show(edit app: App) {
   }
 
   // A report is of the calibration that's being reviewed or browsed, beside the one just before it.
-  claim before report.show(_, shown, previous, _) {
+  claim before report.show(_, shown, previous, _, _) {
     saved = old app.logbook.calibrations
     match old app.mode {
       :reviewing(proposed) => shown == proposed and previous == saved.last()
@@ -115,7 +115,7 @@ pub fn show(edit app: App) {
 
   ui.with_size((columns, rows) => {
     heading(app, columns, rows)
-    screen(edit app)
+    ui.with_size((_, rows_left) => screen(edit app, columns, rows_left))
     ui.column(height: :at_most(max(rows, min_rows) - reserved_rows), () => {
       ui.text(app.warning, style: styles.bad)
     })
@@ -138,45 +138,43 @@ fn heading(app: App, columns: Size, rows: Size) {
   }
 }
 
-fn screen(edit app: App) {
+fn screen(edit app: App, columns: Size, rows: Size) {
+  above_prompt = rows - 1
   match app.mode {
     :browsing => {
-      touches(edit app)
+      touches(edit app, columns, rows)
       commands(edit app)
     }
     :typing_touch => {
-      touches(edit app)
+      touches(edit app, columns, above_prompt)
       pose_input(edit app, "Touch {app.record().touches.size + 1}:")
     }
     :typing_check => {
-      touches(edit app)
+      touches(edit app, columns, above_prompt)
       pose_input(edit app, "Checking touch:")
     }
     :correcting(index) => {
-      touches(edit app)
+      touches(edit app, columns, above_prompt)
       pose_input(edit app, "Correct touch {index + 1}:")
     }
     :confirming_restart => {
-      touches(edit app)
+      touches(edit app, columns, above_prompt)
       restart_question(edit app)
     }
-    :reviewing(proposed) => review(edit app, proposed)
-    :history(index) => history(edit app, index)
+    :reviewing(proposed) => review(edit app, proposed, rows)
+    :history(index) => history(edit app, index, rows)
   }
 }
 
-fn touches(edit app: App) {
+fn touches(edit app: App, columns: Size, rows: Int) {
   // Another wizard may have begun the attempt, in its own format.
   format = app.record().format() else app.format
-  ui.with_size((columns, rows) => {
-    ui.panel("Touches ({format.units()})", height: :fill, () => {
-      if app.record().touches.is_empty() { return guidance.introduction(app.logbook, app.format) }
-      app.selected = touch_table.show(app.record(), app.tolerance, app.selected)
-    })
-
-    room = rows - touch_table.min_panel_rows
-    guidance.show(app.record(), app.tolerance, app.format, columns, room)
+  ui.panel("Touches ({format.units()})", height: :fill, () => {
+    if app.record().touches.is_empty() { return guidance.introduction(app.logbook, app.format) }
+    app.selected = touch_table.show(app.record(), app.tolerance, app.selected)
   })
+
+  guidance.show(app.record(), app.tolerance, app.format, columns, rows - touch_table.min_panel_rows)
 }
 
 fn commands(edit app: App) {
@@ -220,18 +218,18 @@ fn is_letter_but_y(event: tui.Event) -> Bool {
   unicode.is_letter(typed) and not mods.has_ctrl and event is not :key(:char('y'), :plain)
 }
 
-fn review(edit app: App, proposed: Calibration) {
+fn review(edit app: App, proposed: Calibration, rows: Size) {
   previous: read Calibration? = app.logbook.calibrations.last()
-  app.selected = report.show("Save this calibration?", proposed, previous, app.selected)
+  app.selected = report.show("Save this calibration?", proposed, previous, app.selected, rows)
   if ui.is_pressed(:char('y'), help: "save") { app.save_calibration(proposed.made_at) }
   if ui.is_pressed(:escape, help: "back") { app.switch_to(:browsing) }
 }
 
-fn history(edit app: App, index: Size) {
+fn history(edit app: App, index: Size, rows: Size) {
   saved = app.logbook.calibrations
   count = saved.size
   title = "Saved calibration {index + 1} of {count}"
-  app.history_row = report.show(title, saved[index], saved.get(index - 1), app.history_row)
+  app.history_row = report.show(title, saved[index], saved.get(index - 1), app.history_row, rows)
   if index > 0 and ui.is_pressed(:left, help: "older") { app.switch_to(:history(index - 1)) }
   if index + 1 < count and ui.is_pressed(:right, help: "newer") {
     app.switch_to(:history(index + 1))
