@@ -71,6 +71,11 @@ pub type App {
   claim every method { @tolerance == old @tolerance and @format == old @format }
   claim @mode.suits(@logbook, @tolerance)
 
+  // Only `switch_to` opens the question about starting again, and `begin_restart` by calling it.
+  claim every method except [switch_to, begin_restart] {
+    if @mode is :confirming_restart { old @mode is :confirming_restart }
+  }
+
 pub fn App.new(file: Path, preferences: Preferences, logbook: Logbook) -> App {
   claim result.tolerance == preferences.tolerance and result.logbook == logbook
   claim result.format == preferences.format

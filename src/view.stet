@@ -48,8 +48,8 @@ pub fn show(edit app: App) {
   }
 
   // Only n asks whether to start again, and the question doesn't outlast another letter.
-  claim if app.mode is :confirming_restart {
-    old app.mode is :confirming_restart or ui.is_pressed(:char('n')) returned true
+  claim before App.switch_to(_, mode) {
+    if mode is :confirming_restart { was_pressed('n') }
   }
 
   claim if is_letter_but_y returned true { app.mode is :browsing }
