@@ -88,6 +88,9 @@ pub fn conclude(
 
   // A short tip has a verdict of its own. Without this step, the proof takes a long search.
   prove found.tip.length() >= 4.999_999_999_5
+
+  // The verdict's error is the latest check's. This step saves a long search too.
+  prove record.checks.last() is some(check) and identical(check_error, found.error_at(check.pose))
   tip = offset_of(found.tip)
   Calibration {
     made_at: now,
