@@ -1,6 +1,6 @@
 import ./robot {
-  checked_record, good_check, record_of, shaky_touches, touch, true_tip, varied_touches,
-  with_bent_tool,
+  checked_record, exact_check_line, four_touches, good_check, pose_of, record_of, shaky_touches,
+  touch, true_tip, varied_touches, with_bent_tool,
 }
 
 const noon = Moment.from_ms(1_799_323_200_000)
@@ -45,9 +45,8 @@ test "there's no calibration from undetermined poses, even with a perfect check"
 // Quarter turns keep the poses exact, so that the least-squares answer is this very tip.
 fn checked_record_of(tip: Offset) -> Record {
   bend = vec3(to_float(tip.x), to_float(tip.y), to_float(tip.z)) - true_tip
-  turns = [touch(180, 0, 0), touch(90, 0, 0), touch(180, 90, 0), touch(180, 0, 90)]
-  var record = record_of(turns.map(pose => with_bent_tool(pose, bend)))
-  record.add_check(with_bent_tool(touch(180, -90, 0), bend))
+  var record = record_of(four_touches().map(pose => with_bent_tool(pose, bend)))
+  record.add_check(with_bent_tool(pose_of(exact_check_line), bend))
   record
 }
 
@@ -103,15 +102,9 @@ test "a miss of exactly the tolerance passes in any order and spelling, and one 
   bend = vec3(to_float(tip[0]), to_float(tip[1]), 0.0)
   shift = vec3(to_float(point[0]), to_float(point[1]), to_float(point[2]))
   miss = vec3(2.0, 3.0, 6.0) * to_float(if is_backward { -stride } else { stride })
-  turns: [[pose.Degrees; 3]; 5] = [
-    [180, 0, 0],
-    [90, 0, 0],
-    [180, 90, 0],
-    [180, 0, 90],
-    [180, -90, 0],
-  ]
+  exact = four_touches() + [pose_of(exact_check_line)]
   poses = List.filled_by(5, index => {
-    [roll, pitch, yaw] = turns[index]
+    pose.Rpy { roll, pitch, yaw, .. } = robot.rpy_of(exact[index])
     turned = touch(if is_respelled[index] { roll - 360 } else { roll }, pitch, yaw)
     slip = shift - turned.rotation().apply(bend)
     robot.converted(robot.slipped(turned, if index == 4 { slip + miss } else { slip }), format)

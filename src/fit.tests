@@ -1,6 +1,6 @@
 import vectors { vec3 }
 import ./pose { Degrees, Rpy }
-import ./robot { Angles, rounded, rpy_of, touch, true_point, true_tip, varied_touches }
+import ./robot { Angles, Slip, rounded, rpy_of, touch, true_point, true_tip, varied_touches }
 
 fn solved(poses: [Pose]) -> Fit { solve(poses) else panic("the poses determine the tip") }
 
@@ -64,14 +64,9 @@ test "at a pitch of 90°, roll and yaw turn about the same axis" {
   expect solve([touch(0, 90, 0), touch(40, 90, 0), touch(0, 90, 70), touch(-50, 90, 30)]) is none
 }
 
-test "slips never move the tip further than the error gain says" (slips: List<(Angles, [i8; 3])>) {
-  var poses = List<Pose>(), squares = 0.0
-  for (angles, steps) in slips {
-    slip = vec3(F64(steps[0]), F64(steps[1]), F64(steps[2])) / 10.0
-    poses.push(touch(angles.roll, angles.pitch, angles.yaw, slip))
-    squares += slip.length_squared()
-  }
-
+test "slips never move the tip further than the error gain says" (slips: List<Slip>) {
+  poses = slips.map(slip => slip.pose())
+  squares = slips.sum(slip => slip.miss().length_squared())
   fit = solve(poses) else return
   rounding = 0.0001 * F64(poses.size).sqrt()
   expect (fit.tip - true_tip).length() <= fit.error_gain * (squares.sqrt() + rounding)

@@ -1,18 +1,15 @@
 import vectors { vec3 }
 import ./pose { Number }
-import ./robot { checked_record, good_check, touch, true_tip, varied_touches, with_bent_tool }
+import ./robot {
+  checked_record, good_check, touch, touch_and_check, true_tip, varied_touches, with_bent_tool,
+}
 
 const now = Moment.from_ms(0)
-
-fn Logbook.touch_and_check(edit self) {
-  for pose in varied_touches() { @apply(:add_touch(pose)) }
-  @apply(:add_check(good_check()))
-}
 
 test "each calibration keeps its record, and is compared with the one before" {
   var book = Logbook.new()
   for _ in 0..2 {
-    book.touch_and_check()
+    touch_and_check(edit book)
     book.apply(:calibrate(1, now))
   }
 
@@ -25,7 +22,7 @@ test "each calibration keeps its record, and is compared with the one before" {
 test "each comparison is with the latest calibration, whatever came before or was abandoned" {
   var book = Logbook.new()
   for bend in [0.0, 10.0, 7.0, 8.0] {
-    book.touch_and_check()
+    touch_and_check(edit book)
     book.apply(:start_over)
     for pose in varied_touches() {
       book.apply(:add_touch(with_bent_tool(pose, vec3(0.0, 0.0, bend))))
@@ -43,7 +40,7 @@ test "each comparison is with the latest calibration, whatever came before or wa
 
 test "starting over keeps the touches that were given up on" {
   var book = Logbook.new()
-  book.touch_and_check()
+  touch_and_check(edit book)
   book.apply(:start_over)
   expect book.abandoned == [checked_record()] and book.in_progress == Record.new()
 }

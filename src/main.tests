@@ -7,8 +7,15 @@ import extra/tui
 import server/scenarios {
   HostProcess, becomes_true, read_file, run_command, start_command, write_file,
 }
+import ./keyboard {
+  clear_line, down, escape, interrupt, keys_to_add, keys_to_check, keys_to_touch_and_check,
+  keys_to_type, left, up,
+}
 import ./old_files
-import ./robot { keys_to_add, keys_to_touch_and_check, varied_touches }
+import ./robot {
+  converted, four_lines, four_lines_with_typo, four_touches, true_tip_on_screen, typed,
+  varied_touches,
+}
 
 fn with_wizard(scene: fn()) { scenarios.run(main, autostart: false, scene) }
 
@@ -45,7 +52,7 @@ test "however the wizard ends, the next run carries on from its touches" with sc
         expect wizard.wait_for_exit(1s) == 0
       }
       1 => {
-        wizard.type_text("\x03")
+        wizard.type_text(interrupt)
         expect wizard.wait_for_exit(1s) == 130
       }
       2 => wizard.signal(:term)
@@ -53,7 +60,7 @@ test "however the wizard ends, the next run carries on from its touches" with sc
     }
 
     next = start()
-    press(next, "", "X 12.00  Y -34.00  Z 156.00 mm")
+    press(next, "", true_tip_on_screen)
     expect screen(next).contains("excluded")
   })
 }
@@ -153,13 +160,17 @@ fn expect_kept_out(format: Str, of_attempt: Str) {
   expect result.stderr.contains("Finish that attempt, or start again.")
 }
 
-const kuka_touches = "a\{X 588, Y 66, Z 206, A 0, B 0, C 180}\r"
-  + "a588 256 84 0 0 90\ra756 66 62 0 90 180\ra634 88 206 90 0 180\r"
+// Returns the keys that add the four touches in kuka: the first with its letters, and the rest
+// bare.
+fn kuka_touches() -> Text {
+  bare = four_touches()[1..].map(pose => "a{typed(converted(pose, :kuka))}\r")
+  keys_to_add(four_touches()[..1], :kuka) + bare.join("")
+}
 
 test "actions store the options for later runs, and just starting stores nothing" with scenarios {
   with_wizard(() => {
     first = start("tool.json --format kuka --tolerance 0.25")
-    press(first, "{kuka_touches}c444.8 66 38 0 -90 180\r", "missed by 0.80 mm")
+    press(first, "{kuka_touches()}c444.8 66 38 0 -90 180\r", "missed by 0.80 mm")
     quit(first)
     before = read_file("tool.json")
 
@@ -205,9 +216,9 @@ test "a wizard opens in the attempt's format, even if one in another format wrot
     with scenarios {
   with_wizard(() => {
     other = start("tool.json --format ur")
-    press(start("tool.json --format kuka"), kuka_touches, "varied enough")
+    press(start("tool.json --format kuka"), kuka_touches(), "varied enough")
     press(other, "a0 0 0 0 0 0\r", "file had changed")
-    press(other, "\x1b", "a add")
+    press(other, escape, "a add")
     press(other, "x", "excluded")
     expect saved().preferences.format == :ur and top_line(start()).contains("Format kuka")
   })
@@ -243,8 +254,8 @@ fn expect_printed(options: Str, line: Str) {
 fn calibrate_in_kuka() {
   wizard = start("tool.json --format kuka")
   press(wizard, "a\{X 588, Y 256, Z 84, C 90, B 0, A 0}\r", "X Y Z A B C in that order")
-  press(wizard, "\x1b", "a add")
-  press(wizard, "{kuka_touches}c444 66 38 0 -90 180\r", "The check passed")
+  press(wizard, escape, "a add")
+  press(wizard, "{kuka_touches()}c444 66 38 0 -90 180\r", "The check passed")
   press(wizard, "sy", "Saved calibration 1 of 1")
   quit(wizard)
 }
@@ -269,9 +280,9 @@ test "ur poses are precise enough to give the very tip, at a tolerance of 0.001"
       + "a0.4846033 0.0472321 0.1476482 3.1891634 -1.8412643 0.6701654\r"
       + "a0.5297155 0.1267224 0.1913577 2.1643071 1.2495633 0.4548038\r"
     press(wizard, "{touches}a0.588 0.066 0.206 180 0 0\r", "rotation vector's length")
-    press(wizard, "\x1b", "a add")
+    press(wizard, escape, "a add")
     press(wizard, "a1000.1 0 0 0 0 0\r", "1000.1 m is more than a kilometre")
-    press(wizard, "\x1b", "a add")
+    press(wizard, escape, "a add")
     press(wizard, "c0.588 0.134 -0.106 0 0 0\r", "The check passed")
     press(wizard, "sy", "Saved calibration 1 of 1")
     expect_printed("", "p[0.0120000, -0.0340000, 0.1560000, 0, 0, 0]")
@@ -293,7 +304,7 @@ test "a new fit, in another format, is only printed once it's saved" with scenar
     press(wizard, "sy", "Saved calibration 2 of 2")
     expect screen(wizard).contains("Change       0.00     0.00    +2.00")
     expect_printed("", "0.0120000 -0.0340000 0.1580000")
-    press(wizard, "\x1b[D", "Z       A       B       C")
+    press(wizard, left, "Z       A       B       C")
     expect screen(wizard).contains("1   588.00    66.00   206.00    0.00    0.00  180.00")
   })
 }
@@ -328,9 +339,9 @@ test "--print gives only the reason if there's no saved tip to trust" with scena
 test "a corrected touch gives the printed tip, and is saved with its replaced pose" with scenarios {
   with_wizard(() => {
     wizard = start()
-    touches = "a588 66 206 180 0 0\ra588 265 84 90 0 0\ra756 66 62 180 90 0\ra634 88 206 180 0 90\r"
-    press(wizard, "{touches}\x1b[A\x1b[Ae", "Correct touch 2: 588 265 84 90 0 0")
-    press(wizard, "\x15588 256 84 90 0 0\rc444 66 38 180 -90 0\r", "The check passed")
+    touches = keys_to_type(four_lines_with_typo)
+    press(wizard, "{touches}{up}{up}e", "Correct touch 2: 588 265 84 90 0 0")
+    press(wizard, "{clear_line}{four_lines[1]}\r{keys_to_check}", "The check passed")
     press(wizard, "sy", "Saved calibration 1 of 1")
     expect screen(wizard).contains("corrected")
     expect_printed("", "12.0000 -34.0000 156.0000")
@@ -344,7 +355,7 @@ test "two wizards that correct different touches at once don't lose either" with
     write_file("tool.json", old_files.before_corrections)
     (first, second) = (start(), start())
     first.type_text("e.1\r")
-    second.type_text("\x1b[Be.2\r")
+    second.type_text("{down}e.2\r")
     expect becomes_true(10s, () => "{screen(first)}{screen(second)}".contains("file had changed"))
 
     loser = if screen(first).contains("file had changed") { first } else { second }
@@ -357,13 +368,12 @@ test "two wizards that correct different touches at once don't lose either" with
 test "n by accident, n for no, and then s and y save the attempt" with scenarios {
   with_wizard(() => {
     wizard = start()
-    touches = "a588 66 206 180 0 0\ra588 256 84 90 0 0\ra756 66 62 180 90 0\ra634 88 206 180 0 90\r"
-    press(wizard, "{touches}c444 66 38 180 -90 0\r", "The check passed")
+    press(wizard, keys_to_type(four_lines) + keys_to_check, "The check passed")
     press(wizard, "nnsy", "Saved calibration 1 of 1")
     expect_printed("", "12.0000 -34.0000 156.0000")
 
-    press(wizard, "\x1b", "a add")
-    press(wizard, "a588 66 206 180 0 0\r", "You have 1")
+    press(wizard, escape, "a add")
+    press(wizard, "a{four_lines[0]}\r", "You have 1")
     press(wizard, "ny", "You have 0")
     expect saved().abandoned.map(attempt => attempt.touches.size) == [1]
   })
@@ -372,8 +382,8 @@ test "n by accident, n for no, and then s and y save the attempt" with scenarios
 test "Ctrl-C quits at the question about starting again" with scenarios {
   with_wizard(() => {
     wizard = start()
-    press(wizard, "a588 66 206 180 0 0\rn", "Start again")
-    wizard.type_text("\x03")
+    press(wizard, "a{four_lines[0]}\rn", "Start again")
+    wizard.type_text(interrupt)
     expect wizard.wait_for_exit(1s) == 130
   })
 }

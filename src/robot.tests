@@ -1,11 +1,14 @@
 // A simulated robot, whose tool and fixed point are known.
 import vectors { vec3 }
 import ./formats { Format }
+import ./logbook { Logbook }
 import ./pose { Degrees, Number, Pose, Rpy, Vector }
 import ./record { Record }
 
 pub const true_tip: Vector = vec3(12.0, -34.0, 156.0)
 pub const true_point: Vector = vec3(600.0, 100.0, 50.0)
+
+pub const true_tip_on_screen = "X 12.00  Y -34.00  Z 156.00 mm"
 
 pub data Angles { roll: Degrees, pitch: Degrees, yaw: Degrees }
 
@@ -32,9 +35,41 @@ pub fn slipped(pose: Pose, slip: Vector) -> Pose {
   touch(numbers.roll, numbers.pitch, numbers.yaw, slip)
 }
 
+// A touch for tests to draw: its direction, and how many steps it slips along each axis.
+pub data Slip { angles: Angles, steps: [i8; 3] }
+
+pub fn Slip.miss(self, steps_per_mm: F64 = 10.0) -> Vector {
+  vec3(F64(@steps[0]), F64(@steps[1]), F64(@steps[2])) / steps_per_mm
+}
+
+pub fn Slip.pose(self, steps_per_mm: F64 = 10.0) -> Pose {
+  touch(@angles.roll, @angles.pitch, @angles.yaw, @miss(steps_per_mm))
+}
+
 pub fn rounded(value: F64) -> Number {
   Number.from_float(value, :half_even) else panic("a test's numbers are small")
 }
+
+// Four touches and a check, as they're typed in rpy. They're quarter turns, so no number is rounded
+// and the fit has no error at all.
+pub const four_lines: List<Str> = [
+  "588 66 206 180 0 0",
+  "588 256 84 90 0 0",
+  "756 66 62 180 90 0",
+  "634 88 206 180 0 90",
+]
+
+pub const exact_check_line = "444 66 38 180 -90 0"
+
+pub fn four_touches() -> List<Pose> { four_lines.map(line => pose_of(line)) }
+
+// The four lines, with two digits of the second one's Y swapped.
+pub const four_lines_with_typo: List<Str> = [
+  four_lines[0],
+  "588 265 84 90 0 0",
+  four_lines[2],
+  four_lines[3],
+]
 
 // Five exact touches from well-spread directions.
 pub fn varied_touches() -> List<Pose> {
@@ -50,22 +85,19 @@ pub fn record_of(poses: [Pose]) -> Record {
 // Returns the pose as the user would type it.
 pub fn typed(pose: Pose) -> Text { pose.numbers().map(number => "{number}").join(" ") }
 
-// Returns the keys that add these touches.
-pub fn keys_to_add(poses: [Pose], format: Format = :rpy) -> Text {
-  poses.map(pose => "a{shown_in(format, pose)}\r").join("")
-}
-
-// A touch from another direction than those, which misses by 0.5 mm.
+// A touch from another direction than the varied ones, which misses by 0.5 mm.
 pub fn good_check() -> Pose { touch(150, 20, 100, vec3(0.3, 0.4, 0.0)) }
-
-pub fn keys_to_touch_and_check(format: Format = :rpy) -> Text {
-  "{keys_to_add(varied_touches(), format)}c{shown_in(format, good_check())}\r"
-}
 
 pub fn checked_record() -> Record {
   var record = record_of(varied_touches())
   record.add_check(good_check())
   record
+}
+
+// Enters the touches and the check of `checked_record`.
+pub fn touch_and_check(edit book: Logbook) {
+  for pose in varied_touches() { book.apply(:add_touch(pose)) }
+  book.apply(:add_check(good_check()))
 }
 
 // An exact touch from the same direction, made with a tool whose tip is `bend` from the true one.
@@ -112,8 +144,10 @@ fn quaternion_of(given: Rpy) -> [F64; 4] {
   ]
 }
 
-pub fn converted(given: Pose, format: Format) -> Pose {
-  pose.parse(shown_in(format, given), format) catch _ { panic("a robot shows a valid pose") }
+pub fn converted(given: Pose, format: Format) -> Pose { pose_of(shown_in(format, given), format) }
+
+pub fn pose_of(line: Str, format: Format = :rpy) -> Pose {
+  pose.parse(line, format) catch _ { panic("a robot shows a valid pose") }
 }
 
 // Whether these differ only in their spelling. That's far stricter than being a repeat.

@@ -1,22 +1,12 @@
-import ./robot { Angles, slipped, touch, varied_touches }
+import ./robot { Slip, four_touches, slipped, touch, varied_touches }
 
 fn squared_errors(poses: [Pose]) -> F64? {
   found = try fit.solve(poses)
   poses.sum(pose => found.error_at(pose).powi(2))
 }
 
-// A touch's direction, and how far it slips in tenths of a millimetre.
-type Slip = (Angles, [i8; 3])
-
-fn touches_with(slips: [Slip]) -> List<Pose> {
-  slips.map(((angles, steps)) => {
-    slip = vec3(F64(steps[0]), F64(steps[1]), F64(steps[2])) / 10.0
-    touch(angles.roll, angles.pitch, angles.yaw, slip)
-  })
-}
-
 test "the shortcut agrees with fitting again without each touch" (slips: List<Slip>) {
-  poses = touches_with(slips)
+  poses = slips.map(slip => slip.pose())
   drops = drops_without_each(poses) else return
   with_all = squared_errors(poses) else panic("there's a fit")
   for index, drop in drops {
@@ -115,10 +105,9 @@ test "one wild typo explains the errors, at the tightest tolerance" {
 }
 
 test "others whose RMS error is exactly the tolerance are within it" {
-  // Quarter turns keep the poses exact.
-  turns = [touch(180, 0, 0), touch(90, 0, 0), touch(180, 90, 0), touch(180, 0, 90)]
   mm = each(0.1, 0.3, 1.0)
-  shaky = turns.flat_map(pose => [mm, -mm].map(slip => slipped(pose, vec3(slip, 0.0, 0.0))))
+  shaky =
+    four_touches().flat_map(pose => [mm, -mm].map(slip => slipped(pose, vec3(slip, 0.0, 0.0))))
   poses = shaky + [touch(0, 0, 0, vec3(30.0, 0.0, 0.0))]
   for ordered in [poses, poses.reversed()] {
     expect can_one_explain_errors(ordered, mm) and not can_one_explain_errors(ordered, mm - 0.0001)

@@ -1,7 +1,7 @@
 import vectors { vec3 }
 import ./formats { Format }
 import ./pose { Degrees }
-import ./robot { Angles, converted, record_of, touch, varied_touches }
+import ./robot { Slip, converted, record_of, touch, varied_touches }
 
 // One upright touch, and three that are tilted away from it.
 fn tilted_by(tilt: Degrees) -> List<Pose> {
@@ -104,14 +104,8 @@ fn without_error(state: Verdict) -> Verdict {
   }
 }
 
-test "the same poses give the same tip, errors and verdict in every format" (
-  slips: List<(Angles, [i8; 3])>,
-) {
-  poses = slips.map(((angles, steps)) => {
-    slip = vec3(F64(steps[0]), F64(steps[1]), F64(steps[2])) / 100.0
-    touch(angles.roll, angles.pitch, angles.yaw, slip)
-  })
-
+test "the same poses give the same tip, errors and verdict in every format" (slips: List<Slip>) {
+  poses = slips.map(slip => slip.pose(steps_per_mm: 100.0))
   expected = attempt_in(:rpy, poses)
   for format in Format.all {
     record = attempt_in(format, poses)

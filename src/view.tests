@@ -8,23 +8,21 @@ import extra/tui
 import ./pose { Degrees, Rpy, Vector }
 import ./fit
 import ./formats { Format }
+import ./keyboard {
+  backspace, clear_line, down, escape, home, keys_to_add, keys_to_check, keys_to_correct,
+  keys_to_touch_and_check, keys_to_type, left, pasted, right, up,
+}
 import ./old_files
 import ./preferences { Preferences }
 import ./record { Tolerance }
 import ./robot {
-  good_check, keys_to_add, keys_to_touch_and_check, shaky_touches, touch, typed, varied_touches,
-  with_bent_tool,
+  four_lines, four_lines_with_typo, four_touches, good_check, shaky_touches, touch, touch_and_check,
+  true_tip_on_screen, typed, varied_touches, with_bent_tool,
 }
 import ./suggestion
 import ./wording { exact }
 
 with Fs, Disk, FileInfo, FileControl = FakeDisk.new()
-
-const up = "\x1b[A"
-const down = "\x1b[B"
-const left = "\x1b[D"
-const right = "\x1b[C"
-const escape = "\x1b"
 
 type Wizard {
   app: App = App("tool.json", Preferences {}, Logbook.new()),
@@ -91,7 +89,7 @@ test "varied touches show the tip, and each touch's error" {
   expect wizard.press(keys_to_add(varied_touches()[2..3])).contains("not to be trusted")
 
   screen = wizard.press(keys_to_add(varied_touches()[3..]))
-  expect screen.contains("X 12.00  Y -34.00  Z 156.00 mm") and screen.contains("varied enough")
+  expect screen.contains(true_tip_on_screen) and screen.contains("varied enough")
   expect row_named(screen, "3")[7..] == ["0.00"]
 }
 
@@ -138,7 +136,7 @@ test "x excludes the selected touch, which still shows its error, and puts it ba
   expect not before.contains("Z 156.00")
 
   after = wizard.press("x")
-  expect after.contains("X 12.00  Y -34.00  Z 156.00 mm")
+  expect after.contains(true_tip_on_screen)
   expect row_named(after, "5")[7..] == ["8.00", "excluded"]
   expect wizard.press("x") == before
 }
@@ -225,7 +223,7 @@ test "a failed check stays in the table, and x can't put it in the fit" {
   missed = typed(touch(150, 20, 100, vec3(0.0, 3.0, 4.0)))
   failed = wizard.press(keys_to_add(varied_touches()) + "c{missed}\rx")
   expect failed.contains("missed by 5.00 mm") and failed.contains("never in the fit")
-  expect failed.contains("X 12.00  Y -34.00  Z 156.00 mm")
+  expect failed.contains(true_tip_on_screen)
 
   passed = wizard.press("c{typed(touch(150, 20, 100))}\r")
   expect passed.contains("The check passed") and wizard.highlighted_row() == "C2"
@@ -409,15 +407,10 @@ test "if the file can't be read after a failed write, the screen doesn't claim t
   expect wizard.press("y").contains("Saved calibration 1 of 1")
 }
 
-fn checked_logbook() -> Logbook {
-  var book = Logbook.new()
-  for pose in varied_touches() { book.apply(:add_touch(pose)) }
-  book.apply(:add_check(good_check()))
-  book
-}
-
 test "whatever the disk does during an action, what the screen says of the file is true" {
-  io.save("tool.json", json.encode(checked_logbook()))
+  var before = Logbook.new()
+  touch_and_check(edit before)
+  io.save("tool.json", json.encode(before))
   var wizard = wizard_with(1)
   pose = typed(touch(170, 0, 170))
   keys: Text = each("a{pose}\r", "c{pose}\r", keys_to_correct(pose), "x", "sy", "ny")
@@ -428,7 +421,7 @@ test "whatever the disk does during an action, what the screen says of the file 
     expect Fs.read.calls.any(call => call.result is not :ok(_))
   } else {
     expect wizard.app.logbook == in_file
-    expect screen.contains("wasn't saved") == (in_file == checked_logbook())
+    expect screen.contains("wasn't saved") == (in_file == before)
   }
 }
 
@@ -472,7 +465,8 @@ type Rows = Int where 4 <= it <= 30
 test "a window of any size shows what a large one does, or says that it's too small" (
   drawn: (Columns, Rows),
 ) {
-  var book = checked_logbook()
+  var book = Logbook.new()
+  touch_and_check(edit book)
   book.apply(:calibrate(1, Moment.from_ms(0)))
   for pose in [touch(170, 10, -20, vec3(0.0, 0.0, 2.5))] + varied_touches() {
     book.apply(:add_touch(pose))
@@ -536,8 +530,6 @@ test "with no touches, the screen explains a pose and shows the saved tip" {
 }
 
 const too_short = "under 5 mm from the wrist"
-
-fn keys_to_type(lines: [Str]) -> Text { lines.map(line => "a{line}\r").join("") }
 
 // Expects the warning, and that c and s are refused for that reason and leave the file alone.
 fn Wizard.expect_too_short(edit self) {
@@ -811,7 +803,7 @@ test "an abb attempt refuses other spellings and bad lines, and finds the tip" {
   ]))
 
   expect row_named(screen, "2")[4..6] == ["0.710", "0.710"]
-  expect screen.contains("X 12.00  Y -34.00  Z 156.00 mm")
+  expect screen.contains(true_tip_on_screen)
   for number in 1..=4 { expect row_named(screen, "{number}")[8..] == ["0.00"] }
   checked = wizard.press("c444 66 38 0 0.707107 0 0.707107\r")
   expect checked.contains("The check passed")
@@ -868,27 +860,17 @@ test "a wide row that's added to a long table is in view and selected" {
   expect wizard.highlighted_row() == "11"
 }
 
-const home = "\x1b[H"
-const backspace = "\x7f"
-const clear_line = "\x15"  // Ctrl-U
-
-const true_tip = "X 12.00  Y -34.00  Z 156.00 mm"
-const keys_to_check = "c444 66 38 180 -90 0\r"
-
 // Adds four touches, and selects the second.
-fn wizard_on_second_touch(second: Str = "588 256 84 90 0 0") -> Wizard {
+fn wizard_on_second_touch(has_typo: Bool = false) -> Wizard {
   var wizard = small_wizard(:rpy)
-  lines: List<Str> = ["588 66 206 180 0 0", second, "756 66 62 180 90 0", "634 88 206 180 0 90"]
-  _ = wizard.press(keys_to_type(lines) + up + up)
+  _ = wizard.press(keys_to_type(if has_typo { four_lines_with_typo } else { four_lines }) + up + up)
   wizard
 }
-
-fn keys_to_correct(line: Str) -> Text { "e{clear_line}{line}\r" }
 
 fn saved_touches() -> List<record.Touch> { storage.load("tool.json").in_progress.touches }
 
 test "e corrects a mistyped touch, and the tip, the errors and the suggestion follow" {
-  var wizard = wizard_on_second_touch("588 265 84 90 0 0")
+  var wizard = wizard_on_second_touch(has_typo: true)
   before = wizard.press("")
   expect before.contains("X 12.83  Y -36.17  Z 158.83")
   expect row_named(before, "2")[8..] == ["suspicious"]
@@ -896,7 +878,7 @@ test "e corrects a mistyped touch, and the tip, the errors and the suggestion fo
 
   after = wizard.press("{left.repeat(10)}{backspace.repeat(2)}56\r")
   expect saved_touches().size == 4 and wizard.highlighted_row() == "2"
-  expect row_named(after, "2")[2] == "256.00" and after.contains(true_tip)
+  expect row_named(after, "2")[2] == "256.00" and after.contains(true_tip_on_screen)
   for number in 1..=4 { expect row_named(after, "{number}")[7] == "0.00" }
   expect row_named(after, "2")[8..] == ["corrected"]
 
@@ -942,7 +924,7 @@ test "a later run can correct a touch back, and the file has both replaced poses
 
   var later = small_wizard(:rpy)
   screen = later.press(down + keys_to_correct("588 256 84 90 0 0"))
-  expect screen.contains(true_tip) and row_named(screen, "2")[8..] == ["corrected"]
+  expect screen.contains(true_tip_on_screen) and row_named(screen, "2")[8..] == ["corrected"]
   expect saved_touches()[1].replaced.map(pose => robot.rpy_of(pose).y) == [256, 257]
 }
 
@@ -950,7 +932,7 @@ test "an excluded touch stays excluded when it's corrected" {
   var wizard = wizard_on_second_touch()
   expect row_named(wizard.press("a588 143 -106 0 0 0\rx"), "5")[7..] == ["9.00", "excluded"]
   screen = wizard.press(keys_to_correct("588 134 -106 0 0 0"))
-  expect row_named(screen, "5")[7..] == ["0.00", "excluded"] and screen.contains(true_tip)
+  expect row_named(screen, "5")[7..] == ["0.00", "excluded"] and screen.contains(true_tip_on_screen)
   expect row_named(wizard.press("x"), "5")[8..] == ["corrected"]
 }
 
@@ -1021,7 +1003,7 @@ test "the bottom line has every key at 80 columns" {
 
 test "a corrected touch is marked unless it's suspicious, in the review and the history too" {
   (y, remark): (Str, Str) = each(("256", "corrected"), ("258", "suspicious"))
-  var wizard = wizard_on_second_touch("588 265 84 90 0 0")
+  var wizard = wizard_on_second_touch(has_typo: true)
   wizard.session.resize((80, 24))
   for keys in [keys_to_correct("588 {y} 84 90 0 0"), "c566 112.5 206 180 0 -90\rs", "y"] {
     expect row_named(wizard.press(keys), "2")[8..] == [remark]
@@ -1141,7 +1123,7 @@ test "there's no such warning if leaving out one touch brings the others within 
     .contains("Touch 1 or 2 or 5 looks wrong. It stays in the fit unless you exclude it.")
 
   io.remove("tool.json")
-  var wizard = wizard_on_second_touch("588 265 84 90 0 0")
+  var wizard = wizard_on_second_touch(has_typo: true)
   screen = wizard.press("")
   expect screen.contains("RMS error 2.74 mm") and not screen.contains("No one touch")
   expect screen.contains("Touch 2 looks wrong. It stays in the fit unless you exclude it.")
@@ -1161,8 +1143,7 @@ test "that warning blocks nothing, and isn't in the review or the history" {
   expect storage.load("tool.json").calibrations.size == 1
 }
 
-// Each touch's direction, and how far it slips in tenths of a millimetre.
-type Slips = List<(robot.Angles, [i8; 3])> where 1 <= it.size <= 4
+type Slips = List<robot.Slip> where 1 <= it.size <= 4
 
 test "I'm warned just when a touch is suspicious, and no one exclusion would mend the fit" (
   slips: Slips,
@@ -1170,11 +1151,8 @@ test "I'm warned just when a touch is suspicious, and no one exclusion would men
 ) {
   var book = Logbook.new()
   for pose in varied_touches() { book.apply(:add_touch(pose)) }
-  for (angles, steps) in slips {
-    slip = vec3(F64(steps[0]), F64(steps[1]), F64(steps[2])) / 10.0
-    book.apply(
-      :add_touch(touch(angles.roll, angles.pitch, angles.yaw, slip))
-    ) catch record.Refusal(_) {}
+  for slip in slips {
+    book.apply(:add_touch(slip.pose())) catch record.Refusal(_) {}
   }
 
   book.apply(:set_excluded(book.in_progress.touches.size - 1, excludes_last))
@@ -1236,20 +1214,13 @@ test "every letter but y leaves the question as Esc does" {
   }
 }
 
-const four_touches: List<Str> = [
-  "588 66 206 180 0 0",
-  "588 256 84 90 0 0",
-  "756 66 62 180 90 0",
-  "634 88 206 180 0 90",
-]
-
 // The four touches are made this many times, 0.2 mm apart in X, and then all again 3 mm higher.
 fn touches_of_moved_point(rounds: Size) -> List<Pose> {
   var poses = List<Pose>()
   for z in [0.0, 3.0] {
     for round in 0..rounds {
       slip = vec3(F64(round) * 0.2, 0.0, z)
-      poses += four_touches.map(line => robot.slipped(pose.parse(line, :rpy), slip))
+      poses += four_touches().map(pose => robot.slipped(pose, slip))
     }
   }
 
@@ -1262,7 +1233,7 @@ test "with 32 suspicious touches, the selected row, the tip and the RMS error st
   for keys in [up.repeat(3), "e", "{clear_line}1 2 3\r"] {
     screen = wizard.press(keys)
     expect wizard.highlighted_row() == "30"
-    expect screen.contains(true_tip) and screen.contains("RMS error 1.52 mm")
+    expect screen.contains(true_tip_on_screen) and screen.contains("RMS error 1.52 mm")
   }
 
   refused = wizard.press("")
@@ -1331,7 +1302,7 @@ test "from 80 by 20 up, no advice or refusal hides the selected row, the tip or 
     (escape, "q quit"),
     ("s", "Nothing can be saved"),
     ("e", "Correct touch {number}:"),
-    ("\x1b[200~{"?".repeat(word_size)}\x1b[201~\r", "\n\""),
+    (pasted("?".repeat(word_size)) + "\r", "\n\""),
   ]
 
   for (keys, shown) in steps {
@@ -1372,7 +1343,7 @@ test "a long reason for a failed save doesn't hide the review's selected row or 
 test "a check that misses by exactly the tolerance passes, and can be saved" {
   (tolerance, y): (Tolerance, Str) = each((1, "65"), (1, "67"), (0.1, "65.9"), (0.1, "66.1"))
   var wizard = wizard_with(tolerance)
-  _ = wizard.press(keys_to_type(each(four_touches, four_touches.reversed())))
+  _ = wizard.press(keys_to_type(each(four_lines, four_lines.reversed())))
   expect wizard.press("c444 {y} 38 {each(180, -180)} -90 0\r").contains("The check passed")
   expect wizard.press("sy").contains("Saved calibration 1 of 1")
 }
