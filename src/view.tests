@@ -1,10 +1,7 @@
-// A Session runs the view with no terminal.
 import io
-import json
 import system { FakeDisk }
 import tasks
 import vectors { vec3 }
-import extra/tui
 import ./pose { Degrees, Rpy, Vector }
 import ./fit
 import ./formats { Format }
@@ -13,78 +10,41 @@ import ./keyboard {
   keys_to_touch_and_check, keys_to_type, left, pasted, right, up,
 }
 import ./old_files
-import ./preferences { Preferences }
 import ./record { Tolerance }
 import ./robot {
   four_lines, four_lines_with_typo, four_touches, good_check, shaky_touches, touch, touch_and_check,
   true_tip_on_screen, typed, varied_touches, with_bent_tool,
 }
 import ./suggestion
+import ./wizard {
+  Wizard, act_in_another_run, file, plant, row_named, saved_logbook, saved_touches, smallest,
+  unwrapped,
+}
 import ./wording { exact }
 
 with Fs, Disk, FileInfo, FileControl = FakeDisk.new()
 
-type Wizard {
-  app: App = App("tool.json", Preferences {}, Logbook.new()),
-  session: ui.Session = ui.Session.new((80, 24)),
-}
-
-// Starts another run on the same file.
-fn wizard_with(tolerance: Tolerance, format: Format = :rpy) -> Wizard {
-  Wizard { app: App("tool.json", Preferences { format, tolerance }, storage.load("tool.json")) }
-}
-
-fn act_in_another_run(seen: Logbook, action: logbook.Action) -> Logbook {
-  storage.commit("tool.json", seen, action, Preferences {})
-}
-
-// Types the keys, and returns the text on the screen.
-fn Wizard.press(edit self, keys: Str) -> Text {
-  @session.send_keys(keys)
-  @render().text()
-}
-
-fn Wizard.render(edit self) -> tui.Frame {
-  @session.render((edit provider) => with ui.View = edit provider { show(edit @app) })
-}
-
-// Returns the name of the table's selected row.
-fn Wizard.highlighted_row(edit self) -> Text {
-  highlighted = ui.highlighted_text(@render())
-  highlighted.words().first() else panic("a row is selected")
-}
-
 test "a typed pose joins the table" {
-  var wizard = Wizard {}
+  var wizard = Wizard()
   screen = wizard.press("a500 -20.5 300 180 0 45\r")
   expect screen.contains("1   500.00   -20.50   300.00  180.00    0.00   45.00")
 }
 
 test "a line that's refused stays, to be corrected" {
-  var wizard = Wizard {}
+  var wizard = Wizard()
   screen = wizard.press("a1 2 3 4 5\r")
   expect screen.contains("This line has 5.") and screen.contains("Touch 1: 1 2 3 4 5")
   expect wizard.press(" 6\r").contains("6.00") and wizard.app.mode is :browsing
 }
 
 test "letters aren't commands while a pose is typed, and Escape drops the line" {
-  var wizard = Wizard {}
+  var wizard = Wizard()
   expect wizard.press("a1 q").contains("Touch 1: 1 q") and not wizard.session.has_quit()
   expect not wizard.press(escape).contains("Touch 1:")
 }
 
-// Returns the words of the table's row that has this name, without the border or the scroll bar.
-fn row_named(screen: Str, name: Str) -> List<Text> {
-  rows = screen
-    .replace("│", " ")
-    .replace("┃", " ")
-    .lines()
-    .map(line => line.words().map(word => "{word}"))
-  rows.first_where(words => words.size >= 8 and words[0] == name) else panic("no row {name}")
-}
-
 test "varied touches show the tip, and each touch's error" {
-  var wizard = Wizard {}
+  var wizard = Wizard()
   expect wizard.press(keys_to_add(varied_touches()[..2])).contains("Not determined yet.")
   expect wizard.press(keys_to_add(varied_touches()[2..3])).contains("not to be trusted")
 
@@ -94,7 +54,7 @@ test "varied touches show the tip, and each touch's error" {
 }
 
 test "each figure on the screen is the one that it's labelled as" {
-  var wizard = Wizard {}
+  var wizard = Wizard()
   _ = wizard.press(keys_to_add([touch(170, 0, 170, vec3(8.0, 0.0, 0.0))]) + "x")
   expect wizard.press(keys_to_add(shaky_touches()[..2])).contains("You have 2 of at least 4")
 
@@ -109,7 +69,7 @@ test "each figure on the screen is the one that it's labelled as" {
 }
 
 test "the screen says when the poses are too alike" {
-  var wizard = Wizard {}
+  var wizard = Wizard()
   twists = [touch(180, 0, 0), touch(180, 0, 50), touch(180, 0, 100), touch(180, 0, 150)]
   screen = wizard.press(keys_to_add(twists))
   expect screen.contains("the tip is undetermined") and row_named(screen, "1")[7..] == ["-"]
@@ -118,7 +78,7 @@ test "the screen says when the poses are too alike" {
 }
 
 test "while the poses are too alike, the tip is marked as untrusted and a direction is suggested" {
-  var wizard = Wizard {}
+  var wizard = Wizard()
   tilt: Degrees = each(10, 35)
   poses: List<Pose> = [touch(0, 0, 0), touch(tilt, 0, 0), touch(-tilt, 0, 0), touch(0, tilt, 0)]
   screen = wizard.press(keys_to_add(poses))
@@ -130,7 +90,7 @@ test "while the poses are too alike, the tip is marked as untrusted and a direct
 }
 
 test "x excludes the selected touch, which still shows its error, and puts it back" {
-  var wizard = Wizard {}
+  var wizard = Wizard()
   slipped = touch(150, 20, 100, vec3(8.0, 0.0, 0.0))
   before = wizard.press(keys_to_add(varied_touches()[..4] + [slipped, varied_touches()[4]]) + up)
   expect not before.contains("Z 156.00")
@@ -142,7 +102,7 @@ test "x excludes the selected touch, which still shows its error, and puts it ba
 }
 
 test "x acts on the highlighted row, even after a longer table in the history" {
-  var wizard = Wizard {}
+  var wizard = Wizard()
   _ = wizard.press(keys_to_touch_and_check() + "sy" + escape)
   _ = wizard.press(keys_to_add(varied_touches()[..3]) + "h" + down.repeat(5) + escape)
   moves = each(0..3)
@@ -155,7 +115,7 @@ test "x acts on the highlighted row, even after a longer table in the history" {
 }
 
 test "a look at the history doesn't change which touch x excludes" {
-  var wizard = Wizard {}
+  var wizard = Wizard()
   _ = wizard.press(keys_to_touch_and_check() + "sy" + escape)
   _ = wizard.press(keys_to_add(shaky_touches()) + "h" + escape)
   _ = wizard.press("x")
@@ -163,12 +123,12 @@ test "a look at the history doesn't change which touch x excludes" {
 }
 
 test "a touch that's typed twice is refused" {
-  var wizard = Wizard {}
+  var wizard = Wizard()
   expect wizard.press("a1 2 3 4 5 6\ra1 2 3 4 5 6.0\r").contains("the pose of touch 1")
 }
 
 test "a suspicious touch is pointed out, and stays in the fit until the user excludes it" {
-  var wizard = Wizard {}
+  var wizard = Wizard()
   slipped = touch(150, 20, 100, vec3(8.0, 0.0, 0.0))
   _ = wizard.press(keys_to_add(varied_touches() + [slipped]) + up.repeat(5) + "x")
 
@@ -180,7 +140,7 @@ test "a suspicious touch is pointed out, and stays in the fit until the user exc
 }
 
 test "when either of two touches could be wrong, the screen names both, by a tight tolerance too" {
-  var wizard = wizard_with(0.1)
+  var wizard = Wizard(tolerance: 0.1)
   twists: List<Pose> = [touch(0, 0, 0), touch(0, 0, 90), touch(0, 0, 180)]
   screen =
     wizard.press(keys_to_add(twists + [touch(90, 0, 0), touch(90, 0, 0, vec3(0.0, 0.5, 0.5))]))
@@ -188,26 +148,26 @@ test "when either of two touches could be wrong, the screen names both, by a tig
 }
 
 test "the suggestion starts from a touch that's in the fit" {
-  var wizard = Wizard {}
+  var wizard = Wizard()
   screen = wizard.press(keys_to_add([touch(0, 90, 0)]) + "x" + keys_to_add([touch(180, 0, 0)]))
   expect screen.contains("Try roll -140, pitch 0, yaw 60.")
   expect screen.contains("From touch 2, that's a turn of 40° about base X, then 60° about base Z.")
 }
 
 test "the suggestion takes account of every touch in the fit" {
-  var wizard = Wizard {}
+  var wizard = Wizard()
   screen = wizard.press(keys_to_add([touch(180, 0, 0), touch(-140, 0, 60)]))
   expect screen.contains("Try roll") and not screen.contains("Try roll -140, pitch 0, yaw 60.")
 }
 
 test "a check isn't offered until the poses are varied enough" {
-  var wizard = Wizard {}
+  var wizard = Wizard()
   expect wizard.press(keys_to_add(varied_touches()[..3]) + "c").contains("nothing to check yet")
   expect wizard.press(keys_to_add(varied_touches()[3..]) + "c").contains("Checking touch:")
 }
 
 test "a check isn't offered for many touches that are too alike" {
-  var wizard = Wizard {}
+  var wizard = Wizard()
   alike = [
     touch(180, 0, 0),
     touch(175, 0, 0),
@@ -219,7 +179,7 @@ test "a check isn't offered for many touches that are too alike" {
 }
 
 test "a failed check stays in the table, and x can't put it in the fit" {
-  var wizard = Wizard {}
+  var wizard = Wizard()
   missed = typed(touch(150, 20, 100, vec3(0.0, 3.0, 4.0)))
   failed = wizard.press(keys_to_add(varied_touches()) + "c{missed}\rx")
   expect failed.contains("missed by 5.00 mm") and failed.contains("never in the fit")
@@ -232,7 +192,7 @@ test "a failed check stays in the table, and x can't put it in the fit" {
 }
 
 test "a touch that can't be saved isn't shown as entered, and can be tried again" {
-  var wizard = Wizard {}
+  var wizard = Wizard()
   room = replace(edit Fs.free_bytes, 0)
   screen = wizard.press("a1 2 3 4 5 6\r")
   expect screen.contains("That wasn't saved") and screen.contains("You have 0")
@@ -243,19 +203,19 @@ test "a touch that can't be saved isn't shown as entered, and can be tried again
 }
 
 test "s is refused until a check has passed, and nothing is saved until y" {
-  var wizard = Wizard {}
+  var wizard = Wizard()
   expect wizard.press("h").contains("No calibration has been saved yet")
   expect wizard.press(keys_to_add(varied_touches()) + "sy").contains("Nothing can be saved")
 
   review = wizard.press("c{typed(good_check())}\rs")
   expect review.contains("Save this calibration?") and review.contains("no previous calibration")
   expect wizard.press(escape).contains("The check passed")
-  expect storage.load("tool.json").calibrations.is_empty()
+  expect saved_logbook().calibrations.is_empty()
 
   _ = wizard.press("s")
   :reviewing(shown) = copy wizard.app.mode else panic("s opens the review")
   expect wizard.press("y").contains("Saved calibration 1 of 1")
-  expect storage.load("tool.json").calibrations == [shown]
+  expect saved_logbook().calibrations == [shown]
 }
 
 fn keys_for_bent_tool(bend: Vector) -> Text {
@@ -264,7 +224,7 @@ fn keys_for_bent_tool(bend: Vector) -> Text {
 }
 
 test "the review compares the new tip with the previous one, and the history keeps both" {
-  var wizard = Wizard {}
+  var wizard = Wizard()
   _ = wizard.press(keys_to_touch_and_check() + "sy" + escape)
   review = wizard.press(keys_for_bent_tool(vec3(3.0, 0.0, -4.0)) + "s")
   expect row_named(review, "This")[1..6] == ["15.00", "-34.00", "152.00", "0.00", "0.00"]
@@ -277,7 +237,7 @@ test "the review compares the new tip with the previous one, and the history kee
 }
 
 test "with three calibrations, each is shown beside the one just before it, and its own time" {
-  var wizard = Wizard {}
+  var wizard = Wizard()
   for bend in [0.0, 10.0] {
     _ = wizard.press(keys_for_bent_tool(vec3(0.0, 0.0, bend)) + "sy" + escape)
     _ = tasks.sleep(24h)
@@ -303,7 +263,7 @@ test "with three calibrations, each is shown beside the one just before it, and 
 }
 
 test "the review lists the new calibration's own touches, and its change along each axis" {
-  var wizard = Wizard {}
+  var wizard = Wizard()
   _ = wizard.press(keys_to_touch_and_check() + "sy" + escape)
   review = wizard.press(keys_for_bent_tool(vec3(1.0, -2.0, 2.0)) + "s")
   expect review.contains("+1.00    -2.00    +2.00") and review.contains("3.00 mm from the previous")
@@ -311,7 +271,7 @@ test "the review lists the new calibration's own touches, and its change along e
 }
 
 test "the review warns of a suspicious touch in the fit, and of earlier checks" {
-  var wizard = Wizard {}
+  var wizard = Wizard()
   _ = wizard.press(keys_with_suspect())
   review = wizard.press("c{typed(touch(150, 20, 100))}\rs")
   expect review.contains("Touch 1 looks wrong, and is in the fit.")
@@ -319,17 +279,17 @@ test "the review warns of a suspicious touch in the fit, and of earlier checks" 
 }
 
 test "a loose tolerance accepts a touch and a check that the default wouldn't" {
-  var wizard = wizard_with(5)
+  var wizard = Wizard(tolerance: 5)
   slipped = touch(170, 10, -20, vec3(0.0, 0.0, 2.5))
   check = touch(150, 20, 100, vec3(0.0, 3.0, 0.0))
   checked = wizard.press(keys_to_add(varied_touches() + [slipped]) + "c{typed(check)}\r")
   expect checked.contains("The check passed") and checked.contains("(limit 5 mm)")
   review = wizard.press("s")
   expect wizard.press("y").contains("Saved calibration 1 of 1")
-  expect storage.load("tool.json").calibrations[0].tolerance == 5
+  expect saved_logbook().calibrations[0].tolerance == 5
 
   // The history judges a calibration by its own tolerance, and not by this run's.
-  var later = wizard_with(1)
+  var later = Wizard()
   past = later.press("h")
   expect review.contains("within the limit of 5 mm") and past.contains("within the limit of 5 mm")
   for screen in [checked, review, past] {
@@ -338,67 +298,66 @@ test "a loose tolerance accepts a touch and a check that the default wouldn't" {
 }
 
 test "a review that another run has made stale isn't saved" {
-  var wizard = Wizard {}
+  var wizard = Wizard()
   _ = wizard.press(keys_to_touch_and_check() + "s")
   _ = act_in_another_run(wizard.app.logbook, :set_excluded(0, true))
   screen = wizard.press("yy")
   expect screen.contains("The file had changed") and screen.contains("The fit has changed")
-  expect storage.load("tool.json").calibrations.is_empty()
+  expect saved_logbook().calibrations.is_empty()
 }
 
 test "a restart that another run has made stale has to be asked for again" {
-  var wizard = Wizard {}
+  var wizard = Wizard()
   _ = wizard.press(keys_to_add(varied_touches()) + "n")
   latest = act_in_another_run(wizard.app.logbook, :add_check(good_check()))
   expect wizard.press("yy").contains("The file had changed")
-  expect storage.load("tool.json") == latest
+  expect saved_logbook() == latest
 }
 
 test "a typed check outlasts another run's change, and is still a check" {
-  var wizard = Wizard {}
+  var wizard = Wizard()
   _ = wizard.press(keys_to_add(varied_touches()) + "c{typed(good_check())}")
   _ = act_in_another_run(wizard.app.logbook, :set_excluded(0, true))
   expect wizard.press("\r").contains("The file had changed")
   expect wizard.press("\r").contains("The check passed")
-  expect storage.load("tool.json").in_progress.checks.map(check => check.of_touches)
-    == [[2, 3, 4, 5]]
+  expect saved_logbook().in_progress.checks.map(check => check.of_touches) == [[2, 3, 4, 5]]
 }
 
 test "a typed check doesn't join the next attempt, if another run has ended this one" {
-  var wizard = Wizard {}
+  var wizard = Wizard()
   _ = wizard.press(keys_to_add(varied_touches()) + "c{typed(good_check())}")
   latest = act_in_another_run(wizard.app.logbook, :start_over)
   expect wizard.press("\r").contains("The file had changed")
   _ = wizard.press("\r")
-  expect storage.load("tool.json") == latest
+  expect saved_logbook() == latest
 }
 
 test "a save that fails says why, and stays in the review" {
-  var wizard = Wizard {}
+  var wizard = Wizard()
   _ = wizard.press(keys_to_touch_and_check() + "s")
-  contents = io.read("tool.json")
-  io.save("tool.json", "[oops")
+  contents = io.read(file)
+  io.save(file, "[oops")
   screen = wizard.press("y")
   expect screen.contains("the file is damaged") and screen.contains("Save this calibration?")
 
-  io.save("tool.json", contents)
+  io.save(file, contents)
   expect wizard.press("y").contains("Saved calibration 1 of 1")
 }
 
 test "a calibration that reached the file before the disk failed isn't said to be unsaved" {
-  var wizard = Wizard {}
+  var wizard = Wizard()
   _ = wizard.press(keys_to_touch_and_check() + "s")
 
   // The second sync is the folder's, after the new file has taken the old one's place.
   Fs.syncs_before_failure = 1
   screen = wizard.press("y")
-  expect storage.load("tool.json").calibrations.size == 1
+  expect saved_logbook().calibrations.size == 1
   expect not screen.contains("wasn't saved")
   expect screen.contains("a power cut could undo it") and screen.contains("The saved tip is")
 }
 
 test "if the file can't be read after a failed write, the screen doesn't claim to know" {
-  var wizard = Wizard {}
+  var wizard = Wizard()
   _ = wizard.press(keys_to_touch_and_check() + "s")
   Fs.denied = ["tool.json"]
   expect wizard.press("y").contains("may not have been saved")
@@ -410,13 +369,13 @@ test "if the file can't be read after a failed write, the screen doesn't claim t
 test "whatever the disk does during an action, what the screen says of the file is true" {
   var before = Logbook.new()
   touch_and_check(edit before)
-  io.save("tool.json", json.encode(before))
-  var wizard = wizard_with(1)
+  plant(before)
+  var wizard = Wizard()
   pose = typed(touch(170, 0, 170))
   keys: Text = each("a{pose}\r", "c{pose}\r", keys_to_correct(pose), "x", "sy", "ny")
   screen = simulate(() => wizard.press(keys))
 
-  in_file = storage.load("tool.json")
+  in_file = saved_logbook()
   if screen.contains("may not have been saved") {
     expect Fs.read.calls.any(call => call.result is not :ok(_))
   } else {
@@ -426,14 +385,14 @@ test "whatever the disk does during an action, what the screen says of the file 
 }
 
 test "n starts again after a y, and the old touches stay in the file" {
-  var wizard = Wizard {}
+  var wizard = Wizard()
   expect wizard.press(keys_to_touch_and_check() + "n").contains("Start again")
   expect wizard.press(escape).contains("The check passed")
   expect wizard.press("ny").contains("You have 0")
 
   // With no touches, there's nothing to abandon.
   _ = wizard.press("ny")
-  expect storage.load("tool.json").abandoned == [robot.checked_record()]
+  expect saved_logbook().abandoned == [robot.checked_record()]
 }
 
 fn keys_with_suspect() -> Text {
@@ -441,7 +400,7 @@ fn keys_with_suspect() -> Text {
 }
 
 test "a window that's too short for the touches or the review's warning says so" {
-  var wizard = Wizard { session: ui.Session.new((80, 12)) }
+  var wizard = Wizard(window: (80, 12))
   expect wizard.press(keys_with_suspect()).contains("Window too small")
   expect wizard.press("s").contains("Window too small")
 
@@ -473,15 +432,12 @@ test "a window of any size shows what a large one does, or says that it's too sm
   }
 
   for pose in [touch(150, 20, 100), good_check()] { book.apply(:add_check(pose)) }
+  plant(book)
 
   // The fullest screens: a failed check with a refused line, and a review with every caution.
   screens: List<(Tolerance, Text)> = [(0.1, "a1\r"), (1, "s")]
   for (tolerance, keys) in screens {
-    var wizard = Wizard {
-      app: App("tool.json", Preferences { tolerance }, book),
-      session: ui.Session.new((120, 40)),
-    }
-
+    var wizard = Wizard(tolerance: tolerance, window: (120, 40))
     _ = wizard.press(keys)
     whole = wizard.essential_words()
     sizes: List<(Int, Int)> = [(drawn.0, drawn.1), (80, drawn.1), (drawn.0, 20)]
@@ -502,8 +458,7 @@ test "whatever is pressed, on a screen of any size, the file holds what's shown"
   format: Format,
 ) {
   set_time_limit(120s)
-  var wizard = wizard_with(1, format)
-  wizard.session = ui.Session.new((Int(size.0), Int(size.1)))
+  var wizard = Wizard(format, window: (Int(size.0), Int(size.1)))
   _ = wizard.press("")
   for step in steps {
     _ = match step {
@@ -518,12 +473,12 @@ test "whatever is pressed, on a screen of any size, the file holds what's shown"
       :whole_attempt => wizard.press("ny" + keys_to_touch_and_check(format))
     }
 
-    expect storage.load("tool.json") == wizard.app.logbook
+    expect saved_logbook() == wizard.app.logbook
   }
 }
 
 test "with no touches, the screen explains a pose and shows the saved tip" {
-  var wizard = Wizard {}
+  var wizard = Wizard()
   expect wizard.press("").contains("A pose is six numbers")
   screen = wizard.press(keys_to_touch_and_check() + "sy" + escape)
   expect screen.contains("The saved tip is X 12.00  Y -34.00  Z 156.00 mm.")
@@ -533,7 +488,7 @@ const too_short = "under 5 mm from the wrist"
 
 // Expects the warning, and that c and s are refused for that reason and leave the file alone.
 fn Wizard.expect_too_short(edit self) {
-  before = io.read("tool.json")
+  before = io.read(file)
   screen = @press("")
   expect screen.contains("not to be trusted") and screen.contains(too_short)
   expect screen.contains("must be the wrist's, in millimetres")
@@ -543,11 +498,11 @@ fn Wizard.expect_too_short(edit self) {
     expect @app.warning.contains(too_short)
   }
 
-  expect io.read("tool.json") == before
+  expect io.read(file) == before
 }
 
 test "positions in metres are warned of from the third touch, and give no calibration" {
-  var wizard = Wizard {}
+  var wizard = Wizard()
   screen = wizard.press(keys_to_type([
     "0.5881 0.0661 0.206 180 0 0",
     "0.6749 0.1618 0.1772 180 40 60",
@@ -561,12 +516,12 @@ test "positions in metres are warned of from the third touch, and give no calibr
     "0.5298 0.1268 0.1916 140 0 60",
   ]))
   wizard.expect_too_short()
-  saved = storage.load("tool.json")
+  saved = saved_logbook()
   expect saved.in_progress.touches.size == 5 and saved.calibrations.is_empty()
 }
 
 test "the tip's position, typed in place of the wrist's, gives no calibration" {
-  var wizard = Wizard {}
+  var wizard = Wizard()
   lines = ["180 0 0", "90 0 0", "180 90 0", "180 0 90"].map(angles => "a600 100 50 {angles}\r")
   expect wizard.press(lines.join("")).contains("X 0.00  Y 0.00  Z 0.00 mm")
   wizard.expect_too_short()
@@ -589,34 +544,34 @@ const just_long_enough: List<Str> = [
 ]
 
 test "a tip that's just under 5 mm is refused at any tolerance" {
-  var wizard = wizard_with(each(0.1, 1, 100))
+  var wizard = Wizard(tolerance: each(0.1, 1, 100))
   expect wizard.press(keys_to_type(just_too_short)).contains("X 3.00  Y 0.00  Z 3.90 mm")
   wizard.expect_too_short()
 }
 
 test "a tip that's just over 5 mm is saved, with no warning" {
-  var wizard = Wizard {}
+  var wizard = Wizard()
   for keys in [keys_to_type(just_long_enough), "c595.9 100 47 180 -90 0\r", "s", "y", escape] {
     screen = wizard.press(keys)
     expect not screen.contains(too_short) and not screen.contains("not to be trusted")
   }
 
-  expect storage.load("tool.json").calibrations.map(saved => saved.tip)
+  expect saved_logbook().calibrations.map(saved => saved.tip)
     == [calibration.Offset { x: 3, y: 0, z: 4.1 }]
 }
 
 test "while the tip is too short, touches, x and n work, and the warning follows the fit" {
-  var wizard = Wizard {}
+  var wizard = Wizard()
   expect wizard.press(keys_to_type(just_too_short)).contains(too_short)
   expect not wizard.press(keys_to_add([touch(140, 0, 0)])).contains(too_short)
   expect wizard.press("x").contains(too_short)
   expect not wizard.press("x").contains(too_short)
   expect not wizard.press("xny").contains(too_short)
-  expect storage.load("tool.json").abandoned.map(record => record.touches.size) == [5]
+  expect saved_logbook().abandoned.map(record => record.touches.size) == [5]
 }
 
 test "a typed check is dropped if another run has made the tip too short" {
-  var wizard = Wizard {}
+  var wizard = Wizard()
   _ = wizard.press(keys_to_type(just_too_short) + keys_to_add([touch(140, 0, 0)]))
   expect wizard.press("c596.1 100 47 180 -90 0").contains("Checking touch:")
   _ = act_in_another_run(wizard.app.logbook, :set_excluded(4, true))
@@ -633,12 +588,8 @@ test "the warning of a short tip is whole at 80 by 20, however many touches look
     }
   }
 
-  io.save("tool.json", json.encode(book))
-  var wizard = Wizard {
-    app: App("tool.json", Preferences {}, book),
-    session: ui.Session.new((80, 20)),
-  }
-
+  plant(book)
+  var wizard = Wizard(window: smallest)
   screen = wizard.press(each("", "c", "s", "n", "a1\r"))
   expect screen.contains("(not to be trusted yet)")
   expect screen.contains("{book.in_progress.suspicious_numbers(1).size} touches look wrong")
@@ -650,21 +601,16 @@ test "the warning of a short tip is whole at 80 by 20, however many touches look
 
 test "a tip that's too short isn't saved from an old file in which its check had passed" {
   io.save(
-    "tool.json",
+    file,
     `{"calibrations": [], "abandoned": [], "in_progress": ` + old_files.short_record + "}",
   )
-  var wizard = wizard_with(1)
+  var wizard = Wizard()
   wizard.expect_too_short()
 }
 
-fn wizard_with_old_short_calibration() -> Wizard {
-  io.save("tool.json", old_files.short_calibration())
-  wizard_with(1)
-}
-
 test "an old calibration that's too short is shown with the warning, whole at 80 by 20" {
-  var wizard = wizard_with_old_short_calibration()
-  wizard.session.resize((80, 20))
+  io.save(file, old_files.short_calibration())
+  var wizard = Wizard(window: smallest)
   introduction = wizard.press(each("", "a1\r"))
   _ = wizard.press(escape)
   past = wizard.press("h")
@@ -677,21 +623,22 @@ test "an old calibration that's too short is shown with the warning, whole at 80
 }
 
 test "an old calibration that's too short stays, and the next is compared with it" {
-  var wizard = wizard_with_old_short_calibration()
+  io.save(file, old_files.short_calibration())
+  var wizard = Wizard()
   earlier = copy wizard.app.logbook.calibrations
   review = wizard.press(keys_to_type(just_long_enough) + "c595.9 100 47 180 -90 0\rs")
   expect review.contains("0.20 mm from the previous") and not review.contains(too_short)
   expect not wizard.press("y" + escape).contains(too_short)
 
-  [first, second] = storage.load("tool.json").calibrations else panic("both are kept")
+  [first, second] = saved_logbook().calibrations else panic("both are kept")
   expect [first] == earlier
   expect second.change_from_previous == calibration.Change { x: 0, y: 0, z: 0.2, distance: 0.2 }
 }
 
 test "a touch or a check with decimal commas is refused, and stays to be corrected" {
-  var wizard = Wizard { session: ui.Session.new((80, 20)) }
+  var wizard = Wizard(window: smallest)
   _ = wizard.press(keys_to_add(varied_touches()))
-  before = io.read("tool.json")
+  before = io.read(file)
   line = each(
     "588,1 66,1 206,5",
     "588,1, 66,1, 206,5",
@@ -700,19 +647,19 @@ test "a touch or a check with decimal commas is refused, and stays to be correct
   )
 
   screen = wizard.press("{each("a", "c")}{line}\r")
-  expect io.read("tool.json") == before
+  expect io.read(file) == before
   expect screen.contains("Decimals are written with a point") and screen.contains(": {line}")
 }
 
 test "commas that can only be separators are still read as those" {
-  var wizard = Wizard {}
+  var wizard = Wizard()
   _ = wizard.press(keys_to_type([
     " 588.1,66.1,206,180,0,0 ",
     "674.9, 161.8, 177.2, 180, 40, 60",
     "515.7 177.7 161.8, 180 -40 -60",
   ]))
 
-  expect storage.load("tool.json").in_progress.fitted_poses() == [
+  expect saved_logbook().in_progress.fitted_poses() == [
     Pose.rpy(Rpy { x: 588.1, y: 66.1, z: 206, roll: 180, pitch: 0, yaw: 0 }),
     Pose.rpy(Rpy { x: 674.9, y: 161.8, z: 177.2, roll: 180, pitch: 40, yaw: 60 }),
     Pose.rpy(Rpy { x: 515.7, y: 177.7, z: 161.8, roll: 180, pitch: -40, yaw: -60 }),
@@ -721,13 +668,9 @@ test "commas that can only be separators are still read as those" {
 
 test "n puts away a check that an older wizard left without any touches" {
   _ = act_in_another_run(Logbook.new(), :add_check(good_check()))
-  var wizard = wizard_with(1)
+  var wizard = Wizard()
   _ = wizard.press("ny")
   expect wizard.app.record().format() is none and wizard.app.logbook.abandoned.size == 1
-}
-
-fn small_wizard(format: Format) -> Wizard {
-  Wizard { ..wizard_with(1, format), session: ui.Session.new((80, 20)) }
 }
 
 test "the table has my numbers in my order, under the format's headings and units" {
@@ -738,10 +681,10 @@ test "the table has my numbers in my order, under the format's headings and unit
     (:ur, "metres and radians", "RX RY RZ", "0.5880 0.2560 0.0840 1.5708 0.0000 0.0000"),
   )
 
-  var wizard = wizard_with(1, format)
+  var wizard = Wizard(format)
   current = wizard.press(keys_to_add([touch(90, 0, 0)], format))
   _ = wizard.press(keys_to_touch_and_check(format) + "sy")
-  var later = small_wizard(:rpy)
+  var later = Wizard(window: smallest)
   for screen in [current, later.press("h")] {
     expect screen.contains("ouches ({units}")
     expect screen.contains("errors in mm") == (format is :ros | :ur)
@@ -761,17 +704,17 @@ test "the widest rows are whole at 80 by 20, whatever the table has shown before
   // The earlier calibration is in another format, or has a wild typo.
   earlier: (Format, F64) = each((:rpy, 899.0), (format, 500_000.0))
   for (typed_in, miss) in [earlier, (format, 899.0)] {
-    var book = storage.load("tool.json")
+    var book = saved_logbook()
     for pose in poses { book.apply(:add_touch(robot.converted(pose, typed_in))) }
     for slip in [far + vec3(0.0, miss, 0.0), far] {
       book.apply(:add_check(robot.converted(touch(-150, -120, -100, slip), typed_in)))
     }
 
     book.apply(:calibrate(1, Moment.from_ms(0)))
-    io.save("tool.json", json.encode(book))
+    plant(book)
   }
 
-  var wizard = small_wizard(format)
+  var wizard = Wizard(format, window: smallest)
   for keys in ["h", down.repeat(20), left] { _ = wizard.press(keys) }
   screen = wizard.press(right)
   expect row_named(screen, "C1").last_items(3) == ["899.00", "check", "only"]
@@ -779,9 +722,9 @@ test "the widest rows are whole at 80 by 20, whatever the table has shown before
 }
 
 test "an abb attempt refuses other spellings and bad lines, and finds the tip" {
-  var wizard = small_wizard(:abb)
+  var wizard = Wizard(:abb, window: smallest)
   _ = wizard.press("a[[588,66,206],[0,1,0,0]]\r")
-  before = io.read("tool.json")
+  before = io.read(file)
   refusals: List<(Str, Str)> = [
     ("588 66 206 0 -1 0 0", "the pose of touch 1"),
     ("588 66 206 0 1.005 0 0", "the pose of touch 1"),
@@ -792,7 +735,7 @@ test "an abb attempt refuses other spellings and bad lines, and finds the tip" {
   ]
 
   for (line, reason) in refusals {
-    expect wizard.press("a{line}\r").contains(reason) and io.read("tool.json") == before
+    expect wizard.press("a{line}\r").contains(reason) and io.read(file) == before
     _ = wizard.press(escape)
   }
 
@@ -819,8 +762,8 @@ test "the introduction, its example, the prompt and the refusals suit the format
     (:ur, "metres", "in radians.", "X Y Z RX RY RZ"),
   )
 
-  _ = wizard_with_old_short_calibration()
-  var wizard = small_wizard(format)
+  io.save(file, old_files.short_calibration())
+  var wizard = Wizard(format, window: smallest)
   expect wizard.press("a").contains("Touch 1: {names}, then Enter")
   screen = wizard.press("1\r")
   expect screen.contains("numbers: {names}. This line has 1.")
@@ -835,7 +778,7 @@ test "the introduction, its example, the prompt and the refusals suit the format
 
 test "a short tip's advice is about metres in the formats that have those" {
   format: Format = each(:ros, :ur)
-  var wizard = small_wizard(format)
+  var wizard = Wizard(format, window: smallest)
   _ = wizard.press(keys_to_add(just_too_short.map(line => pose.parse(line, :rpy)), format))
   screen = wizard.press(each("c", "s"))
   expect screen.count(too_short) == 2 and screen.count("must be the wrist's, in metres.") == 2
@@ -849,28 +792,20 @@ test "the suggestion is in my format" {
     (:ur, "RX -2.1643, RY -1.2496, RZ 0.4548"),
   )
 
-  var wizard = small_wizard(format)
+  var wizard = Wizard(format, window: smallest)
   expect wizard.press(keys_to_add([touch(180, 0, 0)], format)).contains("Try {rotation}.")
 }
 
 test "a wide row that's added to a long table is in view and selected" {
-  var wizard = small_wizard(:abb)
+  var wizard = Wizard(:abb, window: smallest)
   _ = wizard.press(keys_to_add(shaky_touches(), :abb))
   _ = wizard.press("a58810 66 206 0 1 0 0\r")
   expect wizard.highlighted_row() == "11"
 }
 
-// Adds four touches, and selects the second.
-fn wizard_on_second_touch(has_typo: Bool = false) -> Wizard {
-  var wizard = small_wizard(:rpy)
-  _ = wizard.press(keys_to_type(if has_typo { four_lines_with_typo } else { four_lines }) + up + up)
-  wizard
-}
-
-fn saved_touches() -> List<record.Touch> { storage.load("tool.json").in_progress.touches }
-
 test "e corrects a mistyped touch, and the tip, the errors and the suggestion follow" {
-  var wizard = wizard_on_second_touch(has_typo: true)
+  var wizard = Wizard(window: smallest)
+  wizard.add_and_select_second(four_lines_with_typo)
   before = wizard.press("")
   expect before.contains("X 12.83  Y -36.17  Z 158.83")
   expect row_named(before, "2")[8..] == ["suspicious"]
@@ -883,14 +818,16 @@ test "e corrects a mistyped touch, and the tip, the errors and the suggestion fo
   expect row_named(after, "2")[8..] == ["corrected"]
 
   // Only the remark tells it from the screen of someone who made no mistake.
-  io.remove("tool.json")
-  var careful = wizard_on_second_touch()
+  io.remove(file)
+  var careful = Wizard(window: smallest)
+  careful.add_and_select_second(four_lines)
   expect after.replace("corrected", " ".repeat(9)) == careful.press("")
 }
 
 test "a correction that's refused, canceled or unchanged writes nothing" {
-  var wizard = wizard_on_second_touch()
-  (screen, contents) = (wizard.press(""), io.read("tool.json"))
+  var wizard = Wizard(window: smallest)
+  wizard.add_and_select_second(four_lines)
+  (screen, contents) = (wizard.press(""), io.read(file))
   refusals: List<(Str, Str)> = [
     ("588 66 206 -180 0 0", "the pose of touch 1"),
     ("588,5 256 84 90 0 0", "Decimals are written with a point"),
@@ -904,32 +841,35 @@ test "a correction that's refused, canceled or unchanged writes nothing" {
   }
 
   for keys in [escape, "e\r", keys_to_correct("588.0, 256.00001, 84, 90, -0, 0")] {
-    expect wizard.press(keys) == screen and io.read("tool.json") == contents
+    expect wizard.press(keys) == screen and io.read(file) == contents
   }
 
   expect wizard.press("a").contains("Touch 5: X Y Z roll pitch yaw, then Enter")
 }
 
 test "an unchanged line doesn't even store my options" {
-  _ = wizard_on_second_touch()
-  before = io.read("tool.json")
-  var wizard = wizard_with(0.5)
+  var other = Wizard(window: smallest)
+  other.add_and_select_second(four_lines)
+  before = io.read(file)
+  var wizard = Wizard(tolerance: 0.5)
   _ = wizard.press("e\r")
-  expect wizard.app.mode is :browsing and io.read("tool.json") == before
+  expect wizard.app.mode is :browsing and io.read(file) == before
 }
 
 test "a later run can correct a touch back, and the file has both replaced poses" {
-  var first = wizard_on_second_touch()
+  var first = Wizard(window: smallest)
+  first.add_and_select_second(four_lines)
   expect first.press(keys_to_correct("588 257 84 90 0 0")).contains("X 12.09  Y -34.24  Z 156.31")
 
-  var later = small_wizard(:rpy)
+  var later = Wizard(window: smallest)
   screen = later.press(down + keys_to_correct("588 256 84 90 0 0"))
   expect screen.contains(true_tip_on_screen) and row_named(screen, "2")[8..] == ["corrected"]
   expect saved_touches()[1].replaced.map(pose => robot.rpy_of(pose).y) == [256, 257]
 }
 
 test "an excluded touch stays excluded when it's corrected" {
-  var wizard = wizard_on_second_touch()
+  var wizard = Wizard(window: smallest)
+  wizard.add_and_select_second(four_lines)
   expect row_named(wizard.press("a588 143 -106 0 0 0\rx"), "5")[7..] == ["9.00", "excluded"]
   screen = wizard.press(keys_to_correct("588 134 -106 0 0 0"))
   expect row_named(screen, "5")[7..] == ["0.00", "excluded"] and screen.contains(true_tip_on_screen)
@@ -937,7 +877,7 @@ test "an excluded touch stays excluded when it's corrected" {
 }
 
 test "correcting one number leaves the others exactly as they were" {
-  var wizard = small_wizard(:ur)
+  var wizard = Wizard(:ur, window: smallest)
   _ = wizard.press("ap[0.5158214, 0.1778015, 0.1617895, 2.310952812, -1.3342292, 0.8411180]\r")
   rest = "0.1778015 0.1617895 2.310952812 -1.3342292 0.841118"
   expect wizard.press("e").contains("Correct touch 1: 0.5158214 {rest}")
@@ -953,7 +893,7 @@ test "correcting one number leaves the others exactly as they were" {
 }
 
 test "a line that's wider than the window scrolls, and the cursor always starts at its end" {
-  var wizard = small_wizard(:ros)
+  var wizard = Wizard(:ros, window: smallest)
   line = "-0.5158214 -0.1778015 -0.1617895 -0.500000001 -0.500000002 -0.500000003 -0.500000004"
   expect wizard.press("a{line}\re").contains("-0.500000004")
   expect wizard.press(home).contains("Correct touch 1: -0.5158214")
@@ -962,10 +902,11 @@ test "a line that's wider than the window scrolls, and the cursor always starts 
 }
 
 test "e refuses a check, and does nothing with no rows, in the review or in the history" {
-  var empty = small_wizard(:rpy)
-  expect empty.press("") == empty.press("e") and not io.exists("tool.json")
+  var empty = Wizard(window: smallest)
+  expect empty.press("") == empty.press("e") and not io.exists(file)
 
-  var wizard = wizard_on_second_touch()
+  var wizard = Wizard(window: smallest)
+  wizard.add_and_select_second(four_lines)
   expect wizard.press("{keys_to_check}e").contains("Only touches can be corrected.")
   expect wizard.app.mode is :browsing
   for key in ["s", "y"] { expect wizard.press(key) == wizard.press("e") }
@@ -973,14 +914,16 @@ test "e refuses a check, and does nothing with no rows, in the review or in the 
 }
 
 test "a correction is for the touch that its prompt names, wherever the arrows have gone" {
-  var wizard = wizard_on_second_touch()
+  var wizard = Wizard(window: smallest)
+  wizard.add_and_select_second(four_lines)
   _ = wizard.press("e{each(up, down)}.5\r")
   expect saved_touches().map(touch => touch.replaced.size) == [0, 1, 0, 0]
   expect wizard.highlighted_row() == "2"
 }
 
 test "after a correction, nothing is saved until there's a new check" {
-  var wizard = wizard_on_second_touch()
+  var wizard = Wizard(window: smallest)
+  wizard.add_and_select_second(four_lines)
   screen = wizard.press(keys_to_check + up.repeat(3) + keys_to_correct("588 256.1 84 90 0 0"))
   expect screen.contains("The fit has changed since the last check")
   expect wizard.press("sy").contains("Nothing can be saved")
@@ -988,22 +931,25 @@ test "after a correction, nothing is saved until there's a new check" {
 }
 
 test "e is refused while the attempt is in another wizard's format" {
-  var mine = small_wizard(:kuka)
-  _ = wizard_on_second_touch()
+  var mine = Wizard(:kuka, window: smallest)
+  var other = Wizard(window: smallest)
+  other.add_and_select_second(four_lines)
   expect mine.press("a1 2 3 4 5 6\r").contains("The file had changed")
   _ = mine.press(escape)
   expect mine.press("e").contains("is in rpy format") and mine.app.mode is :browsing
 }
 
 test "the bottom line has every key at 80 columns" {
-  var wizard = wizard_on_second_touch()
+  var wizard = Wizard(window: smallest)
+  wizard.add_and_select_second(four_lines)
   expect wizard.press("").lines()[19].words().list().join(" ")
     == "a add e correct x exclude/include c check s save h history n new q quit"
 }
 
 test "a corrected touch is marked unless it's suspicious, in the review and the history too" {
   (y, remark): (Str, Str) = each(("256", "corrected"), ("258", "suspicious"))
-  var wizard = wizard_on_second_touch(has_typo: true)
+  var wizard = Wizard(window: smallest)
+  wizard.add_and_select_second(four_lines_with_typo)
   wizard.session.resize((80, 24))
   for keys in [keys_to_correct("588 {y} 84 90 0 0"), "c566 112.5 206 180 0 -90\rs", "y"] {
     expect row_named(wizard.press(keys), "2")[8..] == [remark]
@@ -1013,7 +959,8 @@ test "a corrected touch is marked unless it's suspicious, in the review and the 
 }
 
 test "a typed correction outlasts another run's change that leaves its touch's numbers alone" {
-  var wizard = wizard_on_second_touch()
+  var wizard = Wizard(window: smallest)
+  wizard.add_and_select_second(four_lines)
   _ = wizard.press("e.5")
   action: logbook.Action = each(:set_excluded(1, true), :correct(0, good_check()))
   _ = act_in_another_run(wizard.app.logbook, action)
@@ -1023,32 +970,33 @@ test "a typed correction outlasts another run's change that leaves its touch's n
 }
 
 test "a typed correction is dropped if another run has corrected that touch" {
-  var wizard = wizard_on_second_touch()
+  var wizard = Wizard(window: smallest)
+  wizard.add_and_select_second(four_lines)
   _ = wizard.press("e.5")
   latest = act_in_another_run(wizard.app.logbook, :correct(1, good_check()))
   expect wizard.press("\r\r").contains("The file had changed")
-  expect storage.load("tool.json") == latest
+  expect saved_logbook() == latest
 }
 
 test "a typed correction doesn't reach the next attempt, even if that has the same touches" {
-  var wizard = Wizard {}
+  var wizard = Wizard()
   _ = wizard.press(keys_to_touch_and_check() + up + "e.5")
-  var other = wizard_with(1)
+  var other = Wizard()
   _ = other.press("{each("ny", "sy")}{escape}")
   _ = other.press(keys_to_add(varied_touches()[..each(0, 5)]))
   expect wizard.press("\r\r").contains("The file had changed")
-  expect storage.load("tool.json") == other.app.logbook
+  expect saved_logbook() == other.app.logbook
 }
 
 // Expects the line to be refused with the file left alone, and closes the prompt.
 fn Wizard.expect_repeat(edit self, keys: Str, of: Str) {
-  before = io.read("tool.json")
-  expect @press(keys).contains("That's the pose of {of}.") and io.read("tool.json") == before
+  before = io.read(file)
+  expect @press(keys).contains("That's the pose of {of}.") and io.read(file) == before
   _ = @press(escape)
 }
 
 test "reading the pendant twice doesn't vouch for a slipped touch" {
-  var wizard = small_wizard(:rpy)
+  var wizard = Wizard(window: smallest)
   screen = wizard.press(keys_to_type([
     "588 66 206 180 0 0",
     "634 88 206 180 0 90",
@@ -1066,7 +1014,8 @@ test "reading the pendant twice doesn't vouch for a slipped touch" {
 }
 
 test "a near repeat is refused as a correction, and after a check" {
-  var wizard = wizard_on_second_touch()
+  var wizard = Wizard(window: smallest)
+  wizard.add_and_select_second(four_lines)
   wizard.expect_repeat(keys_to_correct("588.05 66 206 180 0 0"), "touch 1")
   _ = wizard.press(keys_to_correct("588.05 256 84 90 0 0") + keys_to_check)
   expect saved_touches()[1].pose.line() == "588.05 256 84 90 0 0"
@@ -1076,7 +1025,7 @@ test "a near repeat is refused as a correction, and after a check" {
 }
 
 test "a coarsely rounded spelling is a repeat, up to 0.1 mm away in metres too" {
-  var wizard = small_wizard(:ur)
+  var wizard = Wizard(:ur, window: smallest)
   _ = wizard.press("a0.588 0.066 0.206 3.1416 0 0\r")
   wizard.expect_repeat("a0.5881 0.066 0.206 -3.1416 0 0\r", "touch 1")
   _ = wizard.press("a0.5882 0.066 0.206 3.1416 0 0\r")
@@ -1084,8 +1033,8 @@ test "a coarsely rounded spelling is a repeat, up to 0.1 mm away in metres too" 
 }
 
 test "a near repeat that an older wizard took still counts" {
-  io.save("tool.json", old_files.near_repeat)
-  var wizard = small_wizard(:rpy)
+  io.save(file, old_files.near_repeat)
+  var wizard = Wizard(window: smallest)
   screen = wizard.press("")
   expect screen.contains("Z 176.00") and screen.contains("varied enough")
   expect wizard.app.record().fitted_poses().size == 5
@@ -1093,9 +1042,6 @@ test "a near repeat that an older wizard took still counts" {
 
 const unexplained = "No one touch explains the errors: add more before you exclude any, "
   + "or press n if the point has moved."
-
-// Returns the screen's words on one line, so that a sentence can be found wherever it wraps.
-fn unwrapped(screen: Str) -> Text { screen.replace("│", " ").words().list().join(" ") }
 
 // The first two are 10 mm out.
 const with_two_slips: List<Str> = [
@@ -1107,7 +1053,7 @@ const with_two_slips: List<Str> = [
 ]
 
 test "when two bad touches get a good one blamed, I'm warned not to exclude it" {
-  var wizard = small_wizard(:rpy)
+  var wizard = Wizard(window: smallest)
   first = wizard.press(keys_to_type(with_two_slips))
   expect unwrapped(first).contains("Touch 5 looks wrong. {unexplained}")
   expect row_named(first, "5")[8..] == ["suspicious"] and not first.contains("stays in the fit")
@@ -1118,19 +1064,20 @@ test "when two bad touches get a good one blamed, I'm warned not to exclude it" 
 }
 
 test "there's no such warning if leaving out one touch brings the others within the tolerance" {
-  var loose = Wizard { ..wizard_with(4), session: ui.Session.new((80, 20)) }
+  var loose = Wizard(tolerance: 4, window: smallest)
   expect unwrapped(loose.press(keys_to_type(with_two_slips)))
     .contains("Touch 1 or 2 or 5 looks wrong. It stays in the fit unless you exclude it.")
 
-  io.remove("tool.json")
-  var wizard = wizard_on_second_touch(has_typo: true)
+  io.remove(file)
+  var wizard = Wizard(window: smallest)
+  wizard.add_and_select_second(four_lines_with_typo)
   screen = wizard.press("")
   expect screen.contains("RMS error 2.74 mm") and not screen.contains("No one touch")
   expect screen.contains("Touch 2 looks wrong. It stays in the fit unless you exclude it.")
 }
 
 test "that warning blocks nothing, and isn't in the review or the history" {
-  var wizard = small_wizard(:rpy)
+  var wizard = Wizard(window: smallest)
   slips = [5.0, -5.0].map(mm => touch(170, 0, 170, vec3(mm, 0.0, 0.0)))
   expect unwrapped(wizard.press(keys_to_add(slips) + keys_to_touch_and_check()))
     .contains(unexplained)
@@ -1140,7 +1087,7 @@ test "that warning blocks nothing, and isn't in the review or the history" {
     expect not screen.contains("No one touch")
   }
 
-  expect storage.load("tool.json").calibrations.size == 1
+  expect saved_logbook().calibrations.size == 1
 }
 
 type Slips = List<robot.Slip> where 1 <= it.size <= 4
@@ -1156,6 +1103,7 @@ test "I'm warned just when a touch is suspicious, and no one exclusion would men
   }
 
   book.apply(:set_excluded(book.in_progress.touches.size - 1, excludes_last))
+  plant(book)
   poses = book.in_progress.fitted_poses()
   var least = F64.infinity()
   for index in 0..poses.size {
@@ -1165,7 +1113,7 @@ test "I'm warned just when a touch is suspicious, and no one exclusion would men
 
   for mm in [least - 0.001, least + 0.001, least / 2.0, least * 2.0] {
     tolerance = Tolerance.of(robot.rounded(mm)) else continue
-    var wizard = Wizard { app: App("tool.json", Preferences { tolerance }, book) }
+    var wizard = Wizard(tolerance: tolerance)
     screen = unwrapped(wizard.press(""))
     has_suspect = not book.in_progress.suspicious_numbers(tolerance).is_empty()
     is_mended = least <= pose.to_float(tolerance) + 9e-7
@@ -1175,10 +1123,11 @@ test "I'm warned just when a touch is suspicious, and no one exclusion would men
 }
 
 test "a letter closes the question about starting again, and does nothing else" {
-  var wizard = wizard_on_second_touch()
-  (screen, contents) = (wizard.press(keys_to_check + up), io.read("tool.json"))
+  var wizard = Wizard(window: smallest)
+  wizard.add_and_select_second(four_lines)
+  (screen, contents) = (wizard.press(keys_to_check + up), io.read(file))
   for keys in ["nxy", "nq", "nYy"] {
-    expect wizard.press(keys) == screen and io.read("tool.json") == contents
+    expect wizard.press(keys) == screen and io.read(file) == contents
     expect not wizard.session.has_quit()
   }
 }
@@ -1191,13 +1140,13 @@ const other_keys: List<Str> = [up, down, "1", " ", "\r", "\t", clear_line]
 test "an attempt is abandoned just by a y that's the first letter after the n that asked" (
   choices: [u8; 6],
 ) {
-  var wizard = small_wizard(:rpy), is_asking = true
+  var wizard = Wizard(window: smallest), is_asking = true
   _ = wizard.press("a1 2 3 4 5 6\rn")
   keys: List<Str> = letters + other_keys + [escape]
   for key in choices.map(choice => keys[choice % keys.size]) + ["y"] {
     screen = wizard.press(key)
     is_confirmed = is_asking and key == "y"
-    expect storage.load("tool.json").abandoned.is_empty() != is_confirmed
+    expect saved_logbook().abandoned.is_empty() != is_confirmed
     if is_confirmed { return }
     if not other_keys.has(key) { is_asking = not is_asking and key == "n" }
     expect screen.contains("Start again") == is_asking
@@ -1205,12 +1154,13 @@ test "an attempt is abandoned just by a y that's the first letter after the n th
 }
 
 test "every letter but y leaves the question as Esc does" {
-  var wizard = wizard_on_second_touch()
+  var wizard = Wizard(window: smallest)
+  wizard.add_and_select_second(four_lines)
   _ = wizard.press(keys_to_check + up + up)
-  (screen, contents) = (wizard.press("n{escape}"), io.read("tool.json"))
+  (screen, contents) = (wizard.press("n{escape}"), io.read(file))
   for letter in "abcdefghijklmnopqrstuvwxzABCDEFGHIJKLMNOPQRSTUVWXYZßÑ否".chars {
     expect wizard.press("n{letter}") == screen and wizard.highlighted_row() == "3"
-    expect io.read("tool.json") == contents and not wizard.session.has_quit()
+    expect io.read(file) == contents and not wizard.session.has_quit()
   }
 }
 
@@ -1228,7 +1178,7 @@ fn touches_of_moved_point(rounds: Size) -> List<Pose> {
 }
 
 test "with 32 suspicious touches, the selected row, the tip and the RMS error stay in view" {
-  var wizard = small_wizard(:rpy)
+  var wizard = Wizard(window: smallest)
   checked = wizard.press(keys_to_add(touches_of_moved_point(4)) + keys_to_check)
   for keys in [up.repeat(3), "e", "{clear_line}1 2 3\r"] {
     screen = wizard.press(keys)
@@ -1256,7 +1206,7 @@ test "up to five suspicious touches are named and more are counted, in the revie
     touch(170, 0, 170, vec3(angle.cos(), angle.sin(), 0.0) * 1.2)
   })
 
-  var wizard = small_wizard(:rpy)
+  var wizard = Wizard(window: smallest)
   screen = wizard.press(keys_to_add(ring) + keys_to_touch_and_check())
   expect unwrapped(screen).contains("{opening} wrong. {advice}")
   for key in ["s", "y"] {
@@ -1289,11 +1239,8 @@ test "from 80 by 20 up, no advice or refusal hides the selected row, the tip or 
   }
 
   found = book.in_progress.fit() else panic("the touches are varied")
-  var wizard = Wizard {
-    app: App("tool.json", Preferences { format }, book),
-    session: ui.Session.new((80 + spare.0, 20 + spare.1)),
-  }
-
+  plant(book)
+  var wizard = Wizard(format, window: (80 + spare.0, 20 + spare.1))
   wizard.app.selected = choice % poses.size
   number = wizard.app.selected + 1
   steps: List<(Text, Text)> = [
@@ -1315,7 +1262,7 @@ test "from 80 by 20 up, no advice or refusal hides the selected row, the tip or 
 }
 
 test "as a refusal grows, the suggestion gives way first, and the suspicious touches last" {
-  var wizard = small_wizard(:rpy)
+  var wizard = Wizard(window: smallest)
   _ = wizard.press(keys_to_add(touches_of_moved_point(4)) + keys_to_check + "a")
   advice: List<Str> = [
     "32 touches", "has moved.", "missed by", "Improve the", "Try roll", "From touch",
@@ -1329,12 +1276,17 @@ test "as a refusal grows, the suggestion gives way first, and the suspicious tou
 }
 
 test "a long reason for a failed save doesn't hide the review's selected row or its tip" {
-  _ = wizard_with_old_short_calibration()
-  var wizard = small_wizard(:rpy)
+  io.save(file, old_files.short_calibration())
+  var wizard = Wizard(window: smallest)
   _ = wizard.press(keys_with_suspect() + "c{typed(touch(150, 20, 100))}\r")
-  name = "{"long".repeat(200)}.json"
-  wizard.app = App("./{name}", Preferences {}, wizard.app.logbook)
-  Fs.denied = [name]
+
+  // The reason quotes the file's path, which is ten rows long.
+  name = "long".repeat(50)
+  folder: Path = "./{name}/{name}/{name}/{name}"
+  io.make_folders(folder)
+  io.rename(file, "{folder}/tool.json")
+  wizard = Wizard(window: smallest, path: "{folder}/tool.json")
+  Fs.denied = ["{"{name}/".repeat(4)}tool.json"]
   screen = wizard.press("sy")
   expect screen.contains("may not have been saved") and wizard.highlighted_row() == "1"
   expect row_named(screen, "This").size == 8
@@ -1342,14 +1294,15 @@ test "a long reason for a failed save doesn't hide the review's selected row or 
 
 test "a check that misses by exactly the tolerance passes, and can be saved" {
   (tolerance, y): (Tolerance, Str) = each((1, "65"), (1, "67"), (0.1, "65.9"), (0.1, "66.1"))
-  var wizard = wizard_with(tolerance)
+  var wizard = Wizard(tolerance: tolerance)
   _ = wizard.press(keys_to_type(each(four_lines, four_lines.reversed())))
   expect wizard.press("c444 {y} 38 {each(180, -180)} -90 0\r").contains("The check passed")
   expect wizard.press("sy").contains("Saved calibration 1 of 1")
 }
 
 test "a check that misses by the least more that can be typed fails" {
-  var wizard = wizard_on_second_touch()
+  var wizard = Wizard(window: smallest)
+  wizard.add_and_select_second(four_lines)
   expect wizard.press("c444 64.9999 38 180 -90 0\r").contains("The check missed")
   expect wizard.press("sy").contains("Nothing can be saved")
 }
