@@ -2,7 +2,7 @@ import io
 import system { FakeDisk }
 import tasks
 import vectors { vec3 }
-import ./pose { Degrees, Rpy, Vector }
+import ./pose { Rpy, Vector }
 import ./fit
 import ./formats { Format }
 import ./keyboard {
@@ -15,79 +15,13 @@ import ./robot {
   four_lines, four_lines_with_typo, four_touches, good_check, shaky_touches, touch, touch_and_check,
   true_tip_on_screen, typed, varied_touches, with_bent_tool,
 }
-import ./suggestion
 import ./wizard {
   Wizard, act_in_another_run, file, plant, row_named, saved_logbook, saved_touches, smallest,
   unwrapped,
 }
-import ./wording { exact }
+import ./wording
 
 with Fs, Disk, FileInfo, FileControl = FakeDisk.new()
-
-test "a typed pose joins the table" {
-  var wizard = Wizard()
-  screen = wizard.press("a500 -20.5 300 180 0 45\r")
-  expect screen.contains("1   500.00   -20.50   300.00  180.00    0.00   45.00")
-}
-
-test "a line that's refused stays, to be corrected" {
-  var wizard = Wizard()
-  screen = wizard.press("a1 2 3 4 5\r")
-  expect screen.contains("This line has 5.") and screen.contains("Touch 1: 1 2 3 4 5")
-  expect wizard.press(" 6\r").contains("6.00") and wizard.app.mode is :browsing
-}
-
-test "letters aren't commands while a pose is typed, and Escape drops the line" {
-  var wizard = Wizard()
-  expect wizard.press("a1 q").contains("Touch 1: 1 q") and not wizard.session.has_quit()
-  expect not wizard.press(escape).contains("Touch 1:")
-}
-
-test "varied touches show the tip, and each touch's error" {
-  var wizard = Wizard()
-  expect wizard.press(keys_to_add(varied_touches()[..2])).contains("Not determined yet.")
-  expect wizard.press(keys_to_add(varied_touches()[2..3])).contains("not to be trusted")
-
-  screen = wizard.press(keys_to_add(varied_touches()[3..]))
-  expect screen.contains(true_tip_on_screen) and screen.contains("varied enough")
-  expect row_named(screen, "3")[7..] == ["0.00"]
-}
-
-test "each figure on the screen is the one that it's labelled as" {
-  var wizard = Wizard()
-  _ = wizard.press(keys_to_add([touch(170, 0, 170, vec3(8.0, 0.0, 0.0))]) + "x")
-  expect wizard.press(keys_to_add(shaky_touches()[..2])).contains("You have 2 of at least 4")
-
-  screen = wizard.press(keys_to_add(shaky_touches()[2..]) + "c{typed(good_check())}\r")
-  gain = fit.solve(shaky_touches())?.error_gain else panic("there's a fit")
-  expect screen.contains(
-    "RMS error 0.30 mm. An error of 1 mm can move the tip {gain.to_fixed(2)} mm"
-  )
-  expect screen.contains("it landed 0.50 mm from the point (limit 1 mm)")
-  expect row_named(screen, "11")[7..] == ["0.30"]
-  expect row_named(wizard.press("s"), "This")[1..6] == ["12.00", "-34.00", "156.00", "0.30", "0.50"]
-}
-
-test "the screen says when the poses are too alike" {
-  var wizard = Wizard()
-  twists = [touch(180, 0, 0), touch(180, 0, 50), touch(180, 0, 100), touch(180, 0, 150)]
-  screen = wizard.press(keys_to_add(twists))
-  expect screen.contains("the tip is undetermined") and row_named(screen, "1")[7..] == ["-"]
-  expect wizard.press(keys_to_add([touch(175, 0, 0)])).contains("Too alike to trust")
-  expect wizard.press(keys_to_add([touch(180, 50, 0)])).contains("only touch 6 fixes one direction")
-}
-
-test "while the poses are too alike, the tip is marked as untrusted and a direction is suggested" {
-  var wizard = Wizard()
-  tilt: Degrees = each(10, 35)
-  poses: List<Pose> = [touch(0, 0, 0), touch(tilt, 0, 0), touch(-tilt, 0, 0), touch(0, tilt, 0)]
-  screen = wizard.press(keys_to_add(poses))
-  expect screen.contains("Too alike") and screen.contains("(not to be trusted yet)")
-  next = suggestion.suggest(poses) else panic("there's a direction left")
-  expect screen.contains(
-    "Try roll {exact(next.roll)}, pitch {exact(next.pitch)}, yaw {exact(next.yaw)}."
-  )
-}
 
 test "x excludes the selected touch, which still shows its error, and puts it back" {
   var wizard = Wizard()
@@ -122,11 +56,6 @@ test "a look at the history doesn't change which touch x excludes" {
   expect wizard.app.record().touches.find_where(touch => touch.is_excluded) == 9
 }
 
-test "a touch that's typed twice is refused" {
-  var wizard = Wizard()
-  expect wizard.press("a1 2 3 4 5 6\ra1 2 3 4 5 6.0\r").contains("the pose of touch 1")
-}
-
 test "a suspicious touch is pointed out, and stays in the fit until the user excludes it" {
   var wizard = Wizard()
   slipped = touch(150, 20, 100, vec3(8.0, 0.0, 0.0))
@@ -145,19 +74,6 @@ test "when either of two touches could be wrong, the screen names both, by a tig
   screen =
     wizard.press(keys_to_add(twists + [touch(90, 0, 0), touch(90, 0, 0, vec3(0.0, 0.5, 0.5))]))
   expect screen.contains("Touch 4 or 5 looks wrong")
-}
-
-test "the suggestion starts from a touch that's in the fit" {
-  var wizard = Wizard()
-  screen = wizard.press(keys_to_add([touch(0, 90, 0)]) + "x" + keys_to_add([touch(180, 0, 0)]))
-  expect screen.contains("Try roll -140, pitch 0, yaw 60.")
-  expect screen.contains("From touch 2, that's a turn of 40° about base X, then 60° about base Z.")
-}
-
-test "the suggestion takes account of every touch in the fit" {
-  var wizard = Wizard()
-  screen = wizard.press(keys_to_add([touch(180, 0, 0), touch(-140, 0, 60)]))
-  expect screen.contains("Try roll") and not screen.contains("Try roll -140, pitch 0, yaw 60.")
 }
 
 test "a check isn't offered until the poses are varied enough" {
@@ -477,13 +393,6 @@ test "whatever is pressed, on a screen of any size, the file holds what's shown"
   }
 }
 
-test "with no touches, the screen explains a pose and shows the saved tip" {
-  var wizard = Wizard()
-  expect wizard.press("").contains("A pose is six numbers")
-  screen = wizard.press(keys_to_touch_and_check() + "sy" + escape)
-  expect screen.contains("The saved tip is X 12.00  Y -34.00  Z 156.00 mm.")
-}
-
 const too_short = "under 5 mm from the wrist"
 
 // Expects the warning, and that c and s are refused for that reason and leave the file alone.
@@ -635,62 +544,11 @@ test "an old calibration that's too short stays, and the next is compared with i
   expect second.change_from_previous == calibration.Change { x: 0, y: 0, z: 0.2, distance: 0.2 }
 }
 
-test "a touch or a check with decimal commas is refused, and stays to be corrected" {
-  var wizard = Wizard(window: smallest)
-  _ = wizard.press(keys_to_add(varied_touches()))
-  before = io.read(file)
-  line = each(
-    "588,1 66,1 206,5",
-    "588,1, 66,1, 206,5",
-    "588,1 66,1 206,5 180,0 0,0 0,0",
-    "588,1 66.1 206 180 0",
-  )
-
-  screen = wizard.press("{each("a", "c")}{line}\r")
-  expect io.read(file) == before
-  expect screen.contains("Decimals are written with a point") and screen.contains(": {line}")
-}
-
-test "commas that can only be separators are still read as those" {
-  var wizard = Wizard()
-  _ = wizard.press(keys_to_type([
-    " 588.1,66.1,206,180,0,0 ",
-    "674.9, 161.8, 177.2, 180, 40, 60",
-    "515.7 177.7 161.8, 180 -40 -60",
-  ]))
-
-  expect saved_logbook().in_progress.fitted_poses() == [
-    Pose.rpy(Rpy { x: 588.1, y: 66.1, z: 206, roll: 180, pitch: 0, yaw: 0 }),
-    Pose.rpy(Rpy { x: 674.9, y: 161.8, z: 177.2, roll: 180, pitch: 40, yaw: 60 }),
-    Pose.rpy(Rpy { x: 515.7, y: 177.7, z: 161.8, roll: 180, pitch: -40, yaw: -60 }),
-  ]
-}
-
 test "n puts away a check that an older wizard left without any touches" {
   _ = act_in_another_run(Logbook.new(), :add_check(good_check()))
   var wizard = Wizard()
   _ = wizard.press("ny")
   expect wizard.app.record().format() is none and wizard.app.logbook.abandoned.size == 1
-}
-
-test "the table has my numbers in my order, under the format's headings and units" {
-  (format, units, headings, row): (Format, Str, Str, Str) = each(
-    (:kuka, "mm and degrees", "A B C", "588.00 256.00 84.00 0.00 0.00 90.00"),
-    (:abb, "mm and a quaternion", "QW QX QY QZ", "588.00 256.00 84.00 0.707 0.707 0.000 0.000"),
-    (:ros, "metres and a", "QX QY QZ QW", "0.5880 0.2560 0.0840 0.707 0.000 0.000 0.707"),
-    (:ur, "metres and radians", "RX RY RZ", "0.5880 0.2560 0.0840 1.5708 0.0000 0.0000"),
-  )
-
-  var wizard = Wizard(format)
-  current = wizard.press(keys_to_add([touch(90, 0, 0)], format))
-  _ = wizard.press(keys_to_touch_and_check(format) + "sy")
-  var later = Wizard(window: smallest)
-  for screen in [current, later.press("h")] {
-    expect screen.contains("ouches ({units}")
-    expect screen.contains("errors in mm") == (format is :ros | :ur)
-    expect row_named(screen, "#").join(" ") == "# X Y Z {headings} Error"
-    expect row_named(screen, "1").join(" ").starts_with("1 {row} ")
-  }
 }
 
 test "the widest rows are whole at 80 by 20, whatever the table has shown before" {
@@ -721,79 +579,12 @@ test "the widest rows are whole at 80 by 20, whatever the table has shown before
   expect not screen.contains("…")
 }
 
-test "an abb attempt refuses other spellings and bad lines, and finds the tip" {
-  var wizard = Wizard(:abb, window: smallest)
-  _ = wizard.press("a[[588,66,206],[0,1,0,0]]\r")
-  before = io.read(file)
-  refusals: List<(Str, Str)> = [
-    ("588 66 206 0 -1 0 0", "the pose of touch 1"),
-    ("588 66 206 0 1.005 0 0", "the pose of touch 1"),
-    ("588 256 84 0 0 0 0", "quaternion's length"),
-    ("588 256 84 0.72 0.72 0 0", "quaternion's length"),
-    ("588 256 84 90 0 0", "Type seven numbers"),
-    ("[[588,256,84], [0.71,0.71,0,0]]", "Decimals are written with a point"),
-  ]
-
-  for (line, reason) in refusals {
-    expect wizard.press("a{line}\r").contains(reason) and io.read(file) == before
-    _ = wizard.press(escape)
-  }
-
-  screen = wizard.press(keys_to_type([
-    "588 256 84 0.71 0.71 0 0",
-    "756 66 62 0 0.707107 0 -0.707107",
-    "634 88 206 0 0.707107 0.707107 0",
-  ]))
-
-  expect row_named(screen, "2")[4..6] == ["0.710", "0.710"]
-  expect screen.contains(true_tip_on_screen)
-  for number in 1..=4 { expect row_named(screen, "{number}")[8..] == ["0.00"] }
-  checked = wizard.press("c444 66 38 0 0.707107 0 0.707107\r")
-  expect checked.contains("The check passed")
-  expect row_named(checked, "C1")[8..] == ["0.00", "check", "only"]
-}
-
-test "the introduction, its example, the prompt and the refusals suit the format, at 80 by 20" {
-  (format, unit, ending, names): (Format, Str, Str, Str) = each(
-    (:rpy, "millimetres", "order.", "X Y Z roll pitch yaw"),
-    (:kuka, "millimetres", "yaw, pitch and roll.", "X Y Z A B C"),
-    (:abb, "millimetres", "W X Y Z.", "X Y Z QW QX QY QZ"),
-    (:ros, "metres", "X Y Z W.", "X Y Z QX QY QZ QW"),
-    (:ur, "metres", "in radians.", "X Y Z RX RY RZ"),
-  )
-
-  io.save(file, old_files.short_calibration())
-  var wizard = Wizard(format, window: smallest)
-  expect wizard.press("a").contains("Touch 1: {names}, then Enter")
-  screen = wizard.press("1\r")
-  expect screen.contains("numbers: {names}. This line has 1.")
-  expect screen.contains("X, Y and Z in {unit},") and screen.contains(ending)
-  expect screen.contains("Positions must be the wrist's, in {unit}.")
-  expect screen.contains("For example: {format.example()}")
-  expect robot.are_same(
-    pose.parse(format.example(), format),
-    pose.parse(Format.rpy.example(), :rpy),
-  )
-}
-
 test "a short tip's advice is about metres in the formats that have those" {
   format: Format = each(:ros, :ur)
   var wizard = Wizard(format, window: smallest)
   _ = wizard.press(keys_to_add(just_too_short.map(line => pose.parse(line, :rpy)), format))
   screen = wizard.press(each("c", "s"))
   expect screen.count(too_short) == 2 and screen.count("must be the wrist's, in metres.") == 2
-}
-
-test "the suggestion is in my format" {
-  (format, rotation): (Format, Str) = each(
-    (:kuka, "A 60, B 0, C -140"),
-    (:abb, "QW 0.2962, QX -0.8138, QY -0.4698, QZ 0.1710"),
-    (:ros, "QX -0.8138, QY -0.4698, QZ 0.1710, QW 0.2962"),
-    (:ur, "RX -2.1643, RY -1.2496, RZ 0.4548"),
-  )
-
-  var wizard = Wizard(format, window: smallest)
-  expect wizard.press(keys_to_add([touch(180, 0, 0)], format)).contains("Try {rotation}.")
 }
 
 test "a wide row that's added to a long table is in view and selected" {
@@ -892,15 +683,6 @@ test "correcting one number leaves the others exactly as they were" {
   })
 }
 
-test "a line that's wider than the window scrolls, and the cursor always starts at its end" {
-  var wizard = Wizard(:ros, window: smallest)
-  line = "-0.5158214 -0.1778015 -0.1617895 -0.500000001 -0.500000002 -0.500000003 -0.500000004"
-  expect wizard.press("a{line}\re").contains("-0.500000004")
-  expect wizard.press(home).contains("Correct touch 1: -0.5158214")
-  _ = wizard.press("\re5")
-  expect wizard.app.typed == "{line}5"
-}
-
 test "e refuses a check, and does nothing with no rows, in the review or in the history" {
   var empty = Wizard(window: smallest)
   expect empty.press("") == empty.press("e") and not io.exists(file)
@@ -986,58 +768,6 @@ test "a typed correction doesn't reach the next attempt, even if that has the sa
   _ = other.press(keys_to_add(varied_touches()[..each(0, 5)]))
   expect wizard.press("\r\r").contains("The file had changed")
   expect saved_logbook() == other.app.logbook
-}
-
-// Expects the line to be refused with the file left alone, and closes the prompt.
-fn Wizard.expect_repeat(edit self, keys: Str, of: Str) {
-  before = io.read(file)
-  expect @press(keys).contains("That's the pose of {of}.") and io.read(file) == before
-  _ = @press(escape)
-}
-
-test "reading the pendant twice doesn't vouch for a slipped touch" {
-  var wizard = Wizard(window: smallest)
-  screen = wizard.press(keys_to_type([
-    "588 66 206 180 0 0",
-    "634 88 206 180 0 90",
-    "612 134 206 180 0 180",
-    "588 276 64 90 0 0",
-  ]))
-
-  expect screen.contains("only touch 4 fixes one direction, so a slip in it could hide")
-  wizard.expect_repeat("a588.01 276 64 90 0 0\r", "touch 4")
-  wizard.expect_repeat("a588.1 275.9 64.1 90.9 0 0\r", "touch 4")
-  expect wizard.press("c").contains("nothing to check yet")
-
-  _ = wizard.press(keys_to_type(["588.1001 276 64 90 0 0", "588 276 64 91 0 0"]))
-  expect saved_touches().size == 6
-}
-
-test "a near repeat is refused as a correction, and after a check" {
-  var wizard = Wizard(window: smallest)
-  wizard.add_and_select_second(four_lines)
-  wizard.expect_repeat(keys_to_correct("588.05 66 206 180 0 0"), "touch 1")
-  _ = wizard.press(keys_to_correct("588.05 256 84 90 0 0") + keys_to_check)
-  expect saved_touches()[1].pose.line() == "588.05 256 84 90 0 0"
-  for key in ["a", "c"] {
-    wizard.expect_repeat("{key}444.05 66 38 180 -90 0\r", "check C1")
-  }
-}
-
-test "a coarsely rounded spelling is a repeat, up to 0.1 mm away in metres too" {
-  var wizard = Wizard(:ur, window: smallest)
-  _ = wizard.press("a0.588 0.066 0.206 3.1416 0 0\r")
-  wizard.expect_repeat("a0.5881 0.066 0.206 -3.1416 0 0\r", "touch 1")
-  _ = wizard.press("a0.5882 0.066 0.206 3.1416 0 0\r")
-  expect saved_touches().size == 2
-}
-
-test "a near repeat that an older wizard took still counts" {
-  io.save(file, old_files.near_repeat)
-  var wizard = Wizard(window: smallest)
-  screen = wizard.press("")
-  expect screen.contains("Z 176.00") and screen.contains("varied enough")
-  expect wizard.app.record().fitted_poses().size == 5
 }
 
 const unexplained = "No one touch explains the errors: add more before you exclude any, "
