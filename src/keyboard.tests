@@ -1,7 +1,8 @@
 // The keys that tests press, as a terminal sends them.
+import vectors { vec3 }
 import ./formats { Format }
 import ./pose { Pose }
-import ./robot { exact_check_line, good_check, shown_in, varied_touches }
+import ./robot { exact_check_line, good_check, shown_in, touch, varied_touches }
 
 pub const up = "\x1b[A"
 pub const down = "\x1b[B"
@@ -31,4 +32,9 @@ pub const keys_to_check = "c{exact_check_line}\r"
 // Returns the keys that enter `robot.checked_record`.
 pub fn keys_to_touch_and_check(format: Format = :rpy) -> Text {
   "{keys_to_add(varied_touches(), format)}c{shown_in(format, good_check())}\r"
+}
+
+// The same, after a first touch that slipped by 2.5 mm.
+pub fn keys_with_suspect() -> Text {
+  keys_to_add([touch(170, 10, -20, vec3(0.0, 0.0, 2.5))]) + keys_to_touch_and_check()
 }

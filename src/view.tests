@@ -2,110 +2,25 @@ import io
 import system { FakeDisk }
 import tasks
 import vectors { vec3 }
-import ./pose { Rpy, Vector }
-import ./fit
+import ./pose { Rpy }
 import ./formats { Format }
 import ./keyboard {
   backspace, clear_line, down, escape, home, keys_to_add, keys_to_check, keys_to_correct,
-  keys_to_touch_and_check, keys_to_type, left, pasted, right, up,
+  keys_to_touch_and_check, keys_to_type, keys_with_suspect, left, pasted, right, up,
 }
 import ./old_files
 import ./record { Tolerance }
 import ./robot {
   four_lines, four_lines_with_typo, four_touches, good_check, shaky_touches, touch, touch_and_check,
-  true_tip_on_screen, typed, varied_touches, with_bent_tool,
+  true_tip_on_screen, typed, varied_touches,
 }
 import ./wizard {
   Wizard, act_in_another_run, file, plant, row_named, saved_logbook, saved_touches, smallest,
-  unwrapped,
+  unexplained, unwrapped,
 }
 import ./wording
 
 with Fs, Disk, FileInfo, FileControl = FakeDisk.new()
-
-test "x excludes the selected touch, which still shows its error, and puts it back" {
-  var wizard = Wizard()
-  slipped = touch(150, 20, 100, vec3(8.0, 0.0, 0.0))
-  before = wizard.press(keys_to_add(varied_touches()[..4] + [slipped, varied_touches()[4]]) + up)
-  expect not before.contains("Z 156.00")
-
-  after = wizard.press("x")
-  expect after.contains(true_tip_on_screen)
-  expect row_named(after, "5")[7..] == ["8.00", "excluded"]
-  expect wizard.press("x") == before
-}
-
-test "x acts on the highlighted row, even after a longer table in the history" {
-  var wizard = Wizard()
-  _ = wizard.press(keys_to_touch_and_check() + "sy" + escape)
-  _ = wizard.press(keys_to_add(varied_touches()[..3]) + "h" + down.repeat(5) + escape)
-  moves = each(0..3)
-  _ = wizard.press(up.repeat(moves))
-  expect wizard.highlighted_row() == "{3 - moves}"
-
-  _ = wizard.press("x")
-  excluded = wizard.app.record().touches.map(touch => touch.is_excluded)
-  expect excluded == List.filled_by(3, index => index == 2 - moves)
-}
-
-test "a look at the history doesn't change which touch x excludes" {
-  var wizard = Wizard()
-  _ = wizard.press(keys_to_touch_and_check() + "sy" + escape)
-  _ = wizard.press(keys_to_add(shaky_touches()) + "h" + escape)
-  _ = wizard.press("x")
-  expect wizard.app.record().touches.find_where(touch => touch.is_excluded) == 9
-}
-
-test "a suspicious touch is pointed out, and stays in the fit until the user excludes it" {
-  var wizard = Wizard()
-  slipped = touch(150, 20, 100, vec3(8.0, 0.0, 0.0))
-  _ = wizard.press(keys_to_add(varied_touches() + [slipped]) + up.repeat(5) + "x")
-
-  // Excluding touch 1 doesn't renumber the others.
-  screen = wizard.press(down.repeat(5))
-  expect screen.contains("Touch 6 looks wrong") and row_named(screen, "6")[8..] == ["suspicious"]
-  expect wizard.app.record().fitted_poses().has(slipped)
-  expect not wizard.press("x").contains("looks wrong")
-}
-
-test "when either of two touches could be wrong, the screen names both, by a tight tolerance too" {
-  var wizard = Wizard(tolerance: 0.1)
-  twists: List<Pose> = [touch(0, 0, 0), touch(0, 0, 90), touch(0, 0, 180)]
-  screen =
-    wizard.press(keys_to_add(twists + [touch(90, 0, 0), touch(90, 0, 0, vec3(0.0, 0.5, 0.5))]))
-  expect screen.contains("Touch 4 or 5 looks wrong")
-}
-
-test "a check isn't offered until the poses are varied enough" {
-  var wizard = Wizard()
-  expect wizard.press(keys_to_add(varied_touches()[..3]) + "c").contains("nothing to check yet")
-  expect wizard.press(keys_to_add(varied_touches()[3..]) + "c").contains("Checking touch:")
-}
-
-test "a check isn't offered for many touches that are too alike" {
-  var wizard = Wizard()
-  alike = [
-    touch(180, 0, 0),
-    touch(175, 0, 0),
-    touch(-175, 0, 0),
-    touch(180, 5, 0),
-    touch(180, -5, 0),
-  ]
-  expect wizard.press(keys_to_add(alike) + "c").contains("nothing to check yet")
-}
-
-test "a failed check stays in the table, and x can't put it in the fit" {
-  var wizard = Wizard()
-  missed = typed(touch(150, 20, 100, vec3(0.0, 3.0, 4.0)))
-  failed = wizard.press(keys_to_add(varied_touches()) + "c{missed}\rx")
-  expect failed.contains("missed by 5.00 mm") and failed.contains("never in the fit")
-  expect failed.contains(true_tip_on_screen)
-
-  passed = wizard.press("c{typed(touch(150, 20, 100))}\r")
-  expect passed.contains("The check passed") and wizard.highlighted_row() == "C2"
-  expect row_named(passed, "C1")[7..] == ["5.00", "check", "only"]
-  expect wizard.press(keys_to_add([touch(170, 0, 170)])).contains("The fit has changed")
-}
 
 test "a touch that can't be saved isn't shown as entered, and can be tried again" {
   var wizard = Wizard()
@@ -116,101 +31,6 @@ test "a touch that can't be saved isn't shown as entered, and can be tried again
   Fs.free_bytes = room
   expect wizard.press("\r").contains("You have 1") and wizard.app.warning.is_empty()
   expect wizard.press("a").contains("Touch 2:")
-}
-
-test "s is refused until a check has passed, and nothing is saved until y" {
-  var wizard = Wizard()
-  expect wizard.press("h").contains("No calibration has been saved yet")
-  expect wizard.press(keys_to_add(varied_touches()) + "sy").contains("Nothing can be saved")
-
-  review = wizard.press("c{typed(good_check())}\rs")
-  expect review.contains("Save this calibration?") and review.contains("no previous calibration")
-  expect wizard.press(escape).contains("The check passed")
-  expect saved_logbook().calibrations.is_empty()
-
-  _ = wizard.press("s")
-  :reviewing(shown) = copy wizard.app.mode else panic("s opens the review")
-  expect wizard.press("y").contains("Saved calibration 1 of 1")
-  expect saved_logbook().calibrations == [shown]
-}
-
-fn keys_for_bent_tool(bend: Vector) -> Text {
-  touches = varied_touches().map(pose => with_bent_tool(pose, bend))
-  "{keys_to_add(touches)}c{typed(with_bent_tool(good_check(), bend))}\r"
-}
-
-test "the review compares the new tip with the previous one, and the history keeps both" {
-  var wizard = Wizard()
-  _ = wizard.press(keys_to_touch_and_check() + "sy" + escape)
-  review = wizard.press(keys_for_bent_tool(vec3(3.0, 0.0, -4.0)) + "s")
-  expect row_named(review, "This")[1..6] == ["15.00", "-34.00", "152.00", "0.00", "0.00"]
-  expect row_named(review, "Previous")[1..6] == ["12.00", "-34.00", "156.00", "0.00", "0.50"]
-  expect review.contains("+3.00     0.00    -4.00") and review.contains("5.00 mm from the previous")
-
-  expect wizard.press("y" + right).contains("Saved calibration 2 of 2")
-  expect row_named(wizard.press(left + left), "This")[3] == "156.00"
-  expect row_named(wizard.press(right), "This")[3] == "152.00"
-}
-
-test "with three calibrations, each is shown beside the one just before it, and its own time" {
-  var wizard = Wizard()
-  for bend in [0.0, 10.0] {
-    _ = wizard.press(keys_for_bent_tool(vec3(0.0, 0.0, bend)) + "sy" + escape)
-    _ = tasks.sleep(24h)
-  }
-
-  expect wizard.press("").contains("The saved tip is X 12.00  Y -34.00  Z 166.00 mm.")
-  review = wizard.press(keys_for_bent_tool(vec3(0.0, 0.0, 7.0)) + "s")
-  _ = tasks.sleep(1h)
-  latest = wizard.press("y")
-  expect latest.contains("Saved calibration 3 of 3")
-  for screen in [review, latest] {
-    expect row_named(screen, "This")[3..].join(" ") == "163.00 0.00 0.00 2027-03-03 09:00"
-    expect row_named(screen, "Previous")[3..].join(" ") == "166.00 0.00 0.00 2027-03-02 09:00"
-    expect screen.contains("0.00    -3.00") and screen.contains("3.00 mm from the previous")
-    expect not screen.contains("It came after")
-  }
-
-  second = wizard.press(left)
-  expect row_named(second, "This")[3] == "166.00" and row_named(second, "Previous")[3] == "156.00"
-  expect wizard.press(left).contains("no previous calibration")
-  _ = wizard.press("q")
-  expect wizard.session.has_quit()
-}
-
-test "the review lists the new calibration's own touches, and its change along each axis" {
-  var wizard = Wizard()
-  _ = wizard.press(keys_to_touch_and_check() + "sy" + escape)
-  review = wizard.press(keys_for_bent_tool(vec3(1.0, -2.0, 2.0)) + "s")
-  expect review.contains("+1.00    -2.00    +2.00") and review.contains("3.00 mm from the previous")
-  expect row_named(review, "1")[1..4] == ["587.00", "64.00", "208.00"]
-}
-
-test "the review warns of a suspicious touch in the fit, and of earlier checks" {
-  var wizard = Wizard()
-  _ = wizard.press(keys_with_suspect())
-  review = wizard.press("c{typed(touch(150, 20, 100))}\rs")
-  expect review.contains("Touch 1 looks wrong, and is in the fit.")
-  expect review.contains("It came after 1 other check.")
-}
-
-test "a loose tolerance accepts a touch and a check that the default wouldn't" {
-  var wizard = Wizard(tolerance: 5)
-  slipped = touch(170, 10, -20, vec3(0.0, 0.0, 2.5))
-  check = touch(150, 20, 100, vec3(0.0, 3.0, 0.0))
-  checked = wizard.press(keys_to_add(varied_touches() + [slipped]) + "c{typed(check)}\r")
-  expect checked.contains("The check passed") and checked.contains("(limit 5 mm)")
-  review = wizard.press("s")
-  expect wizard.press("y").contains("Saved calibration 1 of 1")
-  expect saved_logbook().calibrations[0].tolerance == 5
-
-  // The history judges a calibration by its own tolerance, and not by this run's.
-  var later = Wizard()
-  past = later.press("h")
-  expect review.contains("within the limit of 5 mm") and past.contains("within the limit of 5 mm")
-  for screen in [checked, review, past] {
-    expect not screen.contains("looks wrong") and not screen.contains("suspicious")
-  }
 }
 
 test "a review that another run has made stale isn't saved" {
@@ -309,10 +129,6 @@ test "n starts again after a y, and the old touches stay in the file" {
   // With no touches, there's nothing to abandon.
   _ = wizard.press("ny")
   expect saved_logbook().abandoned == [robot.checked_record()]
-}
-
-fn keys_with_suspect() -> Text {
-  keys_to_add([touch(170, 10, -20, vec3(0.0, 0.0, 2.5))]) + keys_to_touch_and_check()
 }
 
 test "a window that's too short for the touches or the review's warning says so" {
@@ -770,88 +586,6 @@ test "a typed correction doesn't reach the next attempt, even if that has the sa
   expect saved_logbook() == other.app.logbook
 }
 
-const unexplained = "No one touch explains the errors: add more before you exclude any, "
-  + "or press n if the point has moved."
-
-// The first two are 10 mm out.
-const with_two_slips: List<Str> = [
-  "588 76 206 180 0 0",
-  "675 171.9 177.2 180 40 60",
-  "515.8 177.8 161.8 180 -40 -60",
-  "484.6 47.2 147.6 -140 0 -60",
-  "529.7 126.7 191.4 140 0 60",
-]
-
-test "when two bad touches get a good one blamed, I'm warned not to exclude it" {
-  var wizard = Wizard(window: smallest)
-  first = wizard.press(keys_to_type(with_two_slips))
-  expect unwrapped(first).contains("Touch 5 looks wrong. {unexplained}")
-  expect row_named(first, "5")[8..] == ["suspicious"] and not first.contains("stays in the fit")
-
-  second = wizard.press("x{up}{up}")
-  expect unwrapped(second).contains("Touch 3 looks wrong. {unexplained}")
-  expect row_named(second, "3")[8..] == ["suspicious"]
-}
-
-test "there's no such warning if leaving out one touch brings the others within the tolerance" {
-  var loose = Wizard(tolerance: 4, window: smallest)
-  expect unwrapped(loose.press(keys_to_type(with_two_slips)))
-    .contains("Touch 1 or 2 or 5 looks wrong. It stays in the fit unless you exclude it.")
-
-  io.remove(file)
-  var wizard = Wizard(window: smallest)
-  wizard.add_and_select_second(four_lines_with_typo)
-  screen = wizard.press("")
-  expect screen.contains("RMS error 2.74 mm") and not screen.contains("No one touch")
-  expect screen.contains("Touch 2 looks wrong. It stays in the fit unless you exclude it.")
-}
-
-test "that warning blocks nothing, and isn't in the review or the history" {
-  var wizard = Wizard(window: smallest)
-  slips = [5.0, -5.0].map(mm => touch(170, 0, 170, vec3(mm, 0.0, 0.0)))
-  expect unwrapped(wizard.press(keys_to_add(slips) + keys_to_touch_and_check()))
-    .contains(unexplained)
-  for key in ["s", "y"] {
-    screen = wizard.press(key)
-    expect screen.contains("Touch 1 or 2 looks wrong, and is in the fit.")
-    expect not screen.contains("No one touch")
-  }
-
-  expect saved_logbook().calibrations.size == 1
-}
-
-type Slips = List<robot.Slip> where 1 <= it.size <= 4
-
-test "I'm warned just when a touch is suspicious, and no one exclusion would mend the fit" (
-  slips: Slips,
-  excludes_last: Bool,
-) {
-  var book = Logbook.new()
-  for pose in varied_touches() { book.apply(:add_touch(pose)) }
-  for slip in slips {
-    book.apply(:add_touch(slip.pose())) catch record.Refusal(_) {}
-  }
-
-  book.apply(:set_excluded(book.in_progress.touches.size - 1, excludes_last))
-  plant(book)
-  poses = book.in_progress.fitted_poses()
-  var least = F64.infinity()
-  for index in 0..poses.size {
-    others = fit.solve(poses[..index] + poses[index + 1..]) else panic("three are varied")
-    least = min(least, others.rms_error)
-  }
-
-  for mm in [least - 0.001, least + 0.001, least / 2.0, least * 2.0] {
-    tolerance = Tolerance.of(robot.rounded(mm)) else continue
-    var wizard = Wizard(tolerance: tolerance)
-    screen = unwrapped(wizard.press(""))
-    has_suspect = not book.in_progress.suspicious_numbers(tolerance).is_empty()
-    is_mended = least <= pose.to_float(tolerance) + 9e-7
-    expect screen.contains(unexplained) == (has_suspect and not is_mended)
-    expect screen.contains("in the fit unless you exclude") == (has_suspect and is_mended)
-  }
-}
-
 test "a letter closes the question about starting again, and does nothing else" {
   var wizard = Wizard(window: smallest)
   wizard.add_and_select_second(four_lines)
@@ -921,26 +655,6 @@ test "with 32 suspicious touches, the selected row, the tip and the RMS error st
   for screen in [checked, refused] {
     expect unwrapped(screen).contains("32 touches look wrong. {unexplained}")
     expect screen.contains("missed by 1.53 mm")
-  }
-}
-
-test "up to five suspicious touches are named and more are counted, in the review and history too" {
-  (count, opening, advice, caution): (Size, Str, Str, Str) = each(
-    (5, "Touch 1 or 2 or 3 or 4 or 5 looks", "It stays in the fit unless you exclude it.", "is"),
-    (6, "6 touches look", "They stay in the fit unless you exclude them.", "are"),
-  )
-
-  // These lie on a ring around the point, so that they're equally wrong.
-  ring = List.filled_by(count, index => {
-    angle = (360.0 * F64(index) / F64(count)).to_radians()
-    touch(170, 0, 170, vec3(angle.cos(), angle.sin(), 0.0) * 1.2)
-  })
-
-  var wizard = Wizard(window: smallest)
-  screen = wizard.press(keys_to_add(ring) + keys_to_touch_and_check())
-  expect unwrapped(screen).contains("{opening} wrong. {advice}")
-  for key in ["s", "y"] {
-    expect wizard.press(key).contains("{opening} wrong, and {caution} in the fit.")
   }
 }
 
@@ -1020,19 +734,4 @@ test "a long reason for a failed save doesn't hide the review's selected row or 
   screen = wizard.press("sy")
   expect screen.contains("may not have been saved") and wizard.highlighted_row() == "1"
   expect row_named(screen, "This").size == 8
-}
-
-test "a check that misses by exactly the tolerance passes, and can be saved" {
-  (tolerance, y): (Tolerance, Str) = each((1, "65"), (1, "67"), (0.1, "65.9"), (0.1, "66.1"))
-  var wizard = Wizard(tolerance: tolerance)
-  _ = wizard.press(keys_to_type(each(four_lines, four_lines.reversed())))
-  expect wizard.press("c444 {y} 38 {each(180, -180)} -90 0\r").contains("The check passed")
-  expect wizard.press("sy").contains("Saved calibration 1 of 1")
-}
-
-test "a check that misses by the least more that can be typed fails" {
-  var wizard = Wizard(window: smallest)
-  wizard.add_and_select_second(four_lines)
-  expect wizard.press("c444 64.9999 38 180 -90 0\r").contains("The check missed")
-  expect wizard.press("sy").contains("Nothing can be saved")
 }

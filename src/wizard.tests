@@ -17,6 +17,9 @@ pub const file: Path = "tool.json"
 // The smallest window that isn't called too small.
 pub const smallest = (80, 20)
 
+pub const unexplained = "No one touch explains the errors: add more before you exclude any, "
+  + "or press n if the point has moved."
+
 pub data Wizard { app: App, session: ui.Session }
 
 // Starts a run on whatever the file holds.
