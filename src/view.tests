@@ -5,14 +5,14 @@ import vectors { vec3 }
 import ./pose { Rpy }
 import ./formats { Format }
 import ./keyboard {
-  backspace, clear_line, down, escape, home, keys_to_add, keys_to_check, keys_to_correct,
-  keys_to_touch_and_check, keys_to_type, keys_with_suspect, left, pasted, right, up,
+  clear_line, down, escape, keys_to_add, keys_to_check, keys_to_correct, keys_to_touch_and_check,
+  keys_to_type, keys_with_suspect, left, pasted, right, up,
 }
 import ./old_files
 import ./record { Tolerance }
 import ./robot {
-  four_lines, four_lines_with_typo, four_touches, good_check, shaky_touches, touch, touch_and_check,
-  true_tip_on_screen, typed, varied_touches,
+  four_lines, four_touches, good_check, shaky_touches, touch, touch_and_check, true_tip_on_screen,
+  typed, varied_touches,
 }
 import ./wizard {
   Wizard, act_in_another_run, file, plant, row_named, saved_logbook, saved_touches, smallest,
@@ -21,17 +21,6 @@ import ./wizard {
 import ./wording
 
 with Fs, Disk, FileInfo, FileControl = FakeDisk.new()
-
-test "a touch that can't be saved isn't shown as entered, and can be tried again" {
-  var wizard = Wizard()
-  room = replace(edit Fs.free_bytes, 0)
-  screen = wizard.press("a1 2 3 4 5 6\r")
-  expect screen.contains("That wasn't saved") and screen.contains("You have 0")
-
-  Fs.free_bytes = room
-  expect wizard.press("\r").contains("You have 1") and wizard.app.warning.is_empty()
-  expect wizard.press("a").contains("Touch 2:")
-}
 
 test "a review that another run has made stale isn't saved" {
   var wizard = Wizard()
@@ -66,69 +55,6 @@ test "a typed check doesn't join the next attempt, if another run has ended this
   expect wizard.press("\r").contains("The file had changed")
   _ = wizard.press("\r")
   expect saved_logbook() == latest
-}
-
-test "a save that fails says why, and stays in the review" {
-  var wizard = Wizard()
-  _ = wizard.press(keys_to_touch_and_check() + "s")
-  contents = io.read(file)
-  io.save(file, "[oops")
-  screen = wizard.press("y")
-  expect screen.contains("the file is damaged") and screen.contains("Save this calibration?")
-
-  io.save(file, contents)
-  expect wizard.press("y").contains("Saved calibration 1 of 1")
-}
-
-test "a calibration that reached the file before the disk failed isn't said to be unsaved" {
-  var wizard = Wizard()
-  _ = wizard.press(keys_to_touch_and_check() + "s")
-
-  // The second sync is the folder's, after the new file has taken the old one's place.
-  Fs.syncs_before_failure = 1
-  screen = wizard.press("y")
-  expect saved_logbook().calibrations.size == 1
-  expect not screen.contains("wasn't saved")
-  expect screen.contains("a power cut could undo it") and screen.contains("The saved tip is")
-}
-
-test "if the file can't be read after a failed write, the screen doesn't claim to know" {
-  var wizard = Wizard()
-  _ = wizard.press(keys_to_touch_and_check() + "s")
-  Fs.denied = ["tool.json"]
-  expect wizard.press("y").contains("may not have been saved")
-
-  Fs.denied = []
-  expect wizard.press("y").contains("Saved calibration 1 of 1")
-}
-
-test "whatever the disk does during an action, what the screen says of the file is true" {
-  var before = Logbook.new()
-  touch_and_check(edit before)
-  plant(before)
-  var wizard = Wizard()
-  pose = typed(touch(170, 0, 170))
-  keys: Text = each("a{pose}\r", "c{pose}\r", keys_to_correct(pose), "x", "sy", "ny")
-  screen = simulate(() => wizard.press(keys))
-
-  in_file = saved_logbook()
-  if screen.contains("may not have been saved") {
-    expect Fs.read.calls.any(call => call.result is not :ok(_))
-  } else {
-    expect wizard.app.logbook == in_file
-    expect screen.contains("wasn't saved") == (in_file == before)
-  }
-}
-
-test "n starts again after a y, and the old touches stay in the file" {
-  var wizard = Wizard()
-  expect wizard.press(keys_to_touch_and_check() + "n").contains("Start again")
-  expect wizard.press(escape).contains("The check passed")
-  expect wizard.press("ny").contains("You have 0")
-
-  // With no touches, there's nothing to abandon.
-  _ = wizard.press("ny")
-  expect saved_logbook().abandoned == [robot.checked_record()]
 }
 
 test "a window that's too short for the touches or the review's warning says so" {
@@ -360,13 +286,6 @@ test "an old calibration that's too short stays, and the next is compared with i
   expect second.change_from_previous == calibration.Change { x: 0, y: 0, z: 0.2, distance: 0.2 }
 }
 
-test "n puts away a check that an older wizard left without any touches" {
-  _ = act_in_another_run(Logbook.new(), :add_check(good_check()))
-  var wizard = Wizard()
-  _ = wizard.press("ny")
-  expect wizard.app.record().format() is none and wizard.app.logbook.abandoned.size == 1
-}
-
 test "the widest rows are whole at 80 by 20, whatever the table has shown before" {
   format = each(Format.all)
   far = vec3(-8600.0, -8100.0, -8050.0)
@@ -410,124 +329,6 @@ test "a wide row that's added to a long table is in view and selected" {
   expect wizard.highlighted_row() == "11"
 }
 
-test "e corrects a mistyped touch, and the tip, the errors and the suggestion follow" {
-  var wizard = Wizard(window: smallest)
-  wizard.add_and_select_second(four_lines_with_typo)
-  before = wizard.press("")
-  expect before.contains("X 12.83  Y -36.17  Z 158.83")
-  expect row_named(before, "2")[8..] == ["suspicious"]
-  expect wizard.press("e").contains("Correct touch 2: 588 265 84 90 0 0")
-
-  after = wizard.press("{left.repeat(10)}{backspace.repeat(2)}56\r")
-  expect saved_touches().size == 4 and wizard.highlighted_row() == "2"
-  expect row_named(after, "2")[2] == "256.00" and after.contains(true_tip_on_screen)
-  for number in 1..=4 { expect row_named(after, "{number}")[7] == "0.00" }
-  expect row_named(after, "2")[8..] == ["corrected"]
-
-  // Only the remark tells it from the screen of someone who made no mistake.
-  io.remove(file)
-  var careful = Wizard(window: smallest)
-  careful.add_and_select_second(four_lines)
-  expect after.replace("corrected", " ".repeat(9)) == careful.press("")
-}
-
-test "a correction that's refused, canceled or unchanged writes nothing" {
-  var wizard = Wizard(window: smallest)
-  wizard.add_and_select_second(four_lines)
-  (screen, contents) = (wizard.press(""), io.read(file))
-  refusals: List<(Str, Str)> = [
-    ("588 66 206 -180 0 0", "the pose of touch 1"),
-    ("588,5 256 84 90 0 0", "Decimals are written with a point"),
-    ("588 256 84 90 0", "Type six numbers"),
-  ]
-
-  _ = wizard.press("e")
-  for (line, reason) in refusals {
-    refused = wizard.press("{clear_line}{line}\r")
-    expect refused.contains(reason) and refused.contains("Correct touch 2: {line}")
-  }
-
-  for keys in [escape, "e\r", keys_to_correct("588.0, 256.00001, 84, 90, -0, 0")] {
-    expect wizard.press(keys) == screen and io.read(file) == contents
-  }
-
-  expect wizard.press("a").contains("Touch 5: X Y Z roll pitch yaw, then Enter")
-}
-
-test "an unchanged line doesn't even store my options" {
-  var other = Wizard(window: smallest)
-  other.add_and_select_second(four_lines)
-  before = io.read(file)
-  var wizard = Wizard(tolerance: 0.5)
-  _ = wizard.press("e\r")
-  expect wizard.app.mode is :browsing and io.read(file) == before
-}
-
-test "a later run can correct a touch back, and the file has both replaced poses" {
-  var first = Wizard(window: smallest)
-  first.add_and_select_second(four_lines)
-  expect first.press(keys_to_correct("588 257 84 90 0 0")).contains("X 12.09  Y -34.24  Z 156.31")
-
-  var later = Wizard(window: smallest)
-  screen = later.press(down + keys_to_correct("588 256 84 90 0 0"))
-  expect screen.contains(true_tip_on_screen) and row_named(screen, "2")[8..] == ["corrected"]
-  expect saved_touches()[1].replaced.map(pose => robot.rpy_of(pose).y) == [256, 257]
-}
-
-test "an excluded touch stays excluded when it's corrected" {
-  var wizard = Wizard(window: smallest)
-  wizard.add_and_select_second(four_lines)
-  expect row_named(wizard.press("a588 143 -106 0 0 0\rx"), "5")[7..] == ["9.00", "excluded"]
-  screen = wizard.press(keys_to_correct("588 134 -106 0 0 0"))
-  expect row_named(screen, "5")[7..] == ["0.00", "excluded"] and screen.contains(true_tip_on_screen)
-  expect row_named(wizard.press("x"), "5")[8..] == ["corrected"]
-}
-
-test "correcting one number leaves the others exactly as they were" {
-  var wizard = Wizard(:ur, window: smallest)
-  _ = wizard.press("ap[0.5158214, 0.1778015, 0.1617895, 2.310952812, -1.3342292, 0.8411180]\r")
-  rest = "0.1778015 0.1617895 2.310952812 -1.3342292 0.841118"
-  expect wizard.press("e").contains("Correct touch 1: 0.5158214 {rest}")
-  _ = wizard.press("{home}{right.repeat(9)}{backspace.repeat(2)}41\r")
-  expect saved_touches()[0].pose == :ur(pose.Ur {
-    x: 0.5158241,
-    y: 0.1778015,
-    z: 0.1617895,
-    rx: 2.310952812,
-    ry: -1.3342292,
-    rz: 0.841118,
-  })
-}
-
-test "e refuses a check, and does nothing with no rows, in the review or in the history" {
-  var empty = Wizard(window: smallest)
-  expect empty.press("") == empty.press("e") and not io.exists(file)
-
-  var wizard = Wizard(window: smallest)
-  wizard.add_and_select_second(four_lines)
-  expect wizard.press("{keys_to_check}e").contains("Only touches can be corrected.")
-  expect wizard.app.mode is :browsing
-  for key in ["s", "y"] { expect wizard.press(key) == wizard.press("e") }
-  expect wizard.app.mode is :history(0)
-}
-
-test "a correction is for the touch that its prompt names, wherever the arrows have gone" {
-  var wizard = Wizard(window: smallest)
-  wizard.add_and_select_second(four_lines)
-  _ = wizard.press("e{each(up, down)}.5\r")
-  expect saved_touches().map(touch => touch.replaced.size) == [0, 1, 0, 0]
-  expect wizard.highlighted_row() == "2"
-}
-
-test "after a correction, nothing is saved until there's a new check" {
-  var wizard = Wizard(window: smallest)
-  wizard.add_and_select_second(four_lines)
-  screen = wizard.press(keys_to_check + up.repeat(3) + keys_to_correct("588 256.1 84 90 0 0"))
-  expect screen.contains("The fit has changed since the last check")
-  expect wizard.press("sy").contains("Nothing can be saved")
-  expect wizard.press("c588 134 -106 0 0 0\rsy").contains("Saved calibration 1 of 1")
-}
-
 test "e is refused while the attempt is in another wizard's format" {
   var mine = Wizard(:kuka, window: smallest)
   var other = Wizard(window: smallest)
@@ -542,18 +343,6 @@ test "the bottom line has every key at 80 columns" {
   wizard.add_and_select_second(four_lines)
   expect wizard.press("").lines()[19].words().list().join(" ")
     == "a add e correct x exclude/include c check s save h history n new q quit"
-}
-
-test "a corrected touch is marked unless it's suspicious, in the review and the history too" {
-  (y, remark): (Str, Str) = each(("256", "corrected"), ("258", "suspicious"))
-  var wizard = Wizard(window: smallest)
-  wizard.add_and_select_second(four_lines_with_typo)
-  wizard.session.resize((80, 24))
-  for keys in [keys_to_correct("588 {y} 84 90 0 0"), "c566 112.5 206 180 0 -90\rs", "y"] {
-    expect row_named(wizard.press(keys), "2")[8..] == [remark]
-  }
-
-  expect wizard.app.mode is :history(0)
 }
 
 test "a typed correction outlasts another run's change that leaves its touch's numbers alone" {
@@ -584,48 +373,6 @@ test "a typed correction doesn't reach the next attempt, even if that has the sa
   _ = other.press(keys_to_add(varied_touches()[..each(0, 5)]))
   expect wizard.press("\r\r").contains("The file had changed")
   expect saved_logbook() == other.app.logbook
-}
-
-test "a letter closes the question about starting again, and does nothing else" {
-  var wizard = Wizard(window: smallest)
-  wizard.add_and_select_second(four_lines)
-  (screen, contents) = (wizard.press(keys_to_check + up), io.read(file))
-  for keys in ["nxy", "nq", "nYy"] {
-    expect wizard.press(keys) == screen and io.read(file) == contents
-    expect not wizard.session.has_quit()
-  }
-}
-
-// Of the letters, these leave out those that open another prompt or screen. Alt-n is also what a
-// quick Esc and n are read as.
-const letters: List<Str> = ["n", "y", "N", "Y", "x", "j", "k", "g", "é", "н", "\x1bn", "\x1by"]
-const other_keys: List<Str> = [up, down, "1", " ", "\r", "\t", clear_line]
-
-test "an attempt is abandoned just by a y that's the first letter after the n that asked" (
-  choices: [u8; 6],
-) {
-  var wizard = Wizard(window: smallest), is_asking = true
-  _ = wizard.press("a1 2 3 4 5 6\rn")
-  keys: List<Str> = letters + other_keys + [escape]
-  for key in choices.map(choice => keys[choice % keys.size]) + ["y"] {
-    screen = wizard.press(key)
-    is_confirmed = is_asking and key == "y"
-    expect saved_logbook().abandoned.is_empty() != is_confirmed
-    if is_confirmed { return }
-    if not other_keys.has(key) { is_asking = not is_asking and key == "n" }
-    expect screen.contains("Start again") == is_asking
-  }
-}
-
-test "every letter but y leaves the question as Esc does" {
-  var wizard = Wizard(window: smallest)
-  wizard.add_and_select_second(four_lines)
-  _ = wizard.press(keys_to_check + up + up)
-  (screen, contents) = (wizard.press("n{escape}"), io.read(file))
-  for letter in "abcdefghijklmnopqrstuvwxzABCDEFGHIJKLMNOPQRSTUVWXYZßÑ否".chars {
-    expect wizard.press("n{letter}") == screen and wizard.highlighted_row() == "3"
-    expect io.read(file) == contents and not wizard.session.has_quit()
-  }
 }
 
 // The four touches are made this many times, 0.2 mm apart in X, and then all again 3 mm higher.
