@@ -58,6 +58,45 @@ def error(pose, tip, point):
     return math.dist([p + r for p, r in zip(pose, reach)], point)
 
 
+def in_format(name, pose):
+    """The pose's numbers by their names, in that robot's order. Its turn must be under 180°."""
+    x, y, z, roll, pitch, yaw = pose
+    m = rotation(roll, pitch, yaw)
+    qw = math.sqrt(1 + m[0][0] + m[1][1] + m[2][2]) / 2
+    qx, qy, qz = ((m[i][j] - m[j][i]) / (4 * qw) for i, j in ((2, 1), (0, 2), (1, 0)))
+    sine = math.hypot(qx, qy, qz)
+    scale = 2 * math.atan2(sine, qw) / sine if sine else 0
+    metres = dict(x=x / 1000, y=y / 1000, z=z / 1000)
+    numbers = {
+        "kuka": dict(x=x, y=y, z=z, a=yaw, b=pitch, c=roll),
+        "abb": dict(x=x, y=y, z=z, qw=qw, qx=qx, qy=qy, qz=qz),
+        "ros": dict(metres, qx=qx, qy=qy, qz=qz, qw=qw),
+        "ur": dict(metres, rx=qx * scale, ry=qy * scale, rz=qz * scale),
+    }[name]
+    return {field: round(number, 9) for field, number in numbers.items()}
+
+
+def plant_touches(path, poses, name="rpy"):
+    """Makes them the touches of the file's attempt, and returns them as they're written.
+    Those in rpy name no format, as in an older file, so that reading those is tested too."""
+    if name == "rpy":
+        touches = [{"pose": dict(zip(FIELDS, pose)), "is_excluded": False} for pose in poses]
+    else:
+        touches = [
+            {"stet_version": 2, "pose": {"format": name, **in_format(name, pose)}, "is_excluded": False}
+            for pose in poses
+        ]
+
+    logbook = {"calibrations": [], "abandoned": [], "in_progress": {"checks": []}}
+    if os.path.exists(path):
+        with open(path) as file:
+            logbook = json.load(file)
+    logbook["in_progress"]["touches"] = touches
+    with open(path, "w") as file:
+        json.dump(logbook, file)
+    return touches
+
+
 def typed(key, pose):
     return key + " ".join(map(str, pose)) + "\r"
 
@@ -118,13 +157,7 @@ def second_calibration_from_many_touches(path):
     """The program has no limit on touches. This is far more than anyone would type."""
     tip = (15, -34, 152)
     poses = [touch(tip, [rng.randint(-60, 60) for _ in range(3)]) for _ in range(10_000)]
-    with open(path) as file:
-        logbook = json.load(file)
-    logbook["in_progress"]["touches"] = [
-        {"pose": dict(zip(FIELDS, pose)), "is_excluded": False} for pose in poses
-    ]
-    with open(path, "w") as file:
-        json.dump(logbook, file)
+    plant_touches(path, poses)
 
     with Wizard(path) as wizard:
         check = check_and_save(wizard, tip)
@@ -147,36 +180,10 @@ def two_more_in_one_run(path):
         wizard.quit()
 
 
-def in_format(name, pose):
-    """The pose's numbers by their names, in that robot's order. Its turn must be under 180°."""
-    x, y, z, roll, pitch, yaw = pose
-    m = rotation(roll, pitch, yaw)
-    qw = math.sqrt(1 + m[0][0] + m[1][1] + m[2][2]) / 2
-    qx, qy, qz = ((m[i][j] - m[j][i]) / (4 * qw) for i, j in ((2, 1), (0, 2), (1, 0)))
-    sine = math.hypot(qx, qy, qz)
-    scale = 2 * math.atan2(sine, qw) / sine if sine else 0
-    metres = dict(x=x / 1000, y=y / 1000, z=z / 1000)
-    numbers = {
-        "kuka": dict(x=x, y=y, z=z, a=yaw, b=pitch, c=roll),
-        "abb": dict(x=x, y=y, z=z, qw=qw, qx=qx, qy=qy, qz=qz),
-        "ros": dict(metres, qx=qx, qy=qy, qz=qz, qw=qw),
-        "ur": dict(metres, rx=qx * scale, ry=qy * scale, rz=qz * scale),
-    }[name]
-    return {field: round(number, 9) for field, number in numbers.items()}
-
-
 def one_in_each_other_format(path, count=1000):
     for name, tip in (("kuka", (1, 2, 90)), ("abb", (-7, 0, 60)), ("ros", (0, 40, 5)), ("ur", (9, 9, -80))):
         poses = [touch(tip, [rng.randint(-60, 60) for _ in range(3)]) for _ in range(count)]
-        touches = [
-            {"stet_version": 2, "pose": {"format": name, **in_format(name, pose)}, "is_excluded": False}
-            for pose in poses
-        ]
-        with open(path) as file:
-            logbook = json.load(file)
-        logbook["in_progress"]["touches"] = touches
-        with open(path, "w") as file:
-            json.dump(logbook, file)
+        touches = plant_touches(path, poses, name)
 
         check = touch(tip, (150, 20, 120))
         with Wizard(path, "--format", name) as wizard:
@@ -190,17 +197,11 @@ def one_in_each_other_format(path, count=1000):
         assert json.loads(printed) == xyz(saved["tip"])
 
 
-def write_attempt(path, poses):
-    touches = [{"pose": dict(zip(FIELDS, pose)), "is_excluded": False} for pose in poses]
-    with open(path, "w") as file:
-        json.dump({"calibrations": [], "abandoned": [], "in_progress": {"touches": touches, "checks": []}}, file)
-
-
 def a_correction_among_many_touches(path):
     tip = (12, -34, 156)
     poses = [touch(tip, [rng.randint(-60, 60) for _ in range(3)]) for _ in range(10_000)]
     typo = [poses[0][0] + 900] + poses[0][1:]
-    write_attempt(path, [typo] + poses[1:])
+    plant_touches(path, [typo] + poses[1:])
 
     with Wizard(path) as wizard:
         wizard.press(typed("e" + CLEAR_LINE, poses[0]), "corrected")
@@ -215,7 +216,7 @@ def a_correction_among_many_touches(path):
 def a_moved_point_among_many_touches(path):
     """A great many look wrong, and the table still has rows."""
     directions = [[rng.randint(-60, 60) for _ in range(3)] for _ in range(10_000)]
-    write_attempt(path, [touch((12, -34, 156), angles, 3 * (index % 2)) for index, angles in enumerate(directions)])
+    plant_touches(path, [touch((12, -34, 156), angles, 3 * (index % 2)) for index, angles in enumerate(directions)])
     with Wizard(path) as wizard:
         wizard.press("", "touches look wrong. No one touch explains the errors")
         wizard.press("x", "excluded")
