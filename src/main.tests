@@ -289,6 +289,32 @@ test "ur poses are precise enough to give the very tip, at a tolerance of 0.001"
   })
 }
 
+test "a tip that's 50 m long is saved with no warning, and printed" with scenarios {
+  with_wizard(() => {
+    wizard = start()
+    touches = keys_to_type([
+      "0 0 50000 180 0 0",
+      "0 50000 0 90 0 0",
+      "50000 0 0 180 90 0",
+      "0 0 50000 180 0 90",
+    ])
+
+    steps: List<(Text, Str)> = [
+      ("{touches}c0 0 -50000 0 0 0\r", "The check passed"),
+      ("s", "Save this calibration?"),
+      ("y", "Saved calibration 1 of 1"),
+    ]
+
+    for (keys, shown) in steps {
+      press(wizard, keys, shown)
+      expect not screen(wizard).contains("trusted") and not screen(wizard).contains("wrong")
+    }
+
+    quit(wizard)
+    expect_printed("", "0.0000 0.0000 50000.0000")
+  })
+}
+
 test "a new fit, in another format, is only printed once it's saved" with scenarios {
   with_wizard(() => {
     calibrate_in_kuka()

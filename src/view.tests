@@ -1,10 +1,9 @@
 // Presses any keys at all. The tests of each subject are in view_tests/.
 import system { FakeDisk }
-import tasks
-import ./pose { Rpy }
 import ./formats { Format }
 import ./keyboard { keys_to_add, keys_to_correct, keys_to_touch_and_check }
-import ./robot { touch }
+import ./pose { Rpy }
+import ./robot
 import ./wizard { Wizard, saved_logbook }
 
 with Fs, Disk, FileInfo, FileControl = FakeDisk.new()

@@ -53,3 +53,15 @@ test "a check that misses by the least more that can be typed fails" {
   expect wizard.press("c444 64.9999 38 180 -90 0\r").contains("The check missed")
   expect wizard.press("sy").contains("Nothing can be saved")
 }
+
+test "a check that only rounds to the tolerance fails, and failed checks are counted afterward" {
+  var wizard = Wizard()
+  expect wizard.press(keys_to_type(four_lines) + "c444 64.996 38 180 -90 0\r")
+    .contains("The check missed by 1.00 mm, which is over the limit of 1 mm.")
+  expect wizard.press("c444 68 38 180 -90 0\r").contains("missed by 2.00 mm")
+  expect wizard.press("c588 134 -106 0 0 0\r").contains("The check passed")
+
+  (review, past) = (wizard.press("s"), wizard.press("y"))
+  expect review.contains("Save this calibration?") and past.contains("Saved calibration 1 of 1")
+  for screen in [review, past] { expect screen.contains("It came after 2 other checks.") }
+}

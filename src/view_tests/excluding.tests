@@ -1,8 +1,8 @@
 // Excluding a touch with x, and putting it back.
 import system { FakeDisk }
 import vectors { vec3 }
-import ../keyboard { down, escape, keys_to_add, keys_to_touch_and_check, up }
-import ../robot { shaky_touches, slipped, touch, true_tip_on_screen, varied_touches }
+import ../keyboard { down, escape, keys_to_add, keys_to_touch_and_check, keys_to_type, up }
+import ../robot { four_lines, shaky_touches, slipped, touch, true_tip_on_screen, varied_touches }
 import ../wizard { Wizard, row_named }
 
 with Fs, Disk, FileInfo, FileControl = FakeDisk.new()
@@ -38,4 +38,20 @@ test "a look at the history doesn't change which touch x excludes" {
   _ = wizard.press(keys_to_add(shaky_touches()) + "h" + escape)
   _ = wizard.press("x")
   expect wizard.app.record().touches.find_where(touch => touch.is_excluded) == 9
+}
+
+test "with every touch excluded there's no fit, and putting them all back brings it back" {
+  var wizard = Wizard()
+  without = wizard.press(keys_to_type(four_lines) + "x{up}".repeat(4))
+  for number in 1..=4 {
+    expect row_named(without, "{number}")[7..] == ["-", "excluded"]
+  }
+
+  expect without.contains("Not determined yet.") and not without.contains("Try ")
+  expect without.contains("You have 0 of at least 4 touches.")
+  expect wizard.press("c").contains("nothing to check yet") and wizard.app.mode is :browsing
+
+  restored = wizard.press("x{down}".repeat(4))
+  expect restored.contains(true_tip_on_screen)
+  expect restored.contains("Try roll -140, pitch 0, yaw -60.")
 }

@@ -1,17 +1,27 @@
 // Reviewing a calibration with s, saving it, and browsing the history.
+import io
 import system { FakeDisk }
 import tasks
 import vectors { vec3 }
-import ../keyboard { escape, keys_to_add, keys_to_touch_and_check, keys_with_suspect, left, right }
+import ../keyboard {
+  escape, keys_to_add, keys_to_touch_and_check, keys_to_type, keys_with_suspect, left, right,
+}
 import ../pose { Vector }
-import ../robot { good_check, slipped, touch, typed, varied_touches, with_bent_tool }
-import ../wizard { Wizard, row_named, saved_logbook }
+import ../robot { four_lines, good_check, slipped, touch, typed, varied_touches, with_bent_tool }
+import ../wizard { Wizard, file, row_named, saved_logbook }
 
 with Fs, Disk, FileInfo, FileControl = FakeDisk.new()
 
 fn keys_for_bent_tool(bend: Vector) -> Text {
   touches = varied_touches().map(pose => with_bent_tool(pose, bend))
   "{keys_to_add(touches)}c{typed(with_bent_tool(good_check(), bend))}\r"
+}
+
+fn Wizard.expect_ignored(edit self, letters: Str) {
+  (screen, contents) = (@press(""), io.read(file))
+  for letter in letters.chars {
+    expect @press("{letter}") == screen and io.read(file) == contents and not @session.has_quit()
+  }
 }
 
 test "s is refused until a check has passed, and nothing is saved until y" {
@@ -102,4 +112,15 @@ test "a loose tolerance accepts a touch and a check that the default wouldn't" {
   for screen in [checked, review, past] {
     expect not screen.contains("looks wrong") and not screen.contains("suspicious")
   }
+}
+
+test "the review and the history ignore the other screens' keys" {
+  var wizard = Wizard()
+  checks = "c444 64.996 38 180 -90 0\rc444 68 38 180 -90 0\rc588 134 -106 0 0 0\r"
+  expect wizard.press(keys_to_type(four_lines) + checks + "s").contains("Save this calibration?")
+  wizard.expect_ignored("axcshnq")
+  expect wizard.press("y").contains("Saved calibration 1 of 1")
+  wizard.expect_ignored("axcsny")
+  _ = wizard.press("q")
+  expect wizard.session.has_quit()
 }

@@ -1,7 +1,7 @@
 // Abandoning an attempt with n and y.
 import io
 import system { FakeDisk }
-import ../keyboard { clear_line, down, escape, keys_to_check, keys_to_touch_and_check, up }
+import ../keyboard { clear_line, down, escape, keys_to_check, keys_to_touch_and_check, pasted, up }
 import ../logbook { Logbook }
 import ../robot { four_lines, good_check }
 import ../wizard { Wizard, act_in_another_run, file, saved_logbook, smallest }
@@ -66,4 +66,15 @@ test "an attempt is abandoned just by a y that's the first letter after the n th
     if not other_keys.has(key) { is_asking = not is_asking and key == "n" }
     expect screen.contains("Start again") == is_asking
   }
+}
+
+test "a pasted letter neither answers the question nor closes it" {
+  var wizard = Wizard()
+  _ = wizard.press("a{four_lines[0]}\rn")
+  for letter in ["y", "x"] {
+    expect wizard.press(pasted(letter)).contains("Start again")
+    expect saved_logbook().abandoned.is_empty()
+  }
+
+  expect wizard.press("y").contains("You have 0") and saved_logbook().abandoned.size == 1
 }

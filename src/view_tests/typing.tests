@@ -1,9 +1,10 @@
 // Typing a pose at the prompt.
 import io
 import system { FakeDisk }
-import ../keyboard { escape, home, keys_to_add, keys_to_touch_and_check, keys_to_type }
+import ../formats { Format }
+import ../keyboard { escape, home, keys_to_add, keys_to_touch_and_check, keys_to_type, pasted }
 import ../pose { Pose, Rpy }
-import ../robot { varied_touches }
+import ../robot { four_lines, four_touches, varied_touches }
 import ../wizard { Wizard, file, saved_logbook, smallest }
 
 with Fs, Disk, FileInfo, FileControl = FakeDisk.new()
@@ -26,6 +27,29 @@ test "a line that's refused stays, to be corrected" {
   screen = wizard.press("a1 2 3 4 5\r")
   expect screen.contains("This line has 5.") and screen.contains("Touch 1: 1 2 3 4 5")
   expect wizard.press(" 6\r").contains("6.00") and wizard.app.mode is :browsing
+}
+
+test "a line with several mistakes gets one reason, and makes no file" {
+  (format, line, reason): (Format, Str, Str) = each(
+    (:rpy, "2000000 x 0 400 0", "Type six numbers: X Y Z roll pitch yaw. This line has 5."),
+    (:rpy, "2000000 x 0 400 0 0", "2000000 mm is more than a kilometre from the base."),
+    (:rpy, "0 x 0 400 0 0", `"x" isn't a number.`),
+    (:rpy, "0 0 0 400 0 0", "400° is outside -360° to 360°."),
+    (:ros, "2000 0 0 0 0 0 0", "2000 m is more than a kilometre from the base."),
+  )
+
+  var wizard = Wizard(format)
+  expect wizard.press("a{line}\r").contains(reason) and wizard.app.warning == reason
+  expect not io.exists(file)
+}
+
+test "a tab counts as a space, but only in a paste" {
+  var wizard = Wizard()
+  line = four_lines[0].replace(" ", "\t")
+  expect wizard.press("a{line}\r").contains("This line has 1.")
+  _ = wizard.press(escape)
+  _ = wizard.press("a{pasted(line)}\r")
+  expect saved_logbook().in_progress.fitted_poses() == four_touches()[..1]
 }
 
 test "letters aren't commands while a pose is typed, and Escape drops the line" {
