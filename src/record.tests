@@ -194,6 +194,13 @@ test "a check has to come from a new direction" {
   record.add_check(touch(141, 0, 0))
 }
 
+test "a check's turn is judged to a millionth of a degree, so 10° in radians is enough" {
+  // Ten degrees are 0.1745329252 radians.
+  var record = record_of([pose.parse("0 0 0 0 0 0", :ur)])
+  expect record.add_check(pose.parse("0 0 0 0.174532916 0 0", :ur)) fails :too_near(0)
+  record.add_check(pose.parse("0 0 0 {each("0.174532917", "0.174532925")} 0 0", :ur))
+}
+
 test "the first touch fixes the attempt's format, even if it's excluded" {
   var record = record_of([pose.parse("588 66 206 0 0 180", :kuka)])
   record.set_excluded(0, each(true, false))

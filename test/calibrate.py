@@ -197,6 +197,12 @@ def one_in_each_other_format(path, count=1000):
         assert json.loads(printed) == xyz(saved["tip"])
 
 
+def a_tip_that_cannot_be_printed(path):
+    with open("/dev/full", "w") as full:
+        run = subprocess.run([os.environ["PROGRAM"], path, "--print"], stdout=full, stderr=subprocess.PIPE)
+    assert run.returncode == 101, run
+
+
 def a_correction_among_many_touches(path):
     tip = (12, -34, 156)
     poses = [touch(tip, [rng.randint(-60, 60) for _ in range(3)]) for _ in range(10_000)]
@@ -229,5 +235,6 @@ with tempfile.TemporaryDirectory() as folder:
     second_calibration_from_many_touches(f"{folder}/tool.json")
     two_more_in_one_run(f"{folder}/tool.json")
     one_in_each_other_format(f"{folder}/tool.json")
+    a_tip_that_cannot_be_printed(f"{folder}/tool.json")
     a_correction_among_many_touches(f"{folder}/corrected.json")
     a_moved_point_among_many_touches(f"{folder}/moved.json")
