@@ -1,9 +1,10 @@
 // A finished calibration: the result, the touches behind it and how it differs from the last one.
 import json { Json }
 import vectors { vec3 }
+import ./decimals { Number, to_float }
 import ./fit
 import ./formats { Format }
-import ./pose { Number, Vector, to_float }
+import ./geometry { Vector }
 import ./record { Record, Tolerance }
 import ./verdict { Verdict }
 

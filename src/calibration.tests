@@ -2,6 +2,7 @@ import ./robot {
   checked_record, exact_check_line, four_touches, good_check, pose_of, record_of, shaky_touches,
   touch, true_tip, varied_touches, with_bent_tool,
 }
+import ./pose
 
 const noon = Moment.from_ms(1_799_323_200_000)
 

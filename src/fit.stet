@@ -9,7 +9,8 @@
 // information here. It's singular exactly when the rotations leave the tip undetermined.
 import vectors
 import extra/space
-import ./pose { Matrix, Pose, Vector }
+import ./geometry { Matrix, Vector }
+import ./pose { Pose }
 import ./symmetric
 
 // With less information than this along some direction, 1 mm of error could move the tip by 100 mm,

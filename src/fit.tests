@@ -1,5 +1,6 @@
 import vectors { vec3 }
-import ./pose { Degrees, Rpy }
+import ./decimals { Degrees, to_float }
+import ./pose { Rpy }
 import ./robot { Angles, Slip, rounded, rpy_of, touch, true_point, true_tip, varied_touches }
 
 fn solved(poses: [Pose]) -> Fit { solve(poses) else panic("the poses determine the tip") }
@@ -47,7 +48,7 @@ test "turns about a single axis never determine the tip" (
   direction = vec3(F64(axis[0]), F64(axis[1]), F64(axis[2]))
   var poses = [start].map(pose => pose)
   for (degrees, place) in turns {
-    turn = space.Quat.from_axis_angle(direction, pose.to_float(degrees).to_radians()) else continue
+    turn = space.Quat.from_axis_angle(direction, to_float(degrees).to_radians()) else continue
     (yaw, pitch, roll) = turn.times(first).to_euler(:zyx)
     poses.push(:rpy(Rpy {
       ..place,

@@ -1,17 +1,17 @@
 // The panels that say what the touches have found, and what to do next.
 import extra/term_ui as ui
 import extra/tui { Run, Style }
+import ./decimals { exact, to_float }
 import ./fit { Fit }
 import ./formats { Format }
 import ./logbook { Logbook }
-import ./pose
 import ./record { Record, Tolerance }
 import ./report
 import ./styles
 import ./suggestion
 import ./suspects
 import ./verdict { Verdict, max_error_gain, min_touches, too_short_reason }
-import ./wording { decimal, exact, hundredths, xyz }
+import ./wording { decimal, hundredths, xyz }
 
 // Takes the place of the table until there's a touch.
 pub fn introduction(logbook: Logbook, format: Format) {
@@ -72,7 +72,7 @@ fn advice(record: Record, tolerance: Tolerance, state: Verdict, format: Format) 
 fn suspicion(record: Record, tolerance: Tolerance) -> Text? {
   numbers = record.suspicious_numbers(tolerance)
   if numbers.is_empty() { return none }
-  if suspects.can_one_explain_errors(record.fitted_poses(), pose.to_float(tolerance)) {
+  if suspects.can_one_explain_errors(record.fitted_poses(), to_float(tolerance)) {
     wording.look_wrong(
       numbers,
       ". It stays in the fit unless you exclude it.",

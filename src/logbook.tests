@@ -1,5 +1,5 @@
 import vectors { vec3 }
-import ./pose { Number }
+import ./decimals { Number, to_float }
 import ./robot {
   checked_record, good_check, touch, touch_and_check, true_tip, varied_touches, with_bent_tool,
 }
@@ -83,7 +83,7 @@ test "whatever a careful user does, a saved tip is within 1 mm of the truth" (st
   }
 
   for saved in book.calibrations {
-    tip = vec3(pose.to_float(saved.tip.x), pose.to_float(saved.tip.y), pose.to_float(saved.tip.z))
+    tip = vec3(to_float(saved.tip.x), to_float(saved.tip.y), to_float(saved.tip.z))
     expect (tip - true_tip).length() < 1.0
   }
 }

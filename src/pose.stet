@@ -2,26 +2,11 @@
 import json { Json }
 import vectors { vec3 }
 import extra/space
+import ./decimals {
+  Component, Coordinate, Degrees, Fine, MetreCoordinate, Metres, Number, exact, to_float,
+}
 import ./formats { Format }
-
-pub type Vector = vectors.Vec3<F64>
-pub type Matrix = space.Mat3<F64>
-pub type Orientation = space.Quat<F64>
-
-// Typed numbers are kept as decimals, so that the record compares and reads back exactly.
-pub type Number = Decimal(4)
-
-// A kilometre is beyond any robot's reach, and leaves the fit's floats ample precision.
-pub type Coordinate = Number where -1_000_000 <= it <= 1_000_000
-pub type Degrees = Number where -360 <= it <= 360
-
-// Seven places of a metre are four of a millimetre, so the two convert exactly.
-pub type Metres = Decimal(7)
-pub type MetreCoordinate = Metres where -1000 <= it <= 1000
-
-// One number of a quaternion or a rotation vector. Their lengths have tighter limits than this.
-pub type Fine = Decimal(9)
-pub type Component = Fine where -10 <= it <= 10
+import ./geometry { Matrix, Orientation, Vector, from_angles }
 
 // The wrist's position in millimetres, and its rotation: first by `roll` about the base's X axis,
 // then by `pitch` about the base's Y axis, and last by `yaw` about the base's Z axis.
@@ -94,31 +79,27 @@ pub table Pose.format(self) -> Format {
 // Returns the numbers in the order and the units in which they were typed.
 pub fn Pose.numbers(self) -> List<F64> {
   match self {
-    :rpy(Rpy { x, y, z, roll, pitch, yaw }) => floats([x, y, z, roll, pitch, yaw])
-    :kuka(Kuka { x, y, z, a, b, c }) => floats([x, y, z, a, b, c])
-    :abb(Abb { x, y, z, qw, qx, qy, qz }) => floats([x, y, z]) + floats([qw, qx, qy, qz])
-    :ros(Ros { x, y, z, qx, qy, qz, qw }) => floats([x, y, z]) + floats([qx, qy, qz, qw])
-    :ur(Ur { x, y, z, rx, ry, rz }) => floats([x, y, z]) + floats([rx, ry, rz])
+    :rpy(Rpy { x, y, z, roll, pitch, yaw }) => [x, y, z, roll, pitch, yaw].map(to_float)
+    :kuka(Kuka { x, y, z, a, b, c }) => [x, y, z, a, b, c].map(to_float)
+    :abb(Abb { x, y, z, qw, qx, qy, qz }) =>
+      [x, y, z].map(to_float) + [qw, qx, qy, qz].map(to_float)
+    :ros(Ros { x, y, z, qx, qy, qz, qw }) =>
+      [x, y, z].map(to_float) + [qx, qy, qz, qw].map(to_float)
+    :ur(Ur { x, y, z, rx, ry, rz }) => [x, y, z].map(to_float) + [rx, ry, rz].map(to_float)
   }
 }
-
-fn floats<D: Decimal>(numbers: [D]) -> List<F64> { numbers.map(number => to_float(number)) }
 
 // Returns a line that's read as exactly this pose.
 pub fn Pose.line(self) -> Text {
   words = match self {
-    :rpy(Rpy { x, y, z, roll, pitch, yaw }) => spelled([x, y, z, roll, pitch, yaw])
-    :kuka(Kuka { x, y, z, a, b, c }) => spelled([x, y, z, a, b, c])
-    :abb(Abb { x, y, z, qw, qx, qy, qz }) => spelled([x, y, z]) + spelled([qw, qx, qy, qz])
-    :ros(Ros { x, y, z, qx, qy, qz, qw }) => spelled([x, y, z]) + spelled([qx, qy, qz, qw])
-    :ur(Ur { x, y, z, rx, ry, rz }) => spelled([x, y, z]) + spelled([rx, ry, rz])
+    :rpy(Rpy { x, y, z, roll, pitch, yaw }) => [x, y, z, roll, pitch, yaw].map(exact)
+    :kuka(Kuka { x, y, z, a, b, c }) => [x, y, z, a, b, c].map(exact)
+    :abb(Abb { x, y, z, qw, qx, qy, qz }) => [x, y, z].map(exact) + [qw, qx, qy, qz].map(exact)
+    :ros(Ros { x, y, z, qx, qy, qz, qw }) => [x, y, z].map(exact) + [qx, qy, qz, qw].map(exact)
+    :ur(Ur { x, y, z, rx, ry, rz }) => [x, y, z].map(exact) + [rx, ry, rz].map(exact)
   }
 
   words.join(" ")
-}
-
-fn spelled<D: Decimal>(numbers: [D]) -> List<Text> {
-  numbers.map(number => number.text().without_trailing_zeros())
 }
 
 pub type Mistake =
@@ -270,8 +251,6 @@ fn parse_number<D: Decimal>(word: Str) -> D? {
   D.from_float(word.to_float() else fail Mistake.not_a_number(word), :half_even)
 }
 
-pub fn to_float<D: Decimal>(number: D) -> F64 { F64(number.units) / F64(10.pow(D.places)) }
-
 // Returns the wrist's exact position.
 pub fn Pose.millimetres(self) -> (Number, Number, Number) {
   match self {
@@ -299,18 +278,8 @@ pub fn Pose.orientation(self) -> Orientation {
   }
 }
 
-fn from_angles(roll: Degrees, pitch: Degrees, yaw: Degrees) -> Orientation {
-  // extra/space turns about the moving axes, which is the same in the opposite order.
-  space.Quat.from_euler(:zyx, radians(yaw), radians(pitch), radians(roll))
-}
-
 // Turns a vector in the wrist's frame into one in the base's.
 pub fn Pose.rotation(self) -> Matrix { space.Mat3.from_quat(@orientation()) }
-
-// Returns the size of the smallest turn from one orientation to the other.
-pub fn degrees_between(a: Orientation, b: Orientation) -> F64 {
-  a.inverse().times(b).to_rotation_vector().length().to_degrees()
-}
 
 // Two readings of a wrist that hasn't moved may differ by this many millimetres along each axis.
 const max_repeat_drift: Number = 0.1
@@ -339,10 +308,8 @@ spec fn is_within_a_tenth(a: Pose, b: Pose) -> Bool {
 
 // Returns degrees. Rounding keeps a turn of exactly the limit from falling just short of it.
 fn turn_between(a: Pose, b: Pose) -> F64 {
-  degrees_between(a.orientation(), b.orientation()).round_to(9)
+  geometry.degrees_between(a.orientation(), b.orientation()).round_to(9)
 }
-
-fn radians(angle: Degrees) -> F64 { to_float(angle).to_radians() }
 
 // Returns where the tool's tip is in the base's frame, given its offset in the wrist's.
 pub fn Pose.locate(self, tip: Vector) -> Vector { @position() + @rotation().apply(tip) }

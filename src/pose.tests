@@ -1,3 +1,4 @@
+import ./geometry { degrees_between }
 import ./robot { are_same, converted }
 
 test "a pose is six numbers, with spaces or commas between them" {
@@ -49,7 +50,8 @@ test "every pose can be typed exactly" (pose: Rpy) {
 
 // Turns a point in a plane counterclockwise.
 fn turned(a: F64, b: F64, angle: Degrees) -> (F64, F64) {
-  (sin, cos) = (radians(angle).sin(), radians(angle).cos())
+  radians = to_float(angle).to_radians()
+  (sin, cos) = (radians.sin(), radians.cos())
   (a * cos - b * sin, a * sin + b * cos)
 }
 

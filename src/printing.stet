@@ -1,8 +1,8 @@
 // The tip in use, as a line to paste into a robot's program.
 import ./calibration { Offset }
+import ./decimals { Metres, Number }
 import ./formats { Format }
 import ./logbook { Logbook }
-import ./pose { Metres, Number }
 
 pub table NoTip | message: LogLine {
   unsaved       | "no calibration has been saved yet"

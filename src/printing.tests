@@ -1,4 +1,5 @@
-import ./pose { Coordinate }
+import ./decimals { Coordinate }
+import ./pose
 
 test "a printed tip has lost nothing: typed as a position, it's the very same" (
   x: Coordinate,

@@ -1,8 +1,10 @@
 // The record of one attempt at a calibration: every touch that the user has entered.
 import json { Json }
+import ./decimals { Number, to_float }
 import ./fit { Fit }
 import ./formats { Format }
-import ./pose { Number, Pose, Rpy }
+import ./geometry
+import ./pose { Pose, Rpy }
 import ./suspects
 
 // How far from the fixed point a touch may land, in millimetres.
@@ -241,7 +243,7 @@ spec fn Record.fitted_pose(self, index: Size) -> Pose? {
 
 // Rounding keeps a turn of exactly the limit from falling just short of it.
 fn are_near(a: Pose, b: Pose) -> Bool {
-  pose.degrees_between(a.orientation(), b.orientation()).round_to(6) < min_check_angle
+  geometry.degrees_between(a.orientation(), b.orientation()).round_to(6) < min_check_angle
 }
 
 // Returns the latest checking touch, unless the fit has changed since. Otherwise the user could
@@ -313,7 +315,7 @@ fn Record.fitted_corrections(self) -> List<Correction> {
 
 // Returns the numbers of the touches in the fit that look wrong.
 pub fn Record.suspicious_numbers(self, tolerance: Tolerance) -> List<Int> {
-  is_suspicious = suspects.find(@fitted_poses(), pose.to_float(tolerance))
+  is_suspicious = suspects.find(@fitted_poses(), to_float(tolerance))
   var numbers = List<Int>()
   for index, number in @fitted_numbers() {
     if is_suspicious[index] { numbers.push(number) }

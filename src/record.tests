@@ -1,4 +1,5 @@
 import vectors { vec3 }
+import ./decimals
 import ./robot { record_of, rpy_of, touch, true_tip, varied_touches }
 
 test "an excluded touch leaves the fit and stays in the record" {
@@ -118,9 +119,9 @@ fn read_again(first: Rpy, drift: [Int], axis: Axis, turn: Int) -> Pose? {
   var angles: [Number; 3] = [first.roll, first.pitch, first.yaw]
   angles[axis] += Number.units(turn)
   :rpy(Rpy {
-    x: try pose.Coordinate.of(first.x + Number.units(drift[0])),
-    y: try pose.Coordinate.of(first.y + Number.units(drift[1])),
-    z: try pose.Coordinate.of(first.z + Number.units(drift[2])),
+    x: try decimals.Coordinate.of(first.x + Number.units(drift[0])),
+    y: try decimals.Coordinate.of(first.y + Number.units(drift[1])),
+    z: try decimals.Coordinate.of(first.z + Number.units(drift[2])),
     roll: half_turned(angles[0]),
     pitch: half_turned(-angles[1]),
     yaw: half_turned(angles[2]),

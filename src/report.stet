@@ -2,12 +2,12 @@
 import time
 import extra/term_ui as ui
 import ./calibration { Calibration }
+import ./decimals { Number, exact }
 import ./formats { Format }
-import ./pose { Number }
 import ./styles
 import ./touch_table
 import ./verdict { too_short_reason }
-import ./wording { decimal, exact }
+import ./wording { decimal }
 
 // Returns the row of the touches that's selected now.
 pub fn show(

@@ -1,8 +1,10 @@
 // A simulated robot, whose tool and fixed point are known.
 import vectors { vec3 }
+import ./decimals { Degrees, Number, to_float }
 import ./formats { Format }
+import ./geometry { Vector }
 import ./logbook { Logbook }
-import ./pose { Degrees, Number, Pose, Rpy, Vector }
+import ./pose { Pose, Rpy }
 import ./record { Record }
 
 pub const true_tip: Vector = vec3(12.0, -34.0, 156.0)
@@ -132,8 +134,7 @@ pub fn shown_in(format: Format, given: Pose) -> Text {
 
 // Returns W, X, Y and Z by the textbook's formula, without the library that the wizard uses.
 fn quaternion_of(given: Rpy) -> [F64; 4] {
-  halves =
-    [given.roll, given.pitch, given.yaw].map(angle => pose.to_float(angle).to_radians() / 2.0)
+  halves = [given.roll, given.pitch, given.yaw].map(angle => to_float(angle).to_radians() / 2.0)
   (sr, sp, sy) = (halves[0].sin(), halves[1].sin(), halves[2].sin())
   (cr, cp, cy) = (halves[0].cos(), halves[1].cos(), halves[2].cos())
   [
@@ -153,5 +154,5 @@ pub fn pose_of(line: Str, format: Format = :rpy) -> Pose {
 // Whether these differ only in their spelling. That's far stricter than being a repeat.
 pub fn are_same(a: Pose, b: Pose) -> Bool {
   a.millimetres() == b.millimetres()
-    and pose.degrees_between(a.orientation(), b.orientation()) < 0.00005
+    and geometry.degrees_between(a.orientation(), b.orientation()) < 0.00005
 }

@@ -4,11 +4,13 @@
 // from the most central touch. Each can be made with one or two of a pendant's jog keys.
 import vectors { vec3 }
 import extra/space
+import ./decimals { Degrees, exact }
 import ./fit { Spread }
 import ./formats { Format }
-import ./pose { Degrees, Pose, Orientation, Rpy, Vector }
+import ./geometry { Orientation, Vector }
+import ./pose { Pose, Rpy }
 import ./symmetric
-import ./wording { exact, fixed }
+import ./wording { fixed }
 
 // A direction within this many degrees of a touch isn't a new one.
 const min_novelty = 15.0
@@ -62,7 +64,7 @@ fn in_degrees(touch: Pose) -> Pose {
 }
 
 fn is_new(orientation: Orientation, used: [Orientation]) -> Bool {
-  used.all(other => pose.degrees_between(other, orientation) >= min_novelty)
+  used.all(other => geometry.degrees_between(other, orientation) >= min_novelty)
 }
 
 fn moves() -> List<List<Turn>> {
@@ -102,7 +104,7 @@ fn suggestion_of(from: Size, start: Orientation, turns: [Turn]) -> Suggestion {
 }
 
 fn to_degrees(radians: F64, places: Int) -> Degrees {
-  pose.Number.from_float(radians.to_degrees().round_to(places), :half_even)
+  decimals.Number.from_float(radians.to_degrees().round_to(places), :half_even)
     else panic("an angle is finite")
 }
 

@@ -1,3 +1,5 @@
+import ./decimals
+import ./geometry
 import ./record
 import ./robot { converted, record_of, touch }
 import ./verdict
@@ -32,7 +34,7 @@ test "a suggestion makes the tip more certain" (poses: List<Pose>) {
 test "a suggestion is far enough from every touch to serve as a check" (poses: List<Pose>) {
   next = suggest(poses) else return
   for used in poses {
-    expect pose.degrees_between(used.orientation(), next.pose().orientation())
+    expect geometry.degrees_between(used.orientation(), next.pose().orientation())
       >= record.min_check_angle
   }
 }
@@ -57,7 +59,7 @@ test "suggestions stay near the first touch, and run out rather than repeat" {
   var poses: List<Pose> = [touch(180, 0, 0)]
   while suggest(poses) is some(next) {
     expect poses.size < 40
-    expect pose.degrees_between(poses[0].orientation(), next.pose().orientation()) < 90.0
+    expect geometry.degrees_between(poses[0].orientation(), next.pose().orientation()) < 90.0
     poses.push(next.pose())
   }
 
@@ -70,7 +72,7 @@ type Tens = Int where -18 <= it <= 18
 
 test "the same touches get the same suggestion in every format" (drawn: List<[Tens; 3]>) {
   poses = drawn.first_items(6).map(tens => {
-    angles = tens.map(count => pose.Number.units(count * 100_000))
+    angles = tens.map(count => decimals.Number.units(count * 100_000))
     touch(angles[0], angles[1], angles[2])
   })
 
@@ -92,6 +94,6 @@ test "a suggestion's numbers can be typed in as they are, and give its rotation"
   for format in Format.all {
     numbers = next.spelled_in(format).split(',').map(part => part.words().list()[1]).join(" ")
     typed = pose.parse("0 0 0 {numbers}", format)
-    expect pose.degrees_between(typed.orientation(), next.pose().orientation()) < 0.012
+    expect geometry.degrees_between(typed.orientation(), next.pose().orientation()) < 0.012
   }
 }

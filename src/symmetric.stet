@@ -1,6 +1,6 @@
 // The eigenvectors of a symmetric 3 by 3 matrix, and solving equations with them.
 import vectors { vec3 }
-import ./pose { Matrix, Vector }
+import ./geometry { Matrix, Vector }
 
 // The matrix multiplies `direction`, a unit vector, by `value`.
 pub data Eigenpair { direction: Vector, value: F64 }

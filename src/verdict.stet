@@ -1,4 +1,5 @@
 // Decides whether a record's result can be trusted.
+import ./decimals { to_float }
 import ./fit { Fit }
 import ./formats { Format }
 import ./pose { Pose }
@@ -62,7 +63,7 @@ spec fn passes_check(record: Record, tolerance: Tolerance) -> Bool {
   fit.solve(record.fitted_poses()) is some(found)
     and record.checks.last() is some(check)
     and check.is_for(record)
-    and found.error_at(check.pose) <= pose.to_float(tolerance) + 0.000_000_9
+    and found.error_at(check.pose) <= to_float(tolerance) + 0.000_000_9
 }
 
 pub fn is_too_short(solved: Fit?) -> Bool {
@@ -89,6 +90,6 @@ pub fn judge(record: Record, tolerance: Tolerance) -> Verdict {
   }
 
   error = found.error_at(record.final_check() else return :needs_check)
-  has_passed = fit.is_within(error, pose.to_float(tolerance))
+  has_passed = fit.is_within(error, to_float(tolerance))
   if has_passed { :check_passed(error) } else { :check_failed(error) }
 }

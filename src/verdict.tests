@@ -1,6 +1,6 @@
 import vectors { vec3 }
+import ./decimals { Degrees }
 import ./formats { Format }
-import ./pose { Degrees }
 import ./robot { Slip, converted, record_of, touch, varied_touches }
 
 // One upright touch, and three that are tilted away from it.

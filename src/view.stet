@@ -4,6 +4,7 @@ import extra/term_ui as ui
 import extra/tui
 import ./app { App }
 import ./calibration { Calibration }
+import ./decimals { exact }
 import ./guidance
 import ./logbook { Logbook }
 import ./pose { Pose }
@@ -11,7 +12,6 @@ import ./report
 import ./storage
 import ./styles
 import ./touch_table
-import ./wording { exact }
 
 // This always has room for the selected row, the tip and the RMS line.
 const min_columns = 80

@@ -1,13 +1,13 @@
 // The tip and its errors, poses that are too alike, and the suggestion.
 import system { FakeDisk }
 import vectors { vec3 }
+import ../decimals { Degrees, exact }
 import ../fit
 import ../keyboard { keys_to_add }
-import ../pose { Degrees, Pose }
+import ../pose { Pose }
 import ../robot { good_check, shaky_touches, touch, true_tip_on_screen, typed, varied_touches }
 import ../suggestion
 import ../wizard { Wizard, row_named }
-import ../wording { exact }
 
 with Fs, Disk, FileInfo, FileControl = FakeDisk.new()
 

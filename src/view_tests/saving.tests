@@ -3,10 +3,10 @@ import io
 import system { FakeDisk }
 import tasks
 import vectors { vec3 }
+import ../geometry { Vector }
 import ../keyboard {
   escape, keys_to_add, keys_to_touch_and_check, keys_to_type, keys_with_suspect, left, right,
 }
-import ../pose { Vector }
 import ../robot { four_lines, good_check, slipped, touch, typed, varied_touches, with_bent_tool }
 import ../wizard { Wizard, file, row_named, saved_logbook }
 

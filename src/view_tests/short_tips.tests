@@ -6,7 +6,6 @@ import ../formats { Format }
 import ../keyboard { escape, keys_to_add, keys_to_type }
 import ../old_files
 import ../pose
-import ../record
 import ../robot { touch }
 import ../wizard { Wizard, act_in_another_run, file, row_named, saved_logbook, smallest }
 

@@ -2,6 +2,7 @@
 import io
 import system { FakeDisk }
 import vectors { vec3 }
+import ../decimals { to_float }
 import ../fit
 import ../keyboard { down, keys_to_add, keys_to_touch_and_check, keys_to_type, up }
 import ../logbook { Logbook }
@@ -125,7 +126,7 @@ test "I'm warned just when a touch is suspicious, and no one exclusion would men
     var wizard = Wizard(tolerance: tolerance)
     screen = unwrapped(wizard.press(""))
     has_suspect = not book.in_progress.suspicious_numbers(tolerance).is_empty()
-    is_mended = least <= pose.to_float(tolerance) + 9e-7
+    is_mended = least <= to_float(tolerance) + 9e-7
     expect screen.contains(unexplained) == (has_suspect and not is_mended)
     expect screen.contains("in the fit unless you exclude") == (has_suspect and is_mended)
   }
