@@ -3,6 +3,7 @@ import json
 import ./calibration { Calibration }
 import ./formats { Format }
 import ./logbook { Action, Logbook }
+import ./parser
 import ./pose { Pose }
 import ./preferences { Preferences }
 import ./record { Record, Tolerance }
@@ -165,7 +166,7 @@ fn App.correct(edit self, index: Size, typed: Pose) {
 
 // Records the typed line. If that's refused, it stays on the screen to be corrected.
 pub fn App.enter_pose(edit self) {
-  typed = pose.parse(@typed, @format) catch mistake {
+  typed = parser.parse(@typed, @format) catch mistake {
     @warning = mistake.message(@format)
     return
   }

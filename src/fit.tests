@@ -1,5 +1,6 @@
 import vectors { vec3 }
 import ./decimals { Degrees, to_float }
+import ./parser
 import ./pose { Rpy }
 import ./robot { Angles, Slip, rounded, rpy_of, touch, true_point, true_tip, varied_touches }
 
@@ -8,7 +9,7 @@ fn solved(poses: [Pose]) -> Fit { solve(poses) else panic("the poses determine t
 test "a case that was worked out by hand" {
   // A tool 100 mm along Z touches the origin from above, and from two sides.
   fit = solved(
-    ["0 0 100 180 0 0", "0 100 0 90 0 0", "-100 0 0 0 90 0"].map(line => pose.parse(line, :rpy))
+    ["0 0 100 180 0 0", "0 100 0 90 0 0", "-100 0 0 0 90 0"].map(line => parser.parse(line, :rpy))
   )
   expect (fit.tip - vec3(0.0, 0.0, 100.0)).length() < 1e-9
   expect fit.point.length() < 1e-9 and fit.rms_error < 1e-9

@@ -1,5 +1,5 @@
 import ./decimals { Coordinate }
-import ./pose
+import ./parser
 
 test "a printed tip has lost nothing: typed as a position, it's the very same" (
   x: Coordinate,
@@ -15,7 +15,7 @@ test "a printed tip has lost nothing: typed as a position, it's the very same" (
   ]
 
   for (format, rotation) in rotations {
-    typed = pose.parse(line(Offset { x, y, z }, format) + rotation, format)
+    typed = parser.parse(line(Offset { x, y, z }, format) + rotation, format)
     expect typed.millimetres() == (x, y, z)
   }
 }

@@ -1,5 +1,6 @@
 import vectors { vec3 }
 import ./decimals
+import ./parser
 import ./robot { record_of, rpy_of, touch, true_tip, varied_touches }
 
 test "an excluded touch leaves the fit and stays in the record" {
@@ -172,14 +173,14 @@ fn refusal_of(enter: fn() fails Refusal) -> Refusal? {
 }
 
 test "it's the whole turn that has to be under 1°, and not each angle" {
-  var record = record_of([pose.parse("0 0 0 0 0 0", :rpy)])
-  expect record.add_touch(pose.parse("0 0 0 0.7 0.7 0", :rpy)) fails :repeats_touch(0)
-  expect record.add_touch(pose.parse("0 0 0 0.71 0.71 0", :rpy)) succeeds
+  var record = record_of([parser.parse("0 0 0 0 0 0", :rpy)])
+  expect record.add_touch(parser.parse("0 0 0 0.7 0.7 0", :rpy)) fails :repeats_touch(0)
+  expect record.add_touch(parser.parse("0 0 0 0.71 0.71 0", :rpy)) succeeds
 
   // A degree is 0.0174532925 radians.
-  record = record_of([pose.parse("0 0 0 0 0 0", :ur)])
-  expect record.add_touch(pose.parse("0 0 0 0.017453292 0 0", :ur)) fails :repeats_touch(0)
-  expect record.add_touch(pose.parse("0 0 0 0.017453293 0 0", :ur)) succeeds
+  record = record_of([parser.parse("0 0 0 0 0 0", :ur)])
+  expect record.add_touch(parser.parse("0 0 0 0.017453292 0 0", :ur)) fails :repeats_touch(0)
+  expect record.add_touch(parser.parse("0 0 0 0.017453293 0 0", :ur)) succeeds
 }
 
 test "a check has to come from a new direction" {
@@ -197,17 +198,17 @@ test "a check has to come from a new direction" {
 
 test "a check's turn is judged to a millionth of a degree, so 10° in radians is enough" {
   // Ten degrees are 0.1745329252 radians.
-  var record = record_of([pose.parse("0 0 0 0 0 0", :ur)])
-  expect record.add_check(pose.parse("0 0 0 0.174532916 0 0", :ur)) fails :too_near(0)
-  record.add_check(pose.parse("0 0 0 {each("0.174532917", "0.174532925")} 0 0", :ur))
+  var record = record_of([parser.parse("0 0 0 0 0 0", :ur)])
+  expect record.add_check(parser.parse("0 0 0 0.174532916 0 0", :ur)) fails :too_near(0)
+  record.add_check(parser.parse("0 0 0 {each("0.174532917", "0.174532925")} 0 0", :ur))
 }
 
 test "the first touch fixes the attempt's format, even if it's excluded" {
-  var record = record_of([pose.parse("588 66 206 0 0 180", :kuka)])
+  var record = record_of([parser.parse("588 66 206 0 0 180", :kuka)])
   record.set_excluded(0, each(true, false))
   expect record.add_touch(touch(90, 0, 0)) fails :other_format(:kuka)
   expect record.add_check(touch(90, 0, 0)) fails :other_format(:kuka)
-  record.add_touch(pose.parse("588 256 84 0 0 90", :kuka))
+  record.add_touch(parser.parse("588 256 84 0 0 90", :kuka))
 }
 
 test "a corrected touch gives the fit that it would have at first, and changes no other" (
@@ -235,7 +236,7 @@ test "a correction is refused as a new touch is, but isn't compared with the tou
   before = copy record
   expect record.correct(0, varied_touches()[1]) fails :repeats_touch(1)
   expect record.correct(0, robot.good_check()) fails :repeats_check(0)
-  expect record.correct(0, pose.parse("1 2 3 4 5 6", :kuka)) fails :other_format(:rpy)
+  expect record.correct(0, parser.parse("1 2 3 4 5 6", :kuka)) fails :other_format(:rpy)
   expect record == before
   record.correct(0, touch(-180, 0, 0))
 }

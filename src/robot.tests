@@ -4,6 +4,7 @@ import ./decimals { Degrees, Number, to_float }
 import ./formats { Format }
 import ./geometry { Vector }
 import ./logbook { Logbook }
+import ./parser
 import ./pose { Pose, Rpy }
 import ./record { Record }
 
@@ -148,7 +149,7 @@ fn quaternion_of(given: Rpy) -> [F64; 4] {
 pub fn converted(given: Pose, format: Format) -> Pose { pose_of(shown_in(format, given), format) }
 
 pub fn pose_of(line: Str, format: Format = :rpy) -> Pose {
-  pose.parse(line, format) catch _ { panic("a robot shows a valid pose") }
+  parser.parse(line, format) catch _ { panic("a robot shows a valid pose") }
 }
 
 // Whether these differ only in their spelling. That's far stricter than being a repeat.

@@ -3,6 +3,7 @@ import system { FakeDisk }
 import tasks
 import ./calibration
 import ./old_files
+import ./parser
 import ./pose { Pose, Rpy }
 import ./robot { good_check, rpy_of, varied_touches }
 
@@ -117,7 +118,7 @@ test "an older file's poses are rpy and give the same results, also once it's wr
   expect load(file).calibrations == [saved] and load(file).abandoned == [book.in_progress]
 }
 
-fn kuka_touch() -> Pose { pose.parse("588 66 206 0 0 180", :kuka) }
+fn kuka_touch() -> Pose { parser.parse("588 66 206 0 0 180", :kuka) }
 
 test "a pose isn't refused for the format of an attempt that has ended since" {
   seen = act(load(file), :add_touch(kuka_touch()))
@@ -134,7 +135,7 @@ test "a file that has two formats in one attempt is refused" {
 }
 
 test "a file with a quaternion that couldn't have been typed is refused" {
-  book = act(load(file), :add_touch(pose.parse("0 0 0 1 0 0 0", each(:abb, :ros))))
+  book = act(load(file), :add_touch(parser.parse("0 0 0 1 0 0 0", each(:abb, :ros))))
   io.save(file, json.encode(book).replace("1.000000000", each("0", "2", "9000000000")))
   expect load(file) fails json.Error { .. }
 }
@@ -143,7 +144,7 @@ test "an older file's check still counts, but not while a touch in its fit is co
   io.save(file, old_files.before_corrections)
   save: Action = :calibrate(1, Moment.from_ms(0))
   if each(false, true) {
-    _ = act(load(file), :correct(0, pose.parse("588.1 66 206 0 0 180", :kuka)))
+    _ = act(load(file), :correct(0, parser.parse("588.1 66 206 0 0 180", :kuka)))
     expect act(load(file), save) fails calibration.NotReady { verdict: :needs_check }
     _ = act(load(file), :correct(0, kuka_touch()))
   }

@@ -1,5 +1,6 @@
 import ./decimals
 import ./geometry
+import ./parser
 import ./record
 import ./robot { converted, record_of, touch }
 import ./verdict
@@ -85,7 +86,7 @@ test "the same touches get the same suggestion in every format" (drawn: List<[Te
 }
 
 test "the rounding of a half turn in radians doesn't change the suggestion" {
-  first = pose.parse("0.588 0.066 0.206 {each("3.1415927", "3.1415926", "-3.1415927")} 0 0", :ur)
+  first = parser.parse("0.588 0.066 0.206 {each("3.1415927", "3.1415926", "-3.1415927")} 0 0", :ur)
   expect suggest([first]) == suggest([touch(180, 0, 0)])
 }
 
@@ -93,7 +94,7 @@ test "a suggestion's numbers can be typed in as they are, and give its rotation"
   next = suggest([:rpy(first)]) else panic("there's a direction left")
   for format in Format.all {
     numbers = next.spelled_in(format).split(',').map(part => part.words().list()[1]).join(" ")
-    typed = pose.parse("0 0 0 {numbers}", format)
+    typed = parser.parse("0 0 0 {numbers}", format)
     expect geometry.degrees_between(typed.orientation(), next.pose().orientation()) < 0.012
   }
 }

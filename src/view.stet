@@ -7,6 +7,7 @@ import ./calibration { Calibration }
 import ./decimals { exact }
 import ./guidance
 import ./logbook { Logbook }
+import ./parser
 import ./pose { Pose }
 import ./report
 import ./storage
@@ -26,7 +27,7 @@ spec fn was_pressed(letter: Char) -> Bool {
 }
 
 spec fn was_entered(typed: Pose) -> Bool {
-  last ui.text_input returned true and last pose.parse returned parsed and parsed == typed
+  last ui.text_input returned true and last parser.parse returned parsed and parsed == typed
 }
 
 // This runs again after every key, so it changes the state only inside a handler.
@@ -91,7 +92,7 @@ pub fn show(edit app: App) {
 
   // A pose is read in the user's format, and every action stores that and the tolerance.
   claim app.format == old app.format
-  claim before pose.parse(_, format) { format == old app.format }
+  claim before parser.parse(_, format) { format == old app.format }
   claim before storage.commit(_, _, _, stored) {
     stored.format == old app.format and stored.tolerance == old app.tolerance
   }

@@ -4,7 +4,7 @@ import system { FakeDisk }
 import ../formats { Format }
 import ../keyboard { escape, keys_to_add, keys_to_touch_and_check, keys_to_type }
 import ../old_files
-import ../pose
+import ../parser
 import ../robot { touch, true_tip_on_screen }
 import ../wizard { Wizard, file, row_named, smallest }
 
@@ -28,8 +28,8 @@ test "the introduction, its example, the prompt and the refusals suit the format
   expect screen.contains("Positions must be the wrist's, in {unit}.")
   expect screen.contains("For example: {format.example()}")
   expect robot.are_same(
-    pose.parse(format.example(), format),
-    pose.parse(Format.rpy.example(), :rpy),
+    parser.parse(format.example(), format),
+    parser.parse(Format.rpy.example(), :rpy),
   )
 }
 

@@ -5,7 +5,7 @@ import ../calibration
 import ../formats { Format }
 import ../keyboard { escape, keys_to_add, keys_to_type }
 import ../old_files
-import ../pose
+import ../parser
 import ../robot { touch }
 import ../wizard { Wizard, act_in_another_run, file, row_named, saved_logbook, smallest }
 
@@ -100,7 +100,7 @@ test "while the tip is too short, touches, x and n work, and the warning follows
 test "a short tip's advice is about metres in the formats that have those" {
   format: Format = each(:ros, :ur)
   var wizard = Wizard(format, window: smallest)
-  _ = wizard.press(keys_to_add(just_too_short.map(line => pose.parse(line, :rpy)), format))
+  _ = wizard.press(keys_to_add(just_too_short.map(line => parser.parse(line, :rpy)), format))
   screen = wizard.press(each("c", "s"))
   expect screen.count(too_short) == 2 and screen.count("must be the wrist's, in metres.") == 2
 }

@@ -9,6 +9,7 @@ import ../keyboard {
 }
 import ../logbook { Logbook }
 import ../old_files
+import ../parser
 import ../pose { Pose, Rpy }
 import ../record { Tolerance }
 import ../robot {
@@ -132,7 +133,7 @@ test "the warning of a short tip is whole at 80 by 20, however many touches look
   for yaw in 0..each(4, 150) {
     // Each pair misses the point by 3 mm to either side, and the tip is (0, 0, 0).
     for x in [597, 603] {
-      book.apply(:add_touch(pose.parse("{x} 0 0 {yaw % 2 * 90} 0 {yaw}", :rpy)))
+      book.apply(:add_touch(parser.parse("{x} 0 0 {yaw % 2 * 90} 0 {yaw}", :rpy)))
     }
   }
 
