@@ -1,4 +1,4 @@
-// A wrist pose as the user types it, and its geometry.
+// A wrist pose in each format: the numbers that were typed, and where they put the wrist.
 import json { Json }
 import vectors { vec3 }
 import extra/space
@@ -129,36 +129,6 @@ pub fn Pose.orientation(self) -> Orientation {
 
 // Turns a vector in the wrist's frame into one in the base's.
 pub fn Pose.rotation(self) -> Matrix { space.Mat3.from_quat(@orientation()) }
-
-// Two readings of a wrist that hasn't moved may differ by this many millimetres along each axis.
-const max_repeat_drift: Number = 0.1
-const min_distinct_degrees = 1.0
-
-// Whether the wrist is in nearly the same place, and turned nearly the same way. Many angles spell
-// one rotation, such as a roll of 180° and one of -180°.
-pub fn Pose.repeats(self, other: Pose) -> Bool {
-  claim if self == other { result }
-  claim if result { is_within_a_tenth(self, other) }
-  claim if is_within_a_tenth(self, other) and self != other {
-    result == (turn_between(self, other) < 1.0)
-  }
-
-  (here, there) = (@millimetres(), other.millimetres())
-  drifts = [here.0 - there.0, here.1 - there.1, here.2 - there.2]
-  if drifts.any(drift => drift.abs() > max_repeat_drift) { return false }
-  self == other or turn_between(self, other) < min_distinct_degrees
-}
-
-spec fn is_within_a_tenth(a: Pose, b: Pose) -> Bool {
-  (ax, ay, az) = a.millimetres()
-  (bx, by, bz) = b.millimetres()
-  -0.1 <= ax - bx <= 0.1 and -0.1 <= ay - by <= 0.1 and -0.1 <= az - bz <= 0.1
-}
-
-// Returns degrees. Rounding keeps a turn of exactly the limit from falling just short of it.
-fn turn_between(a: Pose, b: Pose) -> F64 {
-  geometry.degrees_between(a.orientation(), b.orientation()).round_to(9)
-}
 
 // Returns where the tool's tip is in the base's frame, given its offset in the wrist's.
 pub fn Pose.locate(self, tip: Vector) -> Vector { @position() + @rotation().apply(tip) }

@@ -1,4 +1,5 @@
 import ./geometry { degrees_between }
+import ./nearness { are_repeats }
 import ./parser { parse }
 import ./robot { are_same, converted }
 
@@ -57,9 +58,9 @@ test "a quaternion or a rotation vector is the same pose however it's spelled" {
   for (format, one, other) in spellings {
     first = parse("1 2 3 {one}", format)
     second = parse("1 2 3 {other}", format)
-    expect are_same(first, second) and first.repeats(second)
+    expect are_same(first, second) and are_repeats(first, second)
     z: Str = if format is :abb { "3.1001" } else { "3.0001001" }
-    expect not first.repeats(parse("1 2 {z} {other}", format))
+    expect not are_repeats(first, parse("1 2 {z} {other}", format))
   }
 }
 

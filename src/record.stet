@@ -3,7 +3,7 @@ import json { Json }
 import ./decimals { Number, to_float }
 import ./fit { Fit }
 import ./formats { Format }
-import ./geometry
+import ./nearness { are_repeats, are_too_near_to_check, min_check_angle }
 import ./pose { Pose, Rpy }
 import ./suspects
 
@@ -54,10 +54,6 @@ pub Check is Json {
     Check { pose: :rpy(old.pose), of_touches: old.of_touches }
   }
 }
-
-// A checking touch that's fewer degrees than this from a fitted one would agree with it even if the
-// tip were wrong.
-pub const min_check_angle = 10.0
 
 pub type Record { pub readonly touches: List<Touch>, pub readonly checks: List<Check> }
   // No checking touch is among those that can be fitted.
@@ -126,7 +122,8 @@ pub spec fn Record.is_all_in(self, format: Format) -> Bool {
 pub spec fn Record.is_blank(self) -> Bool { @touches.is_empty() and @checks.is_empty() }
 
 pub spec fn Record.holds(self, pose: Pose) -> Bool {
-  @touches.any(touch => touch.pose.repeats(pose)) or @checks.any(check => check.pose.repeats(pose))
+  @touches.any(touch => are_repeats(touch.pose, pose))
+    or @checks.any(check => are_repeats(check.pose, pose))
 }
 
 pub spec fn Record.can_take(self, pose: Pose) -> Bool {
@@ -135,13 +132,15 @@ pub spec fn Record.can_take(self, pose: Pose) -> Bool {
 
 pub spec fn Record.can_correct(self, corrected: Size, pose: Pose) -> Bool {
   @is_all_in(pose.format())
-    and (every index, touch in @touches { index == corrected or not touch.pose.repeats(pose) })
-    and not @checks.any(check => check.pose.repeats(pose))
+    and (every index, touch in @touches { index == corrected or not are_repeats(touch.pose, pose) })
+    and not @checks.any(check => are_repeats(check.pose, pose))
 }
 
 // Whether the pose is turned far enough from every touch in the fit to check it.
 pub spec fn Record.is_new_direction(self, pose: Pose) -> Bool {
-  every touch in @touches { touch.is_excluded or not are_near(touch.pose, pose) }
+  every touch in @touches {
+    touch.is_excluded or not are_too_near_to_check(touch.pose, pose)
+  }
 }
 
 pub fn Record.refuse_other_format(self, format: Format) {
@@ -153,10 +152,10 @@ pub fn Record.refuse_other_format(self, format: Format) {
 // The same pose twice is one measurement, which would look like the evidence of two.
 fn Record.refuse_repeat(self, pose: Pose, except_touch: Size? = none) {
   for index, touch in @touches {
-    if except_touch != index and touch.pose.repeats(pose) { fail Refusal.repeats_touch(index) }
+    if except_touch != index and are_repeats(touch.pose, pose) { fail Refusal.repeats_touch(index) }
   }
 
-  if @checks.find_where(check => check.pose.repeats(pose)) is some(index) {
+  if @checks.find_where(check => are_repeats(check.pose, pose)) is some(index) {
     fail Refusal.repeats_check(index)
   }
 }
@@ -200,7 +199,7 @@ pub fn Record.add_check(edit self, pose: Pose) {
 
   @refuse_other_format(pose.format())
   @refuse_repeat(pose)
-  if @touches.find_where(touch => not touch.is_excluded and are_near(touch.pose, pose))
+  if @touches.find_where(touch => not touch.is_excluded and are_too_near_to_check(touch.pose, pose))
       is some(index) {
     fail Refusal.too_near(index)
   }
@@ -239,11 +238,6 @@ pub proof fn check_is_for_one_fit(check: Check, then: Record, now: Record, index
 spec fn Record.fitted_pose(self, index: Size) -> Pose? {
   touch = try @touches.get(index)
   if touch.is_excluded { none } else { touch.pose }
-}
-
-// Rounding keeps a turn of exactly the limit from falling just short of it.
-fn are_near(a: Pose, b: Pose) -> Bool {
-  geometry.degrees_between(a.orientation(), b.orientation()).round_to(6) < min_check_angle
 }
 
 // Returns the latest checking touch, unless the fit has changed since. Otherwise the user could

@@ -1,7 +1,7 @@
 import ./decimals
 import ./geometry
+import ./nearness
 import ./parser
-import ./record
 import ./robot { converted, record_of, touch }
 import ./verdict
 
@@ -36,7 +36,7 @@ test "a suggestion is far enough from every touch to serve as a check" (poses: L
   next = suggest(poses) else return
   for used in poses {
     expect geometry.degrees_between(used.orientation(), next.pose().orientation())
-      >= record.min_check_angle
+      >= nearness.min_check_angle
   }
 }
 

@@ -8,6 +8,7 @@ import ../keyboard {
   clear_line, down, escape, keys_to_add, keys_to_check, keys_with_suspect, left, pasted, right, up,
 }
 import ../logbook { Logbook }
+import ../nearness { are_repeats }
 import ../old_files
 import ../parser
 import ../pose { Pose, Rpy }
@@ -176,7 +177,7 @@ test "from 80 by 20 up, no advice or refusal hides the selected row, the tip or 
 ) {
   set_time_limit(120s)
   var book = Logbook.new(), poses = touches_of_moved_point(rounds)
-  if typo is some(numbers) and not poses.any(pose => pose.repeats(:rpy(numbers))) {
+  if typo is some(numbers) and not poses.any(pose => are_repeats(pose, :rpy(numbers))) {
     poses.push(:rpy(numbers))
   }
 
