@@ -1,7 +1,7 @@
 // The panels that say what the touches have found, and what to do next.
 import extra/term_ui as ui
 import extra/tui { Run, Style }
-import ./decimals { exact, to_float }
+import ./decimals { exact }
 import ./fit { Fit }
 import ./formats { Format }
 import ./logbook { Logbook }
@@ -9,8 +9,9 @@ import ./record { Record, Tolerance }
 import ./report
 import ./styles
 import ./suggestion
-import ./suspects
+import ./suspects { Suspects }
 import ./verdict { Verdict, max_error_gain, min_touches, too_short_reason }
+import ./warnings
 import ./wording { decimal, hundredths, xyz }
 
 // Takes the place of the table until there's a touch.
@@ -36,7 +37,14 @@ const border_rows = 2
 const border_columns = 4
 
 // The tip's panel is always whole. The advice gets the rest of the rows, and is cut from its end.
-pub fn show(record: Record, tolerance: Tolerance, format: Format, columns: Size, rows: Int) {
+pub fn show(
+  record: Record,
+  suspects: Suspects?,
+  tolerance: Tolerance,
+  format: Format,
+  columns: Size,
+  rows: Int,
+) {
   state = verdict.judge(record, tolerance)
   summary = stacked(tip_summary(record.fit(), state, format))
   summary_rows = tui.wrap(summary, max(columns - border_columns, 0)).size + border_rows
@@ -45,7 +53,7 @@ pub fn show(record: Record, tolerance: Tolerance, format: Format, columns: Size,
   room = rows - summary_rows
   if room <= border_rows { return }
   ui.panel("Next", height: :at_most(room), padding: (1, 0), () => {
-    ui.styled_text(stacked(advice(record, tolerance, state, format)))
+    ui.styled_text(stacked(advice(record, suspects, tolerance, state, format)))
   })
 }
 
@@ -58,31 +66,24 @@ fn stacked(take paragraphs: List<Run>) -> List<Run> {
 }
 
 // What matters most comes first.
-fn advice(record: Record, tolerance: Tolerance, state: Verdict, format: Format) -> List<Run> {
+fn advice(
+  record: Record,
+  suspects: Suspects?,
+  tolerance: Tolerance,
+  state: Verdict,
+  format: Format,
+) -> List<Run> {
   var paragraphs = List<Run>()
-  if suspicion(record, tolerance) is some(text) { paragraphs.push(paragraph(text, styles.caution)) }
+  if suspects is some(found) {
+    paragraphs.push(paragraph(warnings.suspects_in_attempt(found), styles.caution))
+  }
+
   paragraphs.push(next_step(record, tolerance, state))
   if state is not (:check_passed(_) | :too_short) and direction(record, format) is some(text) {
     paragraphs.push(paragraph(text, styles.hint))
   }
 
   paragraphs
-}
-
-fn suspicion(record: Record, tolerance: Tolerance) -> Text? {
-  numbers = record.suspicious_numbers(tolerance)
-  if numbers.is_empty() { return none }
-  if suspects.can_one_explain_errors(record.fitted_poses(), to_float(tolerance)) {
-    wording.look_wrong(
-      numbers,
-      ". It stays in the fit unless you exclude it.",
-      ". They stay in the fit unless you exclude them.",
-    )
-  } else {
-    warning = ". No one touch explains the errors: add more before you exclude any, "
-      + "or press n if the point has moved."
-    wording.look_wrong(numbers, warning, warning)
-  }
 }
 
 fn tip_summary(found: Fit?, state: Verdict, format: Format) -> List<Run> {

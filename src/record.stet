@@ -1,11 +1,10 @@
 // The record of one attempt at a calibration: every touch that the user has entered.
 import json { Json }
-import ./decimals { Number, to_float }
+import ./decimals { Number }
 import ./fit { Fit }
 import ./formats { Format }
 import ./nearness { are_repeats, are_too_near_to_check, min_check_angle }
 import ./pose { Pose, Rpy }
-import ./suspects
 
 // How far from the fixed point a touch may land, in millimetres.
 pub type Tolerance = Number where it > 0, "must be more than 0"
@@ -305,15 +304,4 @@ fn Record.fitted_corrections(self) -> List<Correction> {
   }
 
   corrections
-}
-
-// Returns the numbers of the touches in the fit that look wrong.
-pub fn Record.suspicious_numbers(self, tolerance: Tolerance) -> List<Int> {
-  is_suspicious = suspects.find(@fitted_poses(), to_float(tolerance))
-  var numbers = List<Int>()
-  for index, number in @fitted_numbers() {
-    if is_suspicious[index] { numbers.push(number) }
-  }
-
-  numbers
 }

@@ -2,6 +2,7 @@ import vectors { vec3 }
 import ./decimals
 import ./parser
 import ./robot { record_of, rpy_of, touch, true_tip, varied_touches }
+import ./suspects
 
 test "an excluded touch leaves the fit and stays in the record" {
   slipped = touch(150, 20, 100, vec3(8.0, 0.0, 0.0))
@@ -223,7 +224,7 @@ test "a corrected touch gives the fit that it would have at first, and changes n
   right.set_excluded(index, is_excluded)
 
   record.correct(index, varied_touches()[index])
-  expect record.fit() == right.fit() and record.suspicious_numbers(1).is_empty()
+  expect record.fit() == right.fit() and suspects.find(record, 1) is none
   for other, touch in right.touches {
     replaced: List<Pose> = if other == index { [:rpy(typo)] } else { [] }
     expect record.touches[other] == Touch { ..touch, replaced }

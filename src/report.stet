@@ -5,8 +5,10 @@ import ./calibration { Calibration }
 import ./decimals { Number, exact }
 import ./formats { Format }
 import ./styles
+import ./suspects { Suspects }
 import ./touch_table
 import ./verdict { too_short_reason }
+import ./warnings
 import ./wording { decimal }
 
 // Returns the row of the touches that's selected now.
@@ -17,15 +19,16 @@ pub fn show(
   selected: Size,
   rows: Size,
 ) -> Size {
+  suspected = suspects.find(shown.record, shown.tolerance)
   var now_selected = selected
   ui.panel("Its touches ({shown.format().units()})", height: :fill, () => {
-    now_selected = touch_table.show(shown.record, shown.tolerance, selected)
+    now_selected = touch_table.show(shown.record, suspected, selected)
   })
 
   room = max(rows - touch_table.min_panel_rows, 0)
   ui.panel(title, height: :at_most(room), padding: (1, 0), () => {
     comparison(shown, previous)
-    cautions(shown)
+    cautions(shown, suspected)
   })
 
   now_selected
@@ -63,7 +66,7 @@ pub fn short_tip_warning(format: Format) {
   ui.text("This calibration is not to be trusted. {too_short_reason(format)}", style: styles.bad)
 }
 
-fn cautions(shown: Calibration) {
+fn cautions(shown: Calibration, suspected: Suspects?) {
   if shown.is_too_short() { short_tip_warning(shown.format()) }
   ui.text(
     "The checking touch was within the limit of {exact(shown.tolerance)} mm.",
@@ -77,11 +80,7 @@ fn cautions(shown: Calibration) {
     )
   }
 
-  suspicious = shown.record.suspicious_numbers(shown.tolerance)
-  if not suspicious.is_empty() {
-    ui.text(
-      wording.look_wrong(suspicious, ", and is in the fit.", ", and are in the fit."),
-      style: styles.caution,
-    )
+  if suspected is some(found) {
+    ui.text(warnings.suspects_in_calibration(found), style: styles.caution)
   }
 }

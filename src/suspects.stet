@@ -4,30 +4,39 @@
 // away is how much better the others agree without it.
 import vectors { vec3 }
 import extra/space
+import ./decimals { to_float }
 import ./fit
 import ./pose { Pose }
+import ./record { Record, Tolerance }
 import ./symmetric
 
 // Along a direction with less freedom than this, a touch is the only evidence, and has no error.
 const min_freedom = 1e-9
 
-// Returns whether each pose is suspicious. That's the one that disagrees most with the rest, if it
-// does so by more than the tolerance, and any other that would explain the errors about as well.
-pub fn find(poses: [Pose], tolerance: F64) -> List<Bool> {
-  drops = drops_without_each(poses) else return List.filled(poses.size, false)
-  largest = drops.max_by(drop => drop) else panic("a fit has touches")
-  noise = tolerance * tolerance
-  drops.map(drop => drop > noise and drop >= largest - noise)
-}
+pub data Suspects {
+  // The numbers of the touches that look wrong, counting from 1 as the user does.
+  numbers: List<Int>,
+  // Whether leaving out some one touch would give the others an RMS error within the tolerance.
+  can_one_explain_errors: Bool,
+} where not numbers.is_empty()
 
-// Whether leaving out some one pose would give the others an RMS error within the tolerance. The
-// poses must have a fit.
-pub fn can_one_explain_errors(poses: [Pose], tolerance: F64) -> Bool {
-  drops = drops_without_each(poses) else panic("the poses have a fit")
+// Finds the touch in the fit that disagrees most with the rest, if it does so by more than the
+// tolerance, and any other that would explain the errors about as well.
+pub fn find(record: Record, tolerance: Tolerance) -> Suspects? {
+  (poses, limit) = (record.fitted_poses(), to_float(tolerance))
+  drops = try drops_without_each(poses)
   worst = drops.find_max_by(drop => drop) else panic("a fit has touches")
+  noise = limit * limit
+  var numbers = List<Int>()
+  for index, number in record.fitted_numbers() {
+    if drops[index] > noise and drops[index] >= drops[worst] - noise { numbers.push(number) }
+  }
+
+  if numbers.is_empty() { return none }
 
   // Subtracting a wild typo's drop would leave too few digits, so the others are fitted again.
-  fit.is_within(fit.least_rms_error(poses[..worst] + poses[worst + 1..]), tolerance)
+  others_error = fit.least_rms_error(poses[..worst] + poses[worst + 1..])
+  Suspects { numbers, can_one_explain_errors: fit.is_within(others_error, limit) }
 }
 
 // Returns how far the sum of squared errors would fall without each pose, or none if there's no

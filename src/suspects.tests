@@ -1,4 +1,15 @@
-import ./robot { Slip, four_touches, slipped, touch, varied_touches }
+import ./robot { Slip, four_touches, record_of, rounded, slipped, touch, varied_touches }
+
+// Returns the numbers of the touches that look wrong.
+fn suspicious(poses: [Pose], tolerance: F64) -> List<Int> {
+  found = find(record_of(poses), rounded(tolerance)) else return []
+  found.numbers
+}
+
+fn can_one_explain_errors(poses: [Pose], tolerance: F64) -> Bool {
+  found = find(record_of(poses), rounded(tolerance)) else panic("a touch looks wrong")
+  found.can_one_explain_errors
+}
 
 fn squared_errors(poses: [Pose]) -> F64? {
   found = try fit.solve(poses)
@@ -25,8 +36,8 @@ test "a touch is suspicious just when leaving it out gains more than the toleran
   var poses = varied_touches()
   poses[0] = slipped(poses[0], vec3(0.0, each(0.3, 6.0), 0.0))
   limit = gain_without(poses, 0).sqrt()
-  expect find(poses, limit * 0.99)[0]
-  expect not find(poses, limit * 1.01).has(true)
+  expect suspicious(poses, limit * 0.99).has(1)
+  expect suspicious(poses, limit * 1.01).is_empty()
 }
 
 test "of two slips, the lesser shows too only if it's within the tolerance squared of the greater" {
@@ -34,16 +45,16 @@ test "of two slips, the lesser shows too only if it's within the tolerance squar
   poses[0] = slipped(poses[0], vec3(10.0, 0.0, 0.0))
   poses[5] = slipped(poses[5], vec3(0.0, 9.0, 0.0))
   limit = (gain_without(poses, 0) - gain_without(poses, 5)).sqrt()
-  expect find(poses, limit * 0.99) == List.filled_by(7, index => index == 0)
-  expect find(poses, limit * 1.01) == List.filled_by(7, index => index == 0 or index == 5)
+  expect suspicious(poses, limit * 0.99) == [1]
+  expect suspicious(poses, limit * 1.01) == [1, 6]
 }
 
 test "touches within the tolerance aren't suspicious" {
   var poses = varied_touches()
-  expect not find(poses, 1.0).has(true)
+  expect suspicious(poses, 1.0).is_empty()
   poses[2] = slipped(poses[2], vec3(0.5, -0.5, 0.5))
-  expect not find(poses, 1.0).has(true)
-  expect find(poses, 0.1)[2]
+  expect suspicious(poses, 1.0).is_empty()
+  expect suspicious(poses, 0.1).has(3)
 }
 
 test "one slip is pinned on the touch that slipped, and on no other" {
@@ -51,7 +62,7 @@ test "one slip is pinned on the touch that slipped, and on no other" {
   var poses = varied_touches()
   slip = each(vec3(10.0, 0.0, 0.0), vec3(0.0, -10.0, 0.0), vec3(0.0, 0.0, 10.0))
   poses[culprit] = slipped(poses[culprit], slip)
-  expect find(poses, 1.0) == List.filled_by(5, index => index == culprit)
+  expect suspicious(poses, 1.0) == [culprit + 1]
 }
 
 test "a slip is found even where another touch has the larger error" {
@@ -66,7 +77,7 @@ test "a slip is found even where another touch has the larger error" {
 
   found = fit.solve(poses) else panic("there's a fit")
   expect poses.find_max_by(pose => found.error_at(pose)) != 4
-  expect find(poses, 1.0) == [false, false, false, false, true]
+  expect suspicious(poses, 1.0) == [5]
 }
 
 test "when either of two touches could be wrong, both are suspicious" {
@@ -79,18 +90,18 @@ test "when either of two touches could be wrong, both are suspicious" {
     tilted,
     slipped(tilted, vec3(0.0, 5.0, 5.0)),
   ]
-  expect find(poses, 1.0) == [false, false, false, true, true]
+  expect suspicious(poses, 1.0) == [4, 5]
 }
 
 test "nothing is suspicious until there's a fit" {
-  expect find([], 1.0).is_empty()
-  expect find([touch(0, 0, 0), touch(0, 0, 0, vec3(50.0, 0.0, 0.0))], 1.0) == [false, false]
+  expect suspicious([], 1.0).is_empty()
+  expect suspicious([touch(0, 0, 0), touch(0, 0, 0, vec3(50.0, 0.0, 0.0))], 1.0).is_empty()
 }
 
 test "one touch explains the errors even if the others leave the tip undetermined" {
   twists: List<Pose> = [touch(0, 0, 0), touch(0, 0, 90), touch(0, 0, 180)]
   var poses = twists + [touch(90, 0, 0, vec3(20.0, 0.0, 0.0))]
-  expect find(poses, 1.0)[3] and can_one_explain_errors(poses, 1.0)
+  expect suspicious(poses, 1.0).has(4) and can_one_explain_errors(poses, 1.0)
 
   // No tip can take up a slip along the twists' axis. This one leaves an RMS error of √18 mm.
   poses[0] = slipped(poses[0], vec3(0.0, 0.0, 9.0))

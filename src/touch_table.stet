@@ -4,8 +4,9 @@ import extra/tui { Style }
 import ./fit { Fit }
 import ./formats { Format }
 import ./pose { Pose }
-import ./record { Record, Tolerance }
+import ./record { Record }
 import ./styles
+import ./suspects { Suspects }
 import ./wording { fixed, hundredths }
 
 // A panel needs this many rows for its border, the table's headings and the selected row.
@@ -22,10 +23,10 @@ table Remark | text: Str    | style: Style {
 data Row { name: Text, pose: Pose, remark: Remark }
 
 // Returns the row that's selected now.
-pub fn show(record: Record, tolerance: Tolerance, selected: Size) -> Size {
+pub fn show(record: Record, suspects: Suspects?, selected: Size) -> Size {
   format = record.format() else return 0
   fit = record.fit()
-  rows = rows_of(record, tolerance)
+  rows = rows_of(record, suspects)
   columns = columns_of(format)
 
   // A table's columns never shrink, so wider rows get a table of their own. Otherwise they'd go on
@@ -50,13 +51,12 @@ fn columns_of(format: Format) -> List<ui.TableColumn> {
   titles.map(title => ui.TableColumn { title, width: :fit, align: :right }) + [remarks]
 }
 
-fn rows_of(record: Record, tolerance: Tolerance) -> List<Row> {
-  suspicious = record.suspicious_numbers(tolerance)
+fn rows_of(record: Record, suspects: Suspects?) -> List<Row> {
   var rows = List<Row>()
   for index, touch in record.touches {
     remark: Remark = if touch.is_excluded {
       :excluded
-    } else if suspicious.has(index + 1) {
+    } else if suspects is some(found) and found.numbers.has(index + 1) {
       :suspicious
     } else if not touch.replaced.is_empty() {
       :corrected

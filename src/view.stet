@@ -12,6 +12,7 @@ import ./pose { Pose }
 import ./report
 import ./storage
 import ./styles
+import ./suspects
 import ./touch_table
 
 // This always has room for the selected row, the tip and the RMS line.
@@ -170,12 +171,20 @@ fn screen(edit app: App, columns: Size, rows: Size) {
 fn touches(edit app: App, columns: Size, rows: Int) {
   // Another wizard may have begun the attempt, in its own format.
   format = app.record().format() else app.format
+  suspected = suspects.find(app.record(), app.tolerance)
   ui.panel("Touches ({format.units()})", height: :fill, () => {
     if app.record().touches.is_empty() { return guidance.introduction(app.logbook, app.format) }
-    app.selected = touch_table.show(app.record(), app.tolerance, app.selected)
+    app.selected = touch_table.show(app.record(), suspected, app.selected)
   })
 
-  guidance.show(app.record(), app.tolerance, app.format, columns, rows - touch_table.min_panel_rows)
+  guidance.show(
+    app.record(),
+    suspected,
+    app.tolerance,
+    app.format,
+    columns,
+    rows - touch_table.min_panel_rows,
+  )
 }
 
 fn commands(edit app: App) {

@@ -16,12 +16,3 @@ pub fn decimal(number: Number) -> Text { hundredths(to_float(number)) }
 pub fn xyz(vector: Vector) -> Text {
   "X {hundredths(vector.x)}  Y {hundredths(vector.y)}  Z {hundredths(vector.z)}"
 }
-
-const max_named_touches = 5
-
-// Says that the touches with these numbers look wrong, and goes on with the ending that agrees.
-pub fn look_wrong(numbers: [Int], singular: Str, plural: Str) -> Text {
-  if numbers.size > max_named_touches { return "{numbers.size} touches look wrong{plural}" }
-  either = numbers.map(number => "{number}").join(" or ")
-  "Touch {either} looks wrong{singular}"
-}

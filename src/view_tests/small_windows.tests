@@ -17,6 +17,7 @@ import ../robot {
   four_lines, four_touches, good_check, shaky_touches, touch, touch_and_check, true_tip_on_screen,
   typed, varied_touches,
 }
+import ../suspects
 import ../wizard { Wizard, file, plant, row_named, saved_logbook, smallest, unexplained, unwrapped }
 import ../wording
 
@@ -142,7 +143,8 @@ test "the warning of a short tip is whole at 80 by 20, however many touches look
   var wizard = Wizard(window: smallest)
   screen = wizard.press(each("", "c", "s", "n", "a1\r"))
   expect screen.contains("(not to be trusted yet)")
-  expect screen.contains("{book.in_progress.suspicious_numbers(1).size} touches look wrong")
+  suspected = suspects.find(book.in_progress, 1) else panic("some touches look wrong")
+  expect screen.contains("{suspected.numbers.size} touches look wrong")
   expect screen.contains("│ The tip is under 5 mm from the wrist.")
   expect screen.contains("│ Positions must be the wrist's, in millimetres.")
   expect wizard.app.warning.lines().all(line => screen.contains("\n{line}"))

@@ -9,6 +9,7 @@ import ../logbook { Logbook }
 import ../pose { Pose }
 import ../record { Tolerance }
 import ../robot { four_lines_with_typo, slipped, touch, varied_touches }
+import ../suspects
 import ../wizard { Wizard, file, plant, row_named, saved_logbook, smallest, unexplained, unwrapped }
 
 with Fs, Disk, FileInfo, FileControl = FakeDisk.new()
@@ -125,7 +126,7 @@ test "I'm warned just when a touch is suspicious, and no one exclusion would men
     tolerance = Tolerance.of(robot.rounded(mm)) else continue
     var wizard = Wizard(tolerance: tolerance)
     screen = unwrapped(wizard.press(""))
-    has_suspect = not book.in_progress.suspicious_numbers(tolerance).is_empty()
+    has_suspect = suspects.find(book.in_progress, tolerance) is not none
     is_mended = least <= to_float(tolerance) + 9e-7
     expect screen.contains(unexplained) == (has_suspect and not is_mended)
     expect screen.contains("in the fit unless you exclude") == (has_suspect and is_mended)
