@@ -22,6 +22,11 @@ pub type Mode =
   // The saved calibration at this index is on show.
   | history(index: Size)
 
+pub table Mode.has_prompt(self) -> Bool {
+  :typing_touch or :typing_check or :correcting(_) or :confirming_restart => true
+  :browsing or :reviewing(_) or :history(_)                               => false
+}
+
 // Whether what the mode shows is true of this logbook.
 pub spec fn Mode.suits(self, logbook: Logbook, tolerance: Tolerance) -> Bool {
   match self {

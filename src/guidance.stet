@@ -4,6 +4,7 @@ import extra/tui { Run, Style }
 import ./decimals { exact }
 import ./fit { Fit }
 import ./formats { Format }
+import ./layout
 import ./logbook { Logbook }
 import ./record { Record, Tolerance }
 import ./report
@@ -18,9 +19,10 @@ import ./wording { decimal, hundredths, xyz }
 pub fn introduction(logbook: Logbook, format: Format) {
   is_too_short = logbook.calibrations.last() is some(saved) and saved.is_too_short()
 
-  // The smallest window only has room for the warning in place of the blank rows.
-  gap = if is_too_short { 0 } else { 1 }
-  ui.column(gap: gap, padding: (1, gap), () => {
+  // Blank rows go between the paragraphs and around them. The smallest window only has room for the
+  // warning in their place.
+  blank_rows = if is_too_short { 0 } else { 1 }
+  ui.column(gap: blank_rows, padding: (1, blank_rows), () => {
     ui.text(format.explanation())
     ui.text("For example: {format.example()}", style: styles.muted)
     if logbook.calibrations.last() is some(latest) {
@@ -32,27 +34,22 @@ pub fn introduction(logbook: Logbook, format: Format) {
   })
 }
 
-// A panel's border takes two rows, and with its padding four columns.
-const border_rows = 2
-const border_columns = 4
-
-// The tip's panel is always whole. The advice gets the rest of the rows, and is cut from its end.
+// Shows the tip, and as much of the advice as there's room for.
 pub fn show(
   record: Record,
   suspects: Suspects?,
   tolerance: Tolerance,
   format: Format,
   columns: Size,
-  rows: Int,
+  rows_below_table: Size,
 ) {
   state = verdict.judge(record, tolerance)
   summary = stacked(tip_summary(record.fit(), state, format))
-  summary_rows = tui.wrap(summary, max(columns - border_columns, 0)).size + border_rows
   ui.panel("Tip offset from the wrist", padding: (1, 0), () => ui.styled_text(summary))
 
-  room = rows - summary_rows
-  if room <= border_rows { return }
-  ui.panel("Next", height: :at_most(room), padding: (1, 0), () => {
+  tip_lines = tui.wrap(summary, layout.text_columns(columns)).size
+  rows = layout.advice_rows(rows_below_table, tip_lines) else return
+  ui.panel("Next", height: :at_most(rows), padding: (1, 0), () => {
     ui.styled_text(stacked(advice(record, suspects, tolerance, state, format)))
   })
 }

@@ -17,7 +17,7 @@ pub fn show(
   shown: Calibration,
   previous: read Calibration?,
   selected: Size,
-  rows: Size,
+  rows_below_table: Size,
 ) -> Size {
   suspected = suspects.find(shown.record, shown.tolerance)
   var now_selected = selected
@@ -25,8 +25,7 @@ pub fn show(
     now_selected = touch_table.show(shown.record, suspected, selected)
   })
 
-  room = max(rows - touch_table.min_panel_rows, 0)
-  ui.panel(title, height: :at_most(room), padding: (1, 0), () => {
+  ui.panel(title, height: :at_most(rows_below_table), padding: (1, 0), () => {
     comparison(shown, previous)
     cautions(shown, suspected)
   })

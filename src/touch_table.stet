@@ -9,9 +9,6 @@ import ./styles
 import ./suspects { Suspects }
 import ./wording { fixed, hundredths }
 
-// A panel needs this many rows for its border, the table's headings and the selected row.
-pub const min_panel_rows = 4
-
 table Remark | text: Str    | style: Style {
   ordinary   | ""           | styles.plain
   corrected  | "corrected"  | styles.plain

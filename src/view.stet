@@ -6,6 +6,7 @@ import ./app { App }
 import ./calibration { Calibration }
 import ./decimals { exact }
 import ./guidance
+import ./layout { min_columns, min_rows }
 import ./logbook { Logbook }
 import ./parser
 import ./pose { Pose }
@@ -14,14 +15,6 @@ import ./storage
 import ./styles
 import ./suspects
 import ./touch_table
-
-// This always has room for the selected row, the tip and the RMS line.
-const min_columns = 80
-const min_rows = 20
-
-// A warning can quote text of any length. It leaves this many rows for the heading, the table, the
-// tip's panel at its tallest, a prompt and the keys.
-const reserved_rows = 14
 
 spec fn was_pressed(letter: Char) -> Bool {
   last ui.is_pressed(key, _, _) returned true and key == :char(letter)
@@ -118,7 +111,7 @@ pub fn show(edit app: App) {
   ui.with_size((columns, rows) => {
     heading(app, columns, rows)
     ui.with_size((_, rows_left) => screen(edit app, columns, rows_left))
-    ui.column(height: :at_most(max(rows, min_rows) - reserved_rows), () => {
+    ui.column(height: :at_most(layout.max_warning_rows(rows)), () => {
       ui.text(app.warning, style: styles.bad)
     })
 
@@ -141,34 +134,17 @@ fn heading(app: App, columns: Size, rows: Size) {
 }
 
 fn screen(edit app: App, columns: Size, rows: Size) {
-  above_prompt = rows - 1
+  rows_below_table = layout.rows_below_table(rows, app.mode.has_prompt())
   match app.mode {
-    :browsing => {
-      touches(edit app, columns, rows)
-      commands(edit app)
-    }
-    :typing_touch => {
-      touches(edit app, columns, above_prompt)
-      pose_input(edit app, "Touch {app.record().touches.size + 1}:")
-    }
-    :typing_check => {
-      touches(edit app, columns, above_prompt)
-      pose_input(edit app, "Checking touch:")
-    }
-    :correcting(index) => {
-      touches(edit app, columns, above_prompt)
-      pose_input(edit app, "Correct touch {index + 1}:")
-    }
-    :confirming_restart => {
-      touches(edit app, columns, above_prompt)
-      restart_question(edit app)
-    }
-    :reviewing(proposed) => review(edit app, proposed, rows)
-    :history(index) => history(edit app, index, rows)
+    :reviewing(proposed) => review(edit app, proposed, rows_below_table)
+    :history(index) => history(edit app, index, rows_below_table)
+    else => touches(edit app, columns, rows_below_table)
   }
+
+  controls(edit app)
 }
 
-fn touches(edit app: App, columns: Size, rows: Int) {
+fn touches(edit app: App, columns: Size, rows_below_table: Size) {
   // Another wizard may have begun the attempt, in its own format.
   format = app.record().format() else app.format
   suspected = suspects.find(app.record(), app.tolerance)
@@ -177,14 +153,33 @@ fn touches(edit app: App, columns: Size, rows: Int) {
     app.selected = touch_table.show(app.record(), suspected, app.selected)
   })
 
-  guidance.show(
-    app.record(),
-    suspected,
-    app.tolerance,
-    app.format,
-    columns,
-    rows - touch_table.min_panel_rows,
-  )
+  guidance.show(app.record(), suspected, app.tolerance, app.format, columns, rows_below_table)
+}
+
+fn review(edit app: App, proposed: Calibration, rows_below_table: Size) {
+  previous: read Calibration? = app.logbook.calibrations.last()
+  title = "Save this calibration?"
+  app.selected = report.show(title, proposed, previous, app.selected, rows_below_table)
+}
+
+fn history(edit app: App, index: Size, rows_below_table: Size) {
+  saved = app.logbook.calibrations
+  title = "Saved calibration {index + 1} of {saved.size}"
+  app.history_row =
+    report.show(title, saved[index], saved.get(index - 1), app.history_row, rows_below_table)
+}
+
+// Shows the mode's prompt, if it has one, and takes its keys.
+fn controls(edit app: App) {
+  match app.mode {
+    :browsing => commands(edit app)
+    :typing_touch => pose_input(edit app, "Touch {app.record().touches.size + 1}:")
+    :typing_check => pose_input(edit app, "Checking touch:")
+    :correcting(index) => pose_input(edit app, "Correct touch {index + 1}:")
+    :confirming_restart => restart_question(edit app)
+    :reviewing(Calibration { made_at, .. }) => review_keys(edit app, made_at)
+    :history(index) => history_keys(edit app, index)
+  }
 }
 
 fn commands(edit app: App) {
@@ -228,18 +223,13 @@ fn is_letter_but_y(event: tui.Event) -> Bool {
   unicode.is_letter(typed) and not mods.has_ctrl and event is not :key(:char('y'), :plain)
 }
 
-fn review(edit app: App, proposed: Calibration, rows: Size) {
-  previous: read Calibration? = app.logbook.calibrations.last()
-  app.selected = report.show("Save this calibration?", proposed, previous, app.selected, rows)
-  if ui.is_pressed(:char('y'), help: "save") { app.save_calibration(proposed.made_at) }
+fn review_keys(edit app: App, made_at: Moment) {
+  if ui.is_pressed(:char('y'), help: "save") { app.save_calibration(made_at) }
   if ui.is_pressed(:escape, help: "back") { app.switch_to(:browsing) }
 }
 
-fn history(edit app: App, index: Size, rows: Size) {
-  saved = app.logbook.calibrations
-  count = saved.size
-  title = "Saved calibration {index + 1} of {count}"
-  app.history_row = report.show(title, saved[index], saved.get(index - 1), app.history_row, rows)
+fn history_keys(edit app: App, index: Size) {
+  count = app.logbook.calibrations.size
   if index > 0 and ui.is_pressed(:left, help: "older") { app.switch_to(:history(index - 1)) }
   if index + 1 < count and ui.is_pressed(:right, help: "newer") {
     app.switch_to(:history(index + 1))
