@@ -8,7 +8,8 @@ import ./pose { Pose }
 import ./preferences { Preferences }
 import ./record { Record, Tolerance }
 import ./storage
-import ./verdict { Verdict, too_short_reason }
+import ./verdict { Verdict }
+import ./warnings
 
 pub type Mode =
   | browsing
@@ -52,12 +53,18 @@ fn Mode.outlasts_change(self, seen: Logbook, latest: Logbook, tolerance: Toleran
 }
 
 fn why_not_saved(state: Verdict, format: Format) -> Text {
-  if state is :too_short { return "Nothing can be saved. {too_short_reason(format)}" }
+  if state is :too_short {
+    return "Nothing can be saved. {warnings.too_short_reason(format)}"
+  }
+
   "Nothing can be saved until a checking touch has passed."
 }
 
 fn why_not_checked(state: Verdict, format: Format) -> Text {
-  if state is :too_short { return "Nothing can be checked. {too_short_reason(format)}" }
+  if state is :too_short {
+    return "Nothing can be checked. {warnings.too_short_reason(format)}"
+  }
+
   "There's nothing to check yet. Add more varied touches first."
 }
 

@@ -37,17 +37,19 @@ pub fn Calibration.is_too_short(self) -> Bool { verdict.is_too_short(@record.fit
 
 pub data NotReady { verdict: Verdict }
 
-// What has to be true of a calibration, whatever `verdict.judge` says.
+// What has to be true of a calibration, whatever `verdict.judge` says. So the limits are written
+// out. Two of them allow for the floats' error, so that a tip of exactly 5 mm and a miss of exactly
+// the tolerance are both sound.
 pub spec fn Calibration.is_sound(self) -> Bool {
   poses = @record.fitted_poses()
   found = fit.solve(poses) else return false
   check = @record.checks.last() else return false
   poses.size >= 4
-    and found.tip.length() >= 4.999_999_999_5  // 5 mm, but for the floats' own error
+    and found.tip.length() >= 4.999_999_999_5  // 5 mm, less verdict's tip_length_allowance
     and found.error_gain <= 2.0
     and fit.find_indispensable(poses, 5.0) is none
     and check.is_for(@record)
-    and found.error_at(check.pose) <= to_float(@tolerance) + 0.000_000_9
+    and found.error_at(check.pose) <= to_float(@tolerance) + 0.000_000_9  // its tolerance_allowance
     and rounds_to(found.tip.x, @tip.x)
     and rounds_to(found.tip.y, @tip.y)
     and rounds_to(found.tip.z, @tip.z)

@@ -20,10 +20,6 @@ const min_information = 1e-4
 // This little is just the floats' own error, where there's really none.
 const no_information = 1e-9
 
-// The floats can make an error of exactly the tolerance a hair larger. This many millimetres allows
-// for that, and leaves room for them to err the other way within a millionth.
-const allowance = 9e-7
-
 // How varied some poses' rotations are. Their positions play no part in that.
 pub data Spread { mean: Matrix, information: Matrix }
 
@@ -77,8 +73,6 @@ fn solve_along(pairs: [symmetric.Eigenpair], mean: Matrix, poses: [Pose]) -> (Ve
 
 // Returns how far from the fixed point this pose puts the tip.
 pub fn Fit.error_at(self, pose: Pose) -> F64 { (pose.locate(@tip) - @point).length() }
-
-pub fn is_within(error: F64, tolerance: F64) -> Bool { error <= tolerance + allowance }
 
 // Returns the index of a pose without which the error gain would be above the limit.
 pub fn find_indispensable(poses: [Pose], max_gain: F64) -> Size? {

@@ -11,7 +11,7 @@ import ./report
 import ./styles
 import ./suggestion
 import ./suspects { Suspects }
-import ./verdict { Verdict, max_error_gain, min_touches, too_short_reason }
+import ./verdict { Verdict, max_error_gain, min_touches }
 import ./warnings
 import ./wording { decimal, hundredths, xyz }
 
@@ -97,7 +97,7 @@ fn tip_summary(found: Fit?, state: Verdict, format: Format) -> List<Run> {
   )
 
   if state is :too_short {
-    return [tip, paragraph(too_short_reason(format), styles.bad), errors]
+    return [tip, paragraph(warnings.too_short_reason(format), styles.bad), errors]
   }
 
   [tip, errors]

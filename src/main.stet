@@ -67,7 +67,7 @@ fn run_on_screen(edit app: App) -> ui.Ending {
 
 fn print_tip(logbook: Logbook, format: Format) -> u8 {
   tip = printing.tip_in_use(logbook) catch reason {
-    return io.report(1, "tipwizard: {reason.message}")
+    return io.report(1, "tipwizard: {reason.message()}")
   }
 
   Console.print(printing.line(tip, format))

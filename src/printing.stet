@@ -3,10 +3,15 @@ import ./calibration { Offset }
 import ./decimals { Metres, Number }
 import ./formats { Format }
 import ./logbook { Logbook }
+import ./verdict { min_tip_length }
 
-pub table NoTip | message: LogLine {
-  unsaved       | "no calibration has been saved yet"
-  too_short     | "the latest calibration is too short to trust: its tip is under 5 mm from the wrist"
+pub type NoTip = unsaved | too_short
+
+pub fn NoTip.message(self) -> LogLine {
+  match self {
+    :unsaved => "no calibration has been saved yet"
+    :too_short => "the latest calibration is too short to trust: its tip is under {min_tip_length} mm from the wrist"
+  }
 }
 
 pub fn tip_in_use(logbook: Logbook) -> Offset {

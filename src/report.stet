@@ -7,7 +7,6 @@ import ./formats { Format }
 import ./styles
 import ./suspects { Suspects }
 import ./touch_table
-import ./verdict { too_short_reason }
 import ./warnings
 import ./wording { decimal }
 
@@ -62,7 +61,10 @@ fn signed(number: Number) -> Text {
 }
 
 pub fn short_tip_warning(format: Format) {
-  ui.text("This calibration is not to be trusted. {too_short_reason(format)}", style: styles.bad)
+  ui.text(
+    "This calibration is not to be trusted. {warnings.too_short_reason(format)}",
+    style: styles.bad,
+  )
 }
 
 fn cautions(shown: Calibration, suspected: Suspects?) {

@@ -9,6 +9,7 @@ import ./fit
 import ./pose { Pose }
 import ./record { Record, Tolerance }
 import ./symmetric
+import ./verdict
 
 // Along a direction with less freedom than this, a touch is the only evidence, and has no error.
 const min_freedom = 1e-9
@@ -23,10 +24,10 @@ pub data Suspects {
 // Finds the touch in the fit that disagrees most with the rest, if it does so by more than the
 // tolerance, and any other that would explain the errors about as well.
 pub fn find(record: Record, tolerance: Tolerance) -> Suspects? {
-  (poses, limit) = (record.fitted_poses(), to_float(tolerance))
+  poses = record.fitted_poses()
   drops = try drops_without_each(poses)
   worst = drops.find_max_by(drop => drop) else panic("a fit has touches")
-  noise = limit * limit
+  noise = to_float(tolerance) * to_float(tolerance)
   var numbers = List<Int>()
   for index, number in record.fitted_numbers() {
     if drops[index] > noise and drops[index] >= drops[worst] - noise { numbers.push(number) }
@@ -36,7 +37,7 @@ pub fn find(record: Record, tolerance: Tolerance) -> Suspects? {
 
   // Subtracting a wild typo's drop would leave too few digits, so the others are fitted again.
   others_error = fit.least_rms_error(poses[..worst] + poses[worst + 1..])
-  Suspects { numbers, can_one_explain_errors: fit.is_within(others_error, limit) }
+  Suspects { numbers, can_one_explain_errors: verdict.is_within_tolerance(others_error, tolerance) }
 }
 
 // Returns how far the sum of squared errors would fall without each pose, or none if there's no

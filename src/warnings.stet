@@ -1,5 +1,12 @@
 // The words of the warnings that are given in several places.
+import ./formats { Format }
 import ./suspects { Suspects }
+import ./verdict { min_tip_length }
+
+pub fn too_short_reason(format: Format) -> Text {
+  "The tip is under {min_tip_length} mm from the wrist.\n"
+    + "Positions must be the wrist's, in {format.unit.name}."
+}
 
 const max_named_touches = 5
 
