@@ -70,8 +70,7 @@ fn why_not_checked(state: Verdict, format: Format) -> Text {
 
 pub type App {
   pub readonly file: Path,
-  pub readonly format: Format,
-  pub readonly tolerance: Tolerance,
+  pub readonly preferences: Preferences,
   // A change shows here only once the file holds it, so there's never any unsaved work.
   pub readonly logbook: Logbook,
   pub readonly mode: Mode = :browsing,
@@ -81,8 +80,8 @@ pub type App {
   pub typed: Text = "",
   pub readonly warning: Text = "",
 }
-  claim every method { @tolerance == old @tolerance and @format == old @format }
-  claim @mode.suits(@logbook, @tolerance)
+  claim every method { @preferences == old @preferences }
+  claim @mode.suits(@logbook, @preferences.tolerance)
 
   // Only `switch_to` opens the question about starting again, and `begin_restart` by calling it.
   claim every method except [switch_to, begin_restart] {
@@ -90,16 +89,15 @@ pub type App {
   }
 
 pub fn App.new(file: Path, preferences: Preferences, logbook: Logbook) -> App {
-  claim result.tolerance == preferences.tolerance and result.logbook == logbook
-  claim result.format == preferences.format
+  claim result.preferences == preferences and result.logbook == logbook
 
-  App { file, format: preferences.format, tolerance: preferences.tolerance, logbook }
+  App { file, preferences, logbook }
 }
 
 pub fn App.record(self) -> read Record { @logbook.in_progress }
 
 pub fn App.switch_to(edit self, mode: Mode) {
-  proved require mode.suits(@logbook, @tolerance)
+  proved require mode.suits(@logbook, @preferences.tolerance)
 
   @mode = mode
   @typed.clear()
@@ -110,11 +108,10 @@ pub fn App.switch_to(edit self, mode: Mode) {
 // wasn't, the warning says what happened.
 fn App.perform(edit self, action: Action) -> Bool {
   @warning.clear()
-  preferences = Preferences { format: @format, tolerance: @tolerance }
-  @logbook = storage.commit(@file, @logbook, action, preferences) catch problem {
+  @logbook = storage.commit(@file, @logbook, action, @preferences) catch problem {
     @warning = match problem {
       record.Refusal(refusal) => refusal.message()
-      calibration.NotReady(not_ready) => why_not_saved(not_ready.verdict, @format)
+      calibration.NotReady(not_ready) => why_not_saved(not_ready.verdict, @preferences.format)
       storage.WriteFailure(failure) => match failure {
         :unwritten(error) => "That wasn't saved: {error}"
         :unknown(error) => "That may not have been saved: {error}"
@@ -126,7 +123,10 @@ fn App.perform(edit self, action: Action) -> Bool {
       }
       json.Error(error) => "That wasn't saved, as the file is damaged: {error}"
       storage.Outdated(outdated) => {
-        if not @mode.outlasts_change(@logbook, outdated.latest, @tolerance) { @mode = :browsing }
+        if not @mode.outlasts_change(@logbook, outdated.latest, @preferences.tolerance) {
+          @mode = :browsing
+        }
+
         @logbook = outdated.latest
         "The file had changed, so that wasn't done. This is what it holds now."
       }
@@ -142,14 +142,14 @@ fn App.perform(edit self, action: Action) -> Bool {
 
 // A check is only of use once the fit can be trusted.
 pub fn App.begin_check(edit self) {
-  state = verdict.judge(@record(), @tolerance)
+  state = verdict.judge(@record(), @preferences.tolerance)
   if state.is_trusted() { return @switch_to(:typing_check) }
-  @warning = why_not_checked(state, @format)
+  @warning = why_not_checked(state, @preferences.format)
 }
 
 // Opens the prompt, with the selected touch's numbers.
 pub fn App.begin_correction(edit self) {
-  claim if @selected < @record().touches.size and @record().is_all_in(@format) {
+  claim if @selected < @record().touches.size and @record().is_all_in(@preferences.format) {
     @mode == :correcting(old @selected)
   } else {
     @mode == old @mode
@@ -161,7 +161,7 @@ pub fn App.begin_correction(edit self) {
   }
 
   // Another format's numbers would be misread.
-  @record().refuse_other_format(@format) catch refusal {
+  @record().refuse_other_format(@preferences.format) catch refusal {
     @warning = refusal.message()
     return
   }
@@ -178,8 +178,8 @@ fn App.correct(edit self, index: Size, typed: Pose) {
 
 // Records the typed line. If that's refused, it stays on the screen to be corrected.
 pub fn App.enter_pose(edit self) {
-  typed = parser.parse(@typed, @format) catch mistake {
-    @warning = mistake.message(@format)
+  typed = parser.parse(@typed, @preferences.format) catch mistake {
+    @warning = mistake.message(@preferences.format)
     return
   }
 
@@ -203,8 +203,8 @@ pub fn App.toggle_exclusion(edit self) {
 }
 
 pub fn App.begin_review(edit self, now: Moment) {
-  proposed = @logbook.propose(@tolerance, now) catch not_ready {
-    @warning = why_not_saved(not_ready.verdict, @format)
+  proposed = @logbook.propose(@preferences.tolerance, now) catch not_ready {
+    @warning = why_not_saved(not_ready.verdict, @preferences.format)
     return
   }
 
@@ -212,7 +212,7 @@ pub fn App.begin_review(edit self, now: Moment) {
 }
 
 pub fn App.save_calibration(edit self, made_at: Moment) {
-  if @perform(:calibrate(@tolerance, made_at)) { @show_latest() }
+  if @perform(:calibrate(@preferences.tolerance, made_at)) { @show_latest() }
 }
 
 pub fn App.show_latest(edit self) {

@@ -6,6 +6,7 @@ import ./fit { Fit }
 import ./formats { Format }
 import ./layout
 import ./logbook { Logbook }
+import ./preferences { Preferences }
 import ./record { Record, Tolerance }
 import ./report
 import ./styles
@@ -38,19 +39,18 @@ pub fn introduction(logbook: Logbook, format: Format) {
 pub fn show(
   record: Record,
   suspects: Suspects?,
-  tolerance: Tolerance,
-  format: Format,
+  preferences: Preferences,
   columns: Size,
   rows_below_table: Size,
 ) {
-  state = verdict.judge(record, tolerance)
-  summary = stacked(tip_summary(record.fit(), state, format))
+  state = verdict.judge(record, preferences.tolerance)
+  summary = stacked(tip_summary(record.fit(), state, preferences.format))
   ui.panel("Tip offset from the wrist", padding: (1, 0), () => ui.styled_text(summary))
 
   tip_lines = tui.wrap(summary, layout.text_columns(columns)).size
   rows = layout.advice_rows(rows_below_table, tip_lines) else return
   ui.panel("Next", height: :at_most(rows), padding: (1, 0), () => {
-    ui.styled_text(stacked(advice(record, suspects, tolerance, state, format)))
+    ui.styled_text(stacked(advice(record, suspects, state, preferences)))
   })
 }
 
@@ -66,10 +66,10 @@ fn stacked(take paragraphs: List<Run>) -> List<Run> {
 fn advice(
   record: Record,
   suspects: Suspects?,
-  tolerance: Tolerance,
   state: Verdict,
-  format: Format,
+  preferences: Preferences,
 ) -> List<Run> {
+  Preferences { format, tolerance } = preferences
   var paragraphs = List<Run>()
   if suspects is some(found) {
     paragraphs.push(paragraph(warnings.suspects_in_attempt(found), styles.caution))

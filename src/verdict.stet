@@ -1,7 +1,6 @@
 // Decides whether a record's result can be trusted.
 import ./decimals { to_float }
 import ./fit { Fit }
-import ./formats
 import ./pose { Pose }
 import ./record { Record, Tolerance }
 

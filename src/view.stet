@@ -10,6 +10,7 @@ import ./layout { min_columns, min_rows }
 import ./logbook { Logbook }
 import ./parser
 import ./pose { Pose }
+import ./preferences { Preferences }
 import ./report
 import ./storage
 import ./styles
@@ -77,19 +78,15 @@ pub fn show(edit app: App) {
   // An action is for the logbook that's on the screen.
   claim before storage.commit(_, seen, _, _) { seen == old app.logbook }
 
-  // A calibration is reviewed and saved with the user's tolerance.
-  claim app.tolerance == old app.tolerance
-  claim before Logbook.propose(_, tolerance, _) { tolerance == old app.tolerance }
+  // The user's preferences are used for every pose and calibration, and every action stores them.
+  claim app.preferences == old app.preferences
+  claim before Logbook.propose(_, tolerance, _) { tolerance == old app.preferences.tolerance }
   claim before storage.commit(_, _, action, _) {
-    if action is :calibrate(tolerance, _) { tolerance == old app.tolerance }
+    if action is :calibrate(tolerance, _) { tolerance == old app.preferences.tolerance }
   }
 
-  // A pose is read in the user's format, and every action stores that and the tolerance.
-  claim app.format == old app.format
-  claim before parser.parse(_, format) { format == old app.format }
-  claim before storage.commit(_, _, _, stored) {
-    stored.format == old app.format and stored.tolerance == old app.tolerance
-  }
+  claim before parser.parse(_, format) { format == old app.preferences.format }
+  claim before storage.commit(_, _, _, stored) { stored == old app.preferences }
 
   // A calibration is only saved from its review, while the logbook is the one that was reviewed.
   claim before storage.commit(_, seen, action, _) {
@@ -126,9 +123,10 @@ fn heading(app: App, columns: Size, rows: Size) {
       style: styles.bad,
     )
   } else {
+    Preferences { format, tolerance } = app.preferences
     ui.row(gap: 2, () => {
       ui.label("Tool Tip Wizard: {app.file.display()}", style: styles.strong, width: :fill)
-      ui.label("Format {app.format.name}, tolerance {exact(app.tolerance)} mm")
+      ui.label("Format {format.name}, tolerance {exact(tolerance)} mm")
     })
   }
 }
@@ -145,15 +143,17 @@ fn screen(edit app: App, columns: Size, rows: Size) {
 }
 
 fn touches(edit app: App, columns: Size, rows_below_table: Size) {
+  Preferences { format, tolerance } = app.preferences
+  suspected = suspects.find(app.record(), tolerance)
+
   // Another wizard may have begun the attempt, in its own format.
-  format = app.record().format() else app.format
-  suspected = suspects.find(app.record(), app.tolerance)
-  ui.panel("Touches ({format.units()})", height: :fill, () => {
-    if app.record().touches.is_empty() { return guidance.introduction(app.logbook, app.format) }
+  table_format = app.record().format() else format
+  ui.panel("Touches ({table_format.units()})", height: :fill, () => {
+    if app.record().touches.is_empty() { return guidance.introduction(app.logbook, format) }
     app.selected = touch_table.show(app.record(), suspected, app.selected)
   })
 
-  guidance.show(app.record(), suspected, app.tolerance, app.format, columns, rows_below_table)
+  guidance.show(app.record(), suspected, app.preferences, columns, rows_below_table)
 }
 
 fn review(edit app: App, proposed: Calibration, rows_below_table: Size) {
@@ -196,7 +196,11 @@ fn commands(edit app: App) {
 fn pose_input(edit app: App, prompt: Str) {
   ui.row(gap: 1, () => {
     ui.label(prompt, style: styles.prompt)
-    if ui.text_input("pose", edit app.typed, placeholder: "{app.format.names()}, then Enter") {
+    if ui.text_input(
+      "pose",
+      edit app.typed,
+      placeholder: "{app.preferences.format.names()}, then Enter",
+    ) {
       app.enter_pose()
     }
   })
