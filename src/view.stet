@@ -25,77 +25,77 @@ spec fn was_entered(typed: Pose) -> Bool {
   last ui.text_input returned true and last parser.parse returned parsed and parsed == typed
 }
 
-// This runs again after every key, so it changes the state only inside a handler.
+spec fn was_selected(row: Size) -> Bool {
+  last touch_table.show returned selected and row == selected
+}
+
+// This runs again after every key, so it changes the state only inside a handler. Its claims are
+// grouped by key, and each action on the logbook has one, under the key that asks for it.
 pub fn show(edit app: App) {
-  // Nothing is done to the logbook unless the user asked for it. So a pose that's typed as a check
-  // is never saved as a touch, and only x excludes a touch, which is the selected one.
+  // Any key. The user's preferences never change. The file is only written at Enter, x or y, with
+  // those preferences, and with an action on the logbook that's on the screen.
+  claim app.preferences == old app.preferences
+  claim before storage.commit(_, seen, _, stored) {
+    (last ui.text_input returned true or was_pressed('x') or was_pressed('y'))
+      and stored == old app.preferences
+      and seen == old app.logbook
+  }
+
+  // Enter. A pose is read in the user's format, and a check is never saved as a touch, or a touch
+  // as a check.
+  claim before parser.parse(_, format) { format == old app.preferences.format }
   claim before storage.commit(_, _, action, _) {
-    match action {
-      :add_touch(typed) => old app.mode is :typing_touch and was_entered(typed)
-      :add_check(typed) => old app.mode is :typing_check and was_entered(typed)
-      :correct(index, typed) => old app.mode == :correcting(index) and was_entered(typed)
-      :set_excluded(index, _) => old app.mode is :browsing
-        and was_pressed('x')
-        and last touch_table.show returned selected
-        and index == selected
-      :calibrate(..) => was_pressed('y')
-      :start_over => old app.mode is :confirming_restart and was_pressed('y')
-    }
+    if action is :add_touch(typed) { old app.mode is :typing_touch and was_entered(typed) }
   }
 
-  // Only n asks whether to start again, and the question doesn't outlast another letter.
-  claim before App.switch_to(_, mode) {
-    if mode is :confirming_restart { was_pressed('n') }
+  claim before storage.commit(_, _, action, _) {
+    if action is :add_check(typed) { old app.mode is :typing_check and was_entered(typed) }
   }
 
-  claim if is_letter_but_y returned true { app.mode is :browsing }
-
-  // x only acts on a touch that exists, and puts an excluded one back.
-  claim before storage.commit(_, seen, action, _) {
-    if action is :set_excluded(index, is_excluded) {
-      seen.in_progress.touches.get(index) is some(touch) and is_excluded != touch.is_excluded
-    }
-  }
-
-  // Only e begins a correction, which is of the selected touch. With no touches, there's no table.
+  // The e key. Only it begins a correction, which is of the table's selected touch, if there's a
+  // table. Only Enter at that prompt saves it, and only if a number has changed.
   claim before App.begin_correction(asked) {
     old app.mode is :browsing
       and was_pressed('e')
-      and (asked.record().touches.is_empty()
-        or (last touch_table.show returned selected and asked.selected == selected))
+      and (asked.record().touches.is_empty() or was_selected(asked.selected))
   }
 
-  // Numbers that haven't changed aren't written.
   claim before storage.commit(_, seen, action, _) {
     if action is :correct(index, typed) {
-      seen.in_progress.touches.get(index) is some(touch) and typed != touch.pose
+      old app.mode == :correcting(index)
+        and was_entered(typed)
+        and seen.in_progress.touches.get(index) is some(touch)
+        and typed != touch.pose
     }
   }
 
-  // The history never moves the selection that x acts on.
+  // The x key. Only it excludes a touch or puts one back, and it reverses what the selected touch
+  // was. The history never moves that selection.
   claim if old app.mode is :history(_) { app.selected == old app.selected }
-
-  // An action is for the logbook that's on the screen.
-  claim before storage.commit(_, seen, _, _) { seen == old app.logbook }
-
-  // The user's preferences are used for every pose and calibration, and every action stores them.
-  claim app.preferences == old app.preferences
-  claim before Logbook.propose(_, tolerance, _) { tolerance == old app.preferences.tolerance }
-  claim before storage.commit(_, _, action, _) {
-    if action is :calibrate(tolerance, _) { tolerance == old app.preferences.tolerance }
-  }
-
-  claim before parser.parse(_, format) { format == old app.preferences.format }
-  claim before storage.commit(_, _, _, stored) { stored == old app.preferences }
-
-  // A calibration is only saved from its review, while the logbook is the one that was reviewed.
   claim before storage.commit(_, seen, action, _) {
-    if action is :calibrate(_, made_at) {
-      old app.mode is :reviewing(shown) and seen.leads_to(shown) and made_at == shown.made_at
+    if action is :set_excluded(index, is_excluded) {
+      old app.mode is :browsing
+        and was_pressed('x')
+        and was_selected(index)
+        and seen.in_progress.touches.get(index) is some(touch)
+        and is_excluded != touch.is_excluded
     }
   }
 
-  // A report is of the calibration that's being reviewed or browsed, beside the one just before it.
+  // The s key, and then y. A calibration is reviewed and saved with the user's tolerance. Only y in
+  // the review saves it, while the logbook is the one that was reviewed.
+  claim before Logbook.propose(_, tolerance, _) { tolerance == old app.preferences.tolerance }
+  claim before storage.commit(_, seen, action, _) {
+    if action is :calibrate(tolerance, made_at) {
+      old app.mode is :reviewing(shown)
+        and was_pressed('y')
+        and seen.leads_to(shown)
+        and made_at == shown.made_at
+        and tolerance == old app.preferences.tolerance
+    }
+  }
+
+  // The s and h keys. The review and the history show their calibration beside the one before it.
   claim before report.show(_, shown, previous, _, _) {
     saved = old app.logbook.calibrations
     match old app.mode {
@@ -104,6 +104,18 @@ pub fn show(edit app: App) {
       else => false
     }
   }
+
+  // The n key, and then y. Only n asks whether to start again, only y at that question does so, and
+  // any other letter closes it.
+  claim before App.switch_to(_, mode) {
+    if mode is :confirming_restart { was_pressed('n') }
+  }
+
+  claim before storage.commit(_, _, action, _) {
+    if action is :start_over { old app.mode is :confirming_restart and was_pressed('y') }
+  }
+
+  claim if is_letter_but_y returned true { app.mode is :browsing }
 
   ui.with_size((columns, rows) => {
     heading(app, columns, rows)
@@ -233,6 +245,8 @@ fn review_keys(edit app: App, made_at: Moment) {
 }
 
 fn history_keys(edit app: App, index: Size) {
+  proved require index < app.logbook.calibrations.size
+
   count = app.logbook.calibrations.size
   if index > 0 and ui.is_pressed(:left, help: "older") { app.switch_to(:history(index - 1)) }
   if index + 1 < count and ui.is_pressed(:right, help: "newer") {
