@@ -14,17 +14,18 @@ import ./verdict
 // Along a direction with less freedom than this, a touch is the only evidence, and has no error.
 const min_freedom = 1e-9
 
-pub data Suspects {
+pub type Suspects {
   // The numbers of the touches that look wrong, counting from 1 as the user does.
-  numbers: List<Int>,
-  // Whether leaving out some one touch would give the others an RMS error within the tolerance.
-  can_one_explain_errors: Bool,
+  pub readonly numbers: List<Int>,
+  // The poses in the fit, without the one that disagrees most.
+  others: List<Pose>,
+  tolerance: Tolerance,
 } where not numbers.is_empty()
 
 // Finds the touch in the fit that disagrees most with the rest, if it does so by more than the
 // tolerance, and any other that would explain the errors about as well.
 pub fn find(record: Record, tolerance: Tolerance) -> Suspects? {
-  poses = record.fitted_poses()
+  var poses = record.fitted_poses()
   drops = try drops_without_each(poses)
   worst = drops.find_max_by(drop => drop) else panic("a fit has touches")
   noise = to_float(tolerance) * to_float(tolerance)
@@ -34,10 +35,14 @@ pub fn find(record: Record, tolerance: Tolerance) -> Suspects? {
   }
 
   if numbers.is_empty() { return none }
+  _ = poses.remove(worst)
+  Suspects { numbers, others: poses, tolerance }
+}
 
+// Whether leaving out some one touch would give the others an RMS error within the tolerance.
+pub fn Suspects.can_one_explain_errors(self) -> Bool {
   // Subtracting a wild typo's drop would leave too few digits, so the others are fitted again.
-  others_error = fit.least_rms_error(poses[..worst] + poses[worst + 1..])
-  Suspects { numbers, can_one_explain_errors: verdict.is_within_tolerance(others_error, tolerance) }
+  verdict.is_within_tolerance(fit.least_rms_error(@others), @tolerance)
 }
 
 // Returns how far the sum of squared errors would fall without each pose, or none if there's no

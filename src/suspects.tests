@@ -8,7 +8,7 @@ fn suspicious(poses: [Pose], tolerance: F64) -> List<Int> {
 
 fn can_one_explain_errors(poses: [Pose], tolerance: F64) -> Bool {
   found = find(record_of(poses), rounded(tolerance)) else panic("a touch looks wrong")
-  found.can_one_explain_errors
+  found.can_one_explain_errors()
 }
 
 fn squared_errors(poses: [Pose]) -> F64? {

@@ -12,7 +12,7 @@ const max_named_touches = 5
 
 // Says which touches look wrong, and what to do about them.
 pub fn suspects_in_attempt(suspects: Suspects) -> Text {
-  advice: Text = if not suspects.can_one_explain_errors {
+  advice: Text = if not suspects.can_one_explain_errors() {
     "No one touch explains the errors: add more before you exclude any, "
       + "or press n if the point has moved."
   } else if are_counted(suspects) {
