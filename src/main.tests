@@ -260,6 +260,26 @@ fn calibrate_in_kuka() {
   quit(wizard)
 }
 
+test "the walk-through in README.md gives the answer that it shows" with scenarios {
+  with_wizard(() => {
+    wizard = start()
+    touches = keys_to_type([
+      "588.1 66.1 206 180 0 0",
+      "674.9 161.8 177.2 180 40 60",
+      "515.7 177.7 161.8 180 -40 -60",
+      "484.6 47.3 147.6 -140 0 -60",
+      "532.7 129.7 194.2 140 0 60",
+      "529.8 126.8 191.6 140 0 60",
+    ])
+
+    press(wizard, touches, "Touch 5 looks wrong")
+    press(wizard, "{up}xc574.7 -11.8 161.9 180 -40 60\r", "it landed 0.27 mm from the point")
+    press(wizard, "sy", "Saved calibration 1 of 1")
+    quit(wizard)
+    expect_printed("", "11.9260 -34.1116 155.7711")
+  })
+}
+
 test "--print gives the saved tip in the stored format, or in any other" with scenarios {
   with_wizard(() => {
     calibrate_in_kuka()

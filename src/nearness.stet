@@ -12,7 +12,7 @@ const min_distinct_degrees = 1.0
 pub const min_check_angle = 10.0
 
 // A turn is rounded so that one of exactly a limit doesn't fall just short of it, and the two rules
-// forgive different amounts. Nine places only forgive the floats' own error, since any turn that's
+// forgive different amounts. Nine places only forgive the floats' own error, since a turn that's
 // typed as under 1° is a repeat, even 0.017453292 radians. Six also forgive the last digit of a
 // quaternion or of radians, which can't spell exactly 10°, so such a check is taken in every
 // format.
