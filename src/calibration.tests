@@ -1,8 +1,8 @@
+import ./pose { Rpy }
 import ./robot {
   checked_record, exact_check_line, four_touches, good_check, pose_of, record_of, shaky_touches,
   touch, true_tip, varied_touches, with_bent_tool,
 }
-import ./pose
 
 const noon = Moment.from_ms(1_799_323_200_000)
 
@@ -105,7 +105,7 @@ test "a miss of exactly the tolerance passes in any order and spelling, and one 
   miss = vec3(2.0, 3.0, 6.0) * to_float(if is_backward { -stride } else { stride })
   exact = four_touches() + [pose_of(exact_check_line)]
   poses = List.filled_by(5, index => {
-    pose.Rpy { roll, pitch, yaw, .. } = robot.rpy_of(exact[index])
+    Rpy { roll, pitch, yaw, .. } = robot.rpy_of(exact[index])
     turned = touch(if is_respelled[index] { roll - 360 } else { roll }, pitch, yaw)
     slip = shift - turned.rotation().apply(bend)
     robot.converted(robot.slipped(turned, if index == 4 { slip + miss } else { slip }), format)

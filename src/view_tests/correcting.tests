@@ -130,9 +130,8 @@ test "after a correction, nothing is saved until there's a new check" {
 
 test "a corrected touch is marked unless it's suspicious, in the review and the history too" {
   (y, remark): (Str, Str) = each(("256", "corrected"), ("258", "suspicious"))
-  var wizard = Wizard(window: smallest)
+  var wizard = Wizard()
   wizard.add_and_select_second(four_lines_with_typo)
-  wizard.session.resize((80, 24))
   for keys in [keys_to_correct("588 {y} 84 90 0 0"), "c566 112.5 206 180 0 -90\rs", "y"] {
     expect row_named(wizard.press(keys), "2")[8..] == [remark]
   }
